@@ -1,0 +1,3 @@
+import ./polynomial
+
+fn main() { Console.print(polynomial.zero().text()) }
