@@ -1,3 +1,3 @@
-import ./polynomial
+import ./formula
 
-fn main() { Console.print(polynomial.zero().text()) }
+fn main() { Console.print(formula.zero().text()) }

@@ -63,8 +63,10 @@ fn Polynomial.add_term(edit self, term: Term) {
   }
 }
 
-pub fn Polynomial.plus(self, other: Polynomial) -> Polynomial {
-  claim every sizes: Sizes { result.value(sizes) == @value(sizes) + other.value(sizes) }
+pub fn Polynomial.plus(take self, other: Polynomial) -> Polynomial {
+  claim every sizes: Sizes {
+    result.value(sizes) == (old self).value(sizes) + other.value(sizes)
+  }
 
   var sum = self
   for term in other.terms { sum.add_term(term) }
@@ -168,8 +170,10 @@ fn Polynomial.take_away(edit self, term: Term) {
 }
 
 // Returns the terms that are larger here than in `limit`, each by how much.
-pub fn Polynomial.excess_over(self, limit: Polynomial) -> Polynomial {
-  claim every sizes: Sizes { @value(sizes) <= limit.value(sizes) + result.value(sizes) }
+pub fn Polynomial.excess_over(take self, limit: Polynomial) -> Polynomial {
+  claim every sizes: Sizes {
+    (old self).value(sizes) <= limit.value(sizes) + result.value(sizes)
+  }
 
   var excess = self
   for term in limit.terms { excess.take_away(term) }

@@ -1,0 +1,174 @@
+// A formula is the largest of some polynomials, as in 1 + max(asks, bids). Counts, loop bounds and
+// budgets are all formulas.
+import big { Nat }
+import ./polynomial { Polynomial, Sizes, size_named }
+
+// Adding two formulas pairs up their alternatives, so a run of branches would double them at each
+// step. `simplified` merges them when there are more than this.
+const max_alternatives = 8
+
+// No alternative fits within another.
+pub type Formula { alternatives: List<Polynomial> } where alternatives.size > 0
+
+pub spec fn largest(alternatives: [Polynomial], sizes: Sizes) -> Int {
+  claim result >= 0
+  claim every alternative in alternatives { alternative.value(sizes) <= result }
+  claim alternatives.size == 0
+    or any alternative in alternatives { alternative.value(sizes) == result }
+
+  last = alternatives.last() else return 0
+  max(largest(alternatives[..alternatives.size - 1], sizes), last.value(sizes))
+}
+
+pub spec fn Formula.value(self, sizes: Sizes) -> Int {
+  claim result >= 0
+
+  largest(@alternatives, sizes)
+}
+
+pub fn zero() -> Formula {
+  claim every sizes: Sizes { result.value(sizes) == 0 }
+
+  Formula { alternatives: [polynomial.zero()] }
+}
+
+pub fn number(value: Nat) -> Formula {
+  claim every sizes: Sizes { result.value(sizes) == value.value() }
+
+  Formula { alternatives: [polynomial.number(value)] }
+}
+
+pub fn named(name: Text) -> Formula {
+  claim every sizes: Sizes { result.value(sizes) == size_named(name, sizes) }
+
+  Formula { alternatives: [polynomial.named(name)] }
+}
+
+fn Formula.covers(self, count: Polynomial) -> Bool {
+  claim if result {
+    every sizes: Sizes { count.value(sizes) <= @value(sizes) }
+  }
+
+  @alternatives.any(alternative => count.fits(alternative))
+}
+
+// Whether each alternative fits, term by term, within one of the limit's.
+pub fn Formula.fits(self, limit: Formula) -> Bool {
+  claim if result {
+    every sizes: Sizes { @value(sizes) <= limit.value(sizes) }
+  }
+
+  @alternatives.all(alternative => limit.covers(alternative))
+}
+
+fn Formula.include(edit self, added: Polynomial) {
+  claim every sizes: Sizes {
+    @value(sizes) == max((old self).value(sizes), added.value(sizes))
+  }
+
+  if @covers(added) { return }
+  var kept = @alternatives.filter(alternative => not alternative.fits(added))
+  kept.push(added)
+  @alternatives = kept
+}
+
+pub fn Formula.larger(take self, other: Formula) -> Formula {
+  claim every sizes: Sizes {
+    result.value(sizes) == max((old self).value(sizes), other.value(sizes))
+  }
+
+  var either = self
+  for done, alternative in other.alternatives {
+    invariant every sizes: Sizes {
+      either.value(sizes)
+        == max((old self).value(sizes), largest(other.alternatives[..done], sizes))
+    }
+
+    either.include(alternative)
+  }
+
+  either
+}
+
+fn Formula.shifted(self, amount: Polynomial) -> Formula {
+  claim every sizes: Sizes { result.value(sizes) == @value(sizes) + amount.value(sizes) }
+
+  Formula { alternatives: @alternatives.map(alternative => alternative.plus(amount)) }
+}
+
+pub fn Formula.plus(self, other: Formula) -> Formula {
+  claim every sizes: Sizes { result.value(sizes) == @value(sizes) + other.value(sizes) }
+
+  var sum = @shifted(other.alternatives[0])
+  for at in 1..other.alternatives.size {
+    invariant every sizes: Sizes {
+      sum.value(sizes) == @value(sizes) + largest(other.alternatives[..at], sizes)
+    }
+
+    sum = sum.larger(@shifted(other.alternatives[at]))
+  }
+
+  sum
+}
+
+fn Formula.scaled(self, factor: Polynomial) -> Formula {
+  claim every sizes: Sizes { result.value(sizes) == @value(sizes) * factor.value(sizes) }
+
+  var product = zero()
+  for done, alternative in @alternatives {
+    invariant every sizes: Sizes {
+      product.value(sizes) == largest(@alternatives[..done], sizes) * factor.value(sizes)
+    }
+
+    product.include(alternative.times(factor))
+  }
+
+  product
+}
+
+pub fn Formula.times(self, other: Formula) -> Formula {
+  claim every sizes: Sizes { result.value(sizes) == @value(sizes) * other.value(sizes) }
+
+  var product = zero()
+  for done, alternative in other.alternatives {
+    invariant every sizes: Sizes {
+      product.value(sizes) == @value(sizes) * largest(other.alternatives[..done], sizes)
+    }
+
+    product = product.larger(@scaled(alternative))
+  }
+
+  product
+}
+
+// Keeps a count short. If it has too many alternatives, they become one, which has the largest
+// coefficient for each term. That can raise the count, so never simplify a budget.
+pub fn Formula.simplified(take self) -> Formula {
+  claim every sizes: Sizes { result.value(sizes) >= (old self).value(sizes) }
+
+  if @alternatives.size <= max_alternatives { return self }
+
+  var merged = polynomial.zero()
+  for done, alternative in @alternatives {
+    invariant every sizes: Sizes { merged.value(sizes) >= largest(@alternatives[..done], sizes) }
+
+    merged = merged.plus(alternative.excess_over(merged))
+  }
+
+  Formula { alternatives: [merged] }
+}
+
+// What all the alternatives have in common is written once, before the max.
+pub fn Formula.text(self) -> Text {
+  var common = @alternatives[0]
+  if @alternatives.size == 1 { return common.text() }
+
+  for alternative in @alternatives {
+    unshared = (copy common).excess_over(alternative)
+    common = common.excess_over(unshared)
+  }
+
+  rests = @alternatives.map(alternative => alternative.excess_over(common).text()).sorted()
+  choice = "max({rests.join(", ")})"
+  if common.is_zero() { choice } else { "{common.text()} + {choice}" }
+}

@@ -1,0 +1,29 @@
+fn whole(value: u64) -> Formula { number(Nat.from_u64(value)) }
+
+fn either(first: Str, second: Str) -> Formula { named(first).larger(named(second)) }
+
+test "an alternative that's never the larger is dropped" {
+  expect whole(2).larger(whole(3)).text() == "3"
+  expect named("a").plus(whole(1)).larger(named("a")).text() == "1 + a"
+  expect either("a", "b").times(whole(0)).text() == "0"
+}
+
+test "alternatives that depend on the sizes are kept" {
+  expect either("bids", "asks").plus(whole(1)).text() == "1 + max(asks, bids)"
+  expect either("a", "b").plus(either("a", "b")).text() == "max(2*a, 2*b, a + b)"
+  expect either("a", "b").times(named("n")).text() == "max(a*n, b*n)"
+}
+
+test "a count fits a limit only if each alternative does" {
+  expect either("a", "b").fits(either("b", "a"))
+  expect either("a", "b").fits(named("a").plus(named("b")))
+  expect not named("a").plus(named("b")).fits(either("a", "b"))
+  expect not either("a", "b").fits(named("a"))
+  expect not named("a").fits(whole(1_000_000))
+}
+
+test "more than eight alternatives are merged" {
+  eight = either("a", "b").plus(either("c", "d")).plus(either("e", "f"))
+  expect eight.simplified() == eight
+  expect eight.larger(named("g")).simplified().text() == "a + b + c + d + e + f + g"
+}
