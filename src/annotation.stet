@@ -1,0 +1,88 @@
+// Parses the formula of a budget or a bound:
+//
+//   sum     = product { "+" product }
+//   product = factor { "*" factor }
+//   factor  = number | name | "(" sum ")" | "max" "(" sum { "," sum } ")"
+import big { Nat }
+import ./formula { Formula }
+import ./program { Annotation, InvalidPackage, Token }
+
+type Parser { tokens: [Token], at: Size = 0 }
+type Malformed { message: Text }
+
+fn Parser.eat(edit self, symbol: Str) -> Bool {
+  is_next = @tokens.get(@at) is some(:symbol(next)) and next == symbol
+  if is_next { @at += 1 }
+  is_next
+}
+
+fn Parser.expected(self, wanted: Str) -> Malformed {
+  found = match @tokens.get(@at) {
+    some(:number(word) | :name(word) | :symbol(word)) => "`{word}`"
+    none => "the end of the formula"
+  }
+
+  Malformed { message: "expected {wanted}, but found {found}" }
+}
+
+fn Parser.sum(edit self) -> Formula {
+  var total = @product()
+  while @eat("+") { total = total.plus(@product()) }
+  total
+}
+
+fn Parser.product(edit self) -> Formula {
+  var total = @factor()
+  while @eat("*") { total = total.times(@factor()) }
+  total
+}
+
+fn Parser.factor(edit self) -> Formula {
+  max_depth 1000
+
+  match @tokens.get(@at) {
+    some(:number(digits)) => {
+      value = Nat.parse_decimal(digits, digits.size) else fail @expected("a whole number")
+      @at += 1
+      formula.number(value)
+    }
+    some(:name("max")) => {
+      @at += 1
+      if not @eat("(") { fail @expected("`(` after max") }
+
+      var largest = @sum()
+      while @eat(",") { largest = largest.larger(@sum()) }
+      if not @eat(")") { fail @expected("`+`, `*`, `,` or `)`") }
+
+      largest
+    }
+    some(:name(name)) => {
+      @at += 1
+      formula.named(name)
+    }
+    else => {
+      if not @eat("(") { fail @expected("a whole number, a name or `(`") }
+      inner = @sum()
+      if not @eat(")") { fail @expected("`+`, `*` or `)`") }
+      inner
+    }
+  }
+}
+
+fn parse_tokens(tokens: [Token]) -> Formula {
+  var parser = Parser { tokens }
+  parsed = parser.sum()
+  if parser.at < tokens.size { fail parser.expected("`+` or `*`") }
+  parsed
+}
+
+pub fn parse(annotation: Annotation) -> Formula {
+  parse_tokens(annotation.tokens) catch e {
+    message = match e {
+      Malformed(malformed) => malformed.message
+      TooDeep(_) => "the formula is nested too deeply"
+    }
+
+    fail InvalidPackage { problems: ["{annotation.place.text()}: {message}"] }
+  }
+}
