@@ -1,3 +1,70 @@
-import ./formula
+// allocbudget PACKAGE
+//
+// Reads a Go package, and lists its entry points with their budgets.
+import cli
+import io
+import printf
+import ./annotation
+import ./go_source { File, Go }
+import ./program { InvalidPackage }
 
-fn main() { Console.print(formula.zero().text()) }
+// Counts where each function with an //alloc:budget comment may allocate, and compares the count
+// with that budget.
+data Options {
+  package: cli.File,  // a Go package's folder, or its only file
+}
+
+Options is cli.Cli { package as "PACKAGE" }
+
+fn is_source_name(name: Str) -> Bool {
+  name.ends_with(".go")
+    and not (name.ends_with("_test.go") or name.starts_with(".") or name.starts_with("_"))
+}
+
+// A name that isn't UTF-8 couldn't be passed to Go.
+fn source_file(name: Str, take contents: List<u8>) -> File {
+  File { name: printf.replace_control_chars(name), contents }
+}
+
+fn read_files(package: cli.File) -> List<File> {
+  path = package.path()
+  if io.stat(path) is not some(io.Stat { kind: :folder, .. }) {
+    return [source_file(package.text(), io.read(path))]
+  }
+
+  prefix = "{package.text().trim_suffix("/")}/"
+  var files = List<File>()
+  for name in io.list_names(path) {
+    if not is_source_name(name) { continue }
+    files.push(source_file((prefix + name).trim_prefix("./"), io.read("{path}/{name}")))
+  }
+
+  files
+}
+
+fn run(options: Options) -> u8 {
+  program = Go.read_package(read_files(options.package))
+  if program.entry_points.is_empty() {
+    fail InvalidPackage { problems: ["no function has an //alloc:budget comment"] }
+  }
+
+  for entry in program.entry_points {
+    Console.print("{entry.name}: {annotation.parse(entry.budget).text()}")
+  }
+
+  0
+}
+
+fn main() -> u8 {
+  options = cli.read<Options>("allocbudget") catch e { return cli.report(e) }
+  run(options) catch e {
+    match e {
+      io.Error(error) => io.print_error("allocbudget: {error.unquoted()}")
+      InvalidPackage(invalid) => for problem in invalid.problems {
+        io.print_error("allocbudget: {problem}")
+      }
+    }
+
+    2
+  }
+}

@@ -1,0 +1,170 @@
+package reader
+
+import (
+	"bytes"
+	"go/ast"
+	"go/constant"
+	"go/scanner"
+	"go/token"
+	"go/types"
+	"maps"
+	"regexp"
+	"slices"
+	"strings"
+)
+
+const (
+	budgetWord = "budget"
+)
+
+// placements says where each kind of annotation belongs.
+var placements = map[string]string{
+	budgetWord: "directly above a function that has a body",
+}
+
+// A comment in prose, such as "alloc: none here", has a space after its colon.
+var annotationPattern = regexp.MustCompile(`(?s)^/[/*]\s*alloc:(\S+)(.*)`)
+
+type TokenKind int
+
+const (
+	Number TokenKind = iota
+	Name
+	Symbol
+)
+
+type Token struct {
+	Kind TokenKind
+	Text string
+}
+
+type Annotation struct {
+	Place  Place
+	Tokens []Token
+}
+
+// comment is an annotation that hasn't yet been matched with what it describes.
+type comment struct {
+	pos        token.Pos
+	word, rest string
+}
+
+// anchor is the code that an annotation is next to.
+type anchor struct {
+	word string
+	pos  token.Pos
+}
+
+func (r *reader) findAnnotations() {
+	r.annotations = map[anchor]*comment{}
+	for _, file := range r.files {
+		for _, group := range file.Comments {
+			for _, line := range group.List {
+				if match := annotationPattern.FindStringSubmatch(line.Text); match != nil {
+					r.addAnnotation(&comment{line.Pos(), match[1], match[2]}, line, group)
+				}
+			}
+		}
+	}
+}
+
+func (r *reader) addAnnotation(found *comment, line *ast.Comment, group *ast.CommentGroup) {
+	key := anchor{found.word, r.anchorOf(group)}
+	switch {
+	case strings.HasPrefix(line.Text, "/*"):
+		r.problemAt(found.pos, "an annotation has to be a // comment")
+	case placements[found.word] == "":
+		r.problemAt(found.pos, "there's no annotation named alloc:%s", found.word)
+	case !key.pos.IsValid():
+		r.refuseMisplaced(found)
+	case r.annotations[key] != nil:
+		r.problemAt(found.pos, "alloc:%s is given twice", found.word)
+	default:
+		r.annotations[key] = found
+	}
+}
+
+// anchorOf returns the last character before a comment that follows code on its line. For comments
+// on lines of their own, it returns the first character of the next line, unless that's blank.
+func (r *reader) anchorOf(group *ast.CommentGroup) token.Pos {
+	const blanks = " \t\r"
+	file := r.fset.File(group.Pos())
+	source := r.sources[file]
+
+	before := bytes.TrimRight(source[:file.Offset(group.Pos())], blanks)
+	if len(before) > 0 && before[len(before)-1] != '\n' {
+		return file.Pos(len(before) - 1)
+	}
+
+	_, after, _ := bytes.Cut(source[file.Offset(group.End()):], []byte("\n"))
+	after = bytes.TrimLeft(after, blanks)
+	if len(after) == 0 || after[0] == '\n' {
+		return token.NoPos
+	}
+	return file.Pos(len(source) - len(after))
+}
+
+// takeAnnotation returns the annotation that's next to one of positions, or nil. If there's a
+// second, it's left unused, and so is refused later.
+func (r *reader) takeAnnotation(word string, positions ...token.Pos) *comment {
+	for _, pos := range positions {
+		if found := r.annotations[anchor{word, pos}]; found != nil {
+			delete(r.annotations, anchor{word, pos})
+			return found
+		}
+	}
+	return nil
+}
+
+func (r *reader) refuseUnusedAnnotations() {
+	byPosition := func(a, b *comment) int { return int(a.pos - b.pos) }
+	for _, unused := range slices.SortedFunc(maps.Values(r.annotations), byPosition) {
+		r.refuseMisplaced(unused)
+	}
+}
+
+func (r *reader) refuseMisplaced(found *comment) {
+	r.problemAt(found.pos, "alloc:%s belongs once, %s", found.word, placements[found.word])
+}
+
+// formula splits an annotation into Go's tokens, and replaces each constant with its value.
+func (r *reader) formula(found *comment) Annotation {
+	annotation := Annotation{Place: r.place(found.pos)}
+	var words scanner.Scanner
+	onError := func(_ token.Position, message string) { r.problemAt(found.pos, "%s", message) }
+	words.Init(token.NewFileSet().AddFile("", -1, len(found.rest)), []byte(found.rest), onError, 0)
+	for {
+		_, kind, text := words.Scan()
+		var next Token
+		switch {
+		case kind == token.EOF || text == "\n":
+			return annotation
+		case kind == token.IDENT:
+			next = r.nameOrConstant(text, found.pos)
+		case kind.IsLiteral():
+			next = number(constant.MakeFromLiteral(text, kind, 0))
+		default:
+			next = Token{Symbol, kind.String()}
+		}
+		annotation.Tokens = append(annotation.Tokens, next)
+	}
+}
+
+func (r *reader) nameOrConstant(name string, pos token.Pos) Token {
+	scope := r.pkg.Scope().Innermost(pos)
+	if scope == nil {
+		scope = r.pkg.Scope()
+	}
+	_, object := scope.LookupParent(name, pos)
+	if declared, ok := object.(*types.Const); ok {
+		return number(declared.Val())
+	}
+	return Token{Name, name}
+}
+
+func number(value constant.Value) Token {
+	if whole := constant.ToInt(value); whole.Kind() == constant.Int {
+		return Token{Number, whole.ExactString()}
+	}
+	return Token{Number, validText(value.String())}
+}

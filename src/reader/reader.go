@@ -1,0 +1,109 @@
+// Package reader parses and type-checks a Go package, and describes where its functions may
+// allocate. It counts nothing: that's done in Stet, where src/program.stet documents these types.
+package reader
+
+import (
+	"fmt"
+	"go/ast"
+	"go/token"
+	"go/types"
+	"strings"
+)
+
+type File struct {
+	Name     string
+	Contents []byte
+}
+
+type Place struct {
+	File         string
+	Line, Column int
+}
+
+type EntryPoint struct {
+	Name   string
+	Place  Place
+	Budget Annotation
+}
+
+type Program struct {
+	EntryPoints []EntryPoint
+}
+
+// reader holds what's known about the whole package.
+type reader struct {
+	fset        *token.FileSet
+	sources     map[*token.File][]byte
+	files       []*ast.File
+	pkg         *types.Package
+	info        *types.Info
+	annotations map[anchor]*comment
+	program     Program
+	problems    []string
+}
+
+// Read describes the package that's made of files, or else says what's wrong with it.
+func Read(files []File) (program Program, problems []string) {
+	r := &reader{fset: token.NewFileSet(), sources: map[*token.File][]byte{}}
+	stages := []func(){
+		func() { r.parse(files) },
+		r.checkTypes,
+		r.findAnnotations,
+		r.readFunctions,
+		r.refuseUnusedAnnotations,
+	}
+	for _, stage := range stages {
+		if stage(); len(r.problems) > 0 {
+			return Program{}, r.problems
+		}
+	}
+	return r.program, nil
+}
+
+func (r *reader) readFunctions() {
+	for _, file := range r.files {
+		for _, declaration := range file.Decls {
+			if function, ok := declaration.(*ast.FuncDecl); ok && function.Body != nil {
+				r.readFunction(function)
+			}
+		}
+	}
+}
+
+func (r *reader) readFunction(function *ast.FuncDecl) {
+	if budget := r.takeAnnotation(budgetWord, function.Pos(), function.Body.Lbrace); budget != nil {
+		r.program.EntryPoints = append(r.program.EntryPoints, EntryPoint{
+			Name:   functionName(function),
+			Place:  r.place(function.Pos()),
+			Budget: r.formula(budget),
+		})
+	}
+}
+
+// functionName returns a name such as Submit or Book.Submit.
+func functionName(function *ast.FuncDecl) string {
+	if function.Recv == nil {
+		return function.Name.Name
+	}
+	receiver := strings.Trim(types.ExprString(function.Recv.List[0].Type), "(*)")
+	return receiver + "." + function.Name.Name
+}
+
+// place ignores //line directives, so that it names a file that was read.
+func (r *reader) place(pos token.Pos) Place {
+	position := r.fset.PositionFor(pos, false)
+	return Place{position.Filename, position.Line, position.Column}
+}
+
+func (r *reader) problemAt(pos token.Pos, format string, arguments ...any) {
+	r.problem(fmt.Sprintf("%v: %s", r.fset.PositionFor(pos, false), fmt.Sprintf(format, arguments...)))
+}
+
+func (r *reader) problem(message string) {
+	r.problems = append(r.problems, validText(message))
+}
+
+// validText makes text fit to cross into Stet, which only takes UTF-8.
+func validText(text string) string {
+	return strings.ToValidUTF8(text, "\uFFFD")
+}
