@@ -13,6 +13,15 @@ pub type Token = number(Text) | name(Text) | symbol(Text)
 // The formula of a budget or a bound.
 pub data Annotation { place: Place, tokens: List<Token> }
 
+pub table SiteKind | description: Str {
+  append           | "append may grow a slice"
+  make             | "make allocates"
+  new              | "new allocates"
+}
+
+// A place that may allocate, with the start of its source text.
+pub data Site { place: Place, kind: SiteKind, source: Text }
+
 // A function that has a budget.
 pub data EntryPoint { name: Text, place: Place, budget: Annotation }
 
