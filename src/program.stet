@@ -22,10 +22,38 @@ pub table SiteKind | description: Str {
 // A place that may allocate, with the start of its source text.
 pub data Site { place: Place, kind: SiteKind, source: Text }
 
-// A function that has a budget.
-pub data EntryPoint { name: Text, place: Place, budget: Annotation }
+pub table Callee   | description: Str {
+  function_value   | "a call of a function value"
+  interface_method | "a call through an interface"
+  imported         | "a call into another package"
+  no_body          | "a call of a function that has no Go body"
+  iterator         | "a range over a function"
+}
 
-pub data Program { entry_points: List<EntryPoint> }
+pub data UnknownCall { place: Place, callee: Callee, source: Text }
+
+pub data Loop { place: Place, bound: Annotation? }
+
+// A position in a program's list of blocks.
+pub type BlockId = Size
+
+// An action that names a block runs from there until a block has nothing next, and then comes back.
+pub type Action =
+  | allocate(site: Site)
+  | call(place: Place, body: BlockId)
+  | call_unknown(call: UnknownCall)
+  | evaluate(condition: BlockId)  // A loop's condition, which is needed in two places.
+  | repeat(header: Loop, body: BlockId)
+  | rare(body: BlockId)
+  | jump_back(place: Place)  // Marks a goto, so that a loop that it makes can be reported.
+
+// A block does all of its actions, and then goes on to any one of the blocks in `next`.
+pub data Block { actions: List<Action> = [], next: List<BlockId> = [] }
+
+// A function that has a budget.
+pub data EntryPoint { name: Text, place: Place, budget: Annotation, body: BlockId }
+
+pub data Program { blocks: List<Block>, entry_points: List<EntryPoint> }
 
 // The package can't be analyzed. Each problem is a line for the user.
 pub data InvalidPackage { problems: List<Text> }
