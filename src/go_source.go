@@ -11,7 +11,10 @@ func ReadPackage(files []File) (Program, error) {
 	if len(problems) > 0 {
 		return Program{}, InvalidPackage{Problems: problems}
 	}
-	return Program{EntryPoints: convertAll(program.EntryPoints, convertEntryPoint)}, nil
+	return Program{
+		Blocks:      convertAll(program.Blocks, convertBlock),
+		EntryPoints: convertAll(program.EntryPoints, convertEntryPoint),
+	}, nil
 }
 
 func convertAll[From, To any](items []From, convert func(From) To) []To {
@@ -22,11 +25,43 @@ func convertAll[From, To any](items []From, convert func(From) To) []To {
 	return converted
 }
 
+func convertBlock(block reader.Block) Block {
+	return Block{Actions: convertAll(block.Actions, convertAction), Next: block.Next}
+}
+
+func convertAction(action reader.Action) Action {
+	place := Place(action.Place)
+	switch action.Kind {
+	case reader.Allocate:
+		return ActionAllocate{Site{Place: place, Kind: SiteKind(action.Reason), Source: action.Source}}
+	case reader.Call:
+		return ActionCall{Place: place, Body: action.Body}
+	case reader.CallUnknown:
+		call := UnknownCall{Place: place, Callee: Callee(action.Reason), Source: action.Source}
+		return ActionCallUnknown{call}
+	case reader.Evaluate:
+		return ActionEvaluate{action.Body}
+	case reader.Repeat:
+		header := Loop{Place: place}
+		if action.Bound != nil {
+			bound := convertAnnotation(*action.Bound)
+			header.Bound = &bound
+		}
+		return ActionRepeat{Header: header, Body: action.Body}
+	case reader.Rare:
+		return ActionRare{action.Body}
+	case reader.JumpBack:
+		return ActionJumpBack{place}
+	}
+	panic("the reader made an action of no known kind")
+}
+
 func convertEntryPoint(entry reader.EntryPoint) EntryPoint {
 	return EntryPoint{
 		Name:   entry.Name,
 		Place:  Place(entry.Place),
 		Budget: convertAnnotation(entry.Budget),
+		Body:   entry.Body,
 	}
 }
 

@@ -1,3 +1,6 @@
+import ./count
+import ./paths { Paths }
+import ./plan { Plan }
 import ./go_source { File, Go }
 import ./program { Program }
 
@@ -10,4 +13,20 @@ pub fn read_source(source: Str) -> Program {
 pub fn problems_in(source: Str) -> List<Text> {
   _ = read_source(source) catch e { return e.problems }
   []
+}
+
+// Returns the source of a function F that has this body, which starts on line 3. It has two flags,
+// a and b, and a number, n. To keep tests short, `$` stands for an allocation, and `;;` for a new
+// line.
+pub fn function_with(body: Str, budget: Str = "0") -> Text {
+  code = body.replace("$", "_ = new(int)").replace(";;", "\n")
+  "\nfunc F(a, b bool, n int) \{ //alloc:budget {budget}\n{code}\n}\n"
+}
+
+// Returns the formula for a function that has this body, in a package with these other
+// declarations.
+pub fn count_of(body: Str, declarations: Str = "") -> Text {
+  program = read_source(function_with(body) + declarations)
+  plan = Plan.new(program.blocks, Paths.new(program.blocks))
+  count.count_all(plan.nodes)[plan.starts[program.entry_points[0].body]].text()
 }

@@ -15,11 +15,15 @@ import (
 
 const (
 	budgetWord = "budget"
+	boundWord  = "bound"
+	rareWord   = "rare"
 )
 
 // placements says where each kind of annotation belongs.
 var placements = map[string]string{
 	budgetWord: "directly above a function that has a body",
+	boundWord:  "directly above a for loop or after its {",
+	rareWord:   "directly above an if or a case, or after the { or : that opens a branch",
 }
 
 // A comment in prose, such as "alloc: none here", has a space after its colon.

@@ -24,9 +24,37 @@ type EntryPoint struct {
 	Name   string
 	Place  Place
 	Budget Annotation
+	Body   int
+}
+
+type ActionKind int
+
+const (
+	Allocate ActionKind = iota
+	Call
+	CallUnknown
+	Evaluate
+	Repeat
+	Rare
+	JumpBack
+)
+
+type Action struct {
+	Kind   ActionKind
+	Place  Place
+	Body   int         // For Call, Evaluate, Repeat and Rare.
+	Bound  *Annotation // For Repeat.
+	Reason string      // The name of a SiteKind for Allocate, or of a Callee for CallUnknown.
+	Source string      // For those two as well.
+}
+
+type Block struct {
+	Actions []Action
+	Next    []int
 }
 
 type Program struct {
+	Blocks      []Block
 	EntryPoints []EntryPoint
 }
 
@@ -38,6 +66,7 @@ type reader struct {
 	pkg         *types.Package
 	info        *types.Info
 	annotations map[anchor]*comment
+	bodies      map[*ast.BlockStmt]int // The first block of each function.
 	program     Program
 	problems    []string
 }
@@ -60,22 +89,36 @@ func Read(files []File) (program Program, problems []string) {
 	return r.program, nil
 }
 
-func (r *reader) readFunctions() {
+func (r *reader) inspect(visit func(ast.Node)) {
 	for _, file := range r.files {
-		for _, declaration := range file.Decls {
-			if function, ok := declaration.(*ast.FuncDecl); ok && function.Body != nil {
-				r.readFunction(function)
-			}
+		for node := range ast.Preorder(file) {
+			visit(node)
 		}
 	}
 }
 
-func (r *reader) readFunction(function *ast.FuncDecl) {
+func (r *reader) readFunctions() {
+	r.bodies = map[*ast.BlockStmt]int{}
+	r.inspect(func(node ast.Node) {
+		switch node := node.(type) {
+		case *ast.FuncDecl:
+			if node.Body != nil {
+				r.readBody(node.Body, r.info.Defs[node.Name].Type())
+				r.readBudget(node)
+			}
+		case *ast.FuncLit:
+			r.readBody(node.Body, r.info.TypeOf(node))
+		}
+	})
+}
+
+func (r *reader) readBudget(function *ast.FuncDecl) {
 	if budget := r.takeAnnotation(budgetWord, function.Pos(), function.Body.Lbrace); budget != nil {
 		r.program.EntryPoints = append(r.program.EntryPoints, EntryPoint{
 			Name:   functionName(function),
 			Place:  r.place(function.Pos()),
 			Budget: r.formula(budget),
+			Body:   r.firstBlock(function.Body),
 		})
 	}
 }
@@ -93,6 +136,18 @@ func functionName(function *ast.FuncDecl) string {
 func (r *reader) place(pos token.Pos) Place {
 	position := r.fset.PositionFor(pos, false)
 	return Place{position.Filename, position.Line, position.Column}
+}
+
+// excerpt returns the start of a node's source text, on one line.
+func (r *reader) excerpt(node ast.Node) string {
+	const maxBytes = 60
+	file := r.fset.File(node.Pos())
+	text := r.sources[file][file.Offset(node.Pos()):file.Offset(node.End())]
+	shown, _, hasMoreLines := strings.Cut(string(text[:min(len(text), maxBytes)]), "\n")
+	if hasMoreLines || len(text) > maxBytes {
+		return strings.TrimSpace(strings.ToValidUTF8(shown, "")) + "..."
+	}
+	return shown
 }
 
 func (r *reader) problemAt(pos token.Pos, format string, arguments ...any) {

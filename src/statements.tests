@@ -1,0 +1,75 @@
+// How Go's statements are counted, from source text to formula.
+import ./helpers { count_of, function_with, problems_in }
+
+test "steps in sequence add, and branches take the larger count" {
+  expect count_of("") == "0"
+  expect count_of(`$; { $; $ }`) == "3"
+  expect count_of(`_: $; _: $`) == "2"
+  expect count_of(`if a { $ } else if b { $; $; $ } else { $; $ }`) == "3"
+  expect count_of(`if p := new(int); a && p == new(int) { $ }; $`) == "4"
+  expect count_of(`switch n { case 1: $; case *new(int): $; $; default: $ }`) == "3"
+  expect count_of(`var x any; switch x.(type) { case int: $; $; case bool: $ }`) == "2"
+  expect count_of(`var c chan *int; select { case c <- new(int): $; case <-c: $; $ }`) == "3"
+}
+
+test "a path that leaves early is an alternative to the rest" {
+  expect count_of(`if a { $; $; return }; $`) == "2"
+  expect count_of(`if a { $; panic("no") }; $`) == "1"
+  expect count_of(`switch { case a: $; return; case b: return }; $`) == "1"
+  expect count_of(`switch { case a: return }; $`) == "1"
+  expect count_of(`switch { case a: $; if b { break }; return }; $`) == "2"
+  expect count_of(`switch { case a: $; fallthrough; case b: $; default: $ }`) == "2"
+  expect count_of(`if a { $; goto end }; $; return; end: $`) == "2"
+}
+
+test "loops multiply" {
+  expect count_of(`//alloc:bound fills;; for a { $; $ }`) == "2*fills"
+  expect count_of(`for range n { //alloc:bound 3;; $; for { //alloc:bound k + 1;; $ } }`)
+    == "6 + 3*k"
+  expect count_of(`const most = 4;; //alloc:bound most;; for a { $ }`) == "4"
+  expect count_of(`for a { //alloc:bound 5;; if b { $; continue }; $ }`) == "5"
+  expect count_of(`if a { for { //alloc:bound bids;; $ } } else { for { //alloc:bound asks;; $ } }`)
+    == "max(asks, bids)"
+}
+
+test "each part of a loop's header counts as often as it can run" {
+  expect count_of(`for $; a; { //alloc:bound k;; }`) == "1"
+  expect count_of(`for *new(bool) { //alloc:bound k;; }`) == "1 + k"
+  expect count_of(`for ; a; $ { //alloc:bound k;; $; continue }`) == "2*k"
+  expect count_of(`for range make([]int, n) { //alloc:bound k;; }`) == "1"
+}
+
+test "a jump out of a loop reaches code that the loop's end doesn't" {
+  expect count_of(`for a { //alloc:bound 2;; $; goto end }; return; end: $`) == "3"
+  expect count_of(`out: switch { default: for a { break out }; return }; $`) == "1"
+  expect count_of(`//alloc:bound 2;; out: for a { $; for b { continue out }; break }; $`) == "3"
+}
+
+test "rare branches are left out" {
+  expect count_of(`if a { //alloc:rare;; $; $ } else { $ }`) == "1"
+  expect count_of(`if a { $ } else { //alloc:rare // on a halt;; $; $ }`) == "1"
+  expect count_of(`//alloc:rare;; if *new(bool) { $; return }; $`) == "2"
+  expect count_of(
+    `switch { case a: //alloc:rare;; $; $;; //alloc:rare;; case b: $; $; default: $ }`
+  ) == "1"
+  expect count_of(`for a { //alloc:bound k;; if b { //alloc:rare;; goto end } }; return; end: $`)
+    == "0"
+}
+
+test "the code around a rare branch still counts" {
+  expect count_of(`if a { //alloc:rare;; } else { //alloc:rare;; }; $`) == "1"
+  expect count_of(`if a {;; //alloc:rare;; if b { $ }; $ }`) == "1"
+  expect count_of(`if a { //alloc:rare;; $; $ } else if b { $ }`) == "1"
+}
+
+fn problem_in(body: Str) -> Text { problems_in(function_with(body)).join("\n") }
+
+test "a bound or a rare mark in the wrong place is refused" {
+  expect problem_in(`//alloc:bound 1;; if a {}`).contains("3:1: alloc:bound belongs once")
+  expect problem_in(`//alloc:bound 1;; for a { //alloc:bound 2;; }`).contains("belongs once")
+  expect problem_in(`if a {;; //alloc:rare;; $ }`).contains("alloc:rare belongs once")
+  expect problem_in(`for a { //alloc:rare;; }`).contains("alloc:rare belongs once")
+  expect problem_in(`if a { //alloc:rare 5;; }`).contains("alloc:rare takes nothing")
+  expect problem_in(`switch { case a: fallthrough; case b: //alloc:rare;; $ }`)
+    .contains("can't be rare")
+}
