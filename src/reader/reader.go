@@ -66,7 +66,8 @@ type reader struct {
 	pkg         *types.Package
 	info        *types.Info
 	annotations map[anchor]*comment
-	bodies      map[*ast.BlockStmt]int // The first block of each function.
+	declared    map[types.Object]*ast.BlockStmt // The body that a call of each name runs.
+	bodies      map[*ast.BlockStmt]int          // The first block of each function.
 	program     Program
 	problems    []string
 }
@@ -78,6 +79,7 @@ func Read(files []File) (program Program, problems []string) {
 		func() { r.parse(files) },
 		r.checkTypes,
 		r.findAnnotations,
+		r.findDeclarations,
 		r.readFunctions,
 		r.refuseUnusedAnnotations,
 	}

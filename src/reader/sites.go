@@ -1,9 +1,6 @@
 package reader
 
-import (
-	"go/ast"
-	"go/types"
-)
+import "go/ast"
 
 // evaluate adds the actions of some expressions or simple statements, any of which may be nil.
 // Their order doesn't matter to a count. The right side of && or || always counts.
@@ -27,10 +24,7 @@ func (f *function) visit(node ast.Node) bool {
 	case *ast.FuncLit:
 		return false // Its body is read as a function of its own.
 	case *ast.CallExpr:
-		switch name := f.builtinName(node); name {
-		case "append", "make", "new":
-			f.site(name, node)
-		}
+		f.call(node)
 	}
 	return true
 }
@@ -38,14 +32,4 @@ func (f *function) visit(node ast.Node) bool {
 // site is given the name of one of the SiteKind cases in src/program.stet.
 func (f *function) site(kind string, node ast.Node) {
 	f.add(Action{Kind: Allocate, Place: f.place(node.Pos()), Reason: kind, Source: f.excerpt(node)})
-}
-
-// builtinName returns "" unless the call is of one of Go's built-in functions.
-func (r *reader) builtinName(call *ast.CallExpr) string {
-	if name, ok := ast.Unparen(call.Fun).(*ast.Ident); ok {
-		if builtin, ok := r.info.Uses[name].(*types.Builtin); ok {
-			return builtin.Name()
-		}
-	}
-	return ""
 }

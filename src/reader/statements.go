@@ -3,6 +3,7 @@ package reader
 import (
 	"go/ast"
 	"go/token"
+	"go/types"
 	"strings"
 )
 
@@ -196,6 +197,9 @@ func (f *function) forStatement(statement *ast.ForStmt, labeled *ast.LabeledStmt
 
 func (f *function) rangeStatement(statement *ast.RangeStmt, labeled *ast.LabeledStmt) {
 	f.evaluate(statement.X)
+	if mayBe[*types.Signature](f.info.TypeOf(statement.X)) {
+		f.unknownCall("iterator", statement.X)
+	}
 	f.loop(statement, statement.Body, labeled, func() {
 		f.evaluate(statement.Key, statement.Value)
 	})

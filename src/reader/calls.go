@@ -1,0 +1,91 @@
+package reader
+
+import (
+	"go/ast"
+	"go/types"
+)
+
+func (r *reader) findDeclarations() {
+	r.declared = map[types.Object]*ast.BlockStmt{}
+	r.inspect(func(node ast.Node) {
+		if function, ok := node.(*ast.FuncDecl); ok && function.Body != nil {
+			r.declared[r.info.Defs[function.Name]] = function.Body
+		}
+	})
+}
+
+// call adds what a call itself does, apart from evaluating its function and its arguments. A go or
+// defer statement's call is counted where the statement is.
+func (f *function) call(call *ast.CallExpr) {
+	switch callee := f.info.Types[call.Fun]; {
+	case callee.IsType():
+	case callee.IsBuiltin():
+		switch name := f.builtinName(call); name {
+		case "append", "make", "new":
+			f.site(name, call)
+		}
+	default:
+		if body, reason := f.resolve(f.withoutTypeArguments(call.Fun)); body != nil {
+			f.add(Action{Kind: Call, Place: f.place(call.Pos()), Body: f.firstBlock(body)})
+		} else {
+			f.unknownCall(reason, call.Fun)
+		}
+	}
+}
+
+// unknownCall is given the name of one of the Callee cases in src/program.stet.
+func (f *function) unknownCall(reason string, callee ast.Expr) {
+	f.add(Action{Kind: CallUnknown, Place: f.place(callee.Pos()), Reason: reason, Source: f.excerpt(callee)})
+}
+
+// resolve returns the only body that a callee can have, or else why that isn't known.
+func (r *reader) resolve(callee ast.Expr) (body *ast.BlockStmt, reason string) {
+	if literal, ok := callee.(*ast.FuncLit); ok {
+		return literal.Body, ""
+	}
+
+	function, ok := r.objectNamed(callee).(*types.Func)
+	if !ok {
+		return nil, "function_value"
+	}
+	receiver := function.Signature().Recv()
+	switch {
+	case receiver != nil && types.IsInterface(receiver.Type()):
+		return nil, "interface_method"
+	case function.Pkg() != r.pkg:
+		return nil, "imported"
+	}
+	return r.declared[function.Origin()], "no_body"
+}
+
+// objectNamed returns what a name or a selector refers to, and nil for any other expression.
+func (r *reader) objectNamed(expression ast.Expr) types.Object {
+	switch expression := ast.Unparen(expression).(type) {
+	case *ast.Ident:
+		return r.info.Uses[expression]
+	case *ast.SelectorExpr:
+		return r.info.Uses[expression.Sel]
+	}
+	return nil
+}
+
+// withoutTypeArguments turns f[int] into f, but leaves handlers[0] as it is.
+func (r *reader) withoutTypeArguments(callee ast.Expr) ast.Expr {
+	switch callee := ast.Unparen(callee).(type) {
+	case *ast.IndexListExpr:
+		return ast.Unparen(callee.X)
+	case *ast.IndexExpr:
+		if _, ok := r.objectNamed(callee.X).(*types.Func); ok {
+			return ast.Unparen(callee.X)
+		}
+	}
+	return ast.Unparen(callee)
+}
+
+// builtinName returns "" unless the call is of one of Go's built-in functions.
+func (r *reader) builtinName(call *ast.CallExpr) string {
+	if builtin, ok := r.objectNamed(call.Fun).(*types.Builtin); ok {
+		return builtin.Name()
+	}
+	return ""
+}
