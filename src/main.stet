@@ -1,12 +1,14 @@
 // allocbudget PACKAGE
 //
-// Reads a Go package, and lists its entry points with their budgets.
+// Reads a Go package, and reports on each entry point. It exits with 0 if all are within budget, 1
+// if one isn't, and 2 if the package can't be analyzed or the report can't be written.
 import cli
 import io
 import printf
-import ./annotation
 import ./go_source { File, Go }
 import ./program { InvalidPackage }
+import ./report
+import ./verdict
 
 // Counts where each function with an //alloc:budget comment may allocate, and compares the count
 // with that budget.
@@ -43,16 +45,9 @@ fn read_files(package: cli.File) -> List<File> {
 }
 
 fn run(options: Options) -> u8 {
-  program = Go.read_package(read_files(options.package))
-  if program.entry_points.is_empty() {
-    fail InvalidPackage { problems: ["no function has an //alloc:budget comment"] }
-  }
-
-  for entry in program.entry_points {
-    Console.print("{entry.name}: {annotation.parse(entry.budget).text()}")
-  }
-
-  0
+  findings = verdict.assess(Go.read_package(read_files(options.package)))
+  io.write_stdout(report.text(findings))
+  if findings.all(finding => finding.passes()) { 0 } else { 1 }
 }
 
 fn main() -> u8 {

@@ -1,6 +1,30 @@
 // These tests run the real main, and the real Go reader, on a simulated disk.
 import server/scenarios { CommandResult, run_command }
 
+const gaps_source = `
+  package gaps
+
+  type Feed interface{ Publish() }
+
+  //alloc:budget 100
+  func Submit(feed Feed, fills []int, isHalted bool) (all []int) {
+    if isHalted { //alloc:rare
+      feed.Publish()
+    }
+    all = make([]int, 0)
+    for _, fill := range fills {
+      all = append(all, fill)
+    }
+    return all
+  }
+
+  //alloc:budget 0
+  func Cancel(feed Feed) { feed.Publish() }
+
+  //alloc:budget 0
+  func Peek() {}
+  `
+
 const files: List<(Text, Text)> = [
   ("book/a.go", "package book\n//alloc:budget 1\nfunc Submit() \{ rest() }\n"),
   ("book/b.go", "package book\nfunc rest() \{ _ = new(int) }\n"),
@@ -9,6 +33,8 @@ const files: List<(Text, Text)> = [
   ("book/generate.go", "//go:build ignore\n\npackage main\n"),
   ("book/notes.txt", "not Go"),
   ("one.go", "package one\n//alloc:budget 0\nfunc Cancel() \{}\n"),
+  ("gaps.go", gaps_source),
+  ("bound.go", "package a\n//alloc:budget 1\nfunc F() \{\n//alloc:bound n-1\nfor \{}\n}\n"),
   ("empty/notes.txt", ""),
 ]
 
@@ -23,16 +49,55 @@ fn refusal(message: Str) -> CommandResult {
 
 test "a package is a folder's Go files, or one file" with scenarios {
   with_tool(() => {
-    expect run_command("book") == CommandResult { stdout: "Submit: 1\n" }
-    expect run_command("one.go") == CommandResult { stdout: "Cancel: 0\n" }
+    expected = """
+      book/a.go:3:1: Submit: within budget
+        per order: 1
+        budget:    1
+
+      1 of 1 entry point within budget
+
+      """
+    expect run_command(each("book", "book/")) == CommandResult { stdout: expected }
+    expect run_command("one.go").stdout.starts_with("one.go:3:1: Cancel: within budget\n")
   })
 }
 
 test "a package that can't be analyzed exits with 2" with scenarios {
   with_tool(() => {
     expect run_command("missing") == refusal("missing: no such file or folder")
+    expect run_command("bound.go") == refusal("bound.go:4:1: expected `+` or `*`, but found `-`")
     expect run_command("empty") == refusal("there are no Go files to build")
     expect run_command("book/a.go") == refusal("book/a.go:3:17: undefined: rest")
     expect run_command("book/b.go") == refusal("no function has an //alloc:budget comment")
+  })
+}
+
+test "what can't be counted is listed, and exits with 1" with scenarios {
+  expected = """
+    gaps.go:6:1: Submit: unbounded
+      per order: 1 + unbounded
+      budget:    100
+      repeats without a bound:
+        gaps.go:11:3: this loop has no //alloc:bound
+      sites that are repeated without a bound:
+        gaps.go:12:11: append may grow a slice: append(all, fill)
+      unknown costs in rare branches, not counted:
+        gaps.go:8:5: a call through an interface: feed.Publish
+
+    gaps.go:18:1: Cancel: unknown cost
+      per order: unknown
+      budget:    0
+      unknown costs:
+        gaps.go:18:26: a call through an interface: feed.Publish
+
+    gaps.go:21:1: Peek: within budget
+      per order: 0
+      budget:    0
+
+    1 of 3 entry points within budget
+
+    """
+  with_tool(() => {
+    expect run_command("gaps.go") == CommandResult { exit_code: 1, stdout: expected }
   })
 }

@@ -1,0 +1,56 @@
+// Words the findings for the user.
+import printf
+import ./program { Place, Site, UnknownCall }
+import ./verdict { Finding }
+
+// Source text may have characters that a terminal would act on.
+fn line_at(place: Place, message: Str) -> Text {
+  printf.replace_control_chars("{place.text()}: {message}")
+}
+
+fn site_line(site: Site) -> Text {
+  line_at(site.place, "{site.kind.description}: {site.source}")
+}
+
+fn call_line(call: UnknownCall) -> Text {
+  line_at(call.place, "{call.callee.description}: {call.source}")
+}
+
+fn section(title: Str, lines: [Text]) -> Text {
+  var text = if lines.is_empty() { "" } else { "  {title}:\n" }
+  for line in lines { text.add("    {line}\n") }
+  text
+}
+
+fn count_text(finding: Finding) -> Text {
+  var gaps = List<Text>()
+  if not finding.gaps.repetitions.is_empty() { gaps.push("unbounded") }
+  if not finding.gaps.unknown_calls.is_empty() { gaps.push("unknown") }
+
+  counted = finding.count.text()
+  if counted != "0" or gaps.is_empty() { gaps.insert(0, counted) }
+  gaps.join(" + ")
+}
+
+fn finding_text(finding: Finding) -> Text {
+  gaps = finding.gaps
+  repetitions = gaps.repetitions.map(found => line_at(found.place, found.repeater.description))
+  parts: List<Text> = [
+    line_at(finding.place, "{finding.name}: {finding.verdict().description}"),
+    "\n  per order: {count_text(finding)}\n",
+    "  budget:    {finding.budget.text()}\n",
+    section("repeats without a bound", repetitions),
+    section("sites that are repeated without a bound", gaps.unbounded_sites.map(site_line)),
+    section("unknown costs", gaps.unknown_calls.map(call_line)),
+    section("unknown costs in rare branches, not counted", gaps.rare_unknown_calls.map(call_line)),
+  ]
+  parts.join("")
+}
+
+pub fn text(findings: [Finding]) -> Text {
+  var report = ""
+  for finding in findings { report.add("{finding_text(finding)}\n") }
+
+  passed = findings.count(finding => finding.passes())
+  report + "{passed} of {findings.size.with_noun("entry point", "entry points")} within budget\n"
+}

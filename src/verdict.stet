@@ -1,0 +1,67 @@
+// Judges each of a package's entry points against its budget.
+import ./annotation
+import ./count
+import ./formula { Formula }
+import ./gaps { Finder, Gaps }
+import ./paths { Paths }
+import ./plan { Plan }
+import ./polynomial { Sizes }
+import ./program { InvalidPackage, Place, Program }
+
+pub table Verdict | description: Str {
+  within_budget   | "within budget"
+  over_budget     | "over budget"
+  unbounded       | "unbounded"
+  unknown         | "unknown cost"
+}
+
+pub data Finding {
+  name: Text,
+  place: Place,
+  count: Formula,  // This leaves out the gaps.
+  budget: Formula,
+  gaps: Gaps,
+}
+
+pub fn Finding.verdict(self) -> Verdict {
+  // No size of order takes an entry point that passes over its budget.
+  claim if result is :within_budget {
+    every sizes: Sizes { @count.value(sizes) <= @budget.value(sizes) }
+  }
+
+  // However large the budget is, it doesn't cover what couldn't be counted.
+  claim if result is :within_budget { @gaps.repetitions.is_empty() }
+  claim if result is :within_budget { @gaps.unknown_calls.is_empty() }
+
+  if not @gaps.repetitions.is_empty() { return :unbounded }
+  if not @count.fits(@budget) { return :over_budget }
+  if @gaps.unknown_calls.is_empty() { :within_budget } else { :unknown }
+}
+
+pub fn Finding.passes(self) -> Bool { @verdict() is :within_budget }
+
+// Returns a finding for each entry point, in the order of the source.
+pub fn assess(program: Program) -> List<Finding> {
+  // Otherwise a package whose budgets were lost would pass.
+  if program.entry_points.is_empty() {
+    fail InvalidPackage { problems: ["no function has an //alloc:budget comment"] }
+  }
+
+  paths = Paths.new(program.blocks)
+  plan = Plan.new(program.blocks, paths)
+  counts = count.count_all(plan.nodes)
+  finder = Finder.new(program.blocks, paths)
+
+  var findings = List<Finding>()
+  for entry in program.entry_points {
+    findings.push(Finding {
+      name: entry.name,
+      place: entry.place,
+      count: counts[plan.starts[entry.body]],
+      budget: annotation.parse(entry.budget),
+      gaps: finder.gaps_from(entry.body),
+    })
+  }
+
+  findings
+}

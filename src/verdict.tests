@@ -1,0 +1,30 @@
+import ./helpers { function_with, read_source }
+
+fn verdict_of(body: Str, budget: Str) -> Verdict {
+  assess(read_source(function_with(body, budget) + "var hook func()"))[0].verdict()
+}
+
+test "a count may equal its budget, but not exceed it" {
+  expect verdict_of("", "0") == :within_budget
+  expect verdict_of(`$; $`, "2") == :within_budget
+  expect verdict_of(`$; $`, "1") == :over_budget
+}
+
+test "a budget has to hold for every size" {
+  body = `$; for a { //alloc:bound fills;; $ }`
+  expect verdict_of(body, each("1 + fills", "2 * (1 + fills)")) == :within_budget
+  expect verdict_of(body, each("1000000", "2 * fills", "1 + levels")) == :over_budget
+}
+
+test "no budget covers an unbounded loop or an unknown call" {
+  huge = "1000000000000000000000 + unbounded + unknown + n"
+  expect verdict_of(`for range n { $ }`, huge) == :unbounded
+  expect verdict_of(`hook()`, huge) == :unknown
+  expect verdict_of(`for a { hook() }`, huge) == :unknown
+  expect verdict_of(`if a { //alloc:rare;; hook() }`, "0") == :within_budget
+}
+
+test "the most definite problem names the verdict" {
+  expect verdict_of(`$; hook()`, "0") == :over_budget
+  expect verdict_of(`$; hook(); for a { $ }`, "0") == :unbounded
+}
