@@ -13,6 +13,7 @@ type function struct {
 	region    *region
 	labels    map[string]*label
 	exits     exits
+	mayRepeat bool // Whether this is in a loop, or after a label that a goto goes back to.
 }
 
 // region is the body of a loop or of a rare branch. Its blocks are run by an action, and so are

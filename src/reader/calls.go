@@ -19,12 +19,14 @@ func (r *reader) findDeclarations() {
 func (f *function) call(call *ast.CallExpr) {
 	switch callee := f.info.Types[call.Fun]; {
 	case callee.IsType():
+		f.conversion(call)
 	case callee.IsBuiltin():
 		switch name := f.builtinName(call); name {
 		case "append", "make", "new":
 			f.site(name, call)
 		}
 	default:
+		f.variadic(call)
 		if body, reason := f.resolve(f.withoutTypeArguments(call.Fun)); body != nil {
 			f.add(Action{Kind: Call, Place: f.place(call.Pos()), Body: f.firstBlock(body)})
 		} else {

@@ -67,6 +67,7 @@ type reader struct {
 	info        *types.Info
 	annotations map[anchor]*comment
 	declared    map[types.Object]*ast.BlockStmt // The body that a call of each name runs.
+	loopLabels  map[types.Object]bool           // The labels that a goto goes back to.
 	bodies      map[*ast.BlockStmt]int          // The first block of each function.
 	program     Program
 	problems    []string
@@ -80,6 +81,7 @@ func Read(files []File) (program Program, problems []string) {
 		r.checkTypes,
 		r.findAnnotations,
 		r.findDeclarations,
+		r.findLoopLabels,
 		r.readFunctions,
 		r.refuseUnusedAnnotations,
 	}

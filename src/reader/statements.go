@@ -30,6 +30,7 @@ func (f *function) statement(statement ast.Stmt, labeled *ast.LabeledStmt) {
 		}
 		named := f.labels[statement.Label.Name]
 		named.isPassed = true
+		f.mayRepeat = f.mayRepeat || f.loopLabels[f.info.Defs[statement.Label]]
 		f.moveOn(named.start)
 		f.statement(statement.Stmt, statement)
 	case *ast.IfStmt:
@@ -202,6 +203,7 @@ func (f *function) rangeStatement(statement *ast.RangeStmt, labeled *ast.Labeled
 	}
 	f.loop(statement, statement.Body, labeled, func() {
 		f.evaluate(statement.Key, statement.Value)
+		f.storeIn(statement.Key, statement.Value)
 	})
 }
 
@@ -217,15 +219,27 @@ func (f *function) loop(statement ast.Stmt, body *ast.BlockStmt, labeled *ast.La
 		repeat.Bound = &bound
 	}
 
-	after, outer := f.newTarget(), f.exits
+	after, outer, outerMayRepeat := f.newTarget(), f.exits, f.mayRepeat
 	f.enclose(repeat, func() {
+		f.mayRepeat = true
 		f.exits = exits{breakTo: after, continueTo: f.newTarget()}
 		f.nameExits(labeled)
 		readHeader()
 		f.statements(body.List)
 	})
-	f.exits = outer
+	f.exits, f.mayRepeat = outer, outerMayRepeat
 	f.moveOn(after)
+}
+
+func (r *reader) findLoopLabels() {
+	r.loopLabels = map[types.Object]bool{}
+	r.inspect(func(node ast.Node) {
+		if jump, ok := node.(*ast.BranchStmt); ok && jump.Tok == token.GOTO {
+			if label := r.info.Uses[jump.Label]; label.Pos() < jump.Pos() {
+				r.loopLabels[label] = true
+			}
+		}
+	})
 }
 
 func (f *function) branchStatement(statement *ast.BranchStmt) {

@@ -64,3 +64,14 @@ func mayBe[T types.Type](t types.Type) bool {
 	_, ok := shapeAs[T](t)
 	return ok
 }
+
+func mayBeBasic(t types.Type, kind types.BasicInfo) bool {
+	return slices.ContainsFunc(shapes(t), func(shape types.Type) bool {
+		basic, ok := shape.(*types.Basic)
+		return ok && basic.Info()&kind != 0
+	})
+}
+
+func mayBeString(t types.Type) bool {
+	return mayBeBasic(t, types.IsString)
+}

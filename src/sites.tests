@@ -1,0 +1,80 @@
+// Which pieces of Go are allocation sites.
+import ./helpers { function_with, read_source }
+
+const declared = `
+  type Order struct{ id int; tag any; fills [2]int }
+  type Name string
+  var (
+    s, t string
+    raw []byte
+    ids []int
+    byID map[int]int
+    order Order
+  )
+  func log(format string, ids ...int) {}
+  func pair() (int, int) { return 1, 2 }
+  func message() (string, int) { return "", 2 }
+  `
+
+// Lists the kinds of site in a function with this body, and in the other declarations.
+fn sites_in(body: Str, more: Str = "") -> Text {
+  program = read_source(function_with(body) + declared + "\n" + more)
+  var found = List<(Int, Int, Str)>()
+  for block in program.blocks {
+    for action in block.actions {
+      if action is :allocate(site) {
+        found.push((site.place.line, site.place.column, site.kind.name))
+      }
+    }
+  }
+
+  found.sorted().map(site => site.2).join(" ")
+}
+
+test "lists and maps may grow" {
+  expect sites_in(`ids = append(ids, 1, 2); raw = append(raw, s...)`) == "append append"
+  expect sites_in(`byID[1] = 2; byID[1]++; (byID[1]) += 2`) == "map_store map_store map_store"
+  expect sites_in(`for byID[0] = range ids {}`) == "map_store"
+  expect sites_in(`ids[0] = byID[1]; delete(byID, 1); ids = ids[:0]; copy(raw, s)`) == ""
+}
+
+test "joining strings is one site, however many pieces there are" {
+  expect sites_in(`s = s + "-" + (t + s)`) == "concatenation"
+  expect sites_in(`s += t + "x"`) == "concatenation"
+  expect sites_in(`s = s + string(raw) + (t + s)[1:]`)
+    == "concatenation string_conversion concatenation"
+  expect sites_in(`const c = "a"; s = c + "b"; n += n + 1; a = s < t`) == ""
+}
+
+test "a conversion to or from a string copies it" {
+  expect sites_in(
+    each(`s = string(raw)`, `raw = []byte("a")`, `_ = []rune(s)`, `s = string(rune(n))`)
+  ) == "string_conversion"
+  expect sites_in(`_ = Name(s); _ = int64(n); _ = []byte(nil); _ = string('a')`) == ""
+}
+
+test "literals, make and new" {
+  expect sites_in(`_ = &Order{}; ids = []int{1}; byID = map[int]int{}`) == "literal literal literal"
+  expect sites_in(`_ = [2]*Order{{}, {}}`) == "literal literal"
+  expect sites_in(`_ = make(chan int); _ = new(Order)`) == "make new"
+  expect sites_in(`order = Order{id: 1}; ids = []int{}; _ = [2]int{1, 2}`) == ""
+}
+
+test "extra arguments need a slice" {
+  expect sites_in(each(`log("", 1, 2)`, `log(message())`)) == "variadic"
+  expect sites_in(`log(""); log("", ids...)`) == ""
+}
+
+test "a goroutine allocates, and so does a defer that can repeat" {
+  expect sites_in(`go pair()`) == "goroutine"
+  expect sites_in(`for a { defer pair() }; defer pair()`) == "repeated_defer"
+  expect sites_in(`defer pair(); again: defer pair(); if a { goto again }`) == "repeated_defer"
+}
+
+test "generic code is a site if it is for any type argument" {
+  expect sites_in("", `func add[T ~int | ~string](x T) T { return x + x }`) == "concatenation"
+  expect sites_in("", `func add[T interface{ int | string; int }](x T) T { return x + x }`) == ""
+  expect sites_in("", `func put[M ~map[int]int](m M) { m[0] = 1 }`) == "map_store"
+  expect sites_in("", `func text[T string | []byte](x T) Name { return Name(x) }`)
+    == "string_conversion"
+}
