@@ -21,6 +21,7 @@ pub table SiteKind  | description: Str {
   map_store         | "storing a key may grow a map"
   concatenation     | "strings are joined"
   string_conversion | "a conversion copies a string"
+  boxing            | "a value is wrapped in an interface"
   variadic          | "variadic arguments are put in a slice"
   goroutine         | "a goroutine is started"
   repeated_defer    | "a defer in a loop is put on the heap"

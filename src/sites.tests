@@ -78,3 +78,59 @@ test "generic code is a site if it is for any type argument" {
   expect sites_in("", `func text[T string | []byte](x T) Name { return Name(x) }`)
     == "string_conversion"
 }
+
+const interfaces = `
+  type Any = any
+  var (
+    held Any
+    isOk bool
+    events chan any
+    all []any
+    byKey map[any]any
+  )
+  func take(int, any) {}
+  func takeAll(...any) {}
+  `
+
+test "a value is wrapped wherever it's assigned to an interface" {
+  body = each(
+    `held = n`,
+    `var v any = s; _ = v`,
+    `_ = any(order)`,
+    `take(n, n)`,
+    `take(pair())`,
+    `n, held = pair()`,
+    `held, isOk = byID[0]`,
+    `events <- n`,
+    `select { case held = <-chan int(nil): }`,
+    `_ = byKey[s]`,
+    `delete(byKey, s)`,
+    `_ = Order{tag: n}`,
+    `_ = Order{n, n, [2]int{}}`,
+    `_ = [1]any{0: n}`,
+    `for _, held = range ids {}`,
+    `panic(s)`,
+    `_ = func() (int, any) { return pair() }`,
+  )
+  expect sites_in(body, interfaces) == "boxing"
+}
+
+test "each wrapped value is a site beside the one that holds it" {
+  expect sites_in(`takeAll(n, s, 1)`, interfaces) == "variadic boxing boxing"
+  expect sites_in(`all = append(all, n)`, interfaces) == "append boxing"
+  expect sites_in(`byKey = map[any]any{n: s}`, interfaces) == "literal boxing boxing"
+  expect sites_in(`_ = []*Order{{tag: n}}`, interfaces) == "literal literal boxing"
+}
+
+test "pointers, constants, single bytes and other interfaces need no wrapping" {
+  source = each("&order", "byID", "pair", "1000", "nil", "a", "n > 0", "struct\{}\{}", "error(nil)")
+  expect sites_in("held = {source}", interfaces) == ""
+  expect sites_in(`takeAll(all...); a = held == n; _ = order`, interfaces) == ""
+}
+
+test "a type parameter isn't an interface, but its value may need wrapping" {
+  expect sites_in(`same(n)`, `func same[T any](x T) T { return x }`) == ""
+  expect sites_in("", `func wrap[T any](x T) any { return x }`) == "boxing"
+  expect sites_in("", `func wrap[T *int | *bool](x T) any { return x }`) == ""
+  expect sites_in(`same[any](n)`, `func same[T any](x T) T { return x }`) == "boxing"
+}

@@ -24,6 +24,7 @@ func (f *function) visit(node ast.Node) bool {
 		}
 	}
 
+	f.boxing(node)
 	switch node := node.(type) {
 	case *ast.FuncLit:
 		return false // Its body is read as a function of its own.

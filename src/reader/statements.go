@@ -204,6 +204,7 @@ func (f *function) rangeStatement(statement *ast.RangeStmt, labeled *ast.Labeled
 	f.loop(statement, statement.Body, labeled, func() {
 		f.evaluate(statement.Key, statement.Value)
 		f.storeIn(statement.Key, statement.Value)
+		f.boxRange(statement)
 	})
 }
 
