@@ -54,6 +54,15 @@ test "a call that can't be resolved is unknown" {
   expect gaps_of(`for range each {}`, declared) == "iterator each"
 }
 
+test "a variable that only ever holds one function is resolved" {
+  expect count_of(`g := func() { $ }; g(); g()`) == "2"
+  expect gaps_of(`var g = func() { $ }; g()`) == ""
+  expect gaps_of(`g := func() {}; g(); g = o.hook`, declared) == "function_value g"
+  expect gaps_of(`g := func() {}; *(&g) = o.hook; g()`, declared) == "function_value g"
+  expect gaps_of(`g := func() {}; g, m := o.hook, 1; g(); _ = m`, declared) == "function_value g"
+  expect gaps_of(`g()`, `var g = func() {}`) == "function_value g"
+}
+
 test "an unknown call is listed wherever it is" {
   expect gaps_of(`if a { $; $ } else { o.M() }`, declared) == "interface_method o.M"
   expect gaps_of(`for a { //alloc:bound 0;; o.M() }`, declared) == "interface_method o.M"

@@ -13,18 +13,23 @@ pub type Token = number(Text) | name(Text) | symbol(Text)
 // The formula of a budget or a bound.
 pub data Annotation { place: Place, tokens: List<Token> }
 
-pub table SiteKind  | description: Str {
-  append            | "append may grow a slice"
-  make              | "make allocates"
-  new               | "new allocates"
-  literal           | "a literal may be put on the heap"
-  map_store         | "storing a key may grow a map"
-  concatenation     | "strings are joined"
-  string_conversion | "a conversion copies a string"
-  boxing            | "a value is wrapped in an interface"
-  variadic          | "variadic arguments are put in a slice"
-  goroutine         | "a goroutine is started"
-  repeated_defer    | "a defer in a loop is put on the heap"
+pub table SiteKind   | description: Str {
+  append             | "append may grow a slice"
+  make               | "make allocates"
+  new                | "new allocates"
+  literal            | "a literal may be put on the heap"
+  map_store          | "storing a key may grow a map"
+  concatenation      | "strings are joined"
+  string_conversion  | "a conversion copies a string"
+  boxing             | "a value is wrapped in an interface"
+  closure            | "a closure holds what it captures"
+  method_value       | "a method value holds its receiver"
+  captured_variable  | "a captured variable may be moved to the heap"
+  addressed_variable | "a variable whose address is taken may be moved to the heap"
+  large_variable     | "a variable is too large for the stack"
+  variadic           | "variadic arguments are put in a slice"
+  goroutine          | "a goroutine is started"
+  repeated_defer     | "a defer in a loop is put on the heap"
 }
 
 // A place that may allocate, with the start of its source text.

@@ -134,3 +134,41 @@ test "a type parameter isn't an interface, but its value may need wrapping" {
   expect sites_in("", `func wrap[T *int | *bool](x T) any { return x }`) == ""
   expect sites_in(`same[any](n)`, `func same[T any](x T) T { return x }`) == "boxing"
 }
+
+test "a closure is a site if it captures, and so is a variable that it shares" {
+  expect sites_in(`_ = func(m int) int { k := m; return k + order.id }`) == ""
+  expect sites_in(`_ = func() int { return n }`) == "closure"
+  expect sites_in(`_ = func() { n++ }`) == "captured_variable closure"
+  expect sites_in(`var o Order; _ = func() { _ = o }; o.fills[0] = 1`)
+    == "captured_variable closure"
+  expect sites_in(`var wide [17]int64; _ = func() { _ = wide }`) == "captured_variable closure"
+  expect sites_in(`p := &order; _ = func() { p.id++ }`) == "closure"
+  expect sites_in(`_ = func() { _ = func() { _ = n } }`) == "closure closure"
+  expect sites_in("", `func g() (r int) { defer func() { _ = r }(); return 1 }`)
+    == "captured_variable closure"
+  expect sites_in(`switch v := order.tag.(type) { case int: _ = func() { v++ } }`)
+    == "captured_variable closure"
+}
+
+const methods = `
+  func (Order) Read() {}
+  func (*Order) Edit() {}
+  type Linked struct{ *Order }
+  func id[T any](x T) T { return x }
+  `
+
+test "a method value is a closure" {
+  expect sites_in(`_ = order.Read`, methods) == "method_value"
+  expect sites_in(`order.Read(); (order.Edit)(); _ = Order.Read; _ = id[int]`, methods) == ""
+  expect sites_in("", methods + "\n" + `func g[T any](x T) { id(x); _ = id[T]; _ = func() {} }`)
+    == "closure closure"
+}
+
+test "a variable may be on the heap if its address is taken, or it's huge" {
+  use = each(`_ = &o`, `_ = &o.fills[1]`, `_ = o.fills[:]`, `o.Edit()`)
+  expect sites_in("var o Order; {use}", methods) == "addressed_variable"
+  expect sites_in(`p := &order; p.Edit(); _ = &p.id; l := Linked{p}; l.Edit()`, methods) == ""
+  expect sites_in(`xs := ids; _ = &xs[0]; _ = xs[:]`) == ""
+  expect sites_in(`var fits [128 << 10]byte; var huge [128<<10 + 1]byte; _, _ = fits, huge`)
+    == "large_variable"
+}

@@ -9,7 +9,9 @@ import (
 type function struct {
 	*reader
 	signature *types.Signature
-	current   int // The block that actions are being added to.
+	isGeneric bool
+	isCalled  map[ast.Expr]bool // The names that are called, and not used as values.
+	current   int               // The block that actions are being added to.
 	region    *region
 	labels    map[string]*label
 	exits     exits
@@ -41,12 +43,22 @@ type label struct {
 	isPassed bool
 }
 
-func (r *reader) readBody(body *ast.BlockStmt, signature types.Type) {
+func (r *reader) readBody(body *ast.BlockStmt, signature *types.Signature, isGeneric bool) {
 	f := &function{
 		reader:    r,
-		signature: signature.(*types.Signature),
+		signature: signature,
+		isGeneric: isGeneric,
+		isCalled:  map[ast.Expr]bool{},
 		current:   r.firstBlock(body),
 		labels:    map[string]*label{},
+	}
+	if receiver := signature.Recv(); receiver != nil {
+		f.declare(receiver)
+	}
+	for _, variables := range []*types.Tuple{signature.Params(), signature.Results()} {
+		for variable := range variables.Variables() {
+			f.declare(variable)
+		}
 	}
 	f.statements(body.List)
 }

@@ -27,7 +27,12 @@ func (f *function) call(call *ast.CallExpr) {
 		}
 	default:
 		f.variadic(call)
-		if body, reason := f.resolve(f.withoutTypeArguments(call.Fun)); body != nil {
+		function := f.withoutTypeArguments(call.Fun)
+		f.isCalled[function] = true
+		if selector, ok := function.(*ast.SelectorExpr); ok {
+			f.isCalled[selector.Sel] = true
+		}
+		if body, reason := f.resolve(function); body != nil {
 			f.add(Action{Kind: Call, Place: f.place(call.Pos()), Body: f.firstBlock(body)})
 		} else {
 			f.unknownCall(reason, call.Fun)
@@ -46,9 +51,10 @@ func (r *reader) resolve(callee ast.Expr) (body *ast.BlockStmt, reason string) {
 		return literal.Body, ""
 	}
 
-	function, ok := r.objectNamed(callee).(*types.Func)
+	object := r.objectNamed(callee)
+	function, ok := object.(*types.Func)
 	if !ok {
-		return nil, "function_value"
+		return r.declared[object], "function_value"
 	}
 	receiver := function.Signature().Recv()
 	switch {

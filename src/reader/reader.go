@@ -60,6 +60,7 @@ type Program struct {
 
 // reader holds what's known about the whole package.
 type reader struct {
+	usage
 	fset        *token.FileSet
 	sources     map[*token.File][]byte
 	files       []*ast.File
@@ -82,6 +83,7 @@ func Read(files []File) (program Program, problems []string) {
 		r.findAnnotations,
 		r.findDeclarations,
 		r.findLoopLabels,
+		r.findUsage,
 		r.readFunctions,
 		r.refuseUnusedAnnotations,
 	}
@@ -103,15 +105,20 @@ func (r *reader) inspect(visit func(ast.Node)) {
 
 func (r *reader) readFunctions() {
 	r.bodies = map[*ast.BlockStmt]int{}
+	var genericEnd token.Pos // Where the latest generic function ends.
 	r.inspect(func(node ast.Node) {
 		switch node := node.(type) {
 		case *ast.FuncDecl:
+			signature := r.info.Defs[node.Name].Type().(*types.Signature)
+			if signature.TypeParams().Len()+signature.RecvTypeParams().Len() > 0 {
+				genericEnd = node.End()
+			}
 			if node.Body != nil {
-				r.readBody(node.Body, r.info.Defs[node.Name].Type())
+				r.readBody(node.Body, signature, node.Pos() < genericEnd)
 				r.readBudget(node)
 			}
 		case *ast.FuncLit:
-			r.readBody(node.Body, r.info.TypeOf(node))
+			r.readBody(node.Body, r.info.TypeOf(node).(*types.Signature), node.Pos() < genericEnd)
 		}
 	})
 }

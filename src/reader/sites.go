@@ -22,12 +22,15 @@ func (f *function) visit(node ast.Node) bool {
 		if known := f.info.Types[expression]; known.IsType() || known.Value != nil {
 			return false
 		}
+		f.functionValue(expression)
 	}
 
 	f.boxing(node)
 	switch node := node.(type) {
 	case *ast.FuncLit:
 		return false // Its body is read as a function of its own.
+	case *ast.Ident:
+		f.declare(f.info.Defs[node])
 	case *ast.CallExpr:
 		f.call(node)
 	case *ast.BinaryExpr:

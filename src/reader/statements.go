@@ -144,7 +144,10 @@ func (f *function) clauses(body *ast.BlockStmt, labeled *ast.LabeledStmt) {
 
 		f.current = fork
 		f.moveOn(starts[i])
-		f.branch(isRare, func() { f.statements(list) })
+		f.branch(isRare, func() {
+			f.declare(f.info.Implicits[clause]) // A type switch has a variable for each case.
+			f.statements(list)
+		})
 		f.moveOn(after)
 	}
 	f.current, f.exits = after.block, outer
@@ -192,6 +195,7 @@ func (f *function) forStatement(statement *ast.ForStmt, labeled *ast.LabeledStmt
 
 	f.loop(statement, statement.Body, labeled, func() {
 		f.add(Action{Kind: Evaluate, Body: condition})
+		f.declareAgain(statement.Init)
 		f.evaluate(statement.Post)
 	})
 }

@@ -1,0 +1,195 @@
+package reader
+
+import (
+	"go/ast"
+	"go/token"
+	"go/types"
+)
+
+// These limits are the Go compiler's.
+const (
+	maxCapturedByValue = 128
+	maxOnStack         = 128 << 10
+)
+
+// usage says what's done with local variables, and so which of them may be moved to the heap.
+// There's no escape analysis: any address that's taken is assumed to outlive its function.
+type usage struct {
+	isCaptured, isChanged, isAddressed map[types.Object]bool
+
+	capturing map[*ast.FuncLit]bool
+	literals  map[types.Object]*ast.FuncLit // The function that a variable starts out as.
+}
+
+func (r *reader) findUsage() {
+	r.usage = usage{
+		isCaptured:  map[types.Object]bool{},
+		isChanged:   map[types.Object]bool{},
+		isAddressed: map[types.Object]bool{},
+		capturing:   map[*ast.FuncLit]bool{},
+		literals:    map[types.Object]*ast.FuncLit{},
+	}
+	r.inspect(r.noteUsage)
+
+	// A call of a variable that can only ever hold one function is a call of that function.
+	for variable, literal := range r.literals {
+		if !r.isChanged[variable] && !r.isAddressed[variable] {
+			r.declared[variable] = literal.Body
+		}
+	}
+}
+
+func (r *reader) noteUsage(node ast.Node) {
+	switch node := node.(type) {
+	case *ast.FuncLit:
+		r.noteCaptures(node)
+	case *ast.FuncType:
+		if node.Results != nil {
+			for _, result := range node.Results.List {
+				for _, name := range result.Names {
+					r.mark(r.isChanged, name) // A return statement changes it.
+				}
+			}
+		}
+	case *ast.AssignStmt:
+		for i, destination := range node.Lhs {
+			if name, ok := destination.(*ast.Ident); ok && r.info.Defs[name] != nil {
+				r.noteFirstValue(name, i, node.Rhs)
+			} else {
+				r.mark(r.isChanged, destination)
+			}
+		}
+	case *ast.ValueSpec:
+		for i, name := range node.Names {
+			r.noteFirstValue(name, i, node.Values)
+		}
+	case *ast.IncDecStmt:
+		r.mark(r.isChanged, node.X)
+	case *ast.RangeStmt:
+		r.mark(r.isChanged, node.Key)
+		r.mark(r.isChanged, node.Value)
+	case *ast.UnaryExpr:
+		if node.Op == token.AND {
+			r.mark(r.isAddressed, node.X)
+		}
+	case *ast.SliceExpr:
+		if mayBe[*types.Array](r.info.TypeOf(node.X)) {
+			r.mark(r.isAddressed, node.X)
+		}
+	case *ast.SelectorExpr:
+		if selection := r.info.Selections[node]; selection != nil && takesAddress(selection) {
+			r.mark(r.isAddressed, node.X)
+		}
+	}
+}
+
+func (r *reader) noteCaptures(literal *ast.FuncLit) {
+	for node := range ast.Preorder(literal.Body) {
+		if name, ok := node.(*ast.Ident); ok {
+			used := r.info.Uses[name]
+			if isLocal(used) && (used.Pos() < literal.Pos() || used.Pos() >= literal.End()) {
+				r.isCaptured[used] = true
+				r.capturing[literal] = true
+			}
+		}
+	}
+}
+
+func (r *reader) noteFirstValue(name *ast.Ident, index int, values []ast.Expr) {
+	if variable := r.info.Defs[name]; isLocal(variable) && index < len(values) {
+		if literal, ok := ast.Unparen(values[index]).(*ast.FuncLit); ok {
+			r.literals[variable] = literal
+		}
+	}
+}
+
+// mark flags the variable whose own memory an expression names, as x.a[0] does if there's no
+// pointer, slice or map on the way.
+func (r *reader) mark(flags map[types.Object]bool, expression ast.Expr) {
+	switch expression := ast.Unparen(expression).(type) {
+	case *ast.Ident:
+		flags[r.info.ObjectOf(expression)] = true
+	case *ast.SelectorExpr:
+		if selection := r.info.Selections[expression]; selection != nil && !selection.Indirect() {
+			r.mark(flags, expression.X)
+		}
+	case *ast.IndexExpr:
+		if mayBe[*types.Array](r.info.TypeOf(expression.X)) {
+			r.mark(flags, expression.X)
+		}
+	}
+}
+
+// takesAddress says whether x.Method is short for (&x).Method.
+func takesAddress(selection *types.Selection) bool {
+	if selection.Kind() != types.MethodVal || selection.Indirect() {
+		return false
+	}
+	receiver := selection.Obj().(*types.Func).Signature().Recv()
+	return receiver != nil && mayBe[*types.Pointer](receiver.Type()) && !mayBe[*types.Pointer](selection.Recv())
+}
+
+func isLocal(object types.Object) bool {
+	variable, ok := object.(*types.Var)
+	return ok && !variable.IsField() && variable.Parent() != variable.Pkg().Scope()
+}
+
+// declare adds a site if a variable may be on the heap. Go puts it there when it's declared, even
+// if only a rare branch captures it.
+func (f *function) declare(variable types.Object) {
+	if !isLocal(variable) {
+		return
+	}
+
+	size, isSizeKnown := sizeOf(variable.Type())
+	isCopied := !f.isChanged[variable] && isSizeKnown && size <= maxCapturedByValue
+	var kind string
+	switch {
+	case f.isCaptured[variable] && !isCopied:
+		kind = "captured_variable"
+	case f.isAddressed[variable]:
+		kind = "addressed_variable"
+	case isSizeKnown && size > maxOnStack:
+		kind = "large_variable"
+	default:
+		return
+	}
+	f.add(Action{Kind: Allocate, Place: f.place(variable.Pos()), Reason: kind, Source: variable.Name()})
+}
+
+// declareAgain is for a for statement's own variables, of which each iteration gets a new copy.
+func (f *function) declareAgain(initial ast.Stmt) {
+	if assignment, ok := initial.(*ast.AssignStmt); ok && assignment.Tok == token.DEFINE {
+		for _, name := range assignment.Lhs {
+			f.declare(f.info.Defs[name.(*ast.Ident)])
+		}
+	}
+}
+
+// functionValue adds a site if an expression makes a closure. In generic code, a function value may
+// have to hold the type arguments.
+func (f *function) functionValue(expression ast.Expr) {
+	var kind string
+	switch expression := expression.(type) {
+	case *ast.FuncLit:
+		if f.capturing[expression] || f.isGeneric {
+			kind = "closure"
+		}
+	case *ast.SelectorExpr:
+		selection := f.info.Selections[expression]
+		switch {
+		case selection == nil || f.isCalled[expression]:
+		case selection.Kind() == types.MethodVal:
+			kind = "method_value"
+		case selection.Kind() == types.MethodExpr && f.isGeneric:
+			kind = "closure"
+		}
+	case *ast.Ident:
+		if _, isInstance := f.info.Instances[expression]; isInstance && f.isGeneric && !f.isCalled[expression] {
+			kind = "closure"
+		}
+	}
+	if kind != "" {
+		f.site(kind, expression)
+	}
+}
