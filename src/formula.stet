@@ -61,6 +61,19 @@ pub fn Formula.fits(self, limit: Formula) -> Bool {
   @alternatives.all(alternative => limit.covers(alternative))
 }
 
+// Whether this part of `total` has one of the terms in which `total` exceeds `limit`.
+pub fn Formula.adds_to_excess(self, total: Formula, limit: Formula) -> Bool {
+  for alternative in total.alternatives {
+    if limit.covers(alternative) { continue }
+    for allowed in limit.alternatives {
+      excess = (copy alternative).excess_over(allowed)
+      if @alternatives.any(part => part.shares_term_with(excess)) { return true }
+    }
+  }
+
+  false
+}
+
 fn Formula.include(edit self, added: Polynomial) {
   claim every sizes: Sizes {
     @value(sizes) == max((old self).value(sizes), added.value(sizes))

@@ -25,6 +25,19 @@ const gaps_source = `
   func Peek() {}
   `
 
+const over_source = `
+  package over
+
+  //alloc:budget 1 + fills
+  func Submit(ids []string) []any {
+    events := make([]any, 0)
+    for _, id := range ids { //alloc:bound fills
+      events = append(events, id)
+    }
+    return events
+  }
+  `
+
 const files: List<(Text, Text)> = [
   ("book/a.go", "package book\n//alloc:budget 1\nfunc Submit() \{ rest() }\n"),
   ("book/b.go", "package book\nfunc rest() \{ _ = new(int) }\n"),
@@ -33,6 +46,7 @@ const files: List<(Text, Text)> = [
   ("book/generate.go", "//go:build ignore\n\npackage main\n"),
   ("book/notes.txt", "not Go"),
   ("one.go", "package one\n//alloc:budget 0\nfunc Cancel() \{}\n"),
+  ("over.go", over_source),
   ("gaps.go", gaps_source),
   ("bound.go", "package a\n//alloc:budget 1\nfunc F() \{\n//alloc:bound n-1\nfor \{}\n}\n"),
   ("empty/notes.txt", ""),
@@ -99,5 +113,22 @@ test "what can't be counted is listed, and exits with 1" with scenarios {
     """
   with_tool(() => {
     expect run_command("gaps.go") == CommandResult { exit_code: 1, stdout: expected }
+  })
+}
+
+test "the sites that exceed a budget are listed, and it exits with 1" with scenarios {
+  expected = """
+    over.go:4:1: Submit: over budget
+      per order: 1 + 2*fills
+      budget:    1 + fills
+      sites that exceed the budget:
+        over.go:7:14: append may grow a slice: append(events, id)  [fills per order]
+        over.go:7:29: a value is wrapped in an interface: id  [fills per order]
+
+    0 of 1 entry point within budget
+
+    """
+  with_tool(() => {
+    expect run_command("over.go") == CommandResult { exit_code: 1, stdout: expected }
   })
 }

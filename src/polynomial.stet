@@ -189,6 +189,10 @@ pub fn Polynomial.fits(self, limit: Polynomial) -> Bool {
   @excess_over(limit).is_zero()
 }
 
+pub fn Polynomial.shares_term_with(self, other: Polynomial) -> Bool {
+  @terms.any(term => other.terms.any(other_term => other_term.names == term.names))
+}
+
 fn Term.text(self) -> Text {
   if @names.is_empty() { return @coefficient.decimal() }
   names = @names.join("*")

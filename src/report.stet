@@ -1,5 +1,6 @@
 // Words the findings for the user.
 import printf
+import ./blame { Culprit }
 import ./program { Place, Site, UnknownCall }
 import ./verdict { Finding }
 
@@ -10,6 +11,10 @@ fn line_at(place: Place, message: Str) -> Text {
 
 fn site_line(site: Site) -> Text {
   line_at(site.place, "{site.kind.description}: {site.source}")
+}
+
+fn culprit_line(culprit: Culprit) -> Text {
+  "{site_line(culprit.site)}  [{culprit.times.text()} per order]"
 }
 
 fn call_line(call: UnknownCall) -> Text {
@@ -39,6 +44,7 @@ fn finding_text(finding: Finding) -> Text {
     line_at(finding.place, "{finding.name}: {finding.verdict().description}"),
     "\n  per order: {count_text(finding)}\n",
     "  budget:    {finding.budget.text()}\n",
+    section("sites that exceed the budget", finding.culprits.map(culprit_line)),
     section("repeats without a bound", repetitions),
     section("sites that are repeated without a bound", gaps.unbounded_sites.map(site_line)),
     section("unknown costs", gaps.unknown_calls.map(call_line)),

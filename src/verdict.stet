@@ -1,5 +1,6 @@
 // Judges each of a package's entry points against its budget.
 import ./annotation
+import ./blame { Culprit, Overrun }
 import ./count
 import ./formula { Formula }
 import ./gaps { Finder, Gaps }
@@ -21,6 +22,7 @@ pub data Finding {
   count: Formula,  // This leaves out the gaps.
   budget: Formula,
   gaps: Gaps,
+  culprits: List<Culprit> = [],  // The sites that take the count over the budget.
 }
 
 pub fn Finding.verdict(self) -> Verdict {
@@ -61,6 +63,18 @@ pub fn assess(program: Program) -> List<Finding> {
       budget: annotation.parse(entry.budget),
       gaps: finder.gaps_from(entry.body),
     })
+  }
+
+  var over = List<Int>(), overruns = List<Overrun>()
+  for at, finding in findings {
+    if finding.count.fits(finding.budget) { continue }
+    over.push(at)
+    start = plan.starts[program.entry_points[at].body]
+    overruns.push(Overrun { start, budget: finding.budget })
+  }
+
+  for at, culprits in take blame.culprits(plan.nodes, counts, overruns) {
+    findings[over[at]].culprits = culprits
   }
 
   findings
