@@ -5,9 +5,13 @@ package main
 import "allocbudget/src/reader"
 
 func ReadPackage(files []File) (Program, error) {
+	return ReadPackageUsing(files, "")
+}
+
+func ReadPackageUsing(files []File, goRoot string) (Program, error) {
 	program, problems := reader.Read(convertAll(files, func(file File) reader.File {
 		return reader.File(file)
-	}))
+	}), goRoot)
 	if len(problems) > 0 {
 		return Program{}, InvalidPackage{Problems: problems}
 	}

@@ -56,3 +56,14 @@ test "code that doesn't compile is refused" {
   expect problems_in("\nfunc F() \{ x := }")[0] == "a.go:2:17: expected operand, found '}'"
   expect problems_in("\nfunc F() \{ g() }") == ["a.go:2:12: undefined: g"]
 }
+
+test "only the standard library may be imported" {
+  for path in ["example.com/feed", "./feed", "../src/fmt"] {
+    problem = problems_in("import _ \"{path}\"")[0]
+    expect problem.contains("a self-contained package imports only the standard library")
+  }
+}
+
+test "unsafe needs no Go to be installed" {
+  expect problems_in(`import "unsafe"; var _ = unsafe.String(nil, unsafe.Sizeof(0))`).is_empty()
+}

@@ -3,6 +3,7 @@
 // Reads a Go package, and reports on each entry point. It exits with 0 if all are within budget, 1
 // if one isn't, and 2 if the package can't be analyzed or the report can't be written.
 import cli
+import grants
 import io
 import printf
 import ./go_source { File, Go }
@@ -14,6 +15,7 @@ import ./verdict
 // with that budget.
 data Options {
   package: cli.File,  // a Go package's folder, or its only file
+  goroot: cli.File?,  // Go's own folder, if it isn't in the usual place
 }
 
 Options is cli.Cli { package as "PACKAGE" }
@@ -45,7 +47,14 @@ fn read_files(package: cli.File) -> List<File> {
 }
 
 fn run(options: Options) -> u8 {
-  findings = verdict.assess(Go.read_package(read_files(options.package)))
+  files = read_files(options.package)
+  program = if options.goroot is some(folder) {
+    Go.read_package_using(files, grants.readable(folder.path()))
+  } else {
+    Go.read_package(files)
+  }
+
+  findings = verdict.assess(program)
   io.write_stdout(report.text(findings))
   if findings.all(finding => finding.passes()) { 0 } else { 1 }
 }

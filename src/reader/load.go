@@ -4,7 +4,6 @@ import (
 	"bytes"
 	"errors"
 	"go/ast"
-	"go/build"
 	"go/parser"
 	"go/scanner"
 	"go/types"
@@ -18,7 +17,7 @@ var sizes = types.SizesFor("gc", runtime.GOARCH)
 // parse skips the files that `go build` would leave out on this machine.
 func (r *reader) parse(files []File) {
 	for _, file := range files {
-		context := build.Default
+		context := buildContext
 		context.OpenFile = func(string) (io.ReadCloser, error) {
 			return io.NopCloser(bytes.NewReader(file.Contents)), nil
 		}
@@ -51,7 +50,7 @@ func (r *reader) parseFile(file File) {
 	}
 }
 
-func (r *reader) checkTypes() {
+func (r *reader) checkTypes(goRoot string) {
 	r.info = &types.Info{
 		Types:      map[ast.Expr]types.TypeAndValue{},
 		Defs:       map[*ast.Ident]types.Object{},
@@ -61,8 +60,9 @@ func (r *reader) checkTypes() {
 		Selections: map[*ast.SelectorExpr]*types.Selection{},
 	}
 	config := types.Config{
-		Sizes: sizes,
-		Error: func(err error) { r.problem(err.Error()) },
+		Importer: newStandardLibrary(goRoot),
+		Sizes:    sizes,
+		Error:    func(err error) { r.problem(err.Error()) },
 	}
 	// Every error has been passed to config.Error.
 	r.pkg, _ = config.Check(r.files[0].Name.Name, r.fset, r.files, r.info)

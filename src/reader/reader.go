@@ -74,12 +74,13 @@ type reader struct {
 	problems    []string
 }
 
-// Read describes the package that's made of files, or else says what's wrong with it.
-func Read(files []File) (program Program, problems []string) {
+// Read describes the package that's made of files, or else says what's wrong with it. If goRoot
+// is empty, it looks for Go's folder in the usual places.
+func Read(files []File, goRoot string) (program Program, problems []string) {
 	r := &reader{fset: token.NewFileSet(), sources: map[*token.File][]byte{}}
 	stages := []func(){
 		func() { r.parse(files) },
-		r.checkTypes,
+		func() { r.checkTypes(goRoot) },
 		r.findAnnotations,
 		r.findDeclarations,
 		r.findLoopLabels,
