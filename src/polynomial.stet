@@ -180,13 +180,18 @@ pub fn Polynomial.excess_over(take self, limit: Polynomial) -> Polynomial {
   excess
 }
 
+fn Polynomial.has_room_for(self, term: Term) -> Bool {
+  @terms.any(own => own.names == term.names and own.coefficient.compare(term.coefficient) >= 0)
+}
+
 // Compares term by term, so it doesn't see that n is never more than n*n.
 pub fn Polynomial.fits(self, limit: Polynomial) -> Bool {
   claim if result {
     every sizes: Sizes { @value(sizes) <= limit.value(sizes) }
   }
 
-  @excess_over(limit).is_zero()
+  // Most comparisons end at the first test, which is much quicker since it copies nothing.
+  @terms.all(term => limit.has_room_for(term)) and @excess_over(limit).is_zero()
 }
 
 pub fn Polynomial.shares_term_with(self, other: Polynomial) -> Bool {
