@@ -76,6 +76,8 @@ test "a bound or a rare mark in the wrong place is refused" {
 
 test "a variable that's moved to the heap counts where it's declared" {
   expect count_of(`if a { //alloc:rare;; _ = func() { n++ } }`) == "1"
+  expect count_of(`if a { //alloc:rare;; for range each { n++ } }`, `var each func(func() bool)`)
+    == "1"
   expect count_of(`m := 0; for a { //alloc:bound k;; _ = &m }`) == "1"
   expect count_of(`for i := range n { //alloc:bound k;; _ = &i }`) == "k"
   expect count_of(`for i := 0; a; i++ { //alloc:bound k;; _ = &i }`) == "1 + k"

@@ -42,7 +42,7 @@ func (r *reader) findUsage() {
 func (r *reader) noteUsage(node ast.Node) {
 	switch node := node.(type) {
 	case *ast.FuncLit:
-		r.noteCaptures(node)
+		r.capturing[node] = r.noteCaptures(node, node.Body)
 	case *ast.FuncType:
 		if node.Results != nil {
 			for _, result := range node.Results.List {
@@ -68,6 +68,9 @@ func (r *reader) noteUsage(node ast.Node) {
 	case *ast.RangeStmt:
 		r.mark(r.isChanged, node.Key)
 		r.mark(r.isChanged, node.Value)
+		if mayBe[*types.Signature](r.info.TypeOf(node.X)) {
+			r.noteCaptures(node, node.Body) // Go passes the body to the iterator as a closure.
+		}
 	case *ast.UnaryExpr:
 		if node.Op == token.AND {
 			r.mark(r.isAddressed, node.X)
@@ -83,16 +86,18 @@ func (r *reader) noteUsage(node ast.Node) {
 	}
 }
 
-func (r *reader) noteCaptures(literal *ast.FuncLit) {
-	for node := range ast.Preorder(literal.Body) {
+// noteCaptures flags the variables that a closure's body uses, if they're declared outside it.
+func (r *reader) noteCaptures(closure ast.Node, body *ast.BlockStmt) (capturesAny bool) {
+	for node := range ast.Preorder(body) {
 		if name, ok := node.(*ast.Ident); ok {
 			used := r.info.Uses[name]
-			if isLocal(used) && (used.Pos() < literal.Pos() || used.Pos() >= literal.End()) {
+			if isLocal(used) && (used.Pos() < closure.Pos() || used.Pos() >= closure.End()) {
 				r.isCaptured[used] = true
-				r.capturing[literal] = true
+				capturesAny = true
 			}
 		}
 	}
+	return capturesAny
 }
 
 func (r *reader) noteFirstValue(name *ast.Ident, index int, values []ast.Expr) {
