@@ -1,0 +1,47 @@
+#!/bin/sh
+# Runs the built program on packages that are far wider and deeper than any written by hand.
+set -eu
+
+# Analyzes the file that's on standard input, whose one entry point has to be over its budget.
+expect_count() {
+  cat > large.go
+  code=0
+  "$PROGRAM" large.go > report || code=$?
+  test "$code" = 1
+  grep -qxF "  per order: $1" report || { head -n 3 report; exit 1; }
+  test "$(grep -c 'per order]$' report)" = "$2"
+}
+
+# 100,000 lines: 10,000 functions, each with two sites that are to blame.
+awk 'BEGIN {
+  print "package large\nvar a bool\n//alloc:budget 0\nfunc Submit() {"
+  for (i = 0; i < 10000; i++) print "f" i "()"
+  print "}"
+  for (i = 0; i < 10000; i++) {
+    print "func f" i "() {\nif a {\n_ = new(int)\nreturn\n}"
+    print "for a { //alloc:bound 1 + fills\n_ = new(int)\n}\n}"
+  }
+}' | expect_count '10000 + 10000*fills' 20000
+
+# Calls that are 20,000 deep.
+awk 'BEGIN {
+  print "package large\n//alloc:budget 0\nfunc f0() { f1() }"
+  for (i = 1; i < 20000; i++) print "func f" i "() { f" (i + 1) "() }"
+  print "func f20000() { _ = new(int) }"
+}' | expect_count 1 1
+
+# Calls that double at each of 200 levels.
+awk 'BEGIN {
+  print "package large\n//alloc:budget 0"
+  for (i = 0; i < 200; i++) print "func f" i "() { f" (i + 1) "(); f" (i + 1) "() }"
+  print "func f200() { _ = new(int) }"
+}' | expect_count 1606938044258990275541962092341162602522202993782792835301376 1
+
+# One function with a chain of 900 else-ifs, and then 1,000 ifs in a row.
+awk 'BEGIN {
+  print "package large\n//alloc:budget 0\nfunc Submit(a bool) {\nif a {"
+  for (i = 0; i < 900; i++) print "} else if a { _ = new(int)"
+  print "}"
+  for (i = 0; i < 1000; i++) print "if a { _ = new(int) }"
+  print "}"
+}' | expect_count 1001 1900
