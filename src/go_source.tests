@@ -46,6 +46,8 @@ test "a misspelled or misplaced annotation is refused" {
   expect problems_in("\n//alloc:budget 1") == misplaced
   expect problems_in("\n//alloc:budgt 1\nfunc F() \{}")
     == ["a.go:2:1: there's no annotation named alloc:budgt"]
+  expect problems_in("\n//alloc: budget 1\nfunc F() \{}")
+    == ["a.go:2:1: there's no annotation named alloc: budget"]
   expect problems_in("\n/* alloc:budget 1 */\nfunc F() \{}")
     == ["a.go:2:1: an annotation has to be a // comment"]
   expect problems_in("\n//alloc:budget 1\n//alloc:budget 2\nfunc F() \{}")

@@ -26,8 +26,9 @@ var placements = map[string]string{
 	rareWord:   "directly above an if or a case, or after the { or : that opens a branch",
 }
 
-// A comment in prose, such as "alloc: none here", has a space after its colon.
-var annotationPattern = regexp.MustCompile(`(?s)^/[/*]\s*alloc:(\S+)(.*)`)
+// A comment in prose, such as "alloc: none here", has a space after its colon. But "alloc: budget" is
+// matched, so that it's refused and not ignored.
+var annotationPattern = regexp.MustCompile(`(?s)^/[/*]\s*alloc:(\S+|\s+(?:budget|bound|rare)\b)(.*)`)
 
 type TokenKind int
 
