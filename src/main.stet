@@ -25,6 +25,8 @@ fn is_source_name(name: Str) -> Bool {
     and not (name.ends_with("_test.go") or name.starts_with(".") or name.starts_with("_"))
 }
 
+fn is_folder(path: Path) -> Bool { io.stat(path) is some(io.Stat { kind: :folder, .. }) }
+
 // A name that isn't UTF-8 couldn't be passed to Go.
 fn source_file(name: Str, take contents: List<u8>) -> File {
   File { name: printf.replace_control_chars(name), contents }
@@ -32,14 +34,12 @@ fn source_file(name: Str, take contents: List<u8>) -> File {
 
 fn read_files(package: cli.File) -> List<File> {
   path = package.path()
-  if io.stat(path) is not some(io.Stat { kind: :folder, .. }) {
-    return [source_file(package.text(), io.read(path))]
-  }
+  if not is_folder(path) { return [source_file(package.text(), io.read(path))] }
 
   prefix = "{package.text().trim_suffix("/")}/"
   var files = List<File>()
   for name in io.list_names(path) {
-    if not is_source_name(name) { continue }
+    if not is_source_name(name) or is_folder("{path}/{name}") { continue }
     files.push(source_file((prefix + name).trim_prefix("./"), io.read("{path}/{name}")))
   }
 

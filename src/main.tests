@@ -44,6 +44,7 @@ const files: List<(Text, Text)> = [
   ("book/b_test.go", "not Go"),
   ("book/_draft.go", "not Go"),
   ("book/generate.go", "//go:build ignore\n\npackage main\n"),
+  ("book/inner.go/c.go", "not Go"),
   ("book/notes.txt", "not Go"),
   ("one.go", "package one\n//alloc:budget 0\nfunc Cancel() \{}\n"),
   ("over.go", over_source),
