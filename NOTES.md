@@ -12,4 +12,20 @@
 4. An allocating loop without a bound never passes a budget.
 5. A call that can't be resolved is always listed as an unknown cost.
 6. When a budget is exceeded, I'm shown the sites that are responsible.
-7. An annotation that I misspelled or misplaced is an error, and is never silently ignored.
+7. An `//alloc:` comment that I misspelled or misplaced is an error, and is never silently ignored.
+
+## Other rules
+- A count is compared with its budget term by term. So `n` is over a budget of `n*n`, and `2 + n` is over `3*n`.
+- A count with more than eight alternatives in its `max` is merged into one, with the largest coefficient for each term. That can raise it. A budget is never merged.
+- A site is responsible if the worst run through it exceeds the budget, in a term that the site adds to. If only merging put the count over, every site is listed.
+- If an entry point has several problems, its verdict is the first of unbounded, over budget and unknown cost. All of them are listed.
+- Only an annotation bounds a loop, even `for range 3`. A loop multiplies its worst iteration, even one that returns, and the code after a loop or a rare branch always counts as reachable.
+- A loop without a bound is fine if it reaches no site, and so is recursion. Recursion can't be given a bound.
+- A path that returns or panics is an alternative to the rest of its function. Both sides of `&&` and `||` count, and so do the tests of all of a switch's cases.
+- A `go` or `defer` statement is charged for its call.
+- A variable that's moved to the heap counts where it's declared, even if only a rare branch captures it.
+- A local variable that starts as a function literal and never changes is a resolved call. An interface's method never is, even if only one type has it.
+- Generic code is counted once for all type arguments, and is a site if it could be for any of them.
+- A case can't be rare if an ordinary case falls through into it.
+- A package with no budget, or that doesn't compile, is refused. So is a formula that's nested more than 1,000 deep.
+- Test files, and files that `go build` leaves out on this machine with cgo off, are skipped along with their annotations. A link that leads out of the package's folder is refused.
