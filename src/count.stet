@@ -59,11 +59,7 @@ pub fn count_all(nodes: [Node]) -> List<Formula> {
   claim result.size == nodes.size and is_cautious(nodes, result)
 
   var counts = List<Formula>()
-  while counts.size < nodes.size {
-    invariant counts.size <= nodes.size and is_cautious(nodes, counts)
-
-    counts.push(count_next(nodes, counts))
-  }
+  while counts.size < nodes.size { counts.push(count_next(nodes, counts)) }
 
   counts
 }

@@ -91,14 +91,7 @@ pub fn Formula.larger(take self, other: Formula) -> Formula {
   }
 
   var either = self
-  for done, alternative in other.alternatives {
-    invariant every sizes: Sizes {
-      either.value(sizes)
-        == max((old self).value(sizes), largest(other.alternatives[..done], sizes))
-    }
-
-    either.include(alternative)
-  }
+  for alternative in other.alternatives { either.include(alternative) }
 
   either
 }

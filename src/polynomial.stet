@@ -73,19 +73,10 @@ pub fn Polynomial.plus(take self, other: Polynomial) -> Polynomial {
   sum
 }
 
-proof fn product_splits(front: [Text], back: [Text], sizes: Sizes) {
-  claim product(front + back, sizes) == product(front, sizes) * product(back, sizes)
-
-  if back.size > 0 { product_splits(front, back[..back.size - 1], sizes) }
-}
-
 proof fn factor_goes_anywhere(names: [Text], at: Int, name: Text, sizes: Sizes) {
   require 0 <= at <= names.size
   claim product(names[..at] + [name] + names[at..], sizes)
     == product(names, sizes) * size_named(name, sizes)
-
-  product_splits(names[..at] + [name], names[at..], sizes)
-  product_splits(names[..at], names[at..], sizes)
 }
 
 fn insert_name(edit names: List<Text>, name: Text) {
@@ -96,7 +87,6 @@ fn insert_name(edit names: List<Text>, name: Text) {
   spec before = names
   at = names.find_where(known => known > name) else names.size
   names.insert(at, name)
-  prove names == before[..at] + [name] + before[at..]
   prove every sizes: Sizes {
     product(names, sizes) == product(before, sizes) * size_named(name, sizes)
   } by {
@@ -110,13 +100,7 @@ fn merge_names(left: [Text], right: [Text]) -> List<Text> {
   }
 
   var names = copy left
-  for done, name in right {
-    invariant every sizes: Sizes {
-      product(names, sizes) == product(left, sizes) * product(right[..done], sizes)
-    }
-
-    insert_name(edit names, name)
-  }
+  for name in right { insert_name(edit names, name) }
 
   names
 }
