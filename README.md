@@ -60,4 +60,4 @@ Proved, for all sizes:
 Only tested:
 - Finding the sites, calls, branches and loops in Go code, and reading annotations. That includes finding the unbounded loops and unknown calls. Generated programs are compared with a model, and test/measure.sh compares counts with the allocations that Go really makes.
 - That a count is no higher than it needs to be, and that one within its budget passes.
-- Choosing the responsible sites, and printing formulas and the report.
+- Choosing the responsible sites, printing formulas and the report, and the exit code.
