@@ -27,7 +27,7 @@ var placements = map[string]string{
 }
 
 // A comment in prose, such as "alloc: none here", has a space after its colon. But "alloc: budget" is
-// matched, so that it's refused and not ignored.
+// matched, so that it's refused and not ignored. lookalikes.go finds the other misspellings.
 var annotationPattern = regexp.MustCompile(`(?s)^/[/*]\s*alloc:(\S+|\s+(?:budget|bound|rare)\b)(.*)`)
 
 type TokenKind int
@@ -61,12 +61,17 @@ type anchor struct {
 }
 
 func (r *reader) findAnnotations() {
-	r.annotations = map[anchor]*comment{}
+	r.annotations, r.buried = map[anchor]*comment{}, map[anchor]*comment{}
 	for _, file := range r.files {
 		for _, group := range file.Comments {
 			for _, line := range group.List {
 				if match := annotationPattern.FindStringSubmatch(line.Text); match != nil {
 					r.addAnnotation(&comment{line.Pos(), match[1], match[2]}, line, group)
+				} else if word := lookalike(line.Text); word != "" {
+					r.problemAt(line.Pos(), "this looks like a misspelled //alloc:%s", word)
+				}
+				for _, word := range buriedWords(line.Text) {
+					r.buried[anchor{word, r.anchorOf(group)}] = &comment{pos: line.Pos(), word: word}
 				}
 			}
 		}
@@ -116,6 +121,11 @@ func (r *reader) takeAnnotation(word string, positions ...token.Pos) *comment {
 		if found := r.annotations[anchor{word, pos}]; found != nil {
 			delete(r.annotations, anchor{word, pos})
 			return found
+		}
+	}
+	for _, pos := range positions {
+		if found := r.buried[anchor{word, pos}]; found != nil {
+			r.problemAt(found.pos, "alloc:%s has to be at the start of a // comment", word)
 		}
 	}
 	return nil

@@ -1,0 +1,86 @@
+// Which comments are refused as misspelled annotations, and which are left alone as prose.
+import ./helpers { function_with, problems_in }
+
+fn problems_above_function(comment: Str) -> List<Text> { problems_in("\n{comment}\nfunc F() \{}") }
+
+test "a comment that's nearly a budget is refused" {
+  comment = each(
+    "//Alloc:budget 0",
+    "//allocs:budget 0",
+    "//alloc budget 0",
+    "// alloc budget 1 + fills // as gofmt leaves it",
+    "//alloc budget 0 for a cancel",
+    "//ALLOC:BUDGET 0",
+    "//Allocs budget fills",
+    "//allocation:budget 0",
+    "//allocs:budget none at all",
+    "//allocbudget 0",
+    "//alloc : budget 0",
+    "//alloc:  budgte 0",
+    "//alloc：budget 0",
+    "//aloc:budget=0",
+    "///alloc:budget 0",
+    "//+alloc:budget 0",
+    "/** Alloc:budget 0 */",
+  )
+  expect problems_above_function(comment)
+    == ["a.go:2:1: this looks like a misspelled //alloc:budget"]
+}
+
+// Returns all that one typing slip can make of a name.
+fn slips_in(name: Str) -> List<Text> {
+  var typed = List<Text>()
+  for at in 0..name.size {
+    (before, here, after) = (name[..at], name[at..at + 1], name[at + 1..])
+    typed.push(before + after)
+    typed.push("{before}{here.upper_ascii()}{after}")
+    if not after.is_empty() { typed.push("{before}{after[..1]}{here}{after[1..]}") }
+    for stray in ["s", "1", " ", ";", "_"] {
+      typed.push("{before}{stray}{after}")
+      typed.push("{before}{here}{stray}{after}")
+    }
+  }
+
+  typed.filter(slip => slip.trim() != name)
+}
+
+test "no slip in typing an annotation's name goes unnoticed" {
+  (name, source) = each(
+    ("alloc:budget", "\n//NAME 1 + n\nfunc F() \{}"),
+    ("alloc:bound", function_with(`for a { //NAME fills;; }`)),
+    ("alloc:rare", function_with(`if a { //NAME // on a halt;; }`)),
+  )
+  expect problems_in(source.replace("NAME", name)).is_empty()
+  expect slips_in(name).filter(slip => problems_in(source.replace("NAME", slip)).is_empty()) == []
+}
+
+test "an annotation partway through a comment is refused where it would have applied" {
+  buried: List<Text> = ["a.go:2:1: alloc:budget has to be at the start of a // comment"]
+  expect problems_above_function("//nolint:gocyclo //alloc:budget 0") == buried
+  expect problems_above_function("// //alloc:budget 0") == buried
+  expect problems_above_function("/* Submit matches.\n * alloc:budget 0\n */") == buried
+  expect problems_in(function_with(`for a { // hot //alloc:bound 2;; }`))
+    == ["a.go:3:9: alloc:bound has to be at the start of a // comment"]
+
+  expect problems_above_function("// //alloc:budget 0\n// func Old() \{}\n").is_empty()
+  expect problems_above_function("// for a \{ //alloc:bound 2").is_empty()
+  expect problems_above_function("// Was: //alloc:budget 2\n//alloc:budget 1").is_empty()
+}
+
+test "prose about allocation is left alone" {
+  comment = each(
+    "// alloc budget is tight here",
+    "// Allocs are cheap here.",
+    "// Alloc rare objects lazily.",
+    "// alloc: bounds are checked by the caller",
+    "// Allocs: 0",
+    "// allocate",
+    "// allocation budget exceeded",
+    "// allocbudget checks this function.",
+    "// It needs no //alloc:budget of its own.",
+    "//go:noinline",
+    "//",
+    "/**/",
+  )
+  expect problems_above_function(comment).is_empty()
+}

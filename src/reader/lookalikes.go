@@ -1,0 +1,97 @@
+package reader
+
+import (
+	"regexp"
+	"strings"
+	"unicode"
+)
+
+// A budget that's taken for an ordinary comment leaves its function unchecked. So this file finds
+// the comments that were probably meant as annotations, for the reader to refuse.
+
+// Any more would match everyday words: "allocate" is four slips from "alloc:rare".
+const maxSlips = 2
+
+var (
+	annotationWords = []string{budgetWord, boundWord, rareWord}
+	longerPrefix    = regexp.MustCompile(`^alloc\pL*:`)
+	twoWords        = regexp.MustCompile(`^[\s,.:;]*\pL[\pL\pN'_-]*[,.:;]?\s+[\pL\pN]`)
+	laterPart       = regexp.MustCompile(`//|\n`)
+)
+
+// lookalike returns the word of the annotation that a comment seems to be, or else "".
+func lookalike(text string) string {
+	word, name, rest := nearestAnnotation(text)
+	isOneWord := strings.Contains(name, ":") && !strings.ContainsFunc(name, unicode.IsSpace)
+	if isOneWord || !isProse(word, rest) {
+		return word
+	}
+	return ""
+}
+
+// buriedWords returns the words of the annotations that seem to start partway through a comment,
+// after another // or on a later line.
+func buriedWords(text string) (words []string) {
+	for _, part := range laterPart.Split(text[len("//"):], -1)[1:] {
+		if word, _, rest := nearestAnnotation(part); word != "" && !isProse(word, rest) {
+			words = append(words, word)
+		}
+	}
+	return words
+}
+
+// nearestAnnotation splits a comment into a name that's close to an annotation's, and the rest up to
+// any second //. The word is that annotation's, or "" if the comment starts with no such name.
+func nearestAnnotation(text string) (word, name, rest string) {
+	text, _, _ = strings.Cut(strings.TrimSuffix(strings.TrimLeft(text, "/*"), "*/"), "//")
+	text = strings.ToLower(strings.Join(strings.Fields(text), " "))
+	text = strings.TrimLeft(text, "*!#@+ ")
+	characters := []rune(longerPrefix.ReplaceAllString(text, "alloc:"))
+
+	fewest := maxSlips + 1
+	for _, candidate := range annotationWords {
+		wanted := []rune("alloc:" + candidate)
+		for end := len(wanted) - maxSlips; end <= min(len(wanted)+maxSlips, len(characters)); end++ {
+			if end < len(characters) && unicode.IsLetter(characters[end]) {
+				continue
+			}
+			if count := slips(characters[:end], wanted); count < fewest {
+				fewest, word = count, candidate
+				name, rest = string(characters[:end]), string(characters[end:])
+			}
+		}
+	}
+	return word, name, rest
+}
+
+// isProse says whether what follows an annotation's name reads as a sentence. A formula never
+// starts with two words, and a rare mark has none.
+func isProse(word, rest string) bool {
+	if word == rareWord {
+		return strings.ContainsFunc(rest, unicode.IsLetter)
+	}
+	return twoWords.MatchString(rest)
+}
+
+// slips returns how many characters have to be added, dropped, changed or swapped with the next one
+// to turn typed into wanted.
+func slips(typed, wanted []rune) int {
+	counts := make([][]int, len(typed)+1) // For each start of typed, and each start of wanted.
+	for i := range counts {
+		counts[i] = make([]int, len(wanted)+1)
+		for j := range counts[i] {
+			switch {
+			case i == 0 || j == 0:
+				counts[i][j] = i + j
+			case typed[i-1] == wanted[j-1]:
+				counts[i][j] = counts[i-1][j-1]
+			default:
+				counts[i][j] = 1 + min(counts[i-1][j], counts[i][j-1], counts[i-1][j-1])
+				if i > 1 && j > 1 && typed[i-1] == wanted[j-2] && typed[i-2] == wanted[j-1] {
+					counts[i][j] = min(counts[i][j], 1+counts[i-2][j-2])
+				}
+			}
+		}
+	}
+	return counts[len(typed)][len(wanted)]
+}
