@@ -1,224 +1,194 @@
-// Generates Go programs, and compares what's found in them with a model that walks their statements
-// with plain numbers.
-import ./helpers { read_source }
-import ./verdict { Finding }
+// Compares what's found in generated Go programs with a model, which follows every run through
+// their steps.
+import ./samples { Bound, Ending, Line, Sample, Step, for_each_sample, function_count }
 
-table Bound | comment: Str {
-  missing   | ""
-  zero      | "//alloc:bound 0"
-  two       | "//alloc:bound 2"
-  p         | "//alloc:bound p"
-  q_and_one | "//alloc:bound q + 1"
+// What a run can come to, whatever the sizes are.
+type Fact = site(Line) | unknown(Line) | unbounded_loop(Line) | repeated_site(Line)
+
+// The most sites on any of some runs, and all that any of them comes to.
+data Tally { sites: Int = 0, facts: Set<Fact> = Set() }
+
+fn Tally.plus(self, other: Tally) -> Tally {
+  Tally { sites: @sites + other.sites, facts: @facts.union(other.facts) }
 }
 
-type Statement =
-  | allocate
-  | allocate_twice
-  | call_helper
-  | call_unknown
-  | branch(then: List<Statement>, otherwise: List<Statement>)
-  | rare_branch(List<Statement>)
-  | repeat(Bound, List<Statement>)
-  | leave(Exit)
+fn Tally.larger(self, other: Tally) -> Tally {
+  Tally { sites: max(@sites, other.sites), facts: @facts.union(other.facts) }
+}
 
-// A break or a continue is only written inside a loop, and is a return anywhere else.
-type Exit = by_return | by_break | by_continue
-type Small = Int where 0 <= it <= 3
+fn Tally.times(self, iterations: Int) -> Tally { Tally { ..self, sites: @sites * iterations } }
 
-fn code(statements: [Statement], helper: Str, is_in_loop: Bool = false) -> Text {
-  var text = ""
-  for statement in statements {
-    text += match statement {
-      :allocate => "_ = new(int)"
-      :allocate_twice => "_, _ = new(int), new(int)"
-      :call_helper => helper
-      :call_unknown => "hook()"
-      :branch(then, otherwise) =>
-        "if a \{\n{code(then, helper, is_in_loop)}} else \{\n{code(otherwise, helper, is_in_loop)}}"
-      :rare_branch(body) => "if a \{ //alloc:rare\n{code(body, helper, is_in_loop)}}"
-      :repeat(bound, body) => "for a \{ {bound.comment}\n{code(body, helper, true)}}"
-      :leave(:by_break) if is_in_loop => "break"
-      :leave(:by_continue) if is_in_loop => "continue"
-      :leave(_) => "return"
-    }
-
-    text += "\n"
+// Notes that these runs can be repeated without a bound, which only matters if they reach a site.
+fn Tally.repeated_by(self, cause: Fact) -> Tally {
+  var facts = @facts
+  for fact in @facts {
+    if fact is :site(line) { facts.extend([:repeated_site(line), cause]) }
   }
 
-  text
+  Tally { ..self, facts }
 }
 
-data Sample { main: List<Statement>, helper: List<Statement>, p: Small, q: Small }
+// A tally of the runs that end in each way.
+data Runs { by_ending: Map<Ending, Tally> = Map() }
 
-// With `has_constants`, p and q are Go constants, so a formula comes out as a number.
-fn Sample.assess(self, budget: Str, has_constants: Bool) -> Finding {
-  source = """
-    var a bool; var hook func()
-    {if has_constants { "const p, q = {@p}, {@q}" } else { "" }}
-    func F() \{ //alloc:budget {budget}
-    {code(@main, "helper()")}}
-    func helper() \{
-    {code(@helper, "")}}
-    """
-  verdict.assess(read_source(source))[0]
+fn one_run(ending: Ending = :onward, tally: Tally = Tally {}) -> Runs {
+  Runs { by_ending: Map.of_pairs([(ending, tally)]) }
+}
+
+fn Runs.add(edit self, ending: Ending, tally: Tally) {
+  @by_ending[ending] = tally.larger(@by_ending.get(ending) else Tally {})
+}
+
+fn Runs.add_all(edit self, other: Runs) {
+  for ending, tally in other.by_ending { @add(ending, tally) }
+}
+
+// The runs that end in this way go on as any of `rest`.
+fn Runs.then(self, rest: Runs, after: Ending = :onward) -> Runs {
+  var joined = Runs {}
+  for ending, tally in @by_ending {
+    if ending != after {
+      joined.add(ending, tally)
+    } else {
+      for last_ending, more in rest.by_ending { joined.add(last_ending, tally.plus(more)) }
+    }
+  }
+
+  joined
+}
+
+fn Runs.worst(self) -> Tally {
+  var worst = Tally {}
+  for _, tally in @by_ending { worst = worst.larger(tally) }
+  worst
+}
+
+// `as_specified` multiplies. `as_run` follows each iteration as Go would run it, and goes round a
+// loop that has no bound as often as it's told.
+type Loops = as_specified | as_run(laps: Int)
+
+data Walk {
+  sample: read Sample,
+  loops: Loops = :as_specified,
+  takes_rare: Bool = false,
+  calls: List<Tally> = List.filled(function_count, Tally {}),  // What a call of each function does.
+}
+
+fn Walk.steps(self, steps: [Step]) -> Runs {
+  var runs = one_run()
+  for step in steps { runs = runs.then(@step(step)) }
+  runs
+}
+
+fn Walk.step(self, step: Step) -> Runs {
+  match step {
+    :site(line) => one_run(tally: Tally { sites: 1, facts: Set.of([Fact.site(line)]) })
+    :unknown(line) => one_run(tally: Tally { facts: Set.of([Fact.unknown(line)]) })
+    :call(_, function) => one_run(tally: @calls[function])
+    :either(branches) => @either(branches)
+    :rare(body) => if @takes_rare { @either([body, []]) } else { one_run() }
+    :repeat(line, bound, body) => @repeat(line, bound, body)
+    :leave(ending) => one_run(ending)
+    :resume(after, body) => @steps(body).then(one_run(), after)
+  }
+}
+
+fn Walk.either(self, branches: [List<Step>]) -> Runs {
+  var runs = Runs {}
+  for branch in branches { runs.add_all(@steps(branch)) }
+  runs
 }
 
 // A loop without a bound is left out of a formula.
-fn Sample.iterations(self, bound: Bound) -> Int {
+fn Walk.iterations(self, bound: Bound) -> Int {
   match bound {
-    :missing | :zero => 0
+    :missing => if @loops is :as_run(laps) { laps } else { 0 }
+    :zero => 0
     :two => 2
-    :p => @p
-    :q_and_one => @q + 1
+    :p => @sample.p
+    :q_and_one => @sample.q + 1
+    :r => @sample.r
   }
 }
 
-// The most sites on any run that ends in each way, or none if no run does.
-data Worst {
-  by_end: Int? = none,
-  by_return: Int? = none,
-  by_break: Int? = none,
-  by_continue: Int? = none,
-}
-
-fn larger(first: Int?, second: Int?) -> Int? {
-  if first is some(a) and second is some(b) { max(a, b) } else { first else second }
-}
-
-fn Worst.either(self, other: Worst) -> Worst {
-  Worst {
-    by_end: larger(@by_end, other.by_end),
-    by_return: larger(@by_return, other.by_return),
-    by_break: larger(@by_break, other.by_break),
-    by_continue: larger(@by_continue, other.by_continue),
-  }
-}
-
-fn Worst.overall(self) -> Int {
-  larger(larger(@by_end, @by_return), larger(@by_break, @by_continue)) else panic("every run ends")
-}
-
-// `as_run` follows each iteration as Go would run it. `as_specified` multiplies.
-type Loops = as_run | as_specified
-
-data Walk { sample: Sample, loops: Loops, helper_cost: Int, is_in_loop: Bool = false }
-
-fn Walk.statements(self, statements: [Statement], start: Int) -> Worst {
-  var worst = Worst { by_end: start }
-  for statement in statements {
-    so_far = worst.by_end else break
-    worst = Worst { ..worst, by_end: none }.either(@statement(statement, so_far))
+fn Walk.repeat(self, line: Line, bound: Bound, body: [Step]) -> Runs {
+  once = @steps(body)
+  if @loops is :as_run(_) {
+    var runs = one_run()
+    for _ in 0..@iterations(bound) { runs.add_all(runs.then(once)) }
+    return runs
   }
 
-  worst
+  all = once.worst().times(@iterations(bound))
+  one_run(tally: if bound is :missing { all.repeated_by(:unbounded_loop(line)) } else { all })
 }
 
-fn Walk.statement(self, statement: Statement, so_far: Int) -> Worst {
-  match statement {
-    :allocate => Worst { by_end: so_far + 1 }
-    :allocate_twice => Worst { by_end: so_far + 2 }
-    :call_helper => Worst { by_end: so_far + @helper_cost }
-    :call_unknown | :rare_branch(_) => Worst { by_end: so_far }
-    :branch(then, otherwise) => @statements(then, so_far).either(@statements(otherwise, so_far))
-    :repeat(bound, body) => @repeat(@sample.iterations(bound), body, so_far)
-    :leave(:by_break) if @is_in_loop => Worst { by_break: so_far }
-    :leave(:by_continue) if @is_in_loop => Worst { by_continue: so_far }
-    :leave(_) => Worst { by_return: so_far }
-  }
-}
-
-fn Walk.repeat(self, iterations: Int, body: [Statement], so_far: Int) -> Worst {
-  once = Walk { ..self, is_in_loop: true }.statements(body, 0)
-  if @loops is :as_specified {
-    return Worst { by_end: so_far + iterations * once.overall() }
+// Returns the tally of the entry point. Each round follows calls one level deeper.
+fn Walk.order(take self) -> Tally {
+  var walk = self
+  for _ in 0..function_count {
+    walk.calls = walk.sample.functions.map(steps => walk.steps(steps).worst())
   }
 
-  var worst = Worst { by_end: so_far }, at_top = so_far
-  for _ in 0..iterations {
-    again = larger(once.by_end, once.by_continue)
-    worst = worst.either(Worst {
-      by_end: larger(again, once.by_break).map(cost => at_top + cost),
-      by_return: once.by_return.map(cost => at_top + cost),
-    })
-
-    at_top += again else break
-  }
-
-  worst
-}
-
-fn Sample.worst(self, loops: Loops) -> Int {
-  helper_cost = Walk { sample: self, loops, helper_cost: 0 }.statements(@helper, 0).overall()
-  Walk { sample: self, loops, helper_cost }.statements(@main, 0).overall()
+  walk.calls[0]
 }
 
 fn as_number(text: Str) -> Int { text.to_int() else panic("{text} isn't a number") }
 
-test "with known sizes, the count is exactly what the spec's rules give" (sample: Sample) {
-  expected = sample.worst(:as_specified)
-  finding = sample.assess("{expected}", true)
-  expect finding.count.text() == "{expected}"
-  expect finding.culprits.is_empty()
-  if expected > 0 {
-    over = sample.assess("{expected - 1}", true)
-    expect not over.passes() and not over.culprits.is_empty()
-  }
-}
-
-test "no run allocates more than the printed formula says" (sample: Sample) {
-  printed = sample.assess("0", false).count.text()
-
-  // Reading the formula back as a budget works out its value.
-  value = as_number(sample.assess(printed, true).budget.text())
-  expect value >= sample.worst(:as_specified) >= sample.worst(:as_run)
-
-  pasted = sample.assess(printed, false)
-  expect pasted.count.fits(pasted.budget)
-}
-
-// What a run can come to, whatever the sizes are.
-data Seen {
-  site: Bool = false,
-  unbounded: Bool = false,
-  unknown: Bool = false,
-  rare_unknown: Bool = false,
-}
-
-// Returns whether a run can get past these statements.
-fn Seen.look(edit self, statements: [Statement], helper: [Statement], is_rare: Bool) -> Bool {
-  for statement in statements {
-    match statement {
-      :allocate | :allocate_twice => @site = @site or not is_rare
-      :call_unknown => if is_rare { @rare_unknown = true } else { @unknown = true }
-      :call_helper => _ = @look(helper, [], is_rare)
-      :rare_branch(body) => _ = @look(body, helper, true)
-      :branch(then, otherwise) => {
-        passes_first = @look(then, helper, is_rare)
-        if not @look(otherwise, helper, is_rare) and not passes_first { return false }
-      }
-      :repeat(bound, body) => {
-        had_site = replace(edit @site, false)
-        _ = @look(body, helper, is_rare)
-        @unbounded = @unbounded or (@site and bound is :missing)
-        @site = @site or had_site
-      }
-      :leave(_) => return false
+test "with known sizes, the count is exactly what the spec's rules give" (seed: u64) {
+  for_each_sample(seed, sample => {
+    expected = Walk { sample }.order().sites
+    finding = sample.assess("{expected}", :all_three)
+    expect finding.count.text() == "{expected}"
+    expect finding.culprits.is_empty()
+    if expected > 0 {
+      over = sample.assess("{expected - 1}", :all_three)
+      expect not over.passes() and not over.culprits.is_empty()
     }
-  }
-
-  true
+  })
 }
 
-test "unbounded loops and unknown calls are always found" (sample: Sample) {
-  var seen = Seen {}
-  _ = seen.look(sample.main, sample.helper, false)
+test "no run allocates more than the printed formula says" (seed: u64) {
+  for_each_sample(seed, sample => {
+    finding = sample.assess("0", :no_constants)
+    printed = finding.count.text()
 
-  finding = sample.assess("{sample.worst(:as_specified)}", true)
-  gaps = finding.gaps
-  expect gaps.repetitions.is_empty() == not seen.unbounded
-  expect gaps.unbounded_sites.is_empty() == not seen.unbounded
-  expect gaps.unknown_calls.is_empty() == not seen.unknown
-  expect (gaps.unknown_calls.size + gaps.rare_unknown_calls.size > 0)
-    == (seen.unknown or seen.rare_unknown)
-  expect finding.passes() == not (seen.unbounded or seen.unknown)
+    // Reading the formula back as a budget works out its value.
+    value = as_number(sample.assess(printed, :all_three).budget.text())
+    laps = if finding.gaps.repetitions.is_empty() { 3 } else { 0 }
+    as_run = Walk { sample, loops: :as_run(laps) }.order().sites
+    expect value >= Walk { sample }.order().sites >= as_run
+
+    pasted = sample.assess(printed, :no_constants)
+    expect pasted.count.fits(pasted.budget)
+  })
+}
+
+// Returns, in order, the lines that `line_of` finds among some facts.
+fn lines_in(tally: Tally, line_of: fn(Fact) -> Line?) -> List<Line> {
+  tally.facts.filter_map(line_of).sorted()
+}
+
+fn unknown_calls_in(tally: Tally) -> List<Line> {
+  lines_in(tally, fact => if fact is :unknown(line) { line } else { none })
+}
+
+test "exactly the unbounded loops and unknown calls that can be reached are listed" (seed: u64) {
+  for_each_sample(seed, sample => {
+    usual = Walk { sample }.order()
+    finding = sample.assess("{usual.sites}", :all_three)
+    gaps = finding.gaps
+
+    unknown = unknown_calls_in(usual)
+    with_rare = unknown_calls_in(Walk { sample, takes_rare: true }.order())
+    expect gaps.unknown_calls.map(call => Line(call.place.line)) == unknown
+    expect gaps.rare_unknown_calls.map(call => Line(call.place.line))
+      == with_rare.filter(line => not unknown.has(line))
+
+    repeated = lines_in(usual, fact => if fact is :repeated_site(line) { line } else { none })
+    expect gaps.unbounded_sites.map(site => Line(site.place.line)) == repeated
+    expect gaps.repetitions.map(repetition => Line(repetition.place.line))
+      == lines_in(usual, fact => if fact is :unbounded_loop(line) { line } else { none })
+    expect finding.passes() == (repeated.is_empty() and unknown.is_empty())
+  })
 }
