@@ -19,7 +19,7 @@
 - A count with more than eight alternatives in its `max` is merged into one, with the largest coefficient for each term. That can raise it. A budget is never merged.
 - A site is responsible if the worst run through it exceeds the budget, in a term that the site adds to. If only merging put the count over, every site is listed.
 - If an entry point has several problems, its verdict is the first of unbounded, over budget and unknown cost. All of them are listed.
-- Only an annotation bounds a loop, even `for range 3`. A loop multiplies its worst iteration, even one that returns, and the code after a loop or a rare branch always counts as reachable.
+- Only an annotation bounds a loop, even `for range 3`. A loop multiplies its worst iteration, even one that returns, and the code after a loop or a rare branch always counts as reachable. So does the target of any jump out of a loop, even a jump in dead code.
 - A loop without a bound is fine if it reaches no site, and so is recursion. Recursion can't be given a bound.
 - A path that returns or panics is an alternative to the rest of its function. Both sides of `&&` and `||` count, and so do the tests of all of a switch's cases.
 - A `go` or `defer` statement is charged for its call.

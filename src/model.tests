@@ -119,8 +119,23 @@ fn Walk.repeat(self, line: Line, bound: Bound, body: [Step]) -> Runs {
     return runs
   }
 
-  all = once.worst().times(@iterations(bound))
-  one_run(tally: if bound is :missing { all.repeated_by(:unbounded_loop(line)) } else { all })
+  var all = once.worst().times(@iterations(bound))
+  if bound is :missing { all = all.repeated_by(:unbounded_loop(line)) }
+
+  // Any jump out of the loop may come after its worst iterations.
+  var runs = one_run(:onward, all)
+  for ending in once.by_ending.keys() + jumps_in(body) { runs.add(ending, all) }
+  runs
+}
+
+// Returns the jumps that are written outside rare branches, whether or not a run comes to them.
+fn jumps_in(steps: [Step]) -> List<Ending> {
+  steps.flat_map(step => match step {
+    :leave(ending) => [ending]
+    :either(branches) => branches.flat_map(jumps_in)
+    :repeat(_, _, body) | :resume(_, body) => jumps_in(body)
+    :site(_) | :unknown(_) | :call(_, _) | :rare(_) => List<Ending>()
+  })
 }
 
 // Returns the tally of the entry point. Each round follows calls one level deeper.

@@ -33,16 +33,40 @@ pub const function_count = 3
 // The first function is the entry point.
 pub data Sample { source: Text, functions: List<List<Step>>, p: Int, q: Int, r: Int }
 
-type Kind = site | two_sites | unknown | call | branch | rare_branch | repeat | leave
+type Kind =
+  | site
+  | two_sites
+  | unknown
+  | call
+  | branch
+  | rare_branch
+  | repeat
+  | choose
+  | leave
+  | may_leave
 
-// What a statement is inside.
-data Surroundings { function: Int, loops: List<Line> = [] }
+table Chooser | header: Str          | can_fall_through: Bool {
+  switch      | "switch \{"          | true
+  type_switch | "switch x.(type) \{" | false
+  select      | "select \{"          | false
+}
+
+// What a statement is inside, from the outermost in. Each is given as the line of its label.
+data Surroundings { function: Int, loops: List<Line> = [], breakable: List<Line> = [] }
 
 type Writer { rng: random.Rng, statements_left: Int = 0, lines: List<Text> = [] }
 
 fn Writer.write(edit self, text: Str) -> ignorable Line {
   @lines.push(text)
   @lines.size
+}
+
+// Go refuses a label that isn't used, so this is an empty statement until `label` is called.
+fn Writer.room_for_label(edit self) -> Line { @write(";") }
+
+fn Writer.label(edit self, line: Line) -> Text {
+  @lines[line - 1] = "L{line}:"
+  "L{line}"
 }
 
 fn Writer.pick<T: Copy>(edit self, items: [T]) -> T { items[@rng.below(items.size)] }
@@ -68,7 +92,14 @@ fn Writer.statement(edit self, around: Surroundings) -> List<Step> {
       [:rare(body)]
     }
     :repeat => @repeat(around)
-    :leave => [:leave(@leave(around))]
+    :choose => @choose(around)
+    :leave => @leave(around)
+    :may_leave => {
+      @write("if a \{")
+      then = @statements(around) + @leave(around)
+      @write("}")
+      [:either([then, []])]
+    }
   }
 }
 
@@ -91,27 +122,95 @@ fn Writer.branch(edit self, around: Surroundings) -> List<Step> {
 
 fn Writer.repeat(edit self, around: Surroundings) -> List<Step> {
   bound = @pick(Bound.all)
-  line = @write("for a \{ {bound.comment}")
-  body = @statements(Surroundings { ..around, loops: around.loops + [line] })
-  @write("}")
-  [:resume(:by_break(line), [:repeat(line, bound, [:resume(:by_continue(line), body)])])]
-}
+  condition_allocates = @rng.chance(0.2)
+  header = if condition_allocates { "*new(bool)" } else { @pick(["a", "range c"]) }
 
-fn Writer.leave(edit self, around: Surroundings) -> Ending {
-  var ways: List<(Text, Ending)> = [("return", :by_return)]
-  if around.loops.last() is some(line) {
-    ways += [("break", :by_break(line)), ("continue", :by_continue(line))]
+  label = @room_for_label()
+  line = @write("for {header} \{ {bound.comment}")
+  inside = Surroundings {
+    ..around,
+    loops: around.loops + [label],
+    breakable: around.breakable + [label],
   }
 
-  (code, ending) = @pick(ways)
+  body = @statements(inside)
+  @write("}")
+
+  condition: List<Step> = if condition_allocates { [:site(line)] } else { [] }
+  iteration = condition + [Step.resume(:by_continue(label), body)]
+  condition + [Step.resume(:by_break(label), [:repeat(line, bound, iteration)])]
+}
+
+fn Writer.choose(edit self, around: Surroundings) -> List<Step> {
+  chooser = @pick(Chooser.all)
+  case_count = @rng.between(1, 3)
+  default_at = @rng.below(2 * case_count)
+
+  label = @room_for_label()
+  @write(chooser.header)
+  inside = Surroundings { ..around, breakable: around.breakable + [label] }
+
+  var tests = List<Step>(), cases = List<Case>()
+  for at in 0..case_count {
+    must_be_usual = cases.last() is some(last) and last.falls_through and not last.is_rare
+    is_rare = not must_be_usual and @rng.chance(0.2)
+    test = if at == default_at { "default" } else { "case {@test(chooser, at)}" }
+    line = @write("{test}: {if is_rare { "//alloc:rare" } else { "" }}")
+    if test.contains("new") { tests.push(:site(line)) }
+
+    body = @statements(inside)
+    falls_through = chooser.can_fall_through and at < case_count - 1 and @rng.chance(0.5)
+    if falls_through { @write("fallthrough") }
+    cases.push(Case { body, is_rare, falls_through })
+  }
+
+  @write("}")
+  var branches = List.filled_by(case_count, at => steps_from(cases[at..]))
+  if default_at >= case_count and chooser is not :select { branches.push([]) }
+  tests + [Step.resume(:by_break(label), [:either(branches)])]
+}
+
+fn Writer.test(edit self, chooser: Chooser, at: Int) -> Text {
+  match chooser {
+    :switch => @pick(["a", "a", "*new(bool)"])
+    :type_switch => "[{at}]int"
+    :select => @pick(["<-c", "<-c", "c <- new(int)"])
+  }
+}
+
+data Case { body: List<Step>, is_rare: Bool, falls_through: Bool }
+
+// Returns what's run if the first of these cases is chosen.
+fn steps_from(cases: [Case]) -> List<Step> {
+  first = cases[0]
+  steps = if first.falls_through { first.body + steps_from(cases[1..]) } else { copy first.body }
+  if first.is_rare { [:rare(steps)] } else { steps }
+}
+
+fn Writer.leave(edit self, around: Surroundings) -> List<Step> {
+  var endings: List<Ending> = [:by_return]
+  for label in around.breakable { endings.push(:by_break(label)) }
+  for label in around.loops { endings.push(:by_continue(label)) }
+
+  ending = @pick(endings)
+  is_plain = @rng.chance(0.5)
+  code: Text = match ending {
+    :onward => panic("that isn't a way to leave")
+    :by_return => if is_plain { "return" } else { "panic(0)" }
+    :by_break(label) if is_plain and around.breakable.last() == label => "break"
+    :by_break(label) => "break {@label(label)}"
+    :by_continue(label) if is_plain and around.loops.last() == label => "continue"
+    :by_continue(label) => "continue {@label(label)}"
+  }
+
   @write(code)
-  ending
+  [:leave(ending)]
 }
 
 // The entry point's budget is left as the word BUDGET.
 fn draw(edit rng: random.Rng, most_statements: Int) -> Sample {
   var writer = Writer { rng: random.new(rng.next()) }
-  writer.write("var a bool; var hook func()")
+  writer.write("var (a bool; c chan *int; x any; hook func())")
 
   var functions = List<List<Step>>()
   for function in 0..function_count {
