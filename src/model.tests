@@ -1,9 +1,17 @@
 // Compares what's found in generated Go programs with a model, which follows every run through
 // their steps.
-import ./samples { Bound, Ending, Line, Sample, Step, for_each_sample, function_count }
+import ./gaps { Gaps, Repeater }
+import ./samples { Bound, Ending, Label, Line, Part, Sample, Step, for_each_sample, function_count }
 
 // What a run can come to, whatever the sizes are.
-type Fact = site(Line) | unknown(Line) | unbounded_loop(Line) | repeated_site(Line)
+type Fact =
+  | site(Line)
+  | unknown(Line)
+  | call(Line)
+  | unbounded_loop(Line)
+  | recursion(Line)
+  | goto_loop(among: List<Label>)
+  | repeated_site(Line)
 
 // The most sites on any of some runs, and all that any of them comes to.
 data Tally { sites: Int = 0, facts: Set<Fact> = Set() }
@@ -26,6 +34,11 @@ fn Tally.repeated_by(self, cause: Fact) -> Tally {
   }
 
   Tally { ..self, facts }
+}
+
+// The spec gives no number for an order that has one of these.
+fn Tally.has_allocating_cycle(self) -> Bool {
+  @facts.any(fact => fact is :recursion(_) | :goto_loop(_))
 }
 
 // A tally of the runs that end in each way.
@@ -71,6 +84,7 @@ data Walk {
   sample: read Sample,
   loops: Loops = :as_specified,
   takes_rare: Bool = false,
+  per_site: Int = 1,  // With 0, only facts are gathered, so that a cycle can't overflow a count.
   calls: List<Tally> = List.filled(function_count, Tally {}),  // What a call of each function does.
 }
 
@@ -82,15 +96,54 @@ fn Walk.steps(self, steps: [Step]) -> Runs {
 
 fn Walk.step(self, step: Step) -> Runs {
   match step {
-    :site(line) => one_run(tally: Tally { sites: 1, facts: Set.of([Fact.site(line)]) })
+    :site(line) => one_run(tally: Tally { sites: @per_site, facts: Set.of([Fact.site(line)]) })
     :unknown(line) => one_run(tally: Tally { facts: Set.of([Fact.unknown(line)]) })
-    :call(_, function) => one_run(tally: @calls[function])
+    :call(line, function) => one_run(tally: @call(line, function))
     :either(branches) => @either(branches)
     :rare(body) => if @takes_rare { @either([body, []]) } else { one_run() }
     :repeat(line, bound, body) => @repeat(line, bound, body)
     :leave(ending) => one_run(ending)
     :resume(after, body) => @steps(body).then(one_run(), after)
+    :labeled(parts) => @labeled(parts)
   }
+}
+
+fn Walk.call(self, line: Line, function: Int) -> Tally {
+  inside = @calls[function]
+  if inside.facts.has(:call(line)) { return inside.repeated_by(:recursion(line)) }
+  inside.plus(Tally { facts: Set.of([Fact.call(line)]) })
+}
+
+// The runs from one label to the next, or to a jump.
+data Leg { start: Ending, runs: Runs }
+
+// Adds the runs that go on through enough legs to get to any of them, and then to any other.
+fn Runs.following(self, legs: [Leg]) -> Runs {
+  var runs = self
+  for _ in 0..2 * legs.size {
+    for leg in legs { runs.add_all(runs.then(leg.runs, leg.start)) }
+  }
+
+  runs
+}
+
+fn Walk.labeled(self, parts: [Part]) -> Runs {
+  var legs = List<Leg>()
+  for at, part in parts {
+    next: Ending = if parts.get(at + 1) is some(after) { :by_goto(after.label) } else { :onward }
+    legs.push(Leg { start: :by_goto(part.label), runs: @steps(part.steps).then(one_run(next)) })
+  }
+
+  for at in 0..legs.size {
+    again = legs[at].runs.following(legs).by_ending.get(legs[at].start) else continue
+    facts = again.repeated_by(:goto_loop(parts.map(part => part.label))).facts
+    legs[at].runs.add(legs[at].start, Tally { facts })
+  }
+
+  // A run that's still among the parts may never leave them, which is much like returning.
+  var runs = legs[0].runs.following(legs)
+  for leg in legs { runs = runs.then(one_run(:by_return), leg.start) }
+  runs
 }
 
 fn Walk.either(self, branches: [List<Step>]) -> Runs {
@@ -134,24 +187,32 @@ fn jumps_in(steps: [Step]) -> List<Ending> {
     :leave(ending) => [ending]
     :either(branches) => branches.flat_map(jumps_in)
     :repeat(_, _, body) | :resume(_, body) => jumps_in(body)
+    :labeled(parts) => parts.flat_map(part => jumps_in(part.steps))
     :site(_) | :unknown(_) | :call(_, _) | :rare(_) => List<Ending>()
   })
 }
 
 // Returns the tally of the entry point. Each round follows calls one level deeper.
-fn Walk.order(take self) -> Tally {
+fn Walk.order(take self, rounds: Int = function_count) -> Tally {
   var walk = self
-  for _ in 0..function_count {
+  for _ in 0..rounds {
     walk.calls = walk.sample.functions.map(steps => walk.steps(steps).worst())
   }
 
   walk.calls[0]
 }
 
+// It takes more rounds to go round a recursion, and then pass that up.
+fn facts_of(sample: Sample, takes_rare: Bool = false) -> Tally {
+  Walk { sample, takes_rare, per_site: 0 }.order(rounds: 2 * function_count + 1)
+}
+
 fn as_number(text: Str) -> Int { text.to_int() else panic("{text} isn't a number") }
 
 test "with known sizes, the count is exactly what the spec's rules give" (seed: u64) {
   for_each_sample(seed, sample => {
+    if facts_of(sample).has_allocating_cycle() { return }
+
     expected = Walk { sample }.order().sites
     finding = sample.assess("{expected}", :all_three)
     expect finding.count.text() == "{expected}"
@@ -165,6 +226,8 @@ test "with known sizes, the count is exactly what the spec's rules give" (seed: 
 
 test "no run allocates more than the printed formula says" (seed: u64) {
   for_each_sample(seed, sample => {
+    if facts_of(sample).has_allocating_cycle() { return }
+
     finding = sample.assess("0", :no_constants)
     printed = finding.count.text()
 
@@ -188,22 +251,36 @@ fn unknown_calls_in(tally: Tally) -> List<Line> {
   lines_in(tally, fact => if fact is :unknown(line) { line } else { none })
 }
 
+fn Gaps.lines_of(self, repeater: Repeater) -> List<Line> {
+  @repetitions.filter(found => found.repeater == repeater).map(found => Line(found.place.line))
+}
+
 test "exactly the unbounded loops and unknown calls that can be reached are listed" (seed: u64) {
   for_each_sample(seed, sample => {
-    usual = Walk { sample }.order()
-    finding = sample.assess("{usual.sites}", :all_three)
+    usual = facts_of(sample)
+    finding = sample.assess("1000000000", :all_three)
     gaps = finding.gaps
 
     unknown = unknown_calls_in(usual)
-    with_rare = unknown_calls_in(Walk { sample, takes_rare: true }.order())
+    with_rare = unknown_calls_in(facts_of(sample, takes_rare: true))
     expect gaps.unknown_calls.map(call => Line(call.place.line)) == unknown
     expect gaps.rare_unknown_calls.map(call => Line(call.place.line))
       == with_rare.filter(line => not unknown.has(line))
 
     repeated = lines_in(usual, fact => if fact is :repeated_site(line) { line } else { none })
     expect gaps.unbounded_sites.map(site => Line(site.place.line)) == repeated
-    expect gaps.repetitions.map(repetition => Line(repetition.place.line))
+    expect gaps.lines_of(:plain_loop)
       == lines_in(usual, fact => if fact is :unbounded_loop(line) { line } else { none })
+    expect gaps.lines_of(:recursion)
+      == lines_in(usual, fact => if fact is :recursion(line) { line } else { none })
+
+    gotos = gaps.lines_of(:goto).map(line => Text(sample.source.lines()[line - 1]))
+    expect gotos.all(code => code.starts_with("goto "))
+    for fact in usual.facts {
+      if fact is :goto_loop(labels) { expect labels.any(label => gotos.has("goto L{label}")) }
+    }
+
+    expect gaps.repetitions.is_empty() == repeated.is_empty()
     expect finding.passes() == (repeated.is_empty() and unknown.is_empty())
   })
 }

@@ -16,7 +16,8 @@ pub table Bound | comment: Str {
 // A site, a call or a loop is known by its line of the source.
 pub type Line = Int
 
-pub type Ending = onward | by_return | by_break(Line) | by_continue(Line)
+pub type Label = Int
+pub type Ending = onward | by_return | by_break(Label) | by_continue(Label) | by_goto(Label)
 
 pub type Step =
   | site(Line)
@@ -27,6 +28,9 @@ pub type Step =
   | repeat(line: Line, bound: Bound, body: List<Step>)
   | leave(Ending)
   | resume(after: Ending, body: List<Step>)  // A run that leaves the body in this way goes on.
+  | labeled(List<Part>)                      // Each part leads to the next, unless it jumps.
+
+pub data Part { label: Label, steps: List<Step> }
 
 pub const function_count = 3
 
@@ -42,6 +46,7 @@ type Kind =
   | rare_branch
   | repeat
   | choose
+  | labeled
   | leave
   | may_leave
 
@@ -51,22 +56,40 @@ table Chooser | header: Str          | can_fall_through: Bool {
   select      | "select \{"          | false
 }
 
-// What a statement is inside, from the outermost in. Each is given as the line of its label.
-data Surroundings { function: Int, loops: List<Line> = [], breakable: List<Line> = [] }
+// The labels that a statement can jump to. Its loops and switches are listed from the outermost in.
+data Surroundings {
+  function: Int,
+  loops: List<Label> = [],
+  breakable: List<Label> = [],
+  targets: List<Label> = [],
+}
 
-type Writer { rng: random.Rng, statements_left: Int = 0, lines: List<Text> = [] }
+type Writer {
+  rng: random.Rng,
+  may_go_back: Bool,  // Whether to write recursion, and gotos that go back.
+  statements_left: Int = 0,
+  label_count: Int = 0,
+  lines: List<Text> = [],
+}
 
 fn Writer.write(edit self, text: Str) -> ignorable Line {
   @lines.push(text)
   @lines.size
 }
 
-// Go refuses a label that isn't used, so this is an empty statement until `label` is called.
-fn Writer.room_for_label(edit self) -> Line { @write(";") }
+fn Writer.new_label(edit self) -> Label {
+  @label_count += 1
+  @label_count
+}
 
-fn Writer.label(edit self, line: Line) -> Text {
-  @lines[line - 1] = "L{line}:"
-  "L{line}"
+// Go refuses a label that isn't used, so each of those becomes an empty statement.
+fn Writer.source(self) -> Text {
+  var source = @lines.join("\n")
+  for label in 1..=@label_count {
+    if not source.contains(" L{label}\n") { source = source.replace("L{label}:", ";") }
+  }
+
+  source
 }
 
 fn Writer.pick<T: Copy>(edit self, items: [T]) -> T { items[@rng.below(items.size)] }
@@ -93,6 +116,7 @@ fn Writer.statement(edit self, around: Surroundings) -> List<Step> {
     }
     :repeat => @repeat(around)
     :choose => @choose(around)
+    :labeled => @labeled(around)
     :leave => @leave(around)
     :may_leave => {
       @write("if a \{")
@@ -104,7 +128,7 @@ fn Writer.statement(edit self, around: Surroundings) -> List<Step> {
 }
 
 fn Writer.call(edit self, around: Surroundings) -> List<Step> {
-  first = around.function + 1
+  first = if @may_go_back and @rng.chance(0.3) { 0 } else { around.function + 1 }
   if first == function_count { return [] }
 
   function = @rng.between(first, function_count - 1)
@@ -125,7 +149,8 @@ fn Writer.repeat(edit self, around: Surroundings) -> List<Step> {
   condition_allocates = @rng.chance(0.2)
   header = if condition_allocates { "*new(bool)" } else { @pick(["a", "range c"]) }
 
-  label = @room_for_label()
+  label = @new_label()
+  @write("L{label}:")
   line = @write("for {header} \{ {bound.comment}")
   inside = Surroundings {
     ..around,
@@ -146,7 +171,8 @@ fn Writer.choose(edit self, around: Surroundings) -> List<Step> {
   case_count = @rng.between(1, 3)
   default_at = @rng.below(2 * case_count)
 
-  label = @room_for_label()
+  label = @new_label()
+  @write("L{label}:")
   @write(chooser.header)
   inside = Surroundings { ..around, breakable: around.breakable + [label] }
 
@@ -187,10 +213,25 @@ fn steps_from(cases: [Case]) -> List<Step> {
   if first.is_rare { [:rare(steps)] } else { steps }
 }
 
+fn Writer.labeled(edit self, around: Surroundings) -> List<Step> {
+  labels = [@new_label(), @new_label(), @new_label()]
+  var parts = List<Part>()
+  for at, label in labels {
+    @write("L{label}:")
+    first = if @may_go_back { 0 } else { at + 1 }
+    targets = around.targets + labels[first..]
+    parts.push(Part { label, steps: @statements(Surroundings { ..around, targets }) })
+  }
+
+  @write(";")
+  [:labeled(parts)]
+}
+
 fn Writer.leave(edit self, around: Surroundings) -> List<Step> {
   var endings: List<Ending> = [:by_return]
   for label in around.breakable { endings.push(:by_break(label)) }
   for label in around.loops { endings.push(:by_continue(label)) }
+  for label in around.targets { endings.push(:by_goto(label)) }
 
   ending = @pick(endings)
   is_plain = @rng.chance(0.5)
@@ -198,9 +239,10 @@ fn Writer.leave(edit self, around: Surroundings) -> List<Step> {
     :onward => panic("that isn't a way to leave")
     :by_return => if is_plain { "return" } else { "panic(0)" }
     :by_break(label) if is_plain and around.breakable.last() == label => "break"
-    :by_break(label) => "break {@label(label)}"
+    :by_break(label) => "break L{label}"
     :by_continue(label) if is_plain and around.loops.last() == label => "continue"
-    :by_continue(label) => "continue {@label(label)}"
+    :by_continue(label) => "continue L{label}"
+    :by_goto(label) => "goto L{label}"
   }
 
   @write(code)
@@ -209,7 +251,7 @@ fn Writer.leave(edit self, around: Surroundings) -> List<Step> {
 
 // The entry point's budget is left as the word BUDGET.
 fn draw(edit rng: random.Rng, most_statements: Int) -> Sample {
-  var writer = Writer { rng: random.new(rng.next()) }
+  var writer = Writer { rng: random.new(rng.next()), may_go_back: rng.chance(0.5) }
   writer.write("var (a bool; c chan *int; x any; hook func())")
 
   var functions = List<List<Step>>()
@@ -223,8 +265,7 @@ fn draw(edit rng: random.Rng, most_statements: Int) -> Sample {
     writer.write("}")
   }
 
-  source = writer.lines.join("\n")
-  Sample { source, functions, p: rng.below(4), q: rng.below(4), r: rng.below(4) }
+  Sample { source: writer.source(), functions, p: rng.below(4), q: rng.below(4), r: rng.below(4) }
 }
 
 // The small ones come first, so that the first to fail is easy to read. Each is printed, and a test
