@@ -17,7 +17,7 @@
 ## Other rules
 - A count is compared with its budget term by term. So `n` is over a budget of `n*n`, and `2 + n` is over `3*n`.
 - A count with more than eight alternatives in its `max` is merged into one, with the largest coefficient for each term. That can raise it. A budget is never merged.
-- A site is responsible if the worst run through it exceeds the budget, in a term that the site adds to. If only merging put the count over, every site is listed.
+- A site is responsible if the worst run through it exceeds the budget, in a term that the site adds to. That run takes the same path in each iteration of a loop. If only merging put the count over, every site is listed.
 - If an entry point has several problems, its verdict is the first of unbounded, over budget and unknown cost. All of them are listed.
 - Only an annotation bounds a loop, even `for range 3`. A loop multiplies its worst iteration, even one that returns, and the code after a loop or a rare branch always counts as reachable. So does the target of any jump out of a loop, even a jump in dead code.
 - A loop without a bound is fine if it reaches no site, and so is recursion. Recursion can't be given a bound.

@@ -1,4 +1,9 @@
+import random
+import ./annotation
 import ./helpers { function_with, read_source }
+import ./model { counts_of, facts_of }
+import ./samples { Constants, Line, Sample, for_each_sample }
+import ./tally { Cost, cost }
 import ./verdict
 
 // Each site in these tests is new(T), for a type T of one letter.
@@ -44,4 +49,73 @@ test "every site is listed if only the merging of alternatives exceeds the budge
   names = List.filled_by(9, index => "k{index}")
   cases = names.map(name => "case a: for \{ //alloc:bound {name};; _ = new(X) }")
   expect blamed("switch \{ {cases.join("; ")} }", "max({names.join(", ")})").count("X") == 9
+}
+
+fn Cost.text(self) -> Text {
+  terms = @by_term.map((term, number) => "{number}{"*p".repeat(term.p)}{"*r".repeat(term.r)}")
+  if terms.is_empty() { "0" } else { terms.join(" + ") }
+}
+
+fn Cost.formula(self) -> Formula {
+  annotation.parse(read_source(function_with("", @text())).entry_points[0].budget)
+}
+
+// Whether each term's largest coefficient in the formula is this cost's.
+fn Cost.is_peak_of(self, count: Formula) -> Bool {
+  count.fits(@formula())
+    and @by_term.all((term, _) => not count.fits(@plus(cost(-1, term)).formula()))
+}
+
+// Returns a budget that's too low in some terms, by any amount, and just enough in the others.
+fn Cost.cut(self, edit rng: random.Rng) -> Cost {
+  var budget = Cost {}
+  for term, number in @by_term {
+    budget = budget.plus(cost(rng.choice([number, number - 1, rng.below(number)]) else 0, term))
+  }
+
+  budget
+}
+
+fn is_responsible(share: tally.Share, budget: Cost) -> Bool {
+  share.times.by_term.any((term, _) => share.through.of(term) > budget.of(term))
+}
+
+// Each line has at most one site, which this turns into something that doesn't allocate.
+fn Sample.without_sites(self, lines: [Line]) -> Sample {
+  var code = @source.lines().map(line => Text(line))
+  for line in lines {
+    code[line - 1] = code[line - 1].replace("new(int)", "(*int)(nil)").replace("*new(bool)", "a")
+  }
+
+  Sample { ..self, source: code.join("\n") }
+}
+
+test "exactly the responsible sites are listed, and without them the budget is met" (seed: u64) {
+  var rng = random.new(seed)
+  for_each_sample(seed, sample => {
+    if facts_of(sample).has_allocating_cycle() { return }
+
+    has_sizes = rng.chance(0.5)
+    constants: Constants = if has_sizes { :only_q } else { :all_three }
+    counts = counts_of(sample, has_sizes)
+    budget = counts.sites.cut(edit rng)
+    finding = sample.assess(budget.text(), constants)
+    expect counts.sites.is_peak_of(finding.count)
+
+    listed = finding.culprits.map(culprit => Line(culprit.site.place.line))
+    expect listed
+      == counts.shares.filter((_, share) => is_responsible(share, budget)).keys().sorted()
+    for culprit in finding.culprits {
+      expect counts.shares[culprit.site.place.line].times.is_peak_of(culprit.times)
+    }
+
+    expect listed.is_empty() == finding.count.fits(finding.budget)
+    mended = sample.without_sites(listed).assess(budget.text(), constants)
+    expect mended.count.fits(mended.budget)
+  })
+}
+
+test "a run doesn't go through a site that it only reaches in a loop whose bound is 0" {
+  body = `if a { for { //alloc:bound 0;; fill() }; _, _ = new(Y), new(Z) } else { fill() }`
+  expect blamed(body, "1", `func fill() { _ = new(X) }`) == "Y 1, Z 1"
 }

@@ -1,45 +1,8 @@
 // Compares what's found in generated Go programs with a model, which follows every run through
 // their steps.
 import ./gaps { Gaps, Repeater }
-import ./samples { Bound, Ending, Label, Line, Part, Sample, Step, for_each_sample, function_count }
-
-// What a run can come to, whatever the sizes are.
-type Fact =
-  | site(Line)
-  | unknown(Line)
-  | call(Line)
-  | unbounded_loop(Line)
-  | recursion(Line)
-  | goto_loop(among: List<Label>)
-  | repeated_site(Line)
-
-// The most sites on any of some runs, and all that any of them comes to.
-data Tally { sites: Int = 0, facts: Set<Fact> = Set() }
-
-fn Tally.plus(self, other: Tally) -> Tally {
-  Tally { sites: @sites + other.sites, facts: @facts.union(other.facts) }
-}
-
-fn Tally.larger(self, other: Tally) -> Tally {
-  Tally { sites: max(@sites, other.sites), facts: @facts.union(other.facts) }
-}
-
-fn Tally.times(self, iterations: Int) -> Tally { Tally { ..self, sites: @sites * iterations } }
-
-// Notes that these runs can be repeated without a bound, which only matters if they reach a site.
-fn Tally.repeated_by(self, cause: Fact) -> Tally {
-  var facts = @facts
-  for fact in @facts {
-    if fact is :site(line) { facts.extend([:repeated_site(line), cause]) }
-  }
-
-  Tally { ..self, facts }
-}
-
-// The spec gives no number for an order that has one of these.
-fn Tally.has_allocating_cycle(self) -> Bool {
-  @facts.any(fact => fact is :recursion(_) | :goto_loop(_))
-}
+import ./samples { Bound, Ending, Line, Part, Sample, Step, for_each_sample, function_count }
+import ./tally { Fact, Tally, Term, noting, one_site }
 
 // A tally of the runs that end in each way.
 data Runs { by_ending: Map<Ending, Tally> = Map() }
@@ -84,7 +47,8 @@ data Walk {
   sample: read Sample,
   loops: Loops = :as_specified,
   takes_rare: Bool = false,
-  per_site: Int = 1,  // With 0, only facts are gathered, so that a cycle can't overflow a count.
+  is_counting: Bool = true,  // If not, it only gathers facts, and no cycle can overflow a count.
+  has_sizes: Bool = false,  // Whether p and r are left as names.
   calls: List<Tally> = List.filled(function_count, Tally {}),  // What a call of each function does.
 }
 
@@ -96,8 +60,8 @@ fn Walk.steps(self, steps: [Step]) -> Runs {
 
 fn Walk.step(self, step: Step) -> Runs {
   match step {
-    :site(line) => one_run(tally: Tally { sites: @per_site, facts: Set.of([Fact.site(line)]) })
-    :unknown(line) => one_run(tally: Tally { facts: Set.of([Fact.unknown(line)]) })
+    :site(line) => one_run(tally: if @is_counting { one_site(line) } else { noting(:site(line)) })
+    :unknown(line) => one_run(tally: noting(:unknown(line)))
     :call(line, function) => one_run(tally: @call(line, function))
     :either(branches) => @either(branches)
     :rare(body) => if @takes_rare { @either([body, []]) } else { one_run() }
@@ -111,7 +75,7 @@ fn Walk.step(self, step: Step) -> Runs {
 fn Walk.call(self, line: Line, function: Int) -> Tally {
   inside = @calls[function]
   if inside.facts.has(:call(line)) { return inside.repeated_by(:recursion(line)) }
-  inside.plus(Tally { facts: Set.of([Fact.call(line)]) })
+  inside.plus(noting(:call(line)))
 }
 
 // The runs from one label to the next, or to a jump.
@@ -172,8 +136,12 @@ fn Walk.repeat(self, line: Line, bound: Bound, body: [Step]) -> Runs {
     return runs
   }
 
-  var all = once.worst().times(@iterations(bound))
-  if bound is :missing { all = all.repeated_by(:unbounded_loop(line)) }
+  all = match bound {
+    :missing => once.worst().times(0).repeated_by(:unbounded_loop(line))
+    :p if @has_sizes => once.worst().times(1, Term { p: 1 })
+    :r if @has_sizes => once.worst().times(1, Term { r: 1 })
+    else => once.worst().times(@iterations(bound))
+  }
 
   // Any jump out of the loop may come after its worst iterations.
   var runs = one_run(:onward, all)
@@ -203,9 +171,11 @@ fn Walk.order(take self, rounds: Int = function_count) -> Tally {
 }
 
 // It takes more rounds to go round a recursion, and then pass that up.
-fn facts_of(sample: Sample, takes_rare: Bool = false) -> Tally {
-  Walk { sample, takes_rare, per_site: 0 }.order(rounds: 2 * function_count + 1)
+pub fn facts_of(sample: Sample, takes_rare: Bool = false) -> Tally {
+  Walk { sample, takes_rare, is_counting: false }.order(rounds: 2 * function_count + 1)
 }
+
+pub fn counts_of(sample: Sample, has_sizes: Bool) -> Tally { Walk { sample, has_sizes }.order() }
 
 fn as_number(text: Str) -> Int { text.to_int() else panic("{text} isn't a number") }
 
@@ -213,7 +183,7 @@ test "with known sizes, the count is exactly what the spec's rules give" (seed: 
   for_each_sample(seed, sample => {
     if facts_of(sample).has_allocating_cycle() { return }
 
-    expected = Walk { sample }.order().sites
+    expected = Walk { sample }.order().sites.of()
     finding = sample.assess("{expected}", :all_three)
     expect finding.count.text() == "{expected}"
     expect finding.culprits.is_empty()
@@ -234,8 +204,8 @@ test "no run allocates more than the printed formula says" (seed: u64) {
     // Reading the formula back as a budget works out its value.
     value = as_number(sample.assess(printed, :all_three).budget.text())
     laps = if finding.gaps.repetitions.is_empty() { 3 } else { 0 }
-    as_run = Walk { sample, loops: :as_run(laps) }.order().sites
-    expect value >= Walk { sample }.order().sites >= as_run
+    as_run = Walk { sample, loops: :as_run(laps) }.order().sites.of()
+    expect value >= Walk { sample }.order().sites.of() >= as_run
 
     pasted = sample.assess(printed, :no_constants)
     expect pasted.count.fits(pasted.budget)

@@ -2,6 +2,7 @@
 // has no number: unknown calls, loops without a bound, and whatever recursion or a goto repeats.
 import ./annotation
 import ./count { Node, NodeId }
+import ./formula
 import ./paths { Paths }
 import ./program { Action, Block, BlockId }
 
@@ -43,7 +44,11 @@ fn Plan.add_action(edit self, action: Action) -> NodeId {
       bound = header.bound else return nothing
       if @starts[body] == nothing { return nothing }
 
-      @add(:repeat(annotation.parse(bound), @starts[body]))
+      // No run goes through a loop whose bound is zero, so its sites mustn't be blamed for one.
+      iterations = annotation.parse(bound)
+      if iterations.fits(formula.zero()) { return nothing }
+
+      @add(:repeat(iterations, @starts[body]))
     }
     :call_unknown(_) | :rare(_) | :jump_back(_) => nothing
   }

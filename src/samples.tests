@@ -37,18 +37,20 @@ pub const function_count = 3
 // The first function is the entry point.
 pub data Sample { source: Text, functions: List<List<Step>>, p: Int, q: Int, r: Int }
 
-type Kind =
-  | site
-  | two_sites
-  | unknown
-  | call
-  | branch
-  | rare_branch
-  | repeat
-  | choose
-  | labeled
-  | leave
-  | may_leave
+// A statement that always leaves makes the rest of its block dead code, so there are few of those.
+table Kind    | weight: F64 {
+  site        | 6.0
+  two_sites   | 2.0
+  unknown     | 2.0
+  call        | 6.0
+  branch      | 4.0
+  rare_branch | 1.0
+  repeat      | 5.0
+  choose      | 2.0
+  labeled     | 2.0
+  leave       | 1.0
+  may_leave   | 3.0
+}
 
 table Chooser | header: Str          | can_fall_through: Bool {
   switch      | "switch \{"          | true
@@ -96,13 +98,14 @@ fn Writer.pick<T: Copy>(edit self, items: [T]) -> T { items[@rng.below(items.siz
 
 fn Writer.statements(edit self, around: Surroundings) -> List<Step> {
   var steps = List<Step>()
-  while @statements_left > 0 and @rng.chance(0.65) { steps += @statement(around) }
+  while @statements_left > 0 and @rng.chance(0.6) { steps += @statement(around) }
   steps
 }
 
 fn Writer.statement(edit self, around: Surroundings) -> List<Step> {
   @statements_left -= 1
-  match @pick(Kind.all) {
+  drawn = @rng.weighted(Kind.all.map(kind => kind.weight)) else panic("the weights are positive")
+  match Kind.all[drawn] {
     :site => [:site(@write("_ = new(int)"))]
     :two_sites => [:site(@write("_, _ = new(int),")), :site(@write("new(int)"))]
     :unknown => [:unknown(@write("hook()"))]
@@ -280,11 +283,12 @@ pub fn for_each_sample(seed: u64, check: fn(Sample)) {
 }
 
 // Which of p, q and r are Go constants. If all are, a formula comes out as a number.
-pub type Constants = all_three | no_constants
+pub type Constants = all_three | only_q | no_constants
 
 pub fn Sample.assess(self, budget: Str, constants: Constants) -> Finding {
   declaration = match constants {
     :all_three => "const p, q, r = {@p}, {@q}, {@r}"
+    :only_q => "const q = {@q}"
     :no_constants => ""
   }
 
