@@ -63,6 +63,9 @@ pub type Action =
 // A block does all of its actions, and then goes on to any one of the blocks in `next`.
 pub data Block { actions: List<Action> = [], next: List<BlockId> = [] }
 
+// The branches that a run may take. An ordinary order takes no rare one.
+pub type Branches = usual | with_rare
+
 // A function that has a budget.
 pub data EntryPoint { name: Text, place: Place, budget: Annotation, body: BlockId }
 

@@ -52,7 +52,7 @@ pub fn assess(program: Program) -> List<Finding> {
   paths = Paths.new(program.blocks)
   plan = Plan.new(program.blocks, paths)
   counts = count.count_all(plan.nodes)
-  finder = Finder.new(program.blocks, paths)
+  finder = Finder.new(paths)
 
   var findings = List<Finding>()
   for entry in program.entry_points {
