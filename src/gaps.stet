@@ -1,10 +1,9 @@
 // Finds the costs that a formula has no number for: unknown calls, and sites that can repeat
 // without a bound. It goes by what can be reached, so no larger alternative or zero bound hides
 // one.
-import ./links { Reached }
 import ./paths { Paths, target_of }
 import ./program { Action, Block, BlockId, Place, Site, UnknownCall }
-import ./runs { reaches }
+import ./runs { allocates, can_allocate, can_come_back, enters, has_site, reaches }
 
 pub table Repeater | description: Str {
   plain_loop       | "this loop has no //alloc:bound"
@@ -37,25 +36,77 @@ pub spec fn Gaps.has_every_unknown_call(self, blocks: [Block], start: Int) -> Bo
   }
 }
 
+// A cycle counts even if none of its actions says how it's made.
+pub fn Gaps.is_unbounded(self) -> Bool {
+  not (@repetitions.is_empty() and @unbounded_sites.is_empty())
+}
+
+// If this action of a block is a loop without a bound or a recursive call, and can come to a site,
+// it's in the list.
+spec fn is_listed(repetitions: [Repetition], blocks: [Block], id: Int, action: Action) -> Bool {
+  match action {
+    :repeat(header, body) if header.bound is none and can_allocate(blocks, body) =>
+      repetitions.has(Repetition { place: header.place, repeater: :plain_loop })
+    :call(place, body) if reaches(blocks, body, id, :usual) and can_allocate(blocks, body) =>
+      repetitions.has(Repetition { place, repeater: :recursion })
+    else => true
+  }
+}
+
+// Every allocating loop without a bound that an ordinary order can come to is listed, and so is
+// every allocating recursion. No other way of coming back to a site goes unnoticed either.
+pub spec fn Gaps.has_every_repetition(self, blocks: [Block], start: Int) -> Bool {
+  every id, block in blocks {
+    every action in block.actions {
+      if reaches(blocks, start, id, :usual) {
+        is_listed(@repetitions, blocks, id, action)
+          and if can_come_back(blocks, id) and allocates(blocks, action) { @is_unbounded() }
+      }
+    }
+  }
+}
+
 // What's worked out once for all of a package's entry points.
 pub type Finder {
   pub readonly paths: read Paths,
   reaches_site: List<Bool>,
   cycle_allocates: List<Bool>,  // For each component, whether it's a cycle that repeats a site.
 }
+  claim @reaches_site.size == @paths.blocks.size
+  claim every id, flag in @reaches_site {
+    if can_allocate(@paths.blocks, id) { flag }
+  }
+  claim @cycle_allocates.size == @paths.components.members.size
+  claim every id, label in @paths.components.labels {
+    every action in @paths.blocks[id].actions {
+      if @paths.components.is_cycle[label] and allocates(@paths.blocks, action) {
+        @cycle_allocates[label]
+      }
+    }
+  }
 
 fn may_allocate(action: Action, reaches_site: [Bool]) -> Bool {
   action is :allocate(_) or (target_of(action, :usual) is some(target) and reaches_site[target])
 }
 
-pub fn Finder.new(paths: Paths) -> Finder {
-  var with_site = List<Int>()
-  for id, block in paths.blocks {
-    if block.actions.any(action => action is :allocate(_)) { with_site.push(id) }
+fn blocks_with_sites(blocks: [Block]) -> List<Int> {
+  claim every id, block in blocks {
+    if has_site(block) { result.has(id) }
   }
 
-  reaches_site = paths.reaching(with_site).flags
-  var cycle_allocates = List.filled(paths.components.count, false)
+  var ids = List<Int>()
+  for id, block in blocks {
+    if block.actions.any(action => action is :allocate(_)) { ids.push(id) }
+  }
+
+  ids
+}
+
+pub fn Finder.new(paths: Paths) -> Finder {
+  claim identical(result.paths, paths)
+
+  reaches_site = paths.reaching(blocks_with_sites(paths.blocks)).flags
+  var cycle_allocates = List.filled(paths.components.members.size, false)
   for id, block in paths.blocks {
     if paths.is_on_cycle(id) and block.actions.any(action => may_allocate(action, reaches_site)) {
       cycle_allocates[paths.component_of(id)] = true
@@ -87,17 +138,70 @@ fn Finder.repetition(self, block: BlockId, action: Action) -> Repetition? {
   }
 }
 
-// Returns the blocks that an unbounded loop or a cycle runs, among those that are reached.
-fn Finder.repeated_blocks(self, usual: Reached) -> Reached {
-  var starts = List<Int>()
-  for id in usual.ids {
-    for action in @paths.blocks[id].actions {
-      is_repeated = @is_on_allocating_cycle(id) or @repetition(id, action) is not none
-      if is_repeated and target_of(action, :usual) is some(target) { starts.push(target) }
+fn Finder.repetitions_in(self, ids: [u32]) -> List<Repetition> {
+  claim every id in ids {
+    id < @paths.blocks.size
+      and every action in @paths.blocks[id].actions { is_listed(result, @paths.blocks, id, action) }
+  }
+
+  proof @paths.cycles_are_found()
+  var repetitions = List<Repetition>()
+  for id in ids {
+    repetitions.append(@paths.blocks[id].actions.filter_map(action => @repetition(id, action)))
+  }
+
+  repetitions.sort_by(repetition => repetition.place)
+  repetitions
+}
+
+// Returns the blocks that an unbounded loop or a cycle runs, of those in these blocks.
+fn Finder.repeated_bodies(self, ids: [u32]) -> List<Int> {
+  claim every id in ids {
+    id < @paths.blocks.size and every action in @paths.blocks[id].actions {
+      every target in 0..@paths.blocks.size {
+        if @is_on_allocating_cycle(id) and enters(action, target, :usual) { result.has(target) }
+      }
     }
   }
 
-  @paths.reached(starts, :usual)
+  var bodies = List<Int>()
+  for id in ids {
+    for action in @paths.blocks[id].actions {
+      is_repeated = @is_on_allocating_cycle(id) or @repetition(id, action) is not none
+      if is_repeated and target_of(action, :usual) is some(target) { bodies.push(target) }
+    }
+  }
+
+  bodies
+}
+
+fn sites_in(blocks: [Block], ids: [u32]) -> List<Site> {
+  claim every id in ids {
+    id < blocks.size and if has_site(blocks[id]) { result.size > 0 }
+  }
+
+  var sites = List<Site>()
+  for id in ids {
+    for action in blocks[id].actions {
+      if action is :allocate(site) { sites.push(site) }
+    }
+  }
+
+  sites.sort_by(site => site.place)
+  sites
+}
+
+// Returns the sites that are repeated without a bound by something in these blocks.
+fn Finder.repeated_sites(self, ids: [u32]) -> List<Site> {
+  claim every id in ids {
+    id < @paths.blocks.size and every action in @paths.blocks[id].actions {
+      if @paths.is_on_cycle(id) and allocates(@paths.blocks, action) { result.size > 0 }
+    }
+  }
+
+  inside = @paths.reached(@repeated_bodies(ids), :usual)
+  on_cycles = ids.filter(id => @is_on_allocating_cycle(id) and not inside.flags[id])
+  sites_in(@paths.blocks, inside.ids + on_cycles)
 }
 
 fn unknown_calls_in(blocks: [Block], ids: [u32]) -> List<UnknownCall> {
@@ -120,27 +224,26 @@ fn unknown_calls_in(blocks: [Block], ids: [u32]) -> List<UnknownCall> {
 
 pub fn Finder.gaps_from(self, start: BlockId) -> Gaps {
   claim result.has_every_unknown_call(@paths.blocks, start)
+  claim result.has_every_repetition(@paths.blocks, start)
 
-  usual = @paths.reached([start], :usual)
-  rare = @paths.reached([start], :with_rare).ids.filter(id => not usual.flags[id])
-  repeated = @repeated_blocks(usual)
-
-  var repetitions = List<Repetition>(), unbounded_sites = List<Site>()
-  for id in usual.ids {
-    for action in @paths.blocks[id].actions {
-      if @repetition(id, action) is some(repetition) { repetitions.push(repetition) }
-      if action is :allocate(site) and (repeated.flags[id] or @is_on_allocating_cycle(id)) {
-        unbounded_sites.push(site)
+  // The plan leaves out the actions of whatever it takes for a cycle.
+  claim every id, block in @paths.blocks {
+    every action in block.actions {
+      if reaches(@paths.blocks, start, id, :usual)
+          and @paths.is_on_cycle(id)
+          and allocates(@paths.blocks, action) {
+        result.is_unbounded()
       }
     }
   }
 
-  repetitions.sort_by(repetition => repetition.place)
-  unbounded_sites.sort_by(site => site.place)
+  proof @paths.cycles_are_found()
+  usual = @paths.reached([start], :usual)
+  rare = @paths.reached([start], :with_rare).ids.filter(id => not usual.flags[id])
   Gaps {
     unknown_calls: unknown_calls_in(@paths.blocks, usual.ids),
     rare_unknown_calls: unknown_calls_in(@paths.blocks, rare),
-    repetitions,
-    unbounded_sites,
+    repetitions: @repetitions_in(usual.ids),
+    unbounded_sites: @repeated_sites(usual.ids),
   }
 }

@@ -1,5 +1,5 @@
 // Which blocks lead to which.
-import graph { Components }
+import ./components { Components }
 import ./links { Edge, Links, Reached }
 import ./program { Action, Block, BlockId, Branches }
 import ./runs { enters, leads_to, never_climbs, reaches }
@@ -58,6 +58,12 @@ pub type Paths {
     and has_every_step(@with_rare.edges, @blocks, :with_rare)
   claim @backward.graph.node_count == @blocks.size
   claim every edge in @usual.edges { @backward.edges.has((edge.1, edge.0)) }
+  claim @components.labels.size == @blocks.size
+  claim every from, block in @blocks {
+    every to: BlockId {
+      if leads_to(block, to, :usual) { @components.allows(from, to) }
+    }
+  }
 
 pub fn Paths.new(blocks: [Block]) -> Paths {
   claim result.blocks == blocks
@@ -66,7 +72,7 @@ pub fn Paths.new(blocks: [Block]) -> Paths {
   usual = Links.new(blocks.size, edges)
   Paths {
     blocks,
-    components: usual.graph.strongly_connected_components(),
+    components: Components.new(usual, edges),
     usual,
     with_rare: Links.new(blocks.size, edges_of(blocks, :with_rare)),
     backward: Links.new(blocks.size, edges.map(edge => (edge.1, edge.0))),
@@ -104,5 +110,16 @@ pub fn Paths.reaching(self, goals: [Int]) -> Reached {
 pub fn Paths.component_of(self, block: BlockId) -> Size { @components.labels[block] }
 
 pub fn Paths.is_on_cycle(self, block: BlockId) -> Bool {
-  @usual.graph.is_on_cycle(@components, block)
+  @components.is_cycle[@component_of(block)]
+}
+
+// No run goes on to a later component, so blocks that can reach each other are in the same one.
+pub proof fn Paths.cycles_are_found(self) {
+  claim every from in 0..@blocks.size {
+    every to in 0..@blocks.size {
+      if reaches(@blocks, from, to, :usual) { @components.labels[to] <= @components.labels[from] }
+    }
+  }
+
+  runs.runs_never_climb(@blocks, @components.labels, :usual)
 }

@@ -85,8 +85,8 @@ pub fn Plan.new(blocks: [Block], paths: Paths) -> Plan {
 
   // Each component comes after those that it leads to.
   var plan = Plan { nodes: [:nothing], starts: List.filled(blocks.size, nothing) }
-  for component in 0..paths.components.count {
-    members = paths.components.members(component).map(member => BlockId(member))
+  for component in 0..paths.components.members.size {
+    members = paths.components.members[component]
     start = if paths.is_on_cycle(members[0]) {
       plan.add_cycle(blocks, members)
     } else {

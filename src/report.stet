@@ -29,7 +29,7 @@ fn section(title: Str, lines: [Text]) -> Text {
 
 fn count_text(finding: Finding) -> Text {
   var gaps = List<Text>()
-  if not finding.gaps.repetitions.is_empty() { gaps.push("unbounded") }
+  if finding.gaps.is_unbounded() { gaps.push("unbounded") }
   if not finding.gaps.unknown_calls.is_empty() { gaps.push("unknown") }
 
   counted = finding.count.text()

@@ -39,6 +39,29 @@ pub spec fn reaches(blocks: [Block], from: Int, to: Int, branches: Branches) -> 
   any steps: Steps { reaches_within(blocks, from, to, branches, steps.count) }
 }
 
+pub spec fn has_site(block: Block) -> Bool {
+  any action in block.actions { action is :allocate(_) }
+}
+
+// Whether an ordinary order that starts at this block can come to a site.
+pub spec fn can_allocate(blocks: [Block], from: Int) -> Bool {
+  any id, block in blocks { has_site(block) and reaches(blocks, from, id, :usual) }
+}
+
+// Whether an action is a site, or runs a block that can come to one.
+pub spec fn allocates(blocks: [Block], action: Action) -> Bool {
+  action is :allocate(_) or any target in 0..blocks.size {
+    enters(action, target, :usual) and can_allocate(blocks, target)
+  }
+}
+
+// Whether an ordinary order can come back to this block, as it can by recursion or a goto.
+pub spec fn can_come_back(blocks: [Block], id: Int) -> Bool {
+  0 <= id < blocks.size and any next in 0..blocks.size {
+    leads_to(blocks[id], next, :usual) and reaches(blocks, next, id, :usual)
+  }
+}
+
 // Whether no step leads from a block to one of a higher rank.
 pub spec fn never_climbs(blocks: [Block], ranks: [Int], branches: Branches) -> Bool {
   ranks.size == blocks.size and every from in 0..blocks.size {

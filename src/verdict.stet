@@ -32,10 +32,13 @@ pub fn Finding.verdict(self) -> Verdict {
   }
 
   // However large the budget is, it doesn't cover what couldn't be counted.
-  claim if result is :within_budget { @gaps.repetitions.is_empty() }
+  claim if result is :within_budget {
+    @gaps.repetitions.is_empty() and @gaps.unbounded_sites.is_empty()
+  }
+
   claim if result is :within_budget { @gaps.unknown_calls.is_empty() }
 
-  if not @gaps.repetitions.is_empty() { return :unbounded }
+  if @gaps.is_unbounded() { return :unbounded }
   if not @count.fits(@budget) { return :over_budget }
   if @gaps.unknown_calls.is_empty() { :within_budget } else { :unknown }
 }

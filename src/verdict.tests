@@ -1,4 +1,5 @@
 import ./helpers { function_with, read_source }
+import ./program { Block }
 
 fn verdict_of(body: Str, budget: Str) -> Verdict {
   assess(read_source(function_with(body, budget) + "var hook func()"))[0].verdict()
@@ -27,4 +28,11 @@ test "no budget covers an unbounded loop or an unknown call" {
 test "the most definite problem names the verdict" {
   expect verdict_of(`$; hook()`, "0") == :over_budget
   expect verdict_of(`$; hook(); for a { $ }`, "0") == :unbounded
+}
+
+test "an allocating cycle doesn't pass, even if the reader didn't mark its goto" {
+  var program = read_source(function_with(`$`, "5"))
+  body = program.entry_points[0].body
+  program.blocks[body] = Block { ..program.blocks[body], next: [body] }
+  expect assess(program)[0].verdict() == :unbounded
 }
