@@ -8,6 +8,7 @@ pub type Components {
   pub readonly is_cycle: List<Bool>,
 }
   claim @is_cycle.size == @members.size
+  claim every label, ids in @members { @is_cycle[label] or ids.size == 1 }
   claim every id, label in @labels { label < @members.size and @members[label].has(id) }
   claim every label, ids in @members {
     every id in ids { id < @labels.size and @labels[id] == label }
@@ -39,11 +40,12 @@ pub fn Components.new(links: Links, edges: [Edge]) -> Components {
 
   found = links.graph.strongly_connected_components()
   labels = found.labels.map(label => Size(label))
-  var is_cycle = List.filled(found.count, false)
+  members = members_of(labels, found.count)
+  var is_cycle = members.map(ids => ids.size != 1)
   for (from, to) in edges {
     if labels[to] > labels[from] { panic("a component comes after those that it leads to") }
     if labels[to] == labels[from] { is_cycle[labels[from]] = true }
   }
 
-  Components { members: members_of(labels, found.count), labels, is_cycle }
+  Components { labels, members, is_cycle }
 }

@@ -27,6 +27,6 @@ pub fn function_with(body: Str, budget: Str = "0") -> Text {
 // declarations.
 pub fn count_of(body: Str, declarations: Str = "") -> Text {
   program = read_source(function_with(body) + declarations)
-  plan = Plan.new(program.blocks, Paths.new(program.blocks))
+  plan = Plan.new(Paths.new(program.blocks))
   count.count_all(plan.nodes)[plan.starts[program.entry_points[0].body]].text()
 }

@@ -11,7 +11,7 @@ fn repeat(bound: Token, body: BlockId) -> Action {
 }
 
 fn first_count(blocks: [Block]) -> Text {
-  plan = Plan.new(blocks, Paths.new(blocks))
+  plan = Plan.new(Paths.new(blocks))
   count.count_all(plan.nodes)[plan.starts[0]].text()
 }
 

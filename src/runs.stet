@@ -1,6 +1,8 @@
 // What a run of a program's blocks can do. Only claims use this, and it shares no helper with the
 // code that they're about, so that one slip can't change both.
-import ./program { Action, Block, Branches }
+import ./annotation
+import ./polynomial { Sizes }
+import ./program { Action, Block, Branches, Loop }
 
 // Whether an action runs this block.
 pub spec fn enters(action: Action, target: Int, branches: Branches) -> Bool {
@@ -60,6 +62,64 @@ pub spec fn can_come_back(blocks: [Block], id: Int) -> Bool {
   0 <= id < blocks.size and any next in 0..blocks.size {
     leads_to(blocks[id], next, :usual) and reaches(blocks, next, id, :usual)
   }
+}
+
+// An ordinary order. A loop with a bound goes round that many times, and any other `laps` times.
+pub spec data Order { sizes: Sizes, laps: Int }
+
+pub spec fn iterations(header: Loop, order: Order) -> Int {
+  claim result >= 0
+
+  bound = header.bound else return max(order.laps, 0)
+  if annotation.parse(bound) returns formula { formula.value(order.sizes) } else { 0 }
+}
+
+// In these functions, `most` has the most sites on a run from each block.
+pub spec fn sites_from(id: Int, most: [Int]) -> Int { max(most.get(id) else 0, 0) }
+
+pub spec fn action_sites(action: Action, most: [Int], order: Order) -> Int {
+  claim result >= 0
+
+  match action {
+    :allocate(_) => 1
+    :call(_, body) | :evaluate(body) => sites_from(body, most)
+    :repeat(header, body) => iterations(header, order) * sites_from(body, most)
+    :call_unknown(_) | :rare(_) | :jump_back(_) => 0
+  }
+}
+
+pub spec fn worst_of(ids: [Size], most: [Int]) -> Int {
+  claim result >= 0
+  claim every id in ids { sites_from(id, most) <= result }
+  claim result == 0 or any id in ids { sites_from(id, most) == result }
+
+  last = ids.last() else return 0
+  max(worst_of(ids[..ids.size - 1], most), sites_from(last, most))
+}
+
+pub spec fn block_sites(block: Block, most: [Int], order: Order) -> Int {
+  block.actions.sum(action => action_sites(action, most, order)) + worst_of(block.next, most)
+}
+
+// For each block, the most sites on a run from there that goes no more than `depth` blocks deep.
+// Every run has some depth, however often it recurses or jumps back.
+pub spec fn most_sites(blocks: [Block], order: Order, depth: Int) -> [Int] {
+  claim result.size == blocks.size
+  decreases depth
+
+  if depth <= 0 { return blocks.map(_ => 0) }
+  most = most_sites(blocks, order, depth - 1)
+  blocks.map(block => block_sites(block, most, order))
+}
+
+// A block has no more sites if none of its parts has.
+pub proof fn compare_parts(block: Block, most: [Int], order: Order, limits: [Int], other: Order) {
+  require every action in block.actions {
+    action_sites(action, most, order) <= action_sites(action, limits, other)
+  }
+
+  require every next in block.next { sites_from(next, most) <= sites_from(next, limits) }
+  claim block_sites(block, most, order) <= block_sites(block, limits, other)
 }
 
 // Whether no step leads from a block to one of a higher rank.

@@ -53,7 +53,7 @@ pub fn assess(program: Program) -> List<Finding> {
   }
 
   paths = Paths.new(program.blocks)
-  plan = Plan.new(program.blocks, paths)
+  plan = Plan.new(paths)
   counts = count.count_all(plan.nodes)
   finder = Finder.new(paths)
 
