@@ -18,7 +18,7 @@ pub spec fn leads_to(block: Block, target: Int, branches: Branches) -> Bool {
     or any action in block.actions { enters(action, target, branches) }
 }
 
-spec data Steps { count: Int }
+pub spec data Steps { count: Int }
 
 spec fn reaches_within(
   blocks: [Block],
@@ -120,6 +120,50 @@ pub proof fn compare_parts(block: Block, most: [Int], order: Order, limits: [Int
 
   require every next in block.next { sites_from(next, most) <= sites_from(next, limits) }
   claim block_sites(block, most, order) <= block_sites(block, limits, other)
+}
+
+pub proof fn one_more_step(blocks: [Block], from: Int, next: Int, to: Int) {
+  require 0 <= from < blocks.size and 0 <= next < blocks.size
+  require leads_to(blocks[from], next, :usual)
+  claim if reaches(blocks, next, to, :usual) { reaches(blocks, from, to, :usual) }
+
+  prove every steps: Steps {
+    if reaches_within(blocks, next, to, :usual, steps.count) { reaches(blocks, from, to, :usual) }
+  } by {
+    longer = Steps { count: max(steps.count, 0) + 1 }
+    prove reaches_within(blocks, from, to, :usual, longer.count)
+  }
+}
+
+pub proof fn reaches_itself(blocks: [Block], id: Int) {
+  require 0 <= id < blocks.size
+  claim reaches(blocks, id, id, :usual)
+
+  prove reaches_within(blocks, id, id, :usual, Steps { count: 0 }.count)
+}
+
+// A run that can't come to a site passes through none.
+pub proof fn no_sites(blocks: [Block], order: Order, depth: Int, id: Int) {
+  claim if not can_allocate(blocks, id) { sites_from(id, most_sites(blocks, order, depth)) == 0 }
+  decreases depth
+
+  if depth > 0 and 0 <= id < blocks.size and not can_allocate(blocks, id) {
+    most = most_sites(blocks, order, depth - 1)
+    reaches_itself(blocks, id)
+    prove every next in 0..blocks.size {
+      if leads_to(blocks[id], next, :usual) { sites_from(next, most) == 0 }
+    } by {
+      prove every to in 0..blocks.size {
+        if reaches(blocks, next, to, :usual) { reaches(blocks, id, to, :usual) }
+      } by {
+        one_more_step(blocks, id, next, to)
+      }
+
+      no_sites(blocks, order, depth - 1, next)
+    }
+
+    prove every action in blocks[id].actions { action_sites(action, most, order) == 0 }
+  }
 }
 
 // Whether no step leads from a block to one of a higher rank.

@@ -1,13 +1,19 @@
 // Judges each of a package's entry points against its budget.
+part proofs/verdict
+
 import ./annotation
 import ./blame { Culprit, Overrun }
 import ./count
 import ./formula { Formula }
 import ./gaps { Finder, Gaps }
 import ./paths { Paths }
-import ./plan { Plan }
+import ./plan { Plan, covers }
 import ./polynomial { Sizes }
-import ./program { InvalidPackage, Place, Program }
+import ./program { Block, EntryPoint, InvalidPackage, Place, Program }
+import ./runs {
+  Order, Steps, action_sites, allocates, can_allocate, leads_to, most_sites, reaches, sites_from,
+  worst_of,
+}
 
 pub table Verdict | description: Str {
   within_budget   | "within budget"
@@ -45,8 +51,34 @@ pub fn Finding.verdict(self) -> Verdict {
 
 pub fn Finding.passes(self) -> Bool { @verdict() is :within_budget }
 
+// Whether no ordinary order that starts at this block passes through more sites than `limit`, for
+// any sizes, however often it goes round the loops that have no bound and however deep it recurses.
+pub spec fn never_exceeds(blocks: [Block], start: Int, limit: Formula) -> Bool {
+  every order: Order {
+    every depth: Steps {
+      sites_from(start, most_sites(blocks, order, depth.count)) <= limit.value(order.sizes)
+    }
+  }
+}
+
+// The finding is about this entry point, lists all that couldn't be counted, and counts the rest.
+pub spec fn Finding.is_true_of(self, entry: EntryPoint, blocks: [Block]) -> Bool {
+  @name == entry.name
+    and @place == entry.place
+    and (annotation.parse(entry.budget) returns budget and @budget == budget)
+    and @gaps.has_every_unknown_call(blocks, entry.body)
+    and @gaps.has_every_repetition(blocks, entry.body)
+    and if not @gaps.is_unbounded() { never_exceeds(blocks, entry.body, @count) }
+}
+
 // Returns a finding for each entry point, in the order of the source.
 pub fn assess(program: Program) -> List<Finding> {
+  claim if succeeds {
+    result.size == program.entry_points.size and result.size > 0 and every at, finding in result {
+      finding.is_true_of(program.entry_points[at], program.blocks)
+    }
+  }
+
   // Otherwise a package whose budgets were lost would pass.
   if program.entry_points.is_empty() {
     fail InvalidPackage { problems: ["no function has an //alloc:budget comment"] }
@@ -58,14 +90,26 @@ pub fn assess(program: Program) -> List<Finding> {
   finder = Finder.new(paths)
 
   var findings = List<Finding>()
-  for entry in program.entry_points {
-    findings.push(Finding {
+  for done, entry in program.entry_points {
+    invariant findings.size == done and every at, finding in findings {
+      finding.is_true_of(program.entry_points[at], program.blocks)
+    }
+
+    finding = Finding {
       name: entry.name,
       place: entry.place,
       count: counts[plan.starts[entry.body]],
       budget: annotation.parse(entry.budget),
       gaps: finder.gaps_from(entry.body),
-    })
+    }
+
+    prove if not finding.gaps.is_unbounded() {
+      never_exceeds(program.blocks, entry.body, finding.count)
+    } by {
+      count_is_enough(paths, plan, entry.body, finding.count)
+    }
+
+    findings.push(finding)
   }
 
   var over = List<Int>(), overruns = List<Overrun>()
