@@ -7,7 +7,7 @@ import grants
 import io
 import printf
 import ./go_source { File, Go }
-import ./program { InvalidPackage }
+import ./program { InvalidPackage, Program }
 import ./report
 import ./verdict
 
@@ -46,12 +46,10 @@ fn read_files(package: cli.File) -> List<File> {
   files
 }
 
-fn run(options: Options) -> u8 {
-  files = read_files(options.package)
-  program = if options.goroot is some(folder) {
-    Go.read_package_using(files, grants.readable(folder.path()))
-  } else {
-    Go.read_package(files)
+// Prints the report, and returns the exit code.
+fn check(program: Program) -> u8 {
+  claim if succeeds and result == 0 {
+    every entry in program.entry_points { verdict.keeps_budget(entry, program.blocks) }
   }
 
   findings = verdict.assess(program)
@@ -59,9 +57,23 @@ fn run(options: Options) -> u8 {
   if findings.all(finding => finding.passes()) { 0 } else { 1 }
 }
 
+fn read_program(options: Options) -> Program {
+  files = read_files(options.package)
+  if options.goroot is some(folder) {
+    Go.read_package_using(files, grants.readable(folder.path()))
+  } else {
+    Go.read_package(files)
+  }
+}
+
 fn main() -> u8 {
+  // Apart from asking for help, the only way to exit with 0 is for the package to pass.
+  claim if result == 0 {
+    read_program never called or any read_program(_) returned program { check(program) returned 0 }
+  }
+
   options = cli.read<Options>("allocbudget") catch e { return cli.report(e) }
-  run(options) catch e {
+  check(read_program(options)) catch e {
     match e {
       io.Error(error) => io.print_error("allocbudget: {error.unquoted()}")
       InvalidPackage(invalid) => for problem in invalid.problems {

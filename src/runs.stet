@@ -64,6 +64,13 @@ pub spec fn can_come_back(blocks: [Block], id: Int) -> Bool {
   }
 }
 
+// Whether an action of this block isn't an unknown call, and doesn't allocate without a bound.
+pub spec fn has_known_cost(blocks: [Block], id: Int, action: Action) -> Bool {
+  is_unbounded =
+    can_come_back(blocks, id) or (action is :repeat(header, _) and header.bound is none)
+  action is not :call_unknown(_) and not (is_unbounded and allocates(blocks, action))
+}
+
 // An ordinary order. A loop with a bound goes round that many times, and any other `laps` times.
 pub spec data Order { sizes: Sizes, laps: Int }
 

@@ -11,8 +11,8 @@ import ./plan { Plan, covers }
 import ./polynomial { Sizes }
 import ./program { Block, EntryPoint, InvalidPackage, Place, Program }
 import ./runs {
-  Order, Steps, action_sites, allocates, can_allocate, leads_to, most_sites, reaches, sites_from,
-  worst_of,
+  Order, Steps, action_sites, allocates, can_allocate, has_known_cost, leads_to, most_sites,
+  reaches, sites_from, worst_of,
 }
 
 pub table Verdict | description: Str {
@@ -71,11 +71,27 @@ pub spec fn Finding.is_true_of(self, entry: EntryPoint, blocks: [Block]) -> Bool
     and if not @gaps.is_unbounded() { never_exceeds(blocks, entry.body, @count) }
 }
 
+// What a pass promises. This is about the program alone, and not about what was found in it.
+pub spec fn keeps_budget(entry: EntryPoint, blocks: [Block]) -> Bool {
+  (annotation.parse(entry.budget) returns budget and never_exceeds(blocks, entry.body, budget))
+    and every id, block in blocks {
+      every action in block.actions {
+        if reaches(blocks, entry.body, id, :usual) { has_known_cost(blocks, id, action) }
+      }
+    }
+}
+
 // Returns a finding for each entry point, in the order of the source.
 pub fn assess(program: Program) -> List<Finding> {
   claim if succeeds {
     result.size == program.entry_points.size and result.size > 0 and every at, finding in result {
       finding.is_true_of(program.entry_points[at], program.blocks)
+    }
+  }
+
+  claim if succeeds {
+    every at, finding in result {
+      if finding.passes() { keeps_budget(program.entry_points[at], program.blocks) }
     }
   }
 
