@@ -1,14 +1,16 @@
 import ./program { Place }
 
-// Parses a formula that has a space between every two tokens.
-fn parsed(text: Str) -> Text {
-  tokens = text.words().map(word => {
+// The formula has a space between every two tokens.
+fn tokens_in(text: Str) -> List<Token> {
+  text.words().map(word => {
     if word[0].is_letter() { return Token.name(word) }
     if word[word.size - 1].is_digit() { Token.number(word) } else { Token.symbol(word) }
   })
+}
 
+fn parsed(text: Str) -> Text {
   place = Place { file: "a.go", line: 1, column: 2 }
-  parse(Annotation { place, tokens }).text() catch e { e.problems[0] }
+  parse(Annotation { place, tokens: tokens_in(text) }).text() catch e { e.problems[0] }
 }
 
 test "products bind tighter than sums" {
@@ -37,4 +39,59 @@ test "anything else is refused" {
 
 test "no tokens make the parser panic" (tokens: List<Token>) {
   _ = parse_tokens(tokens) catch _ {}
+}
+
+type Small = Int where 0 <= it <= 5
+
+// A formula in postfix. An operator that has too few operands is skipped.
+type Piece = number(Small) | p | q | plus | times | larger
+type Pieces = List<Piece> where it.size <= 14
+
+data Written { text: Text, value: Int, is_sum: Bool = false }
+
+fn Written.as_factor(self) -> Text {
+  if @is_sum { "( {@text} )" } else { copy @text }
+}
+
+fn write(pieces: [Piece], p: Int, q: Int) -> Written {
+  var stack: List<Written> = [Written { text: "1", value: 1 }]
+  for piece in pieces {
+    match piece {
+      :number(value) => stack.push(Written { text: "{value}", value })
+      :p => stack.push(Written { text: "p", value: p })
+      :q => stack.push(Written { text: "q", value: q })
+      :plus | :times | :larger => if stack.size >= 2 {
+        operands = stack.split_off(stack.size - 2)
+        stack.push(combine(piece, operands[0], operands[1]))
+      }
+    }
+  }
+
+  stack[stack.size - 1]
+}
+
+fn combine(operator: Piece, left: Written, right: Written) -> Written {
+  match operator {
+    :plus => Written {
+      text: "{left.text} + {right.text}",
+      value: left.value + right.value,
+      is_sum: true,
+    }
+    :times => Written {
+      text: "{left.as_factor()} * {right.as_factor()}",
+      value: left.value * right.value,
+    }
+    else => Written {
+      text: "max ( {left.text} , {right.text} )",
+      value: max(left.value, right.value),
+    }
+  }
+}
+
+// The proofs take a bound or a budget to mean whatever `parse` returns.
+test "a formula has the value that arithmetic gives it" (pieces: Pieces, p: Small, q: Small) {
+  written = write(pieces, p, q)
+  found = parse_tokens(tokens_in(written.text))
+  sizes: Map<Text, Size> = Map.of_pairs([("p", Size(p)), ("q", Size(q))])
+  claim found.value(sizes) == written.value
 }
