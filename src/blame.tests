@@ -119,3 +119,9 @@ test "a run doesn't go through a site that it only reaches in a loop whose bound
   body = `if a { for { //alloc:bound 0;; fill() }; _, _ = new(Y), new(Z) } else { fill() }`
   expect blamed(body, "1", `func fill() { _ = new(X) }`) == "Y 1, Z 1"
 }
+
+test "a site that's called twice is blamed if the worst run through either call is over" {
+  choice = `if a { fill() } else { _, _ = new(Y), new(Z) }`
+  body = each("{choice}; fill()", "fill(); {choice}")
+  expect blamed(body, "2", `func fill() { _ = new(X) }`) == "Y 1, Z 1, X 2"
+}

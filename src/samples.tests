@@ -37,19 +37,17 @@ pub const function_count = 3
 // The first function is the entry point.
 pub data Sample { source: Text, functions: List<List<Step>>, p: Int, q: Int, r: Int }
 
-// A statement that always leaves makes the rest of its block dead code, so there are few of those.
 table Kind    | weight: F64 {
-  site        | 6.0
-  two_sites   | 2.0
-  unknown     | 2.0
-  call        | 6.0
-  branch      | 4.0
+  site        | 3.0
+  two_sites   | 1.0
+  unknown     | 1.0
+  call        | 3.0
+  branch      | 3.0
   rare_branch | 1.0
-  repeat      | 5.0
-  choose      | 2.0
-  labeled     | 2.0
-  leave       | 1.0
-  may_leave   | 3.0
+  repeat      | 3.0
+  choose      | 3.0
+  labeled     | 1.0
+  leave       | 0.3
 }
 
 table Chooser | header: Str          | can_fall_through: Bool {
@@ -66,12 +64,24 @@ data Surroundings {
   targets: List<Label> = [],
 }
 
+// Each program has its own mix of statements. With one mix for all, few would have enough jumps or
+// calls for one to change what another does.
 type Writer {
   rng: random.Rng,
+  weights: List<F64>,
+  leaving: F64,       // The chance that a block ends by leaving.
   may_go_back: Bool,  // Whether to write recursion, and gotos that go back.
   statements_left: Int = 0,
   label_count: Int = 0,
   lines: List<Text> = [],
+}
+
+fn Writer.new(seed: u64) -> Writer {
+  var rng = random.new(seed)
+  weights = Kind.all.map(kind => if kind is :site or rng.chance(0.6) { kind.weight } else { 0.0 })
+  leaving = rng.float() * 0.8
+  may_go_back = rng.chance(0.5)
+  Writer { rng, weights, leaving, may_go_back }
 }
 
 fn Writer.write(edit self, text: Str) -> ignorable Line {
@@ -98,13 +108,14 @@ fn Writer.pick<T: Copy>(edit self, items: [T]) -> T { items[@rng.below(items.siz
 
 fn Writer.statements(edit self, around: Surroundings) -> List<Step> {
   var steps = List<Step>()
-  while @statements_left > 0 and @rng.chance(0.6) { steps += @statement(around) }
+  while @statements_left > 0 and @rng.chance(0.5) { steps += @statement(around) }
+  if @rng.chance(@leaving) { steps += @leave(around) }
   steps
 }
 
 fn Writer.statement(edit self, around: Surroundings) -> List<Step> {
   @statements_left -= 1
-  drawn = @rng.weighted(Kind.all.map(kind => kind.weight)) else panic("the weights are positive")
+  drawn = @rng.weighted(@weights) else panic("a site always has some weight")
   match Kind.all[drawn] {
     :site => [:site(@write("_ = new(int)"))]
     :two_sites => [:site(@write("_, _ = new(int),")), :site(@write("new(int)"))]
@@ -121,12 +132,6 @@ fn Writer.statement(edit self, around: Surroundings) -> List<Step> {
     :choose => @choose(around)
     :labeled => @labeled(around)
     :leave => @leave(around)
-    :may_leave => {
-      @write("if a \{")
-      then = @statements(around) + @leave(around)
-      @write("}")
-      [:either([then, []])]
-    }
   }
 }
 
@@ -254,7 +259,7 @@ fn Writer.leave(edit self, around: Surroundings) -> List<Step> {
 
 // The entry point's budget is left as the word BUDGET.
 fn draw(edit rng: random.Rng, most_statements: Int) -> Sample {
-  var writer = Writer { rng: random.new(rng.next()), may_go_back: rng.chance(0.5) }
+  var writer = Writer.new(rng.next())
   writer.write("var (a bool; c chan *int; x any; hook func())")
 
   var functions = List<List<Step>>()
@@ -275,7 +280,7 @@ fn draw(edit rng: random.Rng, most_statements: Int) -> Sample {
 // that fails shows what it printed last.
 pub fn for_each_sample(seed: u64, check: fn(Sample)) {
   var rng = random.new(seed)
-  for most_statements in 2..20 {
+  for most_statements in 3..24 {
     sample = draw(edit rng, most_statements)
     Console.print(sample.source)
     check(sample)
