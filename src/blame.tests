@@ -121,7 +121,9 @@ test "a run doesn't go through a site that it only reaches in a loop whose bound
 }
 
 test "a site that's called twice is blamed if the worst run through either call is over" {
-  choice = `if a { fill() } else { _, _ = new(Y), new(Z) }`
-  body = each("{choice}; fill()", "fill(); {choice}")
-  expect blamed(body, "2", `func fill() { _ = new(X) }`) == "Y 1, Z 1, X 2"
+  functions = `
+    func pick(a bool) { if a { fill() } else { _, _ = new(Y), new(Z) } }
+    func fill() { _ = new(X) }
+    `
+  expect blamed(each("pick(a); fill()", "fill(); pick(a)"), "2", functions) == "Y 1, Z 1, X 2"
 }

@@ -34,6 +34,8 @@ pub fn Links.reached(self, starts: [Int]) -> Reached {
   }
 
   var flags = List.filled(@graph.node_count, false)
+
+  // allow(slow-guard): the search visits each start anyway
   ids = @graph.mark_reached(edit flags, starts, (_, _) => true)
   Reached { ids, flags }
 }
