@@ -33,11 +33,6 @@ pub spec fn most_sites(nodes: [Node], id: Int, sizes: Sizes) -> Int {
   }
 }
 
-pub proof fn later_nodes_change_nothing(nodes: [Node], added: Node, id: Int, sizes: Sizes) {
-  require id < nodes.size
-  claim most_sites(nodes + [added], id, sizes) == most_sites(nodes, id, sizes)
-}
-
 pub spec fn is_cautious(nodes: [Node], counts: [Formula]) -> Bool {
   every id in 0..counts.size {
     every sizes: Sizes { most_sites(nodes, id, sizes) <= counts[id].value(sizes) }

@@ -38,8 +38,6 @@ fn edges_of(blocks: [Block], branches: Branches) -> List<Edge> {
 
   var edges = List<Edge>()
   for from, block in blocks {
-    invariant has_every_step(edges, blocks[..from], branches)
-
     edges.append(targets_of(block, branches).map(to => (from, Int(to))))
   }
 

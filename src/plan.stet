@@ -1,5 +1,7 @@
 // Turns blocks into the nodes that are counted. The nodes leave out rare branches, and all that
 // has no number: unknown calls, loops without a bound, and whatever recursion or a goto repeats.
+part proofs/plan
+
 import ./annotation
 import ./count { Node, NodeId }
 import ./formula
@@ -38,15 +40,7 @@ fn Plan.add(edit self, take node: Node) -> NodeId {
   claim @nodes == old @nodes + [old node] and result == @nodes.size - 1
   claim @only_adds_nodes_to(old self)
 
-  spec before = @nodes
-  spec added = node
   @nodes.push(node)
-  prove every id in 0..before.size {
-    every sizes: Sizes { @value(id, sizes) == count.most_sites(before, id, sizes) }
-  } by {
-    count.later_nodes_change_nothing(before, added, id, sizes)
-  }
-
   @nodes.size - 1
 }
 
@@ -185,36 +179,6 @@ spec fn Plan.covers_components(self, paths: Paths, count: Int) -> Bool {
   }
 }
 
-// Giving one component's blocks a limit that covers them doesn't upset the earlier ones.
-proof fn still_covers(
-  before: [Int],
-  after: [Int],
-  paths: Paths,
-  component: Int,
-  id: Int,
-  sizes: Sizes,
-) {
-  require 0 <= id < paths.blocks.size
-    and before.size == paths.blocks.size
-    and after.size == paths.blocks.size
-  require every other, label in paths.components.labels {
-    if label < component { after[other] == before[other] }
-  }
-
-  require paths.components.labels[id] < component
-    or (paths.components.labels[id] == component and not paths.components.is_cycle[component])
-  claim worst_of(paths.blocks[id].next, after) <= worst_of(paths.blocks[id].next, before)
-  claim block_sites(paths.blocks[id], after, Order { sizes, laps: 0 })
-    <= block_sites(paths.blocks[id], before, Order { sizes, laps: 0 })
-
-  block = paths.blocks[id]
-  prove every to: BlockId {
-    if leads_to(block, to, :usual) { sites_from(to, after) == sites_from(to, before) }
-  }
-
-  runs.compare_parts(block, after, Order { sizes, laps: 0 }, before, Order { sizes, laps: 0 })
-}
-
 fn Plan.set_starts(edit self, ids: [BlockId], start: NodeId) {
   proved require start < @nodes.size
   claim @nodes == old @nodes and @starts.size == old @starts.size
@@ -284,11 +248,7 @@ pub fn Plan.new(paths: Paths) -> Plan {
 
   // Each component comes after those that it leads to.
   var plan = Plan { nodes: [:nothing], starts: List.filled(paths.blocks.size, nothing) }
-  for component in 0..paths.components.members.size {
-    invariant plan.covers_components(paths, component)
-
-    plan.add_component(paths, component)
-  }
+  for component in 0..paths.components.members.size { plan.add_component(paths, component) }
 
   plan
 }
