@@ -148,6 +148,8 @@ fn Plan.add_cycle(edit self, blocks: [Block], members: [BlockId]) -> NodeId {
 
 // A malformed bound is refused even if its loop is never counted.
 fn check_bounds(blocks: [Block]) {
+  claim if succeeds { runs.has_valid_bounds(blocks) }
+
   for block in blocks {
     for action in block.actions {
       if action is :repeat(header, _) and header.bound is some(bound) {
@@ -238,6 +240,7 @@ fn Plan.add_component(edit self, paths: Paths, component: Size) {
 }
 
 pub fn Plan.new(paths: Paths) -> Plan {
+  claim if succeeds { runs.has_valid_bounds(paths.blocks) }
   claim if succeeds {
     result.starts.size == paths.blocks.size and every id in 0..paths.blocks.size {
       every sizes: Sizes { covers(result.limits(sizes), paths, id, sizes) }

@@ -1,5 +1,5 @@
-// What a run of a program's blocks can do. Only claims use this, and it shares no helper with the
-// code that they're about, so that one slip can't change both.
+// What a run of a program's blocks can do. Only claims use this. Apart from the parser of formulas,
+// it shares no helper with the code that they're about, so that one slip can't change both.
 part proofs/runs
 
 import ./annotation
@@ -73,14 +73,28 @@ pub spec fn has_known_cost(blocks: [Block], id: Int, action: Action) -> Bool {
   action is not :call_unknown(_) and not (is_unbounded and allocates(blocks, action))
 }
 
-// An ordinary order. A loop with a bound goes round that many times, and any other `laps` times.
+// An ordinary order. A loop with a valid bound goes round that many times, and any other `laps`
+// times.
 pub spec data Order { sizes: Sizes, laps: Int }
 
 pub spec fn iterations(header: Loop, order: Order) -> Int {
   claim result >= 0
 
-  bound = header.bound else return max(order.laps, 0)
-  if annotation.parse(bound) returns formula { formula.value(order.sizes) } else { 0 }
+  if header.bound is some(bound) and annotation.parse(bound) returns formula {
+    formula.value(order.sizes)
+  } else {
+    max(order.laps, 0)
+  }
+}
+
+pub spec fn has_valid_bounds(blocks: [Block]) -> Bool {
+  every block in blocks {
+    every action in block.actions {
+      if action is :repeat(header, _) and header.bound is some(bound) {
+        annotation.parse(bound) succeeds
+      }
+    }
+  }
 }
 
 // In these functions, `most` has the most sites on a run from each block.
