@@ -33,7 +33,7 @@ The package may import only the standard library, whose types are read from Go's
 | `//alloc:bound fills` | directly above a `for`, or after its `{` | The body starts at most this many times, each time the loop is reached. |
 | `//alloc:rare` | directly above an `if` or a `case`, or after the `{` or `:` that opens a branch | Leave this branch out. |
 
-A formula has whole numbers, names, `+`, `*`, parentheses and `max(a, b)`. The name of a Go constant stands for its value. Any other name is a size, which means the same number throughout the package, and a budget has to hold whatever that number is. Put a reason after a second `//`. Bounds and rare marks are taken on trust.
+A formula has whole numbers, names, `+`, `*`, parentheses and `max(a, b)`. The name of a Go constant stands for its value. Any other name is a size, which means the same number throughout the package, and a budget has to hold whatever that number is. Put a reason after a second `//`. Bounds and rare marks are taken on trust. A comment that's nearly an annotation, such as `//Alloc:budget 0` or `//alloc budget 0`, is refused.
 
 ## What counts
 Each of these is one site, each time it can run:
@@ -52,12 +52,23 @@ Two things never pass, and are shown in the formula as words:
 - **unknown:** a call through an interface or a function value, a call into another package or into assembly, or a range over a function.
 
 ## What's proved, and what's tested
-Proved, for all sizes:
+The Go reader turns a package into blocks of sites, calls and loops. The proofs start at those blocks, and end at each entry point's finding and the exit code. src/runs.stet says what a run of the blocks can do.
+
+Proved, for any blocks and all sizes:
 - Adding formulas, multiplying them and taking the larger are exact.
-- Given the sequences, choices and bounded loops that were found, a count is never less than the most sites that a run can pass through.
-- An entry point only passes if its count is at most its budget, and no unbounded loop or unknown call was found outside its rare branches.
+- Unless an entry point is unbounded, no order passes through more sites than its count, if it keeps to the loop bounds and takes no rare branch. What an unknown call allocates isn't in the count.
+- Every unknown call that an order can come to is found. It's only set aside as rare if no ordinary order can come to it.
+- Every loop without a bound and every recursive call is found, if an ordinary order can come to it and it can reach a site. Any of those makes the entry point unbounded, and so does a `goto` that can repeat a site.
+- If an entry point passes, no ordinary order exceeds its budget, comes to an unknown call or repeats a site without a bound.
+- Once a package has been read, the exit code is only 0 if that's true of every entry point that the reader found.
+
+Checked on every run: the graph library puts the blocks' cycles in order, and has no proof of that. The program panics if the order is wrong.
 
 Only tested:
-- Finding the sites, calls, branches and loops in Go code, and reading annotations. That includes finding the unbounded loops and unknown calls. Generated programs are compared with a model, and test/measure.sh compares counts with the allocations that Go really makes.
-- That a count is no higher than it needs to be, and that one within its budget passes.
-- Choosing the responsible sites, printing formulas and the report, and the exit code.
+- Finding the sites, calls, branches and loops in Go code. Generated programs are compared with a model, and test/measure.sh compares counts with the allocations that Go really makes. The generated programs have branches, loops, switches, selects, `fallthrough`, labeled jumps, `goto` and recursion, but their only site is `new`. The other kinds of site and call have hand-written examples.
+- Finding the annotations, and refusing those that are misspelled or misplaced.
+- Parsing a formula. The proofs take a bound or a budget to mean whatever the parser returns, which is compared with plain arithmetic on generated formulas.
+- That a count is no higher than it needs to be, that nothing is listed without cause, and that an entry point within its budget passes.
+- The number beside `unbounded` in a formula, and which repeated sites and gotos are listed.
+- Choosing the responsible sites and their counts per order, which are compared with the model too.
+- Printing formulas and the report, and the choice between exit codes 1 and 2.
