@@ -57,7 +57,7 @@ The Go reader turns a package into blocks of sites, calls and loops. The proofs 
 Proved, for any blocks and all sizes:
 - Adding formulas, multiplying them and taking the larger are exact.
 - Unless an entry point is unbounded, no order passes through more sites than its count, if it keeps to the loop bounds and takes no rare branch. What an unknown call allocates isn't in the count.
-- Every unknown call that an order can come to is found. It's only set aside as rare if no ordinary order can come to it.
+- Every unknown call that an order can come to is found, even in a rare branch. If an ordinary order can come to it, it's among the unknown costs that fail the budget.
 - Every loop without a bound and every recursive call is found, if an ordinary order can come to it and it can reach a site. Any of those makes the entry point unbounded, and so does a `goto` that can repeat a site.
 - If an entry point passes, no ordinary order exceeds its budget, comes to an unknown call or repeats a site without a bound.
 - Once a package has been read, the exit code is only 0 if that's true of every entry point that the reader found.

@@ -44,6 +44,9 @@ pub fn Finding.verdict(self) -> Verdict {
 
   claim if result is :within_budget { @gaps.unknown_calls.is_empty() }
 
+  // Any other verdict comes with a count that holds for every ordinary order.
+  claim (result is :unbounded) == @gaps.is_unbounded()
+
   if @gaps.is_unbounded() { return :unbounded }
   if not @count.fits(@budget) { return :over_budget }
   if @gaps.unknown_calls.is_empty() { :within_budget } else { :unknown }
