@@ -172,3 +172,22 @@ test "a variable may be on the heap if its address is taken, or it's huge" {
   expect sites_in(`var fits [128 << 10]byte; var huge [128<<10 + 1]byte; _, _ = fits, huge`)
     == "large_variable"
 }
+
+const huge = `type Huge [128<<10 + 1]byte; var huge Huge; var byHugeID map[int]Huge` + "\n"
+
+test "a variable in generic code is huge if a type argument makes it so" {
+  local = huge + `func local[T any]() { var x T; _ = x }` + "\n"
+  expect sites_in(`local[int](); local[Huge]()`, local) == "large_variable"
+  expect sites_in(`local[int](); local[*Huge]()`, local) == ""
+  expect sites_in("", huge + `func g[T any]() { var x struct{ Huge; t T }; _ = x }`)
+    == "large_variable"
+  expect sites_in("", huge + `func g[T int | Huge](T) {}`) == "large_variable"
+
+  passed_on = local + `func many[T any]() { local[[1 << 14]T]() }`
+  expect sites_in(`many[int64]()`, passed_on) == ""
+  expect sites_in(`many[[9]byte]()`, passed_on) == "large_variable"
+
+  pool = huge + `type Pool[T any] []T; func (p Pool[E]) Put(item E) {}; type Other[T any] []T`
+  expect sites_in(`var _ Pool[Huge]`, pool) == "large_variable"
+  expect sites_in(`var _ Pool[int]; var _ Other[Huge]`, pool) == ""
+}
