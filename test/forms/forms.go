@@ -1,0 +1,96 @@
+package main
+
+// Each function here does something with a value of type T. forms.sh tries them all with other
+// types in place of this one, both as they are and with T as a type parameter.
+type T = int
+
+// state is on the heap, so whatever is stored in it escapes.
+type state[T comparable] struct {
+	value, other T
+	held         any // Holds a T.
+	byID         map[int]T
+	list         []T
+	pointer      *T
+	hook         func()
+	isSame       bool
+	isHalted     bool // Always false.
+}
+
+var one = 1 // The compiler can't tell which element this picks.
+
+func get(s *state[T]) T        { return s.value }
+func set(s *state[T], value T) { s.value = value }
+
+//alloc:budget 0
+func Copy(s *state[T]) { s.other = s.value }
+
+//alloc:budget 0
+func Swap(s *state[T]) { s.value, s.other = s.other, s.value }
+
+//alloc:budget 0
+func Declare(s *state[T]) { kept := s.value; s.value = s.other; s.other = kept }
+
+//alloc:budget 0
+func DeclareArray(s *state[T]) { var kept [200]T; kept[one] = s.value; s.other = kept[one-1] }
+
+//alloc:budget 0
+func DeclareStruct(s *state[T]) {
+	var kept struct {
+		flag  bool
+		value [2]T
+	}
+	kept.value[one] = s.value
+	s.other = kept.value[one-1]
+}
+
+//alloc:budget 0
+func PassAndReturn(s *state[T]) { set(s, get(s)) }
+
+//alloc:budget 0
+func Range(s *state[T]) {
+	for _, item := range s.list { //alloc:bound 1
+		s.value = item
+	}
+}
+
+//alloc:budget 0
+func Grow(s *state[T]) { s.list = append(s.list[:0:0], s.value) }
+
+//alloc:budget 0
+func Literal(s *state[T]) { s.list = []T{s.value} }
+
+//alloc:budget 0
+func Store(s *state[T]) { s.byID[0] = s.value }
+
+//alloc:budget 0
+func Wrap(s *state[T]) { s.held = s.value }
+
+//alloc:budget 0
+func Unwrap(s *state[T]) { s.value = s.held.(T) }
+
+//alloc:budget 0
+func SwitchOnType(s *state[T]) {
+	switch held := s.held.(type) {
+	case T:
+		s.value = held
+	}
+}
+
+//alloc:budget 0
+func Capture(s *state[T]) { kept := s.value; s.hook = func() { s.other = kept } }
+
+//alloc:budget 0
+func RareCapture(s *state[T]) {
+	kept := s.value
+	if s.isHalted { //alloc:rare
+		s.hook = func() { s.other = kept }
+	}
+}
+
+//alloc:budget 0
+func RareAddress(s *state[T]) {
+	kept := s.value
+	if s.isHalted { //alloc:rare
+		s.pointer = &kept
+	}
+}
