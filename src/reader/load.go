@@ -9,10 +9,7 @@ import (
 	"go/types"
 	"io"
 	"path"
-	"runtime"
 )
-
-var sizes = types.SizesFor("gc", runtime.GOARCH)
 
 // parse skips the files that `go build` would leave out on this machine.
 func (r *reader) parse(files []File) {

@@ -61,18 +61,19 @@ type Program struct {
 // reader holds what's known about the whole package.
 type reader struct {
 	usage
-	fset        *token.FileSet
-	sources     map[*token.File][]byte
-	files       []*ast.File
-	pkg         *types.Package
-	info        *types.Info
-	annotations map[anchor]*comment
-	buried      map[anchor]*comment             // What looks like an annotation, partway through a comment.
-	declared    map[types.Object]*ast.BlockStmt // The body that a call of each name runs.
-	loopLabels  map[types.Object]bool           // The labels that a goto goes back to.
-	bodies      map[*ast.BlockStmt]int          // The first block of each function.
-	program     Program
-	problems    []string
+	fset          *token.FileSet
+	sources       map[*token.File][]byte
+	files         []*ast.File
+	pkg           *types.Package
+	info          *types.Info
+	annotations   map[anchor]*comment
+	buried        map[anchor]*comment             // What looks like an annotation, partway through a comment.
+	declared      map[types.Object]*ast.BlockStmt // The body that a call of each name runs.
+	loopLabels    map[types.Object]bool           // The labels that a goto goes back to.
+	bodies        map[*ast.BlockStmt]int          // The first block of each function.
+	argumentSizes map[*types.TypeParam]int64      // The largest size of each one's type arguments.
+	program       Program
+	problems      []string
 }
 
 // Read describes the package that's made of files, or else says what's wrong with it. If goRoot
@@ -85,6 +86,7 @@ func Read(files []File, goRoot string) (program Program, problems []string) {
 		r.findAnnotations,
 		r.findDeclarations,
 		r.findLoopLabels,
+		r.findArgumentSizes,
 		r.findUsage,
 		r.readFunctions,
 		r.refuseUnusedAnnotations,

@@ -2,7 +2,6 @@ package reader
 
 import (
 	"go/types"
-	"math"
 	"slices"
 )
 
@@ -75,29 +74,4 @@ func mayBeBasic(t types.Type, kind types.BasicInfo) bool {
 
 func mayBeString(t types.Type) bool {
 	return mayBeBasic(t, types.IsString)
-}
-
-// sizeOf can't tell the size of a type that has a type parameter's value inside it.
-func sizeOf(t types.Type) (size int64, isKnown bool) {
-	if dependsOnParameter(t) {
-		return 0, false
-	}
-	if size = sizes.Sizeof(t); size < 0 {
-		return math.MaxInt64, true // It overflowed.
-	}
-	return size, true
-}
-
-func dependsOnParameter(t types.Type) bool {
-	switch shape := t.Underlying().(type) {
-	case *types.Array:
-		return dependsOnParameter(shape.Elem())
-	case *types.Struct:
-		for field := range shape.Fields() {
-			if dependsOnParameter(field.Type()) {
-				return true
-			}
-		}
-	}
-	return isTypeParameter(t)
 }

@@ -6,12 +6,6 @@ import (
 	"go/types"
 )
 
-// These limits are the Go compiler's.
-const (
-	maxCapturedByValue = 128
-	maxOnStack         = 128 << 10
-)
-
 // usage says what's done with local variables, and so which of them may be moved to the heap.
 // There's no escape analysis: any address that's taken is assumed to outlive its function.
 type usage struct {
@@ -146,15 +140,16 @@ func (f *function) declare(variable types.Object) {
 		return
 	}
 
-	size, isSizeKnown := sizeOf(variable.Type())
-	isCopied := !f.isChanged[variable] && isSizeKnown && size <= maxCapturedByValue
+	t := variable.Type()
+	size := f.largestSize(t)
+	isCopied := !f.isChanged[variable] && !dependsOnParameter(t) && size <= maxCapturedByValue
 	var kind string
 	switch {
 	case f.isCaptured[variable] && !isCopied:
 		kind = "captured_variable"
 	case f.isAddressed[variable]:
 		kind = "addressed_variable"
-	case isSizeKnown && size > maxOnStack:
+	case size > maxOnStack:
 		kind = "large_variable"
 	default:
 		return
