@@ -191,3 +191,16 @@ test "a variable in generic code is huge if a type argument makes it so" {
   expect sites_in(`var _ Pool[Huge]`, pool) == "large_variable"
   expect sites_in(`var _ Pool[int]; var _ Other[Huge]`, pool) == ""
 }
+
+test "a value of over 1 KiB is wrapped when it's compared with an interface" {
+  values = interfaces + "\nvar wide [1025]byte; var fits [1024]byte"
+  body = each(
+    `a = held == wide`,
+    `a = wide != held`,
+    `switch held { case nil, fits, wide: }`,
+    `switch wide { case held: }`,
+  )
+  expect sites_in(body, values) == "boxing"
+  expect sites_in(`switch wide { case wide, held: }`, values) == "boxing boxing"
+  expect sites_in(`a = held == fits; a = wide == wide; switch wide { case wide: }`, values) == ""
+}
