@@ -9,6 +9,7 @@ type state[T comparable] struct {
 	value, other T
 	held         any // Holds a T.
 	byID         map[int]T
+	byKey        map[any]bool
 	list         []T
 	pointer      *T
 	hook         func()
@@ -94,3 +95,36 @@ func RareAddress(s *state[T]) {
 		s.pointer = &kept
 	}
 }
+
+//alloc:budget 0
+func Compare(s *state[T]) { s.isSame = s.value == s.other }
+
+//alloc:budget 0
+func CompareWithInterface(s *state[T]) { s.isSame = s.held == s.value != (s.other != s.held) }
+
+//alloc:budget 0
+func SwitchOnValue(s *state[T]) {
+	switch s.value {
+	case s.other:
+		s.isSame = true
+	}
+}
+
+//alloc:budget 0
+func SwitchOnInterface(s *state[T]) {
+	switch s.held {
+	case nil, s.value:
+		s.isSame = true
+	}
+}
+
+//alloc:budget 0
+func SwitchWithInterfaceCase(s *state[T]) {
+	switch s.value {
+	case s.other, s.held:
+		s.isSame = true
+	}
+}
+
+//alloc:budget 0
+func LookUpByInterface(s *state[T]) { s.isSame = s.byKey[s.value]; delete(s.byKey, s.other) }
