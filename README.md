@@ -41,6 +41,7 @@ Each of these is one site, each time it can run:
 - joining strings, and converting to or from a string
 - a closure that captures, a method value, and a captured variable that changes or is large
 - wrapping a value in an interface, unless it's a constant, one byte, empty or pointer-like
+- comparing a value of over 1 KiB with an interface, by `==` or in a `switch`
 - `make`, `new`, `&T{}`, slice and map literals, and the slice for variadic arguments
 - a variable whose address is taken, or that's too large for the stack
 - `go`, and `defer` in a loop

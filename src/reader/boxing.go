@@ -8,7 +8,7 @@ import (
 )
 
 // boxing adds a site for each value that a node itself wraps in an interface. Go does that
-// wherever a value is assigned to something, and go/types doesn't record it.
+// wherever a value is assigned to one or compared with one, and go/types doesn't record it.
 func (f *function) boxing(node ast.Node) {
 	switch node := node.(type) {
 	case *ast.AssignStmt:
@@ -29,6 +29,34 @@ func (f *function) boxing(node ast.Node) {
 		f.boxArguments(node)
 	case *ast.CompositeLit:
 		f.boxElements(node)
+	case *ast.BinaryExpr:
+		if node.Op == token.EQL || node.Op == token.NEQ {
+			f.boxCompared([]ast.Expr{node.X, node.Y})
+		}
+	}
+}
+
+func (f *function) boxCases(statement *ast.SwitchStmt) {
+	if statement.Tag == nil {
+		return
+	}
+	operands := []ast.Expr{statement.Tag}
+	for _, clause := range statement.Body.List {
+		operands = append(operands, clause.(*ast.CaseClause).List...)
+	}
+	f.boxCompared(operands)
+}
+
+// If one operand is an interface, Go wraps all the others, and keeps the small ones on the stack.
+func (f *function) boxCompared(operands []ast.Expr) {
+	values := f.values(operands)
+	if !slices.ContainsFunc(values, func(operand value) bool { return isInterface(operand.t) }) {
+		return
+	}
+	for _, operand := range values {
+		if f.isBoxed(operand) && f.largestSize(operand.t) > maxWrappedOnStack {
+			f.site("boxing", operand.source)
+		}
 	}
 }
 
@@ -100,11 +128,15 @@ func (f *function) assign(source ast.Expr, destination types.Type) {
 
 func (f *function) assignAll(sources []ast.Expr, destination func(int) types.Type) {
 	for i, value := range f.values(sources) {
-		// A constant's box is made when the program is compiled.
-		if isInterface(destination(i)) && f.info.Types[value.source].Value == nil && needsBox(value.t) {
+		if isInterface(destination(i)) && f.isBoxed(value) {
 			f.site("boxing", value.source)
 		}
 	}
+}
+
+// A constant's box is made when the program is compiled.
+func (r *reader) isBoxed(wrapped value) bool {
+	return r.info.Types[wrapped.source].Value == nil && needsBox(wrapped.t)
 }
 
 // The blank identifier has a nil type.

@@ -8,6 +8,7 @@ import (
 // These limits are the Go compiler's.
 const (
 	maxCapturedByValue = 128
+	maxWrappedOnStack  = 1 << 10
 	maxOnStack         = 128 << 10
 )
 

@@ -37,6 +37,7 @@ func (f *function) statement(statement ast.Stmt, labeled *ast.LabeledStmt) {
 		f.ifStatement(statement)
 	case *ast.SwitchStmt:
 		f.evaluate(statement.Init, statement.Tag)
+		f.boxCases(statement)
 		f.clauses(statement.Body, labeled)
 	case *ast.TypeSwitchStmt:
 		f.evaluate(statement.Init, statement.Assign)
