@@ -204,3 +204,21 @@ test "a value of over 1 KiB is wrapped when it's compared with an interface" {
   expect sites_in(`switch wide { case wide, held: }`, values) == "boxing boxing"
   expect sites_in(`a = held == fits; a = wide == wide; switch wide { case wide: }`, values) == ""
 }
+
+test "a huge value needs a hidden variable if it's one of several, or is kept for a later call" {
+  hidden = huge + `
+    func both() (Huge, int)
+    func keep(Huge, int)
+    func (Huge) Keep()
+    `
+  body = each(
+    `huge, a = byHugeID[0]`,
+    `_, a = (order.tag.(Huge))`,
+    `huge, n = both()`,
+    `keep(both())`,
+    `defer keep(huge, 1)`,
+    `defer (huge.Keep)()`,
+  )
+  expect sites_in(body, hidden) == "large_variable"
+  expect sites_in(`huge = byHugeID[0]; keep(huge, 1); n, a = byID[0]; defer log("")`, hidden) == ""
+}
