@@ -9,7 +9,7 @@ names=$(sed -n '/^\/\/alloc:budget/{n;s/^func \([A-Za-z]*\)(.*/\1/p;}' "$forms/f
 # Is given a type, and the type parameters for each function.
 try() {
   echo "T = $1 $2"
-  sed "s/^type T = .*/type T = $1/; s/^func \([A-Za-z]*\)(/func \1$2(/" "$forms/forms.go" > forms.go
+  sed "s/^type T = .*/type T = $1/; s/^func [^(][^(]*/&$2/" "$forms/forms.go" > forms.go
   for name in $names; do echo "var _ func(*state[T]) = $name"; done >> forms.go
 
   code=0

@@ -11,8 +11,11 @@ type state[T comparable] struct {
 	byID         map[int]T
 	byKey        map[any]bool
 	list         []T
+	holder       holder[T]
+	method       func(*state[T])
 	pointer      *T
 	hook         func()
+	isDone       chan bool
 	isSame       bool
 	isHalted     bool // Always false.
 }
@@ -128,3 +131,64 @@ func SwitchWithInterfaceCase(s *state[T]) {
 
 //alloc:budget 0
 func LookUpByInterface(s *state[T]) { s.isSame = s.byKey[s.value]; delete(s.byKey, s.other) }
+
+func getBoth(s *state[T]) (T, bool)           { return s.value, true }
+func passBoth(s *state[T]) (T, bool)          { return getBoth(s) }
+func getWithState(s *state[T]) (*state[T], T) { return s, s.value }
+
+type holder[T comparable] struct{ value T }
+
+func (h holder[T]) put(s *state[T]) { s.other = h.value }
+
+//alloc:budget 0
+func LookUpIfThere(s *state[T]) { s.value, s.isSame = s.byID[0] }
+
+//alloc:budget 0
+func UnwrapIfThere(s *state[T]) { kept, ok := s.held.(T); s.value, s.isSame = kept, ok }
+
+//alloc:budget 0
+func ReturnSeveral(s *state[T]) { s.other, s.isSame = passBoth(s) }
+
+//alloc:budget 0
+func PassSeveral(s *state[T]) { set(getWithState(s)) }
+
+//alloc:budget 0
+func DeferWithArgument(s *state[T]) { defer set(s, s.other) }
+
+//alloc:budget 0
+func DeferWithReceiver(s *state[T]) { defer s.holder.put(s) }
+
+//alloc:budget 0
+func MethodValue(s *state[T]) { s.method = s.holder.put }
+
+//alloc:budget 0
+func RangeIntoField(s *state[T]) {
+	for _, s.value = range s.byID { //alloc:bound 1
+	}
+}
+
+//alloc:budget 0
+func LoopVariable(s *state[T]) {
+	for kept, i := s.value, 0; i < one; i++ { //alloc:bound 1
+		s.other = kept
+	}
+}
+
+//alloc:budget 0
+func AddressedLoopVariable(s *state[T]) {
+	for kept, i := s.value, 0; i < one; i++ { //alloc:bound 1
+		s.pointer = &kept
+	}
+}
+
+func setAndSay(s *state[T], value T) { s.value = value; s.isDone <- true }
+
+//alloc:budget 0
+func DeferInLoop(s *state[T]) {
+	for range one { //alloc:bound 1
+		defer set(s, s.other)
+	}
+}
+
+//alloc:budget 0
+func Goroutine(s *state[T]) { go setAndSay(s, s.other); <-s.isDone }
