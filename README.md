@@ -43,8 +43,8 @@ Each of these is one site, each time it can run:
 - wrapping a value in an interface, unless it's a constant, one byte, empty or pointer-like
 - comparing a value of over 1 KiB with an interface, by `==` or in a `switch`
 - `make`, `new`, `&T{}`, slice and map literals, and the slice for variadic arguments
-- a variable whose address is taken, or that's too large for the stack
-- `go`, and `defer` in a loop
+- a variable whose address is taken, or that's too large for the stack, even one that Go adds to hold a result or a deferred argument
+- `go`, and `defer` in a loop, and each of their arguments that's over 128 bytes
 
 There's no escape analysis, so Go may allocate less than this says. A site counts once even if it allocates twice, as a growing map may, and what the runtime allocates for itself isn't counted.
 

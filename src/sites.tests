@@ -222,3 +222,11 @@ test "a huge value needs a hidden variable if it's one of several, or is kept fo
   expect sites_in(body, hidden) == "large_variable"
   expect sites_in(`huge = byHugeID[0]; keep(huge, 1); n, a = byID[0]; defer log("")`, hidden) == ""
 }
+
+test "a call that's kept on the heap captures its large arguments" {
+  wide = `var wide [129]byte; var fits [128]byte; func send([129]byte, [128]byte, *int, bool)`
+  expect sites_in(`go send(wide, fits, nil, n > 0)`, wide) == "goroutine captured_variable"
+  expect sites_in(`for a { defer send(wide, fits, nil, true) }`, wide)
+    == "repeated_defer captured_variable"
+  expect sites_in(`defer send(wide, fits, nil, true)`, wide) == ""
+}

@@ -23,6 +23,7 @@ func (f *function) visit(node ast.Node) bool {
 			return false
 		}
 		f.functionValue(expression)
+		f.holdSeveral(expression)
 	}
 
 	f.boxing(node)
@@ -57,10 +58,12 @@ func (f *function) visit(node ast.Node) bool {
 		f.storeIn(node.X)
 	case *ast.GoStmt:
 		f.site("goroutine", node)
+		f.holdForLater(node.Call, true)
 	case *ast.DeferStmt:
 		if f.mayRepeat {
 			f.site("repeated_defer", node)
 		}
+		f.holdForLater(node.Call, f.mayRepeat)
 	}
 	return true
 }

@@ -73,6 +73,9 @@ func receiverType(method *types.Func) *types.Named {
 
 // largestSize returns the most bytes that a value of type t can take, up to hugeSize.
 func (r *reader) largestSize(t types.Type) (size int64) {
+	if basic, ok := t.(*types.Basic); ok && basic.Info()&types.IsUntyped != 0 {
+		return 0 // Such as nil, which go/types gives no size.
+	}
 	if !dependsOnParameter(t) {
 		if size = sizes.Sizeof(t); size < 0 {
 			return hugeSize // It overflowed.

@@ -181,6 +181,9 @@ func (f *function) functionValue(expression ast.Expr) {
 		case selection == nil || f.isCalled[expression]:
 		case selection.Kind() == types.MethodVal:
 			kind = "method_value"
+			if f.isGeneric {
+				f.holdReceiver(expression, true)
+			}
 		case selection.Kind() == types.MethodExpr && f.isGeneric:
 			kind = "closure"
 		}
