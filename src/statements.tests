@@ -82,3 +82,19 @@ test "a variable that's moved to the heap counts where it's declared" {
   expect count_of(`for i := range n { //alloc:bound k;; _ = &i }`) == "k"
   expect count_of(`for i := 0; a; i++ { //alloc:bound k;; _ = &i }`) == "1 + k"
 }
+
+test "a range over a function captures what it assigns to and returns in, even in a rare branch" {
+  each_id = `var each func(func(int) bool); var ids []int`
+  expect count_of(`if a { //alloc:rare;; for n = range each {} }`, each_id) == "1"
+  expect count_of(`n++; if a { //alloc:rare;; for ids[n] = range each {} }`, each_id) == "1"
+  expect count_of(
+    `n++; if a { //alloc:rare;; for range pick(n) {} }`,
+    "func pick(int) func(func() bool)",
+  ) == "0"
+
+  finder =
+    `func(a bool) (int, bool) { if a { //alloc:rare;; for range each { BODY } }; return 0, a }(a)`
+  expect count_of(finder.replace("BODY", "return 1, true"), each_id) == "2"
+  expect count_of(finder.replace("BODY", "_ = func() int \{ return 1 }"), each_id) == "0"
+  expect count_of(`if a { //alloc:rare;; for range each { return } }`, each_id) == "0"
+}
