@@ -15,6 +15,7 @@ type state[T comparable] struct {
 	method       func(*state[T])
 	pointer      *T
 	hook         func()
+	each         func(yield func(T) bool)
 	isDone       chan bool
 	isSame       bool
 	isHalted     bool // Always false.
@@ -192,3 +193,74 @@ func DeferInLoop(s *state[T]) {
 
 //alloc:budget 0
 func Goroutine(s *state[T]) { go setAndSay(s, s.other); <-s.isDone }
+
+// A range over a function is an unknown cost, so these can only have a count in a rare branch.
+
+//alloc:budget 0
+func RareIteratorAssignsInBody(s *state[T]) {
+	var last T
+	if s.isHalted { //alloc:rare
+		for item := range s.each {
+			last = item
+		}
+	}
+	s.other = last
+}
+
+//alloc:budget 0
+func RareIteratorAssignsInHeader(s *state[T]) {
+	var last T
+	at := 0
+	if s.isHalted { //alloc:rare
+		for last = range s.each {
+		}
+		for s.list[at] = range s.each {
+		}
+	}
+	at += one
+	s.list[at-1] = last
+}
+
+//alloc:budget 0
+func RareIteratorJumps(s *state[T]) {
+	for range one { //alloc:bound 1
+		if s.isHalted { //alloc:rare
+			for item := range s.each {
+				defer set(s, item)
+				if s.isSame {
+					return
+				}
+				goto end
+			}
+		}
+	}
+end:
+}
+
+//go:noinline
+func first(s *state[T]) (T, bool) {
+	if s.isHalted { //alloc:rare
+		for item := range s.each {
+			return item, true
+		}
+	}
+	return s.value, false
+}
+
+//go:noinline
+func hasPair(s *state[T]) (isFound bool) {
+	if s.isHalted { //alloc:rare
+		for item := range s.each {
+			for other := range s.each {
+				return item == other
+			}
+		}
+	}
+	return
+}
+
+//alloc:budget 0
+func RareIteratorReturns(s *state[T]) { first(s) }
+
+//alloc:budget 0
+func RareIteratorReturnsNamed(s *state[T]) { hasPair(s) }
