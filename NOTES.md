@@ -23,7 +23,7 @@
 - A loop without a bound is fine if it reaches no site, and so is recursion. Recursion can't be given a bound.
 - A path that returns or panics is an alternative to the rest of its function. Both sides of `&&` and `||` count, and so do the tests of all of a switch's cases.
 - A `go` or `defer` statement is charged for its call.
-- A variable that's moved to the heap counts where it's declared, even if only a rare branch captures it.
+- A variable that's moved to the heap counts where it's declared, even if only a rare branch captures it. A range over a function captures as a closure does, and captures the function's results if it returns any.
 - A local variable that starts as a function literal and never changes is a resolved call. An interface's method never is, even if only one type has it.
 - Generic code is counted once for all type arguments, and is a site if it could be for any of them. But a value is only taken to be large if it is for a type argument that the package uses, or that a constraint lists.
 - A case can't be rare if an ordinary case falls through into it.

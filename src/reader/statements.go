@@ -203,7 +203,7 @@ func (f *function) forStatement(statement *ast.ForStmt, labeled *ast.LabeledStmt
 
 func (f *function) rangeStatement(statement *ast.RangeStmt, labeled *ast.LabeledStmt) {
 	f.evaluate(statement.X)
-	if mayBe[*types.Signature](f.info.TypeOf(statement.X)) {
+	if f.rangesOverFunction(statement) {
 		f.unknownCall("iterator", statement.X)
 	}
 	f.loop(statement, statement.Body, labeled, func() {

@@ -35,8 +35,13 @@ func (r *reader) findUsage() {
 
 func (r *reader) noteUsage(node ast.Node) {
 	switch node := node.(type) {
+	case *ast.FuncDecl:
+		if node.Body != nil {
+			r.noteCapturedResults(node.Body, r.info.Defs[node.Name].Type().(*types.Signature))
+		}
 	case *ast.FuncLit:
 		r.capturing[node] = r.noteCaptures(node, node.Body)
+		r.noteCapturedResults(node.Body, r.info.TypeOf(node).(*types.Signature))
 	case *ast.FuncType:
 		if node.Results != nil {
 			for _, result := range node.Results.List {
@@ -62,8 +67,13 @@ func (r *reader) noteUsage(node ast.Node) {
 	case *ast.RangeStmt:
 		r.mark(r.isChanged, node.Key)
 		r.mark(r.isChanged, node.Value)
-		if mayBe[*types.Signature](r.info.TypeOf(node.X)) {
-			r.noteCaptures(node, node.Body) // Go passes the body to the iterator as a closure.
+		if r.rangesOverFunction(node) {
+			// Go passes the iterator a closure, which assigns to the key and value and runs the body.
+			for _, part := range []ast.Node{node.Key, node.Value, node.Body} {
+				if part != nil {
+					r.noteCaptures(node, part)
+				}
+			}
 		}
 	case *ast.UnaryExpr:
 		if node.Op == token.AND {
@@ -80,9 +90,13 @@ func (r *reader) noteUsage(node ast.Node) {
 	}
 }
 
-// noteCaptures flags the variables that a closure's body uses, if they're declared outside it.
-func (r *reader) noteCaptures(closure ast.Node, body *ast.BlockStmt) (capturesAny bool) {
-	for node := range ast.Preorder(body) {
+func (r *reader) rangesOverFunction(statement *ast.RangeStmt) bool {
+	return mayBe[*types.Signature](r.info.TypeOf(statement.X))
+}
+
+// noteCaptures flags the variables that part of a closure uses, if they're declared outside it.
+func (r *reader) noteCaptures(closure, part ast.Node) (capturesAny bool) {
+	for node := range ast.Preorder(part) {
 		if name, ok := node.(*ast.Ident); ok {
 			used := r.info.Uses[name]
 			if isLocal(used) && (used.Pos() < closure.Pos() || used.Pos() >= closure.End()) {
@@ -92,6 +106,32 @@ func (r *reader) noteCaptures(closure ast.Node, body *ast.BlockStmt) (capturesAn
 		}
 	}
 	return capturesAny
+}
+
+// noteCapturedResults flags a function's results if it returns values from inside a range over a
+// function, since that loop's closure then has to set them.
+func (r *reader) noteCapturedResults(body *ast.BlockStmt, signature *types.Signature) {
+	isCaptured := hasOwn(body, func(loop *ast.RangeStmt) bool {
+		return r.rangesOverFunction(loop) &&
+			hasOwn(loop.Body, func(exit *ast.ReturnStmt) bool { return len(exit.Results) > 0 })
+	})
+	if isCaptured {
+		for result := range signature.Results().Variables() {
+			r.isCaptured[result], r.isChanged[result] = true, true
+		}
+	}
+}
+
+// hasOwn says whether a block has a statement that matches, outside its function literals.
+func hasOwn[T ast.Stmt](block *ast.BlockStmt, matches func(T) bool) (isFound bool) {
+	ast.Inspect(block, func(node ast.Node) bool {
+		if statement, ok := node.(T); ok && matches(statement) {
+			isFound = true
+		}
+		_, isLiteral := node.(*ast.FuncLit)
+		return !isFound && !isLiteral
+	})
+	return isFound
 }
 
 func (r *reader) noteFirstValue(name *ast.Ident, index int, values []ast.Expr) {
@@ -154,7 +194,11 @@ func (f *function) declare(variable types.Object) {
 	default:
 		return
 	}
-	f.add(Action{Kind: Allocate, Place: f.place(variable.Pos()), Reason: kind, Source: variable.Name()})
+	name := variable.Name()
+	if name == "" {
+		name = types.TypeString(t, types.RelativeTo(f.pkg))
+	}
+	f.add(Action{Kind: Allocate, Place: f.place(variable.Pos()), Reason: kind, Source: name})
 }
 
 // declareAgain is for a for statement's own variables, of which each iteration gets a new copy.
