@@ -1,8 +1,50 @@
 // What an annotation applies to, and what its names mean there.
+import random
 import ./helpers { count_of, read_source }
+import ./samples { Sample, for_each_sample }
 
 test "an annotation applies to the next line's code, even if a comment starts that line" {
   source = "\n//alloc:budget 0\n/* hot */ func F() \{}\nfunc G() \{}"
   expect read_source(source).entry_points.map(entry => copy entry.name) == ["F"]
   expect count_of(`//alloc:rare;; /* halted */ if a { $ };; if b { $; $ }`) == "2"
+}
+
+// Moves some annotations from the end of their line to above it, and adds ordinary comments.
+fn Sample.rearranged(self, edit rng: random.Rng) -> Sample {
+  inline_notes: List<Text> = ["", "", "/* note */ ", "/* a\nnote */ "]
+  note_lines: List<Text> = ["", "", "// note\n", "/* note */\n"]
+
+  var lines = List<Text>()
+  for line in @source.lines() {
+    (code, some(annotation)) = line.cut_text("//alloc:") else {
+      lines.push(line)
+      continue
+    }
+
+    note = inline_notes[rng.below(inline_notes.size)]
+    between = note_lines[rng.below(note_lines.size)]
+    lines.push(
+      if rng.chance(0.5) {
+        "//alloc:{annotation}\n{between}{note}{code}"
+      } else {
+        "{note}{code}{note}//alloc:{annotation}\n{between}"
+      }
+    )
+  }
+
+  Sample { ..self, source: lines.join("\n") }
+}
+
+fn Sample.summary(self) -> Text {
+  finding = @assess("1 + p", :no_constants)
+  gaps = finding.gaps
+  listed = [gaps.unknown_calls.size, gaps.rare_unknown_calls.size, gaps.repetitions.size]
+  "{finding.name}: {finding.count.text()}, {listed}"
+}
+
+test "an annotation means the same in either place, whatever comments are around it" (seed: u64) {
+  var rng = random.new(seed)
+  for_each_sample(seed, sample => {
+    expect sample.rearranged(edit rng).summary() == sample.summary()
+  })
 }
