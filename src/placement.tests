@@ -32,7 +32,8 @@ fn Sample.rearranged(self, edit rng: random.Rng) -> Sample {
     )
   }
 
-  Sample { ..self, source: lines.join("\n") }
+  line_end = if rng.chance(0.5) { "\r\n" } else { "\n" }
+  Sample { ..self, source: lines.join("\n").replace("\n", line_end) }
 }
 
 fn Sample.summary(self) -> Text {

@@ -95,7 +95,7 @@ func (r *reader) addAnnotation(found *comment, line *ast.Comment, group *ast.Com
 }
 
 // anchorOf returns the last character before a comment that follows code on its line. For comments
-// on lines of their own, it returns the first character of the next line, unless that's blank.
+// that start a line, it returns the first character after them, unless a blank line comes between.
 func (r *reader) anchorOf(group *ast.CommentGroup) token.Pos {
 	const blanks = " \t\r"
 	file := r.fset.File(group.Pos())
@@ -106,7 +106,15 @@ func (r *reader) anchorOf(group *ast.CommentGroup) token.Pos {
 		return file.Pos(len(before) - 1)
 	}
 
-	_, after, _ := bytes.Cut(source[file.Offset(group.End()):], []byte("\n"))
+	// A comment's End is too early if it has carriage returns.
+	last := group.List[len(group.List)-1]
+	after := source[file.Offset(last.Pos())+len("//"):]
+	if strings.HasPrefix(last.Text, "/*") {
+		_, after, _ = bytes.Cut(after, []byte("*/"))
+		after = bytes.TrimPrefix(bytes.TrimLeft(after, blanks), []byte("\n"))
+	} else {
+		_, after, _ = bytes.Cut(after, []byte("\n"))
+	}
 	after = bytes.TrimLeft(after, blanks)
 	if len(after) == 0 || after[0] == '\n' {
 		return token.NoPos
