@@ -1,6 +1,6 @@
 // What an annotation applies to, and what its names mean there.
 import random
-import ./helpers { count_of, read_source }
+import ./helpers { count_of, function_with, problems_in, read_source }
 import ./samples { Sample, for_each_sample }
 
 test "an annotation applies to the next line's code, even if a comment starts that line" {
@@ -48,4 +48,10 @@ test "an annotation means the same in either place, whatever comments are around
   for_each_sample(seed, sample => {
     expect sample.rearranged(edit rng).summary() == sample.summary()
   })
+}
+
+test "a rare mark at the end of a case isn't taken for the next one's" {
+  body = "switch \{\ncase a:\n\t//alloc:rare\ncase b:\n\t$\n}"
+  expect problems_in(function_with(body))
+    == ["a.go:5:2: alloc:rare is indented as part of the case before, so put it after its case's :"]
 }
