@@ -55,3 +55,21 @@ test "a rare mark at the end of a case isn't taken for the next one's" {
   expect problems_in(function_with(body))
     == ["a.go:5:2: alloc:rare is indented as part of the case before, so put it after its case's :"]
 }
+
+test "a rare mark inside a branch is refused, and one that's level with a case marks that case" {
+  (first, second) = each(
+    ("switch \{\ncase a:", "case b:"),
+    ("switch \{\ndefault:", "/* usual */ case b:"),
+    ("switch any(nil).(type) \{\ncase int:", "default:"),
+    ("select \{\ncase <-chan int(nil):", "default:"),
+  )
+  (margin, indent) = each(("", "\t"), ("\t", "\t"), ("  ", "  "))
+  code = each("", "INDENTprintln()\n", "INDENT// note\n")
+  body = "{first}\n{code}MARK\n{second}\nINDENT$\n}"
+    .replace("\n", "\n{margin}")
+    .replace("INDENT", indent)
+
+  expect problems_in(function_with(body.replace("MARK", "{indent}//alloc:rare"))).size == 1
+  expect count_of(body.replace("MARK", "//alloc:rare")) == "0"
+  expect count_of(body.replace("MARK", "")) == "1"
+}
