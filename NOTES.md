@@ -26,7 +26,7 @@
 - A variable that's moved to the heap counts where it's declared, even if only a rare branch captures it. A range over a function captures as a closure does, and captures the function's results if it returns any.
 - A local variable that starts as a function literal and never changes is a resolved call. An interface's method never is, even if only one type has it.
 - Generic code is counted once for all type arguments, and is a site if it could be for any of them. But a value is only taken to be large if it is for a type argument that the package uses, or that a constraint lists.
-- A case can't be rare if an ordinary case falls through into it.
+- A case can't be rare if an ordinary case falls through into it. A rare mark above a case is refused if it's indented further than that case, as part of the one before.
 - A comment is a misspelled annotation if it starts within two typing slips of one, in any case, as `//Allocs budget 0` does, or with a longer word, as `//allocation:budget 0` does. It's prose if it has a space in that part and goes on as a sentence, as `// alloc budget is tight here` does.
 - An annotation partway through a comment, as in `//nolint //alloc:budget 0`, is refused where it would have applied. Elsewhere it's taken for code that's commented out.
 - A package with no budget, or that doesn't compile, is refused. So is a formula that's nested more than 1,000 deep.

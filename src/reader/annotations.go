@@ -139,6 +139,20 @@ func (r *reader) takeAnnotation(word string, positions ...token.Pos) *comment {
 	return nil
 }
 
+// No brace ends a case, so only its indentation says which of two cases a comment belongs to.
+func (r *reader) refuseIndentedRare(clause ast.Stmt) {
+	found := r.annotations[anchor{rareWord, clause.Pos()}]
+	if found != nil && r.indentation(found.pos) > r.indentation(clause.Pos()) {
+		r.problemAt(found.pos, "alloc:rare is indented as part of the case before, so put it after its case's :")
+	}
+}
+
+func (r *reader) indentation(pos token.Pos) int {
+	file := r.fset.File(pos)
+	line := r.sources[file][file.Offset(pos)-(r.place(pos).Column-1):]
+	return len(line) - len(bytes.TrimLeft(line, " \t"))
+}
+
 func (r *reader) refuseUnusedAnnotations() {
 	byPosition := func(a, b *comment) int { return int(a.pos - b.pos) }
 	for _, unused := range slices.SortedFunc(maps.Values(r.annotations), byPosition) {

@@ -134,6 +134,9 @@ func (f *function) clauses(body *ast.BlockStmt, labeled *ast.LabeledStmt) {
 	isFallenInto := false
 	for i, clause := range body.List {
 		colon, list := clauseParts(clause)
+		if i > 0 {
+			f.refuseIndentedRare(clause)
+		}
 		isRare := f.takeRare(clause.Pos(), colon)
 		if isRare && isFallenInto {
 			f.problemAt(clause.Pos(), "a case can't be rare if an ordinary case falls through into it")
