@@ -73,3 +73,8 @@ test "a rare mark inside a branch is refused, and one that's level with a case m
   expect count_of(body.replace("MARK", "//alloc:rare")) == "0"
   expect count_of(body.replace("MARK", "")) == "1"
 }
+
+test "a bound that names the loop's own variable doesn't mean a constant that it hides" {
+  body = `//alloc:bound fills;; for i, fills := 0, n; i < fills; i++ { $ }`
+  expect count_of(body, "const fills = 0") == "fills"
+}
