@@ -2,6 +2,7 @@
 import random
 import ./helpers { count_of, function_with, problems_in, read_source }
 import ./samples { Sample, for_each_sample }
+import ./verdict
 
 test "an annotation applies to the next line's code, even if a comment starts that line" {
   source = "\n//alloc:budget 0\n/* hot */ func F() \{}\nfunc G() \{}"
@@ -77,4 +78,35 @@ test "a rare mark inside a branch is refused, and one that's level with a case m
 test "a bound that names the loop's own variable doesn't mean a constant that it hides" {
   body = `//alloc:bound fills;; for i, fills := 0, n; i < fills; i++ { $ }`
   expect count_of(body, "const fills = 0") == "fills"
+}
+
+// Returns the formula of a package's one annotation that has the name k in it.
+fn meaning_of_k(source: Str) -> Text {
+  finding =
+    verdict.assess(read_source("const k = 7; type T int\n{source.replace("$", "_ = new(int)")}"))[0]
+  finding.count.plus(finding.budget).text()
+}
+
+test "in either place, a budget's name means what it does as the function's body starts" {
+  (header, meaning) = each(
+    ("func F()", "7"),
+    ("func F(k int)", "k"),
+    ("func F() (k int)", "k"),
+    ("func (k T) F()", "k"),
+    ("func F[k any]()", "k"),
+  )
+  budget = each("//alloc:budget k\n{header} \{", "{header} \{ //alloc:budget k")
+  expect meaning_of_k("{budget}\npanic(0)\n}") == meaning
+}
+
+test "in either place, a bound's name means what it does as the loop's body starts" {
+  (header, inside, meaning) = each(
+    ("for", "", "7"),
+    ("for", "const k = 2", "7"),
+    ("for k := 0; k < 1;", "", "k"),
+    ("for k := range 1", "_ = k", "k"),
+    ("again: for _, k := range \"\"", "_ = k; continue again", "k"),
+  )
+  bound = each("//alloc:bound k\n{header} \{", "{header} \{ //alloc:bound k")
+  expect meaning_of_k("func F() \{ //alloc:budget 0\n{bound}\n$; {inside}\n}\n}") == meaning
 }
