@@ -164,8 +164,9 @@ func (r *reader) refuseMisplaced(found *comment) {
 	r.problemAt(found.pos, "alloc:%s belongs once, %s", found.word, placements[found.word])
 }
 
-// formula splits an annotation into Go's tokens, and replaces each constant with its value.
-func (r *reader) formula(found *comment) Annotation {
+// formula splits an annotation into Go's tokens, and replaces each constant with its value. Its
+// names mean what they do at the start of the function's or loop's body, wherever the comment is.
+func (r *reader) formula(found *comment, body *ast.BlockStmt) Annotation {
 	annotation := Annotation{Place: r.place(found.pos)}
 	var words scanner.Scanner
 	onError := func(_ token.Position, message string) { r.problemAt(found.pos, "%s", message) }
@@ -177,7 +178,7 @@ func (r *reader) formula(found *comment) Annotation {
 		case kind == token.EOF || text == "\n":
 			return annotation
 		case kind == token.IDENT:
-			next = r.nameOrConstant(text, found.pos)
+			next = r.nameOrConstant(text, body.Lbrace)
 		case kind.IsLiteral():
 			next = number(constant.MakeFromLiteral(text, kind, 0))
 		default:
@@ -188,11 +189,7 @@ func (r *reader) formula(found *comment) Annotation {
 }
 
 func (r *reader) nameOrConstant(name string, pos token.Pos) Token {
-	scope := r.pkg.Scope().Innermost(pos)
-	if scope == nil {
-		scope = r.pkg.Scope()
-	}
-	_, object := scope.LookupParent(name, pos)
+	_, object := r.pkg.Scope().Innermost(pos).LookupParent(name, pos)
 	if declared, ok := object.(*types.Const); ok {
 		return number(declared.Val())
 	}

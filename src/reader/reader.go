@@ -132,7 +132,7 @@ func (r *reader) readBudget(function *ast.FuncDecl) {
 		r.program.EntryPoints = append(r.program.EntryPoints, EntryPoint{
 			Name:   functionName(function),
 			Place:  r.place(function.Pos()),
-			Budget: r.formula(budget),
+			Budget: r.formula(budget, function.Body),
 			Body:   r.firstBlock(function.Body),
 		})
 	}
