@@ -36,3 +36,10 @@ test "an allocating cycle doesn't pass, even if the reader didn't mark its goto"
   program.blocks[body] = Block { ..program.blocks[body], next: [body] }
   expect assess(program)[0].verdict() == :unbounded
 }
+
+test "two steps that each take the larger side are within twice the larger side" {
+  side = `if a { for { //alloc:bound asks;; $ } } else { for { //alloc:bound bids;; $ } }`
+  expect verdict_of("{side}; {side}", "2*max(asks, bids)") == :within_budget
+  expect verdict_of("{side}; {side}; {side}", "3*max(asks, bids)") == :within_budget
+  expect verdict_of("{side}; {side}; {side}", "2*max(asks, bids)") == :over_budget
+}
