@@ -27,3 +27,37 @@ test "more than eight alternatives are merged" {
   expect eight.simplified() == eight
   expect eight.larger(named("g")).simplified().text() == "a + b + c + d + e + f + g"
 }
+
+type Coefficient = u64 where it <= 4
+
+data Linear { a: Coefficient, b: Coefficient, c: Coefficient }
+
+fn Linear.formula(self) -> Formula {
+  whole(@a).times(named("a")).plus(whole(@b).times(named("b"))).plus(whole(@c).times(named("c")))
+}
+
+fn Linear.at(self, a: Int, b: Int, c: Int) -> Int { Int(@a) * a + Int(@b) * b + Int(@c) * c }
+
+// With coefficients this small, a count that's ever over is over for some sizes up to 8.
+fn is_ever_over(count: Linear, first: Linear, second: Linear) -> Bool {
+  for a in 0..=8 {
+    for b in 0..=8 {
+      for c in 0..=8 {
+        if count.at(a, b, c) > max(first.at(a, b, c), second.at(a, b, c)) { return true }
+      }
+    }
+  }
+
+  false
+}
+
+test "a count fits the larger of two sums unless some sizes take it over" (
+  first: Linear,
+  second: Linear,
+) {
+  limit = first.formula().larger(second.formula())
+  for number in 0..125 {
+    count = Linear { a: u64(number % 5), b: u64(number / 5 % 5), c: u64(number / 25) }
+    expect count.formula().fits(limit) == not is_ever_over(count, first, second)
+  }
+}
