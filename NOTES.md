@@ -15,7 +15,7 @@
 7. An `//alloc:` comment that I misspelled or misplaced is an error, and is never silently ignored.
 
 ## Other rules
-- A count is compared with its budget term by term. So `n` is over a budget of `n*n`, and `2 + n` is over `3*n`.
+- A count is compared with its budget term by term. So `n` is over a budget of `n*n`, and `2 + n` is over `3*n`. It may also fit a weighted average of two of the budget's alternatives, as `a + b` does with `2*max(a, b)`.
 - A count with more than eight alternatives in its `max` is merged into one, with the largest coefficient for each term. That can raise it. A budget is never merged.
 - A site is responsible if the worst run through it exceeds the budget, in a term that the site adds to. That run takes the same path in each iteration of a loop. If only merging put the count over, every site is listed.
 - If an entry point has several problems, its verdict is the first of unbounded, over budget and unknown cost. All of them are listed.

@@ -43,6 +43,9 @@ test "a budget's alternatives each excuse their own branch" {
     `if a { for { //alloc:bound p;; _ = new(X) } } else { for { //alloc:bound q;; _ = new(Y) } }`
   expect blamed(body, "max(p, q)") == ""
   expect blamed(body, "max(p, 7)") == "Y q"
+
+  twice = "if b \{ {body}; {body} } else \{ _ = new(Z) }"
+  expect blamed(twice, "2 * max(p, q)") == "Z 1"
 }
 
 test "every site is listed if only the merging of alternatives exceeds the budget" {

@@ -52,19 +52,33 @@ fn Formula.covers(self, count: Polynomial) -> Bool {
   @alternatives.any(alternative => count.fits(alternative))
 }
 
-// Whether each alternative fits, term by term, within one of the limit's.
+// This tries every pair of alternatives, so it's only for comparing a count with its limit.
+fn Formula.allows(self, count: Polynomial) -> Bool {
+  claim if result {
+    every sizes: Sizes { count.value(sizes) <= @value(sizes) }
+  }
+
+  if @covers(count) { return true }
+  for at, first in @alternatives {
+    if @alternatives[..at].any(second => count.fits_between(first, second)) { return true }
+  }
+
+  false
+}
+
+// Whether each alternative fits, term by term, within one of the limit's or between two of them.
 pub fn Formula.fits(self, limit: Formula) -> Bool {
   claim if result {
     every sizes: Sizes { @value(sizes) <= limit.value(sizes) }
   }
 
-  @alternatives.all(alternative => limit.covers(alternative))
+  @alternatives.all(alternative => limit.allows(alternative))
 }
 
 // Whether this part of `total` has one of the terms in which `total` exceeds `limit`.
 pub fn Formula.adds_to_excess(self, total: Formula, limit: Formula) -> Bool {
   for alternative in total.alternatives {
-    if limit.covers(alternative) { continue }
+    if limit.allows(alternative) { continue }
     for allowed in limit.alternatives {
       excess = (copy alternative).excess_over(allowed)
       if @alternatives.any(part => part.shares_term_with(excess)) { return true }

@@ -178,6 +178,45 @@ pub fn Polynomial.fits(self, limit: Polynomial) -> Bool {
   @terms.all(term => limit.has_room_for(term)) and @excess_over(limit).is_zero()
 }
 
+// Whether this fits the weighted average of two limits, which is never above the larger of them.
+fn Polynomial.fits_average(
+  self,
+  first: Polynomial,
+  first_weight: Nat,
+  second: Polynomial,
+  second_weight: Nat,
+) -> Bool {
+  claim if result {
+    every sizes: Sizes {
+      @value(sizes) <= max(first.value(sizes), second.value(sizes))
+    }
+  }
+
+  weight = first_weight.add(second_weight)
+  total = number(first_weight).times(first).plus(number(second_weight).times(second))
+  not weight.is_zero() and number(weight).times(self).fits(total)
+}
+
+// Whether two limits make up for each other's shortfalls, as 2*a and 2*b do for a + b. Each term
+// that the second is short of needs some weight on the first, so those are the weights to try.
+pub fn Polynomial.fits_between(self, first: Polynomial, second: Polynomial) -> Bool {
+  claim if result {
+    every sizes: Sizes {
+      @value(sizes) <= max(first.value(sizes), second.value(sizes))
+    }
+  }
+
+  if not @terms.all(term => first.has_room_for(term) or second.has_room_for(term)) { return false }
+
+  spares = (copy first).excess_over(self)
+  for shortfall in @excess_over(second).terms {
+    spare = spares.terms.first_where(term => term.names == shortfall.names) else continue
+    if @fits_average(first, shortfall.coefficient, second, spare.coefficient) { return true }
+  }
+
+  false
+}
+
 pub fn Polynomial.shares_term_with(self, other: Polynomial) -> Bool {
   @terms.any(term => other.terms.any(other_term => other_term.names == term.names))
 }
