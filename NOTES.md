@@ -4,6 +4,9 @@
 - **Does an unknown cost fail a budget?** The spec only says that it's listed. Here it fails, since the count is meant to be cautious. One in a rare branch is still listed, but doesn't fail.
 - **May a "self-contained" package import anything?** Here it may import the standard library, whose calls are unknown costs. Any other import is refused.
 - **What if a count depends on a size that the budget doesn't limit?** Here a budget is a formula too, and has to hold whatever the sizes are. So `1 + fills` is over a budget of `100`.
+- **May a count be higher than the spec's rules make it?** Here it may, once it has more than eight alternatives. Eight steps that each cost `max(asks, bids)` print as `8*asks + 8*bids`, and fail a budget of `8*max(asks, bids)`. An exact count can double in length with each branch.
+- **Is a budget about places, or about allocations?** Here it's places, as the spec says. So `make(chan *Order, 4)` and a map literal each count 1, though Go allocates twice for them.
+- **Should an annotation in a skipped file be refused?** Here it's skipped with its file, so a budget under `//go:build cgo` goes unchecked, and the package can still pass. Refusing it would stop a package that has a budget for each platform.
 
 ## Rules that must always hold
 1. An order never passes through more allocation sites than the formula says, as long as my loop bounds are true and it takes no rare branch.
@@ -25,9 +28,9 @@
 - A `go` or `defer` statement is charged for its call.
 - A variable that's moved to the heap counts where it's declared, even if only a rare branch captures it. A range over a function captures as a closure does, and captures the function's results if it returns any.
 - A local variable that starts as a function literal and never changes is a resolved call. An interface's method never is, even if only one type has it.
-- Generic code is counted once for all type arguments, and is a site if it could be for any of them. But a value is only taken to be large if it is for a type argument that the package uses, or that a constraint lists.
+- Generic code is counted once for all type arguments, and is a site if it could be for any of them. But a value is only taken to be large if it is for a type argument that the package uses, or that a constraint lists. A captured variable that holds a type parameter's value is always a site.
 - A case can't be rare if an ordinary case falls through into it. A rare mark above a case is refused if it's indented further than that case, as part of the one before.
 - A comment is a misspelled annotation if it starts within two typing slips of one, in any case, as `//Allocs budget 0` does, or with a longer word, as `//allocation:budget 0` does. It's prose if it has a space in that part and goes on as a sentence, as `// alloc budget is tight here` does.
 - An annotation partway through a comment, as in `//nolint //alloc:budget 0`, is refused where it would have applied. Elsewhere it's taken for code that's commented out.
 - A package with no budget, or that doesn't compile, is refused. So is a formula that's nested more than 1,000 deep.
-- Test files, and files that `go build` leaves out on this machine with cgo off, are skipped along with their annotations. A link that leads out of the package's folder is refused.
+- Test files, and files that `go build` leaves out on this machine with cgo off, are skipped along with their annotations. A file that imports `C` is refused, unless its build tags leave it out. A link that leads out of the package's folder is refused.
