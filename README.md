@@ -66,7 +66,7 @@ Proved, for any blocks and all sizes:
 Checked on every run: the graph library puts the blocks' cycles in order, and has no proof of that. The program panics if the order is wrong.
 
 Only tested:
-- Finding the sites, calls, branches and loops in Go code. Generated programs are compared with a model, and test/measure.sh compares counts with the allocations that Go really makes. test/forms.sh does that for each way to use a value, at the sizes where Go changes what it does, in plain and generic code. The generated programs have branches, loops, switches, selects, `fallthrough`, labeled jumps, `goto` and recursion, but their only site is `new`. The other kinds of site and call have hand-written examples.
+- Finding the sites, calls, branches and loops in Go code. Generated programs are compared with a model, and test/measure.sh compares counts with the allocations that Go really makes. test/forms.sh does that for a list of ways to use a value, at the sizes where Go changes what it does, in plain and generic code. The generated programs have branches, loops, switches, selects, `fallthrough`, labeled jumps, `goto` and recursion, but their only site is `new`. The other kinds of site and call have hand-written examples.
 - Finding the annotations, and refusing those that are misspelled or misplaced.
 - Parsing a formula. The proofs take a bound or a budget to mean whatever the parser returns, which is compared with plain arithmetic on generated formulas.
 - That a count is no higher than it needs to be, that nothing is listed without cause, and that an entry point within its budget passes. Each has exceptions, which NOTES.md lists.
