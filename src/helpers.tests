@@ -30,3 +30,14 @@ pub fn count_of(body: Str, declarations: Str = "") -> Text {
   plan = Plan.new(Paths.new(program.blocks))
   count.count_all(plan.nodes)[plan.starts[program.entry_points[0].body]].text()
 }
+
+// Returns a switch that has a case for each bound, with a loop of that bound around `body`.
+pub fn switch_over(bounds: [Text], body: Str = "$") -> Text {
+  cases = bounds.map(bound => "case a: for \{ //alloc:bound {bound};; {body} }")
+  "switch \{ {cases.join("; ")} }"
+}
+
+// Returns n01, n02 and so on, which is the order that they're printed in.
+pub fn size_names(how_many: Size, letter: Str = "n") -> List<Text> {
+  List.filled_by(how_many, index => "{letter}{(index + 1).zero_pad(2)}")
+}

@@ -1,0 +1,49 @@
+// Which alternatives a count keeps, and when they're merged.
+import ./helpers { count_of, function_with, read_source, size_names, switch_over }
+import ./verdict { Finding }
+
+// Returns a function that allocates in one of several loops, which have these bounds.
+fn walker(name: Str, bounds: [Text]) -> Text {
+  "func {name}(a bool) \{ {switch_over(bounds, "_ = new(int)").replace(";;", "\n")} }\n"
+}
+
+fn finding_of(body: Str, budget: Str, declarations: Str = "") -> Finding {
+  verdict.assess(read_source(function_with(body, budget) + declarations))[0]
+}
+
+test "calls that each walk one side count as that many of the larger side" {
+  calls = each(7, 8, 40, 1000)
+  walk = walker("walk", ["asks", "bids"])
+  finding = finding_of("walk(a);".repeat(calls), "{calls}*max(asks, bids)", walk)
+  expect finding.count.text() == "max({calls}*asks, {calls}*bids)"
+  expect finding.passes()
+}
+
+test "only the side that's short of budget is blamed for eight calls" {
+  finding = finding_of("walk(a);".repeat(8), "8*asks + 7*bids", walker("walk", ["asks", "bids"]))
+  expect finding.verdict() == :over_budget
+  expect finding.culprits.map(culprit => culprit.times.text()) == ["8*bids"]
+}
+
+test "a switch over as many as 32 sizes counts as the largest" {
+  names = size_names(each(9, 32))
+  largest = "max({names.join(", ")})"
+  finding = finding_of(switch_over(names), largest)
+  expect finding.count.text() == largest
+  expect finding.passes()
+}
+
+test "an alternative is dropped if it's between two others, and kept if it's beyond them" {
+  body = switch_over(["3*asks", "2*asks + bids", "2*asks + 2*bids", "3*bids"])
+  finding = finding_of(body, "3*max(asks, bids)")
+  expect finding.count.text() == "max(2*asks + 2*bids, 3*asks, 3*bids)"
+  expect finding.culprits.map(culprit => culprit.times.text()) == ["2*asks + 2*bids"]
+}
+
+test "a count is merged only if more than 32 alternatives are left" {
+  expect count_of(switch_over(size_names(33))) == size_names(33).join(" + ")
+
+  names = size_names(32)
+  expect count_of("walk(a); walk(a); walk(a)", walker("walk", names))
+    == "max({names.map(name => "3*{name}").join(", ")})"
+}
