@@ -4,7 +4,6 @@
 - **Does an unknown cost fail a budget?** The spec only says that it's listed. Here it fails, since the count is meant to be cautious. One in a rare branch is still listed, but doesn't fail.
 - **May a "self-contained" package import anything?** Here it may import the standard library, whose calls are unknown costs. Any other import is refused.
 - **What if a count depends on a size that the budget doesn't limit?** Here a budget is a formula too, and has to hold whatever the sizes are. So `1 + fills` is over a budget of `100`.
-- **May a count be higher than the spec's rules make it?** Here it may, once it has more than eight alternatives. Eight steps that each cost `max(asks, bids)` print as `8*asks + 8*bids`, and fail a budget of `8*max(asks, bids)`. An exact count can double in length with each branch.
 - **Is a budget about places, or about allocations?** Here it's places, as the spec says. So `make(chan *Order, 4)` and a map literal each count 1, though Go allocates twice for them.
 - **Should an annotation in a skipped file be refused?** Here it's skipped with its file, so a budget under `//go:build cgo` goes unchecked, and the package can still pass. Refusing it would stop a package that has a budget for each platform.
 
@@ -19,7 +18,7 @@
 
 ## Other rules
 - A count is compared with its budget term by term. So `n` is over a budget of `n*n`, and `2 + n` is over `3*n`. It may also fit a weighted average of two of the budget's alternatives, as `a + b` does with `2*max(a, b)`.
-- A count with more than eight alternatives in its `max` is merged into one, with the largest coefficient for each term. That can raise it. A budget is never merged.
+- A count keeps no alternative that fits, term by term, within a weighted average of two of its others. If more than 32 are left, for any part of a function, they're merged into one, with the largest coefficient for each term. A budget is never merged, and only loses an alternative that fits within one other.
 - A site is responsible if the worst run through it exceeds the budget, in a term that the site adds to. That run takes the same path in each iteration of a loop. If only merging put the count over, every site is listed.
 - If an entry point has several problems, its verdict is the first of unbounded, over budget and unknown cost. All of them are listed.
 - Only an annotation bounds a loop, even `for range 3`. A loop multiplies its worst iteration, even one that returns, and the code after a loop or a rare branch always counts as reachable. So does the target of any jump out of a loop, even a jump in dead code.

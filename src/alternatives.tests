@@ -47,3 +47,19 @@ test "a count is merged only if more than 32 alternatives are left" {
   expect count_of("walk(a); walk(a); walk(a)", walker("walk", names))
     == "max({names.map(name => "3*{name}").join(", ")})"
 }
+
+test "an alternative is dropped even if the two that it's between are dropped as well" {
+  walkers = walker("side", ["asks", "10*bids"]) + walker("kind", ["pegs", "stops"])
+  budget = "3*max(asks, 10*bids) + 2*max(pegs, stops)"
+  finding = finding_of("side(a); kind(a); side(a); kind(a); side(a)", budget, walkers)
+  expect finding.count.text() == finding.budget.text()
+}
+
+test "a difference of one in a huge coefficient decides whether an alternative is needed" {
+  (huge, twice) = ("1000000000000000000000000", "2000000000000000000000000")
+  sides: List<Text> = ["{twice}*p", "{twice}*q"]
+  expect count_of(switch_over(sides + ["{huge}*(p + q)"])) == "max({twice}*p, {twice}*q)"
+  expect count_of(switch_over(sides + ["{huge}*(p + q) + q"])).count(",") == 2
+  expect count_of(switch_over(["2*p", "p + q", "2*q"].map(rest => "{huge}*(p + q) + {rest}")))
+    == "{huge}*p + {huge}*q + max(2*p, 2*q)"
+}

@@ -1,8 +1,7 @@
 // Finds the sites that are responsible for a count exceeding its budget. A site is responsible if
 // the worst run through it is over the budget, in a term that the site adds to.
-import big { Nat }
 import graph
-import ./count { Node, NodeId }
+import ./count { Count, Node, NodeId }
 import ./formula { Formula }
 import ./program { Site }
 
@@ -10,12 +9,12 @@ import ./program { Site }
 pub data Overrun { start: NodeId, budget: Formula }
 
 // `times` is the most that the site can run for one order.
-pub data Culprit { site: Site, times: Formula }
+pub data Culprit { site: Site, times: Count }
 
 // One site's part in a node.
 type Share {
-  times: Formula,
-  worst_run: Formula,  // The node's count, if every choice that can lead to the site does.
+  times: Count,
+  worst_run: Count,  // The node's count, if every choice that can lead to the site does.
 }
 
 fn children(node: Node) -> List<Int> {
@@ -26,18 +25,15 @@ fn children(node: Node) -> List<Int> {
   }
 }
 
-fn Share.beside(self, other: Formula) -> Share {
+fn Share.beside(self, other: Count) -> Share {
   Share { times: @times, worst_run: @worst_run.plus(other) }
 }
 
 // The node has to be the site itself or lead to it, and `shares` has those of its children that do.
-fn share_in(node: Node, counts: [Formula], shares: Map<Int, Share>) -> Share {
+fn share_in(node: Node, counts: [Count], shares: Map<Int, Share>) -> Share {
   match node {
     :nothing => panic("an empty node leads to no site")
-    :site(_) => {
-      once = formula.number(Nat.from_u64(1))
-      Share { times: once, worst_run: once }
-    }
+    :site(_) => Share { times: count.one(), worst_run: count.one() }
     :sequence(first, second) => {
       if not shares.has(first) { return shares[second].beside(counts[first]) }
       if not shares.has(second) { return shares[first].beside(counts[second]) }
@@ -52,32 +48,27 @@ fn share_in(node: Node, counts: [Formula], shares: Map<Int, Share>) -> Share {
       if not shares.has(first) { return shares[second] }
       if not shares.has(second) { return shares[first] }
 
-      either = copy shares[first]
       Share {
-        times: either.times.larger(shares[second].times),
-        worst_run: either.worst_run.larger(shares[second].worst_run),
+        times: shares[first].times.larger(shares[second].times),
+        worst_run: shares[first].worst_run.larger(shares[second].worst_run),
       }
     }
     :repeat(bound, body) => Share {
-      times: bound.times(shares[body].times),
-      worst_run: bound.times(shares[body].worst_run),
+      times: shares[body].times.times(bound),
+      worst_run: shares[body].worst_run.times(bound),
     }
   }
 }
 
 // Returns the share of one site in each of `ancestors`, which are in order.
-fn shares_of(ancestors: [Int], nodes: [Node], counts: [Formula]) -> Map<Int, Share> {
+fn shares_of(ancestors: [Int], nodes: [Node], counts: [Count]) -> Map<Int, Share> {
   var shares = Map<Int, Share>()
-  for id in ancestors {
-    Share { times, worst_run } = take share_in(nodes[id], counts, shares)
-    shares[id] = Share { times: times.simplified(), worst_run: worst_run.simplified() }
-  }
-
+  for id in ancestors { shares[id] = share_in(nodes[id], counts, shares) }
   shares
 }
 
 // Returns the responsible sites for each overrun, in the order of the source.
-pub fn culprits(nodes: [Node], counts: [Formula], overruns: [Overrun]) -> List<List<Culprit>> {
+pub fn culprits(nodes: [Node], counts: [Count], overruns: [Overrun]) -> List<List<Culprit>> {
   downward = graph.Graph.of(nodes, (edges, node) => edges.add_all(children(node)))
   is_involved = downward.reached(overruns.map(overrun => Int(overrun.start)))
   upward = downward.filter_edges((parent, _) => is_involved[parent]).reversed()
@@ -92,7 +83,7 @@ pub fn culprits(nodes: [Node], counts: [Formula], overruns: [Overrun]) -> List<L
     for at, overrun in overruns {
       share = shares.get(overrun.start) else continue
       culprit = Culprit { site, times: share.times }
-      if share.times.adds_to_excess(share.worst_run, overrun.budget) {
+      if share.times.formula.adds_to_excess(share.worst_run.formula, overrun.budget) {
         responsible[at].push(culprit)
       } else if responsible[at].is_empty() {
         others[at].push(culprit)

@@ -1,6 +1,6 @@
 import random
 import ./annotation
-import ./helpers { function_with, read_source }
+import ./helpers { function_with, read_source, size_names, switch_over }
 import ./model { counts_of, facts_of }
 import ./samples { Constants, Line, Sample, for_each_sample }
 import ./tally { Cost, cost }
@@ -49,9 +49,8 @@ test "a budget's alternatives each excuse their own branch" {
 }
 
 test "every site is listed if only the merging of alternatives exceeds the budget" {
-  names = List.filled_by(9, index => "k{index}")
-  cases = names.map(name => "case a: for \{ //alloc:bound {name};; _ = new(X) }")
-  expect blamed("switch \{ {cases.join("; ")} }", "max({names.join(", ")})").count("X") == 9
+  names = size_names(33)
+  expect blamed(switch_over(names, "_ = new(X)"), "max({names.join(", ")})").count("X") == 33
 }
 
 fn Cost.text(self) -> Text {
@@ -63,10 +62,10 @@ fn Cost.formula(self) -> Formula {
   annotation.parse(read_source(function_with("", @text())).entry_points[0].budget)
 }
 
-// Whether each term's largest coefficient in the formula is this cost's.
-fn Cost.is_peak_of(self, count: Formula) -> Bool {
-  count.fits(@formula())
-    and @by_term.all((term, _) => not count.fits(@plus(cost(-1, term)).formula()))
+// Whether each term's largest coefficient in the count is this cost's.
+fn Cost.is_peak_of(self, found: Count) -> Bool {
+  found.fits(@formula())
+    and @by_term.all((term, _) => not found.fits(@plus(cost(-1, term)).formula()))
 }
 
 // Returns a budget that's too low in some terms, by any amount, and just enough in the others.

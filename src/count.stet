@@ -1,9 +1,77 @@
 // The rules of counting: steps in sequence add, alternatives take the larger count, and loops
 // multiply.
 import big { Nat }
-import ./formula { Formula }
-import ./polynomial { Sizes }
+import ./alternatives
+import ./formula { Formula, largest }
+import ./polynomial { Polynomial, Sizes }
 import ./program { Site }
+
+// Adding two counts pairs up their alternatives, so a run of branches could double them at each
+// step. They're merged when more than this many are needed.
+const max_alternatives = 32
+
+// A formula that's kept short. That can raise it, which is why a budget isn't one of these.
+pub type Count { pub readonly formula: Formula }
+
+pub spec fn Count.value(self, sizes: Sizes) -> Int { @formula.value(sizes) }
+
+pub fn one() -> Count {
+  claim every sizes: Sizes { result.value(sizes) == 1 }
+
+  Count { formula: formula.number(Nat.from_u64(1)) }
+}
+
+fn shortened(take candidates: List<Polynomial>) -> Count {
+  claim every sizes: Sizes { result.value(sizes) >= largest(old candidates, sizes) }
+
+  if candidates.size == 1 { return Count { formula: formula.largest_of(candidates) } }
+  if alternatives.needed(edit candidates, max_alternatives) is some(kept) {
+    return Count { formula: formula.largest_of(kept) }
+  }
+
+  Count { formula: formula.largest_of([alternatives.merged(candidates)]) }
+}
+
+fn Count.has_choice(self) -> Bool { @formula.alternatives.size > 1 }
+
+pub fn Count.plus(self, other: Count) -> Count {
+  claim every sizes: Sizes { result.value(sizes) >= @value(sizes) + other.value(sizes) }
+
+  // Adding the same to every alternative leaves them all needed.
+  if not other.has_choice() {
+    return Count { formula: @formula.shifted(other.formula.alternatives[0]) }
+  }
+
+  if not @has_choice() {
+    return Count { formula: other.formula.shifted(@formula.alternatives[0]) }
+  }
+
+  shortened(@formula.pairs(:plus, other.formula))
+}
+
+pub fn Count.larger(self, other: Count) -> Count {
+  claim every sizes: Sizes {
+    result.value(sizes) >= max(@value(sizes), other.value(sizes))
+  }
+
+  // It takes three alternatives for one to be between others.
+  either = (copy @formula).larger(other.formula)
+  if either.alternatives.size < 3 {
+    Count { formula: either }
+  } else {
+    shortened(either.alternatives)
+  }
+}
+
+pub fn Count.times(self, bound: Formula) -> Count {
+  claim every sizes: Sizes { result.value(sizes) >= bound.value(sizes) * @value(sizes) }
+
+  shortened(bound.pairs(:times, @formula))
+}
+
+pub fn Count.fits(self, budget: Formula) -> Bool { @formula.fits(budget) }
+
+pub fn Count.text(self) -> Text { @formula.text() }
 
 // A position in a list of nodes. A node only refers to earlier ones, and many may share one, as the
 // callers of a function do.
@@ -33,32 +101,30 @@ pub spec fn most_sites(nodes: [Node], id: Int, sizes: Sizes) -> Int {
   }
 }
 
-pub spec fn is_cautious(nodes: [Node], counts: [Formula]) -> Bool {
+pub spec fn is_cautious(nodes: [Node], counts: [Count]) -> Bool {
   every id in 0..counts.size {
     every sizes: Sizes { most_sites(nodes, id, sizes) <= counts[id].value(sizes) }
   }
 }
 
-fn count_next(nodes: [Node], counts: [Formula]) -> Formula {
+fn count_next(nodes: [Node], counts: [Count]) -> Count {
   proved require is_cautious(nodes, counts)
   claim every sizes: Sizes { most_sites(nodes, counts.size, sizes) <= result.value(sizes) }
 
-  exact = match nodes[counts.size] {
-    :nothing => formula.zero()
-    :site(_) => formula.number(Nat.from_u64(1))
+  match nodes[counts.size] {
+    :nothing => Count { formula: formula.zero() }
+    :site(_) => one()
     :sequence(first, second) => counts[first].plus(counts[second])
-    :choice(first, second) => (copy counts[first]).larger(counts[second])
-    :repeat(bound, body) => bound.times(counts[body])
+    :choice(first, second) => counts[first].larger(counts[second])
+    :repeat(bound, body) => counts[body].times(bound)
   }
-
-  exact.simplified()
 }
 
-// Returns a formula for each node.
-pub fn count_all(nodes: [Node]) -> List<Formula> {
+// Returns a count for each node.
+pub fn count_all(nodes: [Node]) -> List<Count> {
   claim result.size == nodes.size and is_cautious(nodes, result)
 
-  var counts = List<Formula>()
+  var counts = List<Count>()
   while counts.size < nodes.size { counts.push(count_next(nodes, counts)) }
 
   counts

@@ -128,4 +128,12 @@ test "a count has just the alternatives that it needs, unless they're over 32" (
   }
 
   expect counts_of(nodes)[nodes.size - 1] == formula_of(points).text()
+
+  // Nothing changes when the coefficients are too large for a machine word.
+  huge = formula.number(Nat.from_u64(3).pow(rng.between(30, 50)))
+  for edit node in nodes {
+    if node is :repeat(bound, body) { node = :repeat(bound.times(huge), body) }
+  }
+
+  expect counts_of(nodes)[nodes.size - 1] == formula_of(points).times(huge).text()
 }

@@ -3,12 +3,8 @@
 import big { Nat }
 import ./polynomial { Polynomial, Sizes, size_named }
 
-// Adding two formulas pairs up their alternatives, so a run of branches would double them at each
-// step. `simplified` merges them when there are more than this.
-const max_alternatives = 8
-
 // No alternative fits within another.
-pub type Formula { alternatives: List<Polynomial> } where alternatives.size > 0
+pub type Formula { pub readonly alternatives: List<Polynomial> } where alternatives.size > 0
 
 pub spec fn largest(alternatives: [Polynomial], sizes: Sizes) -> Int {
   claim result >= 0
@@ -42,6 +38,13 @@ pub fn named(name: Text) -> Formula {
   claim every sizes: Sizes { result.value(sizes) == size_named(name, sizes) }
 
   Formula { alternatives: [polynomial.named(name)] }
+}
+
+// No alternative may fit within another.
+pub fn largest_of(take alternatives: List<Polynomial>) -> Formula {
+  claim every sizes: Sizes { result.value(sizes) == largest(old alternatives, sizes) }
+
+  Formula { alternatives }
 }
 
 fn Formula.covers(self, count: Polynomial) -> Bool {
@@ -110,7 +113,36 @@ pub fn Formula.larger(take self, other: Formula) -> Formula {
   either
 }
 
-fn Formula.shifted(self, amount: Polynomial) -> Formula {
+pub type Operator = plus | times
+
+pub spec fn Operator.value(self, left: Int, right: Int) -> Int {
+  match self {
+    :plus => left + right
+    :times => left * right
+  }
+}
+
+fn Operator.apply(self, left: Polynomial, right: Polynomial) -> Polynomial {
+  claim every sizes: Sizes {
+    result.value(sizes) == @value(left.value(sizes), right.value(sizes))
+  }
+
+  match self {
+    :plus => left.plus(right)
+    :times => left.times(right)
+  }
+}
+
+// Joins each of these alternatives with each of the other's, and drops none.
+pub fn Formula.pairs(self, operator: Operator, other: Formula) -> List<Polynomial> {
+  claim every sizes: Sizes {
+    largest(result, sizes) == operator.value(@value(sizes), other.value(sizes))
+  }
+
+  @alternatives.flat_map(left => other.alternatives.map(right => operator.apply(left, right)))
+}
+
+pub fn Formula.shifted(self, amount: Polynomial) -> Formula {
   claim every sizes: Sizes { result.value(sizes) == @value(sizes) + amount.value(sizes) }
 
   Formula { alternatives: @alternatives.map(alternative => alternative.plus(amount)) }
@@ -159,23 +191,6 @@ pub fn Formula.times(self, other: Formula) -> Formula {
   }
 
   product
-}
-
-// Keeps a count short. If it has too many alternatives, they become one, which has the largest
-// coefficient for each term. That can raise the count, so never simplify a budget.
-pub fn Formula.simplified(take self) -> Formula {
-  claim every sizes: Sizes { result.value(sizes) >= (old self).value(sizes) }
-
-  if @alternatives.size <= max_alternatives { return self }
-
-  var merged = polynomial.zero()
-  for done, alternative in @alternatives {
-    invariant every sizes: Sizes { merged.value(sizes) >= largest(@alternatives[..done], sizes) }
-
-    merged = merged.plus(alternative.excess_over(merged))
-  }
-
-  Formula { alternatives: [merged] }
 }
 
 // What all the alternatives have in common is written once, before the max.

@@ -22,12 +22,6 @@ test "a count fits a limit only if each alternative does" {
   expect not named("a").fits(whole(1_000_000))
 }
 
-test "more than eight alternatives are merged" {
-  eight = either("a", "b").plus(either("c", "d")).plus(either("e", "f"))
-  expect eight.simplified() == eight
-  expect eight.larger(named("g")).simplified().text() == "a + b + c + d + e + f + g"
-}
-
 type Coefficient = u64 where it <= 4
 
 data Linear { a: Coefficient, b: Coefficient, c: Coefficient }

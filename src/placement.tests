@@ -84,7 +84,7 @@ test "a bound that names the loop's own variable doesn't mean a constant that it
 fn meaning_of_k(source: Str) -> Text {
   finding =
     verdict.assess(read_source("const k = 7; type T int\n{source.replace("$", "_ = new(int)")}"))[0]
-  finding.count.plus(finding.budget).text()
+  finding.count.formula.plus(finding.budget).text()
 }
 
 test "in either place, a budget's name means what it does as the function's body starts" {

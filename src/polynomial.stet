@@ -179,6 +179,7 @@ pub fn Polynomial.fits(self, limit: Polynomial) -> Bool {
 }
 
 // Whether this fits the weighted average of two limits, which is never above the larger of them.
+// The first has to have some weight, so the average is below the second whenever the first is.
 fn Polynomial.fits_average(
   self,
   first: Polynomial,
@@ -188,13 +189,13 @@ fn Polynomial.fits_average(
 ) -> Bool {
   claim if result {
     every sizes: Sizes {
-      @value(sizes) <= max(first.value(sizes), second.value(sizes))
+      @value(sizes) <= first.value(sizes) or @value(sizes) < second.value(sizes)
     }
   }
 
   weight = first_weight.add(second_weight)
   total = number(first_weight).times(first).plus(number(second_weight).times(second))
-  not weight.is_zero() and number(weight).times(self).fits(total)
+  not first_weight.is_zero() and number(weight).times(self).fits(total)
 }
 
 // Whether two limits make up for each other's shortfalls, as 2*a and 2*b do for a + b. Each term
@@ -202,7 +203,7 @@ fn Polynomial.fits_average(
 pub fn Polynomial.fits_between(self, first: Polynomial, second: Polynomial) -> Bool {
   claim if result {
     every sizes: Sizes {
-      @value(sizes) <= max(first.value(sizes), second.value(sizes))
+      @value(sizes) <= first.value(sizes) or @value(sizes) < second.value(sizes)
     }
   }
 

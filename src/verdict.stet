@@ -3,7 +3,7 @@ part proofs/verdict
 
 import ./annotation
 import ./blame { Culprit, Overrun }
-import ./count
+import ./count { Count }
 import ./formula { Formula }
 import ./gaps { Finder, Gaps }
 import ./paths { Paths }
@@ -25,7 +25,7 @@ pub table Verdict | description: Str {
 pub data Finding {
   name: Text,
   place: Place,
-  count: Formula,  // This leaves out the gaps.
+  count: Count,  // This leaves out the gaps.
   budget: Formula,
   gaps: Gaps,
   culprits: List<Culprit> = [],  // The sites that take the count over the budget.
@@ -71,7 +71,7 @@ pub spec fn Finding.is_true_of(self, entry: EntryPoint, blocks: [Block]) -> Bool
     and (annotation.parse(entry.budget) returns budget and @budget == budget)
     and @gaps.has_every_unknown_call(blocks, entry.body)
     and @gaps.has_every_repetition(blocks, entry.body)
-    and if not @gaps.is_unbounded() { never_exceeds(blocks, entry.body, @count) }
+    and if not @gaps.is_unbounded() { never_exceeds(blocks, entry.body, @count.formula) }
 }
 
 // What a pass promises. This is about the program alone, and not about what was found in it.
@@ -123,9 +123,9 @@ pub fn assess(program: Program) -> List<Finding> {
     }
 
     prove if not finding.gaps.is_unbounded() {
-      never_exceeds(program.blocks, entry.body, finding.count)
+      never_exceeds(program.blocks, entry.body, finding.count.formula)
     } by {
-      count_is_enough(paths, plan, entry.body, finding.count)
+      count_is_enough(paths, plan, entry.body, finding.count.formula)
     }
 
     findings.push(finding)
