@@ -15,6 +15,7 @@
 5. A call that can't be resolved is always listed as an unknown cost.
 6. When a budget is exceeded, I'm shown the sites that are responsible.
 7. An `//alloc:` comment that I misspelled or misplaced is an error, and is never silently ignored.
+8. Unless the report says that alternatives were merged, shortening a count hasn't changed its value at any size.
 
 ## Other rules
 - A count is compared with its budget term by term. So `n` is over a budget of `n*n`, and `2 + n` is over `3*n`. It may also fit a weighted average of two of the budget's alternatives, as `a + b` does with `2*max(a, b)`.

@@ -52,11 +52,14 @@ Two things never pass, and are shown in the formula as words:
 - **unbounded:** a site in a loop that has no bound, in recursion, or in a loop made by `goto`.
 - **unknown:** a call through an interface or a function value, a call into another package or into assembly, or a range over a function.
 
+A count drops each alternative that fits within a weighted average of two others, so a thousand steps of `max(asks, bids)` are `max(1000*asks, 1000*bids)`. If more than 32 are left, they're merged into one, which can raise the count. Each entry point that this went into has the line `note: alternatives were merged, so the count may be too high`.
+
 ## What's proved, and what's tested
 The Go reader turns a package into blocks of sites, calls and loops. The proofs start at those blocks, and end at each entry point's finding and the exit code. src/runs.stet says what a run of the blocks can do.
 
 Proved, for any blocks and all sizes:
 - Adding formulas, multiplying them and taking the larger are exact.
+- Shortening a count never lowers it. Unless the count is marked as merged, its value is the same as if nothing had been shortened.
 - Unless an entry point is unbounded, no order passes through more sites than its count, if it keeps to the loop bounds and takes no rare branch. What an unknown call allocates isn't in the count.
 - Every unknown call that an order can come to is found, even in a rare branch. If an ordinary order can come to it, it's among the unknown costs that fail the budget.
 - Every loop without a bound and every recursive call is found, if an ordinary order can come to it and it can reach a site. Any of those makes the entry point unbounded, and so does a `goto` that can repeat a site.
@@ -70,6 +73,7 @@ Only tested:
 - Finding the annotations, and refusing those that are misspelled or misplaced.
 - Parsing a formula. The proofs take a bound or a budget to mean whatever the parser returns, which is compared with plain arithmetic on generated formulas.
 - That a count is no higher than it needs to be, that nothing is listed without cause, and that an entry point within its budget passes. Each has exceptions, which NOTES.md lists.
+- That a count keeps no alternative that's between two others, and is only merged if more than 32 are left. Both are compared with a slow model.
 - The number beside `unbounded` in a formula, and which repeated sites and gotos are listed.
 - Choosing the responsible sites and their counts per order, which are compared with the model too.
-- Printing formulas and the report, and the choice between exit codes 1 and 2.
+- Printing formulas and the report, with its note on a merged count, and the choice between exit codes 1 and 2.

@@ -1,5 +1,6 @@
 // Which alternatives a count keeps, and when they're merged.
 import ./helpers { count_of, function_with, read_source, size_names, switch_over }
+import ./report
 import ./verdict { Finding }
 
 // Returns a function that allocates in one of several loops, which have these bounds.
@@ -62,4 +63,47 @@ test "a difference of one in a huge coefficient decides whether an alternative i
   expect count_of(switch_over(sides + ["{huge}*(p + q) + q"])).count(",") == 2
   expect count_of(switch_over(["2*p", "p + q", "2*q"].map(rest => "{huge}*(p + q) + {rest}")))
     == "{huge}*p + {huge}*q + max(2*p, 2*q)"
+}
+
+const note = "  note: alternatives were merged, so the count may be too high"
+
+// `dispatch` has a merged count, and `exact` has as many alternatives as a count can.
+fn report_on(body: Str, budget: Str) -> Text {
+  declarations =
+    walker("dispatch", size_names(33)) + walker("exact", size_names(32)) + "var hook func()"
+  report.text([finding_of(body, budget, declarations)])
+}
+
+test "a merged count is noted after its budget, whatever the verdict" {
+  sum = size_names(33).join(" + ")
+  (rest, description) = each(
+    ("", "within budget"),
+    ("$", "over budget"),
+    ("hook()", "unknown cost"),
+    (`for a { $ }`, "unbounded"),
+  )
+  text = report_on("dispatch(a); {rest}", sum)
+  expect text.lines()[0] == "a.go:2:1: F: {description}"
+  expect text.lines()[2] == "  budget:    {sum}" and text.lines()[3] == note
+}
+
+test "a merge is noted however it goes into the count" {
+  body = each(
+    `$; dispatch(a)`,
+    `if b { dispatch(a) } else { $ }`,
+    `if b { $ } else { dispatch(a) }`,
+    `for b { //alloc:bound max(p, q);; dispatch(a) }`,
+    `if b { $ } else { dispatch(a) }; exact(a)`,
+  )
+  expect report_on(body, "0").lines()[3] == note
+}
+
+test "a merge isn't noted if it's no part of the count" {
+  body = each(
+    `exact(a)`,
+    `if b { //alloc:rare;; dispatch(a) }`,
+    `for b { //alloc:bound 0;; dispatch(a) }`,
+    `for b { dispatch(a) }`,
+  )
+  expect not report_on(body, "0").contains("merged")
 }

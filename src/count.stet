@@ -11,62 +11,75 @@ import ./program { Site }
 const max_alternatives = 32
 
 // A formula that's kept short. That can raise it, which is why a budget isn't one of these.
-pub type Count { pub readonly formula: Formula }
+pub type Count {
+  pub readonly formula: Formula,
+  pub readonly is_merged: Bool,  // Whether it was merged, or any count that went into it was.
+}
 
 pub spec fn Count.value(self, sizes: Sizes) -> Int { @formula.value(sizes) }
+
+// A count is never too low, and is only too high if it says that it was merged.
+pub spec fn Count.stands_for(self, exact: Int, sizes: Sizes) -> Bool {
+  @value(sizes) >= exact and (@is_merged or @value(sizes) == exact)
+}
 
 pub fn one() -> Count {
   claim every sizes: Sizes { result.value(sizes) == 1 }
 
-  Count { formula: formula.number(Nat.from_u64(1)) }
+  Count { formula: formula.number(Nat.from_u64(1)), is_merged: false }
 }
 
-fn shortened(take candidates: List<Polynomial>) -> Count {
-  claim every sizes: Sizes { result.value(sizes) >= largest(old candidates, sizes) }
+fn shortened(take candidates: List<Polynomial>, is_merged: Bool) -> Count {
+  claim every sizes: Sizes { result.stands_for(largest(old candidates, sizes), sizes) }
+  claim if is_merged { result.is_merged }
 
-  if candidates.size == 1 { return Count { formula: formula.largest_of(candidates) } }
-  if alternatives.needed(edit candidates, max_alternatives) is some(kept) {
-    return Count { formula: formula.largest_of(kept) }
+  if candidates.size == 1 {
+    return Count { formula: formula.largest_of(candidates), is_merged }
   }
 
-  Count { formula: formula.largest_of([alternatives.merged(candidates)]) }
-}
+  if alternatives.needed(edit candidates, max_alternatives) is some(kept) {
+    return Count { formula: formula.largest_of(kept), is_merged }
+  }
 
-fn Count.has_choice(self) -> Bool { @formula.alternatives.size > 1 }
+  Count { formula: formula.largest_of([alternatives.merged(candidates)]), is_merged: true }
+}
 
 pub fn Count.plus(self, other: Count) -> Count {
-  claim every sizes: Sizes { result.value(sizes) >= @value(sizes) + other.value(sizes) }
+  claim every sizes: Sizes { result.stands_for(@value(sizes) + other.value(sizes), sizes) }
+  claim if @is_merged or other.is_merged { result.is_merged }
 
   // Adding the same to every alternative leaves them all needed.
-  if not other.has_choice() {
-    return Count { formula: @formula.shifted(other.formula.alternatives[0]) }
+  is_merged = @is_merged or other.is_merged
+  if other.formula.alternatives is [only] {
+    return Count { formula: @formula.shifted(only), is_merged }
   }
 
-  if not @has_choice() {
-    return Count { formula: other.formula.shifted(@formula.alternatives[0]) }
+  if @formula.alternatives is [only] {
+    return Count { formula: other.formula.shifted(only), is_merged }
   }
 
-  shortened(@formula.pairs(:plus, other.formula))
+  shortened(@formula.pairs(:plus, other.formula), is_merged)
 }
 
 pub fn Count.larger(self, other: Count) -> Count {
   claim every sizes: Sizes {
-    result.value(sizes) >= max(@value(sizes), other.value(sizes))
+    result.stands_for(max(@value(sizes), other.value(sizes)), sizes)
   }
 
+  claim if @is_merged or other.is_merged { result.is_merged }
+
   // It takes three alternatives for one to be between others.
+  is_merged = @is_merged or other.is_merged
   either = (copy @formula).larger(other.formula)
-  if either.alternatives.size < 3 {
-    Count { formula: either }
-  } else {
-    shortened(either.alternatives)
-  }
+  if either.alternatives.size < 3 { return Count { formula: either, is_merged } }
+  shortened(either.alternatives, is_merged)
 }
 
 pub fn Count.times(self, bound: Formula) -> Count {
-  claim every sizes: Sizes { result.value(sizes) >= bound.value(sizes) * @value(sizes) }
+  claim every sizes: Sizes { result.stands_for(bound.value(sizes) * @value(sizes), sizes) }
+  claim if @is_merged { result.is_merged }
 
-  shortened(bound.pairs(:times, @formula))
+  shortened(bound.pairs(:times, @formula), @is_merged)
 }
 
 pub fn Count.fits(self, budget: Formula) -> Bool { @formula.fits(budget) }
@@ -101,18 +114,20 @@ pub spec fn most_sites(nodes: [Node], id: Int, sizes: Sizes) -> Int {
   }
 }
 
-pub spec fn is_cautious(nodes: [Node], counts: [Count]) -> Bool {
+pub spec fn are_counts_of(nodes: [Node], counts: [Count]) -> Bool {
   every id in 0..counts.size {
-    every sizes: Sizes { most_sites(nodes, id, sizes) <= counts[id].value(sizes) }
+    every sizes: Sizes { counts[id].stands_for(most_sites(nodes, id, sizes), sizes) }
   }
 }
 
 fn count_next(nodes: [Node], counts: [Count]) -> Count {
-  proved require is_cautious(nodes, counts)
-  claim every sizes: Sizes { most_sites(nodes, counts.size, sizes) <= result.value(sizes) }
+  proved require are_counts_of(nodes, counts)
+  claim every sizes: Sizes {
+    result.stands_for(most_sites(nodes, counts.size, sizes), sizes)
+  }
 
   match nodes[counts.size] {
-    :nothing => Count { formula: formula.zero() }
+    :nothing => Count { formula: formula.zero(), is_merged: false }
     :site(_) => one()
     :sequence(first, second) => counts[first].plus(counts[second])
     :choice(first, second) => counts[first].larger(counts[second])
@@ -122,7 +137,7 @@ fn count_next(nodes: [Node], counts: [Count]) -> Count {
 
 // Returns a count for each node.
 pub fn count_all(nodes: [Node]) -> List<Count> {
-  claim result.size == nodes.size and is_cautious(nodes, result)
+  claim result.size == nodes.size and are_counts_of(nodes, result)
 
   var counts = List<Count>()
   while counts.size < nodes.size { counts.push(count_next(nodes, counts)) }

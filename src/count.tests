@@ -101,7 +101,7 @@ fn add_loops(edit nodes: List<Node>, edit rng: random.Rng) -> List<Point> {
 
 test "a count has just the alternatives that it needs, unless they're over 32" (seed: u64) {
   var rng = random.new(seed), nodes: List<Node> = [site()]
-  var points = add_loops(edit nodes, edit rng)
+  var points = add_loops(edit nodes, edit rng), is_merged = false
   for _ in 0..rng.between(1, 8) {
     so_far = nodes.size - 1
     more = if points.size <= 12 and rng.chance(0.3) {
@@ -124,10 +124,12 @@ test "a count has just the alternatives that it needs, unless they're over 32" (
       var peak = points[0]
       for point in points { peak = pointwise(peak, point, (x, y) => max(x, y)) }
       points = [peak]
+      is_merged = true
     }
   }
 
   expect counts_of(nodes)[nodes.size - 1] == formula_of(points).text()
+  expect count_all(nodes)[nodes.size - 1].is_merged == is_merged
 
   // Nothing changes when the coefficients are too large for a machine word.
   huge = formula.number(Nat.from_u64(3).pow(rng.between(30, 50)))

@@ -4,6 +4,8 @@ import ./blame { Culprit }
 import ./program { Place, Site, UnknownCall }
 import ./verdict { Finding }
 
+const merged_note = "  note: alternatives were merged, so the count may be too high\n"
+
 // Source text may have characters that a terminal would act on.
 fn line_at(place: Place, message: Str) -> Text {
   printf.replace_control_chars("{place.text()}: {message}")
@@ -44,6 +46,7 @@ fn finding_text(finding: Finding) -> Text {
     line_at(finding.place, "{finding.name}: {finding.verdict().description}"),
     "\n  per order: {count_text(finding)}\n",
     "  budget:    {finding.budget.text()}\n",
+    if finding.count.is_merged { merged_note } else { "" },
     section("sites that exceed the budget", finding.culprits.map(culprit_line)),
     section("repeats without a bound", repetitions),
     section("sites that are repeated without a bound", gaps.unbounded_sites.map(site_line)),
