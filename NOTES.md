@@ -21,6 +21,7 @@
 - A count is compared with its budget term by term. So `n` is over a budget of `n*n`, and `2 + n` is over `3*n`. It may also fit a weighted average of two of the budget's alternatives, as `a + b` does with `2*max(a, b)`.
 - A count keeps no alternative that fits, term by term, within a weighted average of two of its others. If more than 32 are left, for any part of a function, they're merged into one, with the largest coefficient for each term. A budget is never merged, and only loses an alternative that fits within one other.
 - A site is responsible if the worst run through it exceeds the budget, in a term that the site adds to. That run takes the same path in each iteration of a loop. If only merging put the count over, every site is listed.
+- A site's own count and the worst run through it are shortened like any count, so merging can list a site without cause. If a site's count was merged and its entry point's wasn't, its line ends with `; alternatives were merged]`.
 - If an entry point has several problems, its verdict is the first of unbounded, over budget and unknown cost. All of them are listed.
 - Only an annotation bounds a loop, even `for range 3`. A loop multiplies its worst iteration, even one that returns, and the code after a loop or a rare branch always counts as reachable. So does the target of any jump out of a loop, even a jump in dead code.
 - A loop without a bound is fine if it reaches no site, and so is recursion. Recursion can't be given a bound.

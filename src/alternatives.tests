@@ -107,3 +107,17 @@ test "a merge isn't noted if it's no part of the count" {
   )
   expect not report_on(body, "0").contains("merged")
 }
+
+test "a site says that its own count was merged, if its entry point doesn't" {
+  names = size_names(33)
+  sum = names.join(" + ")
+  fill = `func fill() { _ = new(int) }`
+  expect report.text([finding_of(switch_over(names, "fill()"), "0", fill)])
+    .contains("[{sum} per order]")
+
+  // One loop outweighs half of the cases, so the entry point's count never has all 33.
+  (first, second) = (switch_over(names[..16], "fill()"), switch_over(names[16..], "fill()"))
+  body = "if b \{ {first} } else if n > 0 \{ {second} } else \{ {switch_over([sum])} }"
+  text = report.text([finding_of(body, "0", fill)])
+  expect not text.contains(note) and text.contains("[{sum} per order; alternatives were merged]")
+}

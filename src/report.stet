@@ -15,8 +15,10 @@ fn site_line(site: Site) -> Text {
   line_at(site.place, "{site.kind.description}: {site.source}")
 }
 
-fn culprit_line(culprit: Culprit) -> Text {
-  "{site_line(culprit.site)}  [{culprit.times.text()} per order]"
+// A site's own count can be merged though its entry point's isn't, and then there's no note.
+fn culprit_line(culprit: Culprit, has_note: Bool) -> Text {
+  remark = if culprit.times.is_merged and not has_note { "; alternatives were merged" } else { "" }
+  "{site_line(culprit.site)}  [{culprit.times.text()} per order{remark}]"
 }
 
 fn call_line(call: UnknownCall) -> Text {
@@ -41,13 +43,14 @@ fn count_text(finding: Finding) -> Text {
 
 fn finding_text(finding: Finding) -> Text {
   gaps = finding.gaps
+  culprits = finding.culprits.map(culprit => culprit_line(culprit, finding.count.is_merged))
   repetitions = gaps.repetitions.map(found => line_at(found.place, found.repeater.description))
   parts: List<Text> = [
     line_at(finding.place, "{finding.name}: {finding.verdict().description}"),
     "\n  per order: {count_text(finding)}\n",
     "  budget:    {finding.budget.text()}\n",
     if finding.count.is_merged { merged_note } else { "" },
-    section("sites that exceed the budget", finding.culprits.map(culprit_line)),
+    section("sites that exceed the budget", culprits),
     section("repeats without a bound", repetitions),
     section("sites that are repeated without a bound", gaps.unbounded_sites.map(site_line)),
     section("unknown costs", gaps.unknown_calls.map(call_line)),
