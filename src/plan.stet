@@ -60,8 +60,10 @@ fn Plan.join(edit self, parts: [NodeId], joining: Joining) -> NodeId {
 
   if parts.size <= 1 { return parts.first() else nothing }
 
-  first = @join(parts[..parts.size / 2], joining)
-  second = @join(parts[parts.size / 2..], joining)
+  // Halves that are alike share a node, so a long run of one call takes only a few sums.
+  half = parts.size / 2
+  first = @join(parts[..half], joining)
+  second = if parts[half..] == parts[..half] { first } else { @join(parts[half..], joining) }
   if first == nothing { return second }
   if second == nothing { return first }
 

@@ -193,9 +193,11 @@ fn Polynomial.fits_average(
     }
   }
 
-  weight = first_weight.add(second_weight)
-  total = number(first_weight).times(first).plus(number(second_weight).times(second))
-  not first_weight.is_zero() and number(weight).times(self).fits(total)
+  var own = zero(), total = zero()
+  own.add_multiple(Term { coefficient: first_weight.add(second_weight), names: [] }, self)
+  total.add_multiple(Term { coefficient: first_weight, names: [] }, first)
+  total.add_multiple(Term { coefficient: second_weight, names: [] }, second)
+  not first_weight.is_zero() and own.excess_over(total).is_zero()
 }
 
 // Whether two limits make up for each other's shortfalls, as 2*a and 2*b do for a + b. Each term

@@ -45,3 +45,12 @@ awk 'BEGIN {
   for (i = 0; i < 1000; i++) print "if a { _ = new(int) }"
   print "}"
 }' | expect_count 1001 1900
+
+# 1,024 calls of a switch that has as many alternatives as a count can keep.
+awk 'BEGIN {
+  print "package large\nvar a bool\n//alloc:budget 0\nfunc Submit() {"
+  for (i = 0; i < 1024; i++) print "handle()"
+  print "}\nfunc handle() {\nswitch {"
+  for (i = 10; i < 42; i++) print "case a:\nfor a { //alloc:bound n" i "\n_ = new(int)\n}"
+  print "}\n}"
+}' | expect_count "max($(seq -s ', ' -f '1024*n%g' 10 41))" 32
