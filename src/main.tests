@@ -1,5 +1,5 @@
 // These tests run the real main, and the real Go reader, on a simulated disk.
-import server/scenarios { CommandResult, run_command }
+import server/scenarios { CommandResult, run_command, write_file }
 
 const gaps_source = `
   package gaps
@@ -131,5 +131,42 @@ test "the sites that exceed a budget are listed, and it exits with 1" with scena
     """
   with_tool(() => {
     expect run_command("over.go") == CommandResult { exit_code: 1, stdout: expected }
+  })
+}
+
+const cancel_source = "package book\n\n//alloc:budget 0\nfunc Cancel() \{}\n"
+
+// Returns the result for a folder, desk, whose only entry point that's built is Cancel.
+fn passing_without(skipped: [Text]) -> CommandResult {
+  var stdout = "desk/book.go:4:1: Cancel: within budget\n  per order: 0\n  budget:    0\n\n"
+  for name in skipped {
+    stdout.add("desk/{name}: skipped, so its budgets weren't checked\n")
+  }
+
+  if not skipped.is_empty() { stdout.add("\n") }
+  CommandResult { stdout: stdout + "1 of 1 entry point within budget\n" }
+}
+
+test "a file that has a budget under a build tag is named" with scenarios {
+  with_tool(() => {
+    write_file("desk/book.go", cancel_source)
+    write_file(
+      "desk/fast.go",
+      "//go:build prod\n\npackage book\n\nvar last *int\n\n//alloc:budget 0\nfunc Submit() \{ last = new(int) }\n",
+    )
+    expect run_command("desk") == passing_without(["fast.go"])
+  })
+}
+
+test "a test file or a broken draft is named too, but only if it has a budget" with scenarios {
+  with_tool(() => {
+    write_file("desk/book.go", cancel_source)
+    write_file(
+      "desk/draft.go",
+      "//go:build ignore\n\npackage book\n\n//alloc:budget 0\nfunc Amend( \{\n",
+    )
+    write_file("desk/bench_test.go", "package book\n\nfunc replay() \{ //alloc:budget 0\n}\n")
+    write_file("desk/clock_windows.go", "package book\n\nfunc now() int \{ return 0 }\n")
+    expect run_command("desk") == passing_without(["bench_test.go", "draft.go"])
   })
 }
