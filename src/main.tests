@@ -170,3 +170,38 @@ test "a test file or a broken draft is named too, but only if it has a budget" w
     expect run_command("desk") == passing_without(["bench_test.go", "draft.go"])
   })
 }
+
+test "every budget is either checked or in a file that's named" with scenarios {
+  (name, header, is_built) = each(
+    ("fast.go", "", true),
+    ("fast.go", "//go:build !prod", true),
+    ("fast.go", "//go:build prod", false),
+    ("fast.go", "//go:build cgo", false),
+    ("fast.go", "// +build prod", false),
+    ("fast_plan9.go", "", false),
+    ("fast_wasm.go", "", false),
+    ("fast_test.go", "", false),
+    ("_fast.go", "", false),
+    (".fast.go", "", false),
+  )
+  with_tool(() => {
+    write_file("desk/book.go", cancel_source)
+    for gap in ["", " ", "\t", "  \t", "\u{c}", "\r"] {
+      budget = "//{gap}alloc:budget 0\n"
+      for code in ["{budget}func Submit() \{}", "func Submit() \{ {budget}}"] {
+        source = "{header}\n\npackage book\n\n{code}\n"
+        write_file("desk/{name}", source)
+        write_file("alone/{name}", source)
+        if is_built {
+          expect run_command("desk").stdout.ends_with("0\n\n2 of 2 entry points within budget\n")
+        } else {
+          expect run_command("desk") == passing_without([name])
+
+          // With nothing else to check, there's no report to name it in.
+          skipped = "allocbudget: alone/{name}: skipped, so its budgets weren't checked"
+          expect run_command("alone") == refusal("there are no Go files to build\n{skipped}")
+        }
+      }
+    }
+  })
+}
