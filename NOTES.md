@@ -5,7 +5,6 @@
 - **May a "self-contained" package import anything?** Here it may import the standard library, whose calls are unknown costs. Any other import is refused.
 - **What if a count depends on a size that the budget doesn't limit?** Here a budget is a formula too, and has to hold whatever the sizes are. So `1 + fills` is over a budget of `100`.
 - **Is a budget about places, or about allocations?** Here it's places, as the spec says. So `make(chan *Order, 4)` and a map literal each count 1, though Go allocates twice for them.
-- **Should an annotation in a skipped file be refused?** Here it's skipped with its file, so a budget under `//go:build cgo` goes unchecked, and the package can still pass. Refusing it would stop a package that has a budget for each platform.
 
 ## Rules that must always hold
 1. An order never passes through more allocation sites than the formula says, as long as my loop bounds are true and it takes no rare branch.
@@ -16,6 +15,7 @@
 6. When a budget is exceeded, I'm shown the sites that are responsible.
 7. An `//alloc:` comment that I misspelled or misplaced is an error, and is never silently ignored.
 8. Unless the report says that alternatives were merged, shortening a count hasn't changed its value at any size.
+9. If a skipped file has a budget, the report names that file.
 
 ## Other rules
 - A count is compared with its budget term by term. So `n` is over a budget of `n*n`, and `2 + n` is over `3*n`. It may also fit a weighted average of two of the budget's alternatives, as `a + b` does with `2*max(a, b)`.
@@ -34,4 +34,6 @@
 - A comment is a misspelled annotation if it starts within two typing slips of one, in any case, as `//Allocs budget 0` does, or with a longer word, as `//allocation:budget 0` does. It's prose if it has a space in that part and goes on as a sentence, as `// alloc budget is tight here` does.
 - An annotation partway through a comment, as in `//nolint //alloc:budget 0`, is refused where it would have applied. Elsewhere it's taken for code that's commented out.
 - A package with no budget, or that doesn't compile, is refused. So is a formula that's nested more than 1,000 deep.
-- Test files, and files that `go build` leaves out on this machine with cgo off, are skipped along with their annotations. A file that imports `C` is refused, unless its build tags leave it out. A link that leads out of the package's folder is refused.
+- Test files, and files that `go build` leaves out on this machine with cgo off, are skipped along with their annotations. A file that imports `C` is refused, unless its build tags leave it out.
+- A skipped file is named even if there are blanks after the `//` of its `//alloc:budget`, since that's a budget too. If the package is refused, it's named on standard error, after the problems.
+- A .go file that can't be read, such as a link that leads out of the package's folder, is refused. But it's passed over if it's a test file, or its name starts with `.` or `_`.

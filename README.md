@@ -24,6 +24,8 @@ Build it with `stet release -o out/allocbudget`, which needs Go 1.24 or later an
 
 Give it a package's folder, or its only file. It exits with 0 if every entry point is within budget, with 1 if one isn't, and with 2 if the package can't be analyzed or the report can't be written.
 
+Test files, and files that `go build` leaves out on this machine, are skipped. If one has the text `//alloc:budget`, the report says `book/fast.go: skipped, so its budgets weren't checked`. That changes neither the total nor the exit code.
+
 The package may import only the standard library, whose types are read from Go's source. If Go isn't in the usual place, add `--goroot "$(go env GOROOT)"`.
 
 ## Annotations
@@ -71,6 +73,7 @@ Checked on every run: the graph library puts the blocks' cycles in order, and ha
 Only tested:
 - Finding the sites, calls, branches and loops in Go code. Generated programs are compared with a model, and test/measure.sh compares counts with the allocations that Go really makes. test/forms.sh does that for a list of ways to use a value, at the sizes where Go changes what it does, in plain and generic code. The generated programs have branches, loops, switches, selects, `fallthrough`, labeled jumps, `goto` and recursion, but their only site is `new`. The other kinds of site and call have hand-written examples.
 - Finding the annotations, and refusing those that are misspelled or misplaced.
+- Finding and naming the skipped files that have a budget.
 - Parsing a formula. The proofs take a bound or a budget to mean whatever the parser returns, which is compared with plain arithmetic on generated formulas.
 - That a count is no higher than it needs to be, that nothing is listed without cause, and that an entry point within its budget passes. Each has exceptions, which NOTES.md lists.
 - That a count keeps no alternative that's between two others, and is only merged if more than 32 are left. Both are compared with a slow model.

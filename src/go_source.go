@@ -21,6 +21,11 @@ func ReadPackageUsing(files []File, goRoot string) (Program, error) {
 	}, nil
 }
 
+func IsSkipped(file File) bool {
+	isBuilt, err := reader.IsBuilt(reader.File(file))
+	return !isBuilt && err == nil // A file whose tags are malformed is refused, and not skipped.
+}
+
 func convertAll[From, To any](items []From, convert func(From) To) []To {
 	converted := make([]To, len(items))
 	for i, item := range items {

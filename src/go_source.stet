@@ -12,4 +12,7 @@ pub port Go {
   // The same, for a Go that's installed somewhere else.
   read_package_using(files: [File], go_root: grants.Readable) readonly -> Program
     fails InvalidPackage
+
+  // Whether reading a package skips this file, for its build tags or its name.
+  is_skipped(file: File) readonly -> Bool
 }

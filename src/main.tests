@@ -205,3 +205,27 @@ test "every budget is either checked or in a file that's named" with scenarios {
     }
   })
 }
+
+test "skipped files are named in order, whatever the verdict or the refusal" with scenarios {
+  with_tool(() => {
+    names: List<Text> = ["_c.go", "a_plan9.go", "b_test.go", "c_plan9.go"]
+    for name in names.reversed() + ["notes.txt", "inner_test.go/d.go"] {
+      write_file("desk/{name}", cancel_source)
+    }
+
+    write_file("desk/prose_test.go", "// It has no alloc:budget of its own.")
+    lines = names.map(name => "desk/{name}: skipped, so its budgets weren't checked")
+
+    write_file("desk/book.go", over_source)
+    over = run_command("desk")
+    expect over.exit_code == 1
+    expect over.stdout.ends_with(
+      "order]\n\n{lines.join("\n")}\n\n0 of 1 entry point within budget\n"
+    )
+
+    write_file("desk/book.go", "package book\n")
+    expect run_command("desk") == refusal(
+      "no function has an //alloc:budget comment\nallocbudget: {lines.join("\nallocbudget: ")}"
+    )
+  })
+}

@@ -59,9 +59,13 @@ fn finding_text(finding: Finding) -> Text {
   parts.join("")
 }
 
-pub fn text(findings: [Finding]) -> Text {
+pub fn skipped_line(file: Text) -> Text { "{file}: skipped, so its budgets weren't checked" }
+
+pub fn text(findings: [Finding], unchecked: [Text] = []) -> Text {
   var report = ""
   for finding in findings { report.add("{finding_text(finding)}\n") }
+  for file in unchecked { report.add("{skipped_line(file)}\n") }
+  if not unchecked.is_empty() { report.add("\n") }
 
   passed = findings.count(finding => finding.passes())
   report + "{passed} of {findings.size.with_noun("entry point", "entry points")} within budget\n"

@@ -11,14 +11,18 @@ import (
 	"path"
 )
 
-// parse skips the files that `go build` would leave out on this machine.
+// IsBuilt says whether `go build` would use a file on this machine.
+func IsBuilt(file File) (bool, error) {
+	context := buildContext
+	context.OpenFile = func(string) (io.ReadCloser, error) {
+		return io.NopCloser(bytes.NewReader(file.Contents)), nil
+	}
+	return context.MatchFile(path.Split(file.Name))
+}
+
 func (r *reader) parse(files []File) {
 	for _, file := range files {
-		context := buildContext
-		context.OpenFile = func(string) (io.ReadCloser, error) {
-			return io.NopCloser(bytes.NewReader(file.Contents)), nil
-		}
-		isBuilt, err := context.MatchFile(path.Split(file.Name))
+		isBuilt, err := IsBuilt(file)
 		if err != nil {
 			r.problem(err.Error())
 		} else if isBuilt {
