@@ -229,3 +229,17 @@ test "skipped files are named in order, whatever the verdict or the refusal" wit
     )
   })
 }
+
+test "a budget or a bound that has too many alternatives is refused" with scenarios {
+  terms = List.filled_by(each(9, 14), index => "max(a{index}, b{index})").join(" + ")
+  with_tool(() => {
+    write_file("a.go", "package a\n//alloc:budget {terms}\nfunc F() \{ _ = new(int) }\n")
+    write_file(
+      "b.go",
+      "package b\n//alloc:budget 0\nfunc F() \{\n//alloc:bound {terms}\nfor \{}\n}",
+    )
+    problem = "too many alternatives: the formula or a part of it multiplies out to more than 256"
+    expect run_command("a.go") == refusal("a.go:2:1: {problem}")
+    expect run_command("b.go") == refusal("b.go:4:1: {problem}")
+  })
+}
