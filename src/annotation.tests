@@ -1,3 +1,4 @@
+import random
 import ./program { Place }
 
 // The formula has a space between every two tokens.
@@ -94,4 +95,62 @@ test "a formula has the value that arithmetic gives it" (pieces: Pieces, p: Smal
   found = parse_tokens(tokens_in(written.text))
   sizes: Map<Text, Size> = Map.of_pairs([("p", Size(p)), ("q", Size(q))])
   claim found.value(sizes) == written.value
+}
+
+fn is_refused(text: Str) -> Bool { parsed(text).starts_with("a.go:1:2: too many alternatives") }
+
+fn names_from(first: Int, how_many: Size) -> List<Text> {
+  List.filled_by(how_many, index => "n{first + index}")
+}
+
+fn max_of(parts: [Text]) -> Text { "max ( {parts.join(" , ")} )" }
+
+// A formula that has no name twice, so that none of its alternatives fits within another.
+data Spread { text: Text, alternatives: Int }
+
+fn draw_spread(edit rng: random.Rng, names: [Text]) -> Spread {
+  if names is [name] { return Spread { text: name, alternatives: 1 } }
+
+  at = rng.between(1, names.size - 1)
+  (left, right) = (draw_spread(edit rng, names[..at]), draw_spread(edit rng, names[at..]))
+  if rng.chance(0.6) {
+    return Spread {
+      text: max_of([left.text, right.text]),
+      alternatives: left.alternatives + right.alternatives,
+    }
+  }
+
+  operator = if rng.chance(0.5) { "+" } else { "*" }
+  Spread {
+    text: "( {left.text} {operator} {right.text} )",
+    alternatives: left.alternatives * right.alternatives,
+  }
+}
+
+test "a formula of any shape is refused just when it has over 256 alternatives" (seed: u64) {
+  var rng = random.new(seed)
+  spread = draw_spread(edit rng, names_from(0, 30))
+  if spread.alternatives > 256 {
+    expect is_refused(spread.text)
+  } else {
+    expect parse_tokens(tokens_in(spread.text)).alternatives.size == spread.alternatives
+  }
+}
+
+test "the limit is on each part, once the alternatives that fit within others are dropped" {
+  (most, over) = (names_from(0, 256), names_from(0, 257))
+  expect not is_refused(max_of(most)) and is_refused(max_of(over))
+  expect is_refused("0 * {max_of(over)}")
+  expect is_refused(max_of([over.join(" + "), max_of(over)]))
+  expect parsed(max_of(over + [over.join(" + ")])) == parsed(over.join(" + "))
+
+  operator = each("+", "*")
+  (sixteen, seventeen) = (max_of(names_from(0, 16)), max_of(names_from(16, 17)))
+  expect not is_refused("{sixteen} {operator} {max_of(names_from(16, 16))}")
+  expect is_refused("{sixteen} {operator} {seventeen}")
+  expect not is_refused("{seventeen} {operator} {seventeen}")
+  expect not is_refused(List.filled(14, "max ( a , b )").join(" {operator} "))
+
+  // Working out all 65,536 of these would run past the test's time limit.
+  expect is_refused("{max_of(most)} {operator} {max_of(names_from(256, 256))}")
 }
