@@ -34,6 +34,7 @@
 - A comment is a misspelled annotation if it starts within two typing slips of one, in any case, as `//Allocs budget 0` does, or with a longer word, as `//allocation:budget 0` does. It's prose if it has a space in that part and goes on as a sentence, as `// alloc budget is tight here` does.
 - An annotation partway through a comment, as in `//nolint //alloc:budget 0`, is refused where it would have applied. Elsewhere it's taken for code that's commented out.
 - A package with no budget, or that doesn't compile, is refused. So is a formula that's nested more than 1,000 deep.
+- The limit of 256 is on the alternatives that are left once any that fit within another are dropped. So `max(a, b)` added fourteen times has 15. Sums and products are taken from the left, and each step is a part.
 - Test files, and files that `go build` leaves out on this machine with cgo off, are skipped along with their annotations. A file that imports `C` is refused, unless its build tags leave it out.
 - A skipped file is named even if there are blanks after the `//` of its `//alloc:budget`, since that's a budget too. If the package is refused, it's named on standard error, after the problems.
 - A .go file that can't be read, such as a link that leads out of the package's folder, is refused. But it's passed over if it's a test file, or its name starts with `.` or `_`.

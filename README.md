@@ -37,6 +37,8 @@ The package may import only the standard library, whose types are read from Go's
 
 A formula has whole numbers, names, `+`, `*`, parentheses and `max(a, b)`. The name of a Go constant stands for its value, unless a parameter or a variable hides it where the body starts. Any other name is a size, which means the same number throughout the package, and a budget has to hold whatever that number is. Put a reason after a second `//`. Bounds and rare marks are taken on trust. A comment that's nearly an annotation, such as `//Alloc:budget 0` or `//alloc budget 0`, is refused.
 
+A budget or a bound is refused if it, or any part of it, multiplies out to more than 256 alternatives.
+
 ## What counts
 Each of these is one site, each time it can run:
 - `append`, and storing in a map
@@ -60,7 +62,7 @@ A count drops each alternative that fits within a weighted average of two others
 The Go reader turns a package into blocks of sites, calls and loops. The proofs start at those blocks, and end at each entry point's finding and the exit code. src/runs.stet says what a run of the blocks can do.
 
 Proved, for any blocks and all sizes:
-- Adding formulas, multiplying them and taking the larger are exact.
+- Adding formulas, multiplying them and taking the larger are exact, unless the result is refused for having too many alternatives.
 - Shortening a count never lowers it. Unless the count is marked as merged, its value is the same as if nothing had been shortened.
 - Unless an entry point is unbounded, no order passes through more sites than its count, if it keeps to the loop bounds and takes no rare branch. What an unknown call allocates isn't in the count.
 - Every unknown call that an order can come to is found, even in a rare branch. If an ordinary order can come to it, it's among the unknown costs that fail the budget.
@@ -74,7 +76,7 @@ Only tested:
 - Finding the sites, calls, branches and loops in Go code. Generated programs are compared with a model, and test/measure.sh compares counts with the allocations that Go really makes. test/forms.sh does that for a list of ways to use a value, at the sizes where Go changes what it does, in plain and generic code. The generated programs have branches, loops, switches, selects, `fallthrough`, labeled jumps, `goto` and recursion, but their only site is `new`. The other kinds of site and call have hand-written examples.
 - Finding the annotations, and refusing those that are misspelled or misplaced.
 - Finding and naming the skipped files that have a budget.
-- Parsing a formula. The proofs take a bound or a budget to mean whatever the parser returns, which is compared with plain arithmetic on generated formulas.
+- Parsing a formula, and refusing just those with over 256 alternatives. The proofs take a bound or a budget to mean whatever the parser returns, which is compared with plain arithmetic on generated formulas.
 - That a count is no higher than it needs to be, that nothing is listed without cause, and that an entry point within its budget passes. Each has exceptions, which NOTES.md lists.
 - That a count keeps no alternative that's between two others, and is only merged if more than 32 are left. Both are compared with a slow model.
 - The number beside `unbounded` in a formula, and which repeated sites and gotos are listed.

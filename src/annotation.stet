@@ -4,7 +4,7 @@
 //   product = factor { "*" factor }
 //   factor  = number | name | "(" sum ")" | "max" "(" sum { "," sum } ")"
 import big { Nat }
-import ./formula { Formula }
+import ./formula { Formula, TooManyAlternatives }
 import ./program { Annotation, InvalidPackage, Token }
 
 type Parser { tokens: [Token], at: Size = 0 }
@@ -50,11 +50,11 @@ fn Parser.factor(edit self) -> Formula {
       @at += 1
       if not @eat("(") { fail @expected("`(` after max") }
 
-      var largest = @sum()
-      while @eat(",") { largest = largest.larger(@sum()) }
+      var parts: List<Formula> = [@sum()]
+      while @eat(",") { parts.push(@sum()) }
       if not @eat(")") { fail @expected("`+`, `*`, `,` or `)`") }
 
-      largest
+      formula.largest_among(parts)
     }
     some(:name(name)) => {
       @at += 1
@@ -81,6 +81,8 @@ pub fn parse(annotation: Annotation) -> Formula {
     message = match e {
       Malformed(malformed) => malformed.message
       TooDeep(_) => "the formula is nested too deeply"
+      TooManyAlternatives(_) => "too many alternatives: the formula or a part of it "
+        + "multiplies out to more than {formula.max_alternatives}"
     }
 
     fail InvalidPackage { problems: ["{annotation.place.text()}: {message}"] }

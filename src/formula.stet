@@ -3,6 +3,12 @@
 import big { Nat }
 import ./polynomial { Polynomial, Sizes, size_named }
 
+// Each max that's added or multiplied in can double a formula's alternatives. So a sum, a product
+// or `largest_among` fails as soon as it finds more than this many.
+pub const max_alternatives = 256
+
+pub data TooManyAlternatives {}
+
 // No alternative fits within another.
 pub type Formula { pub readonly alternatives: List<Polynomial> } where alternatives.size > 0
 
@@ -97,9 +103,9 @@ fn Formula.include(edit self, added: Polynomial) {
   }
 
   if @covers(added) { return }
-  var kept = @alternatives.filter(alternative => not alternative.fits(added))
-  kept.push(added)
-  @alternatives = kept
+  var kept = replace(edit @alternatives, [added])
+  kept.retain(alternative => not alternative.fits(added))
+  @alternatives.append(kept)
 }
 
 pub fn Formula.larger(take self, other: Formula) -> Formula {
@@ -148,49 +154,115 @@ pub fn Formula.shifted(self, amount: Polynomial) -> Formula {
   Formula { alternatives: @alternatives.map(alternative => alternative.plus(amount)) }
 }
 
-pub fn Formula.plus(self, other: Formula) -> Formula {
-  claim every sizes: Sizes { result.value(sizes) == @value(sizes) + other.value(sizes) }
+// Sorts as the number does.
+fn sort_key(weight: Nat) -> (Size, List<u64>) { (weight.limbs.size, weight.limbs.reversed()) }
 
-  var sum = @shifted(other.alternatives[0])
-  for at in 1..other.alternatives.size {
-    invariant every sizes: Sizes {
-      sum.value(sizes) == @value(sizes) + largest(other.alternatives[..at], sizes)
-    }
-
-    sum = sum.larger(@shifted(other.alternatives[at]))
+// Alternatives have to come heaviest first. Then none can replace an earlier one, so once there are
+// too many, there's no need to work out the rest.
+fn Formula.include_lighter(edit self, added: Polynomial) {
+  claim every sizes: Sizes {
+    @value(sizes) == max((old self).value(sizes), added.value(sizes))
   }
 
-  sum
+  @include(added)
+  if @alternatives.size > max_alternatives { fail TooManyAlternatives {} }
 }
 
-fn Formula.scaled(self, factor: Polynomial) -> Formula {
-  claim every sizes: Sizes { result.value(sizes) == @value(sizes) * factor.value(sizes) }
-
-  var product = zero()
-  for done, alternative in @alternatives {
-    invariant every sizes: Sizes {
-      product.value(sizes) == largest(@alternatives[..done], sizes) * factor.value(sizes)
+pub fn largest_among(parts: [Formula]) -> Formula {
+  claim if succeeds {
+    every sizes: Sizes {
+      (every part in parts { part.value(sizes) <= result.value(sizes) })
+        and (result.value(sizes) == 0
+          or any part in parts { part.value(sizes) == result.value(sizes) })
     }
-
-    product.include(alternative.times(factor))
   }
 
-  product
+  var candidates = parts.flat_map(part => copy part.alternatives)
+  candidates.sort_by(candidate => sort_key(candidate.weight()))
+  candidates.reverse()
+  prove every part in parts {
+    every alternative in part.alternatives { candidates.has(alternative) }
+  }
+
+  prove every candidate in candidates {
+    any part in parts { part.alternatives.has(candidate) }
+  }
+
+  var either = zero()
+  for done, candidate in candidates {
+    invariant every sizes: Sizes { either.value(sizes) == largest(candidates[..done], sizes) }
+
+    either.include_lighter(candidate)
+  }
+
+  either
+}
+
+// Returns the positions of each pair of alternatives, starting with the pair that's heaviest once
+// it's joined.
+fn Operator.heaviest_first(self, lefts: [Polynomial], rights: [Polynomial]) -> List<(Size, Size)> {
+  claim every left in 0..lefts.size {
+    every right in 0..rights.size { result.has((left, right)) }
+  }
+
+  var positions = List<(Size, Size)>()
+  for left in 0..lefts.size {
+    for right in 0..rights.size { positions.push((left, right)) }
+  }
+
+  left_weights = lefts.map(alternative => alternative.weight())
+  right_weights = rights.map(alternative => alternative.weight())
+  positions.sort_by(((left, right)) => sort_key(match self {
+    :plus => left_weights[left].add(right_weights[right])
+    :times => left_weights[left].mul(right_weights[right])
+  }))
+
+  positions.reversed()
+}
+
+fn Formula.joined(self, operator: Operator, other: Formula) -> Formula {
+  claim if succeeds {
+    every sizes: Sizes {
+      result.value(sizes) == operator.value(@value(sizes), other.value(sizes))
+    }
+  }
+
+  var total = zero()
+  positions = operator.heaviest_first(@alternatives, other.alternatives)
+  for done, (left, right) in positions {
+    invariant every sizes: Sizes {
+      total.value(sizes) <= operator.value(@value(sizes), other.value(sizes))
+    }
+
+    invariant every pair in positions[..done] {
+      pair.0 < @alternatives.size and pair.1 < other.alternatives.size and every sizes: Sizes {
+        total.value(sizes) >= operator.value(
+          @alternatives[pair.0].value(sizes),
+          other.alternatives[pair.1].value(sizes),
+        )
+      }
+    }
+
+    total.include_lighter(operator.apply(@alternatives[left], other.alternatives[right]))
+  }
+
+  total
+}
+
+pub fn Formula.plus(self, other: Formula) -> Formula {
+  claim if succeeds {
+    every sizes: Sizes { result.value(sizes) == @value(sizes) + other.value(sizes) }
+  }
+
+  if other.alternatives is [only] { @shifted(only) } else { @joined(:plus, other) }
 }
 
 pub fn Formula.times(self, other: Formula) -> Formula {
-  claim every sizes: Sizes { result.value(sizes) == @value(sizes) * other.value(sizes) }
-
-  var product = zero()
-  for done, alternative in other.alternatives {
-    invariant every sizes: Sizes {
-      product.value(sizes) == @value(sizes) * largest(other.alternatives[..done], sizes)
-    }
-
-    product = product.larger(@scaled(alternative))
+  claim if succeeds {
+    every sizes: Sizes { result.value(sizes) == @value(sizes) * other.value(sizes) }
   }
 
-  product
+  @joined(:times, other)
 }
 
 // What all the alternatives have in common is written once, before the max.

@@ -53,6 +53,13 @@ pub fn named(take name: Text) -> Polynomial {
 
 pub fn Polynomial.is_zero(self) -> Bool { @terms.is_empty() }
 
+// The sum of the coefficients. A polynomial only fits within a heavier one, or itself.
+pub fn Polynomial.weight(self) -> Nat {
+  var sum = Nat.zero()
+  for term in @terms { sum = sum.add(term.coefficient) }
+  sum
+}
+
 fn Polynomial.add_term(edit self, term: Term) {
   claim every sizes: Sizes { @value(sizes) == (old self).value(sizes) + term.value(sizes) }
 

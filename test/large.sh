@@ -54,3 +54,13 @@ awk 'BEGIN {
   for (i = 10; i < 42; i++) print "case a:\nfor a { //alloc:bound n" i "\n_ = new(int)\n}"
   print "}\n}"
 }' | expect_count "max($(seq -s ', ' -f '1024*n%g' 10 41))" 32
+
+# The same switch, in a loop whose bound has as many alternatives as a formula can.
+widest=$(for i in 1 2 3 4 5 6 7 8; do printf 'max(a%s, b%s) + ' "$i" "$i"; done; echo 0)
+merged=$(for size in $(seq -f a%g 8) $(seq -f b%g 8); do seq -f "$size*n%g" 10 41; done | paste -s -d +)
+awk -v bound="$widest" 'BEGIN {
+  print "package large\n//alloc:budget 0\nfunc Submit(a bool) {"
+  print "for a { //alloc:bound " bound "\nswitch {"
+  for (i = 10; i < 42; i++) print "case a:\nfor a { //alloc:bound n" i "\n_ = new(int)\n}"
+  print "}\n}\n}"
+}' | expect_count "$(echo "$merged" | sed 's/+/ + /g')" 32
