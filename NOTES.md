@@ -1,10 +1,7 @@
 # Notes
 
 ## Open questions about the spec
-- **Does an unknown cost fail a budget?** The spec only says that it's listed. Here it fails, since the count is meant to be cautious. One in a rare branch is still listed, but doesn't fail.
-- **May a "self-contained" package import anything?** Here it may import the standard library, whose calls are unknown costs. Any other import is refused.
-- **What if a count depends on a size that the budget doesn't limit?** Here a budget is a formula too, and has to hold whatever the sizes are. So `1 + fills` is over a budget of `100`.
-- **Is a budget about places, or about allocations?** Here it's places, as the spec says. So `make(chan *Order, 4)` and a map literal each count 1, though Go allocates twice for them.
+None.
 
 ## Rules that must always hold
 1. An order never passes through more allocation sites than the formula says, as long as my loop bounds are true and it takes no rare branch.
@@ -18,6 +15,7 @@
 9. If a skipped file has a budget, the report names that file.
 
 ## Other rules
+- An unknown cost fails a budget, unless it's in a rare branch. There it's only listed.
 - A count is compared with its budget term by term. So `n` is over a budget of `n*n`, and `2 + n` is over `3*n`. It may also fit a weighted average of two of the budget's alternatives, as `a + b` does with `2*max(a, b)`.
 - A count keeps no alternative that fits, term by term, within a weighted average of two of its others. If more than 32 are left, for any part of a function, they're merged into one, with the largest coefficient for each term. A budget is never merged, and only loses an alternative that fits within one other.
 - A site is responsible if the worst run through it exceeds the budget, in a term that the site adds to. That run takes the same path in each iteration of a loop. If only merging put the count over, every site is listed.

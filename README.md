@@ -35,9 +35,11 @@ The package may import only the standard library, whose types are read from Go's
 | `//alloc:bound fills` | directly above a `for`, or after its `{` | The body starts at most this many times, each time the loop is reached. |
 | `//alloc:rare` | directly above an `if` or a `case`, or after the `{` or `:` that opens a branch | Leave this branch out. |
 
-A formula has whole numbers, names, `+`, `*`, parentheses and `max(a, b)`. The name of a Go constant stands for its value, unless a parameter or a variable hides it where the body starts. Any other name is a size, which means the same number throughout the package, and a budget has to hold whatever that number is. Put a reason after a second `//`. Bounds and rare marks are taken on trust. A comment that's nearly an annotation, such as `//Alloc:budget 0` or `//alloc budget 0`, is refused.
+A formula has whole numbers, names, `+`, `*`, parentheses and `max(a, b)`. The name of a Go constant stands for its value, unless a parameter or a variable hides it where the body starts. Any other name is a size, which means the same number throughout the package, and a budget has to hold whatever that number is. Put a reason after a second `//`. Bounds and rare marks are taken on trust.
 
 A budget or a bound is refused if it, or any part of it, multiplies out to more than 256 alternatives.
+
+A comment that's nearly an annotation, such as `//Alloc:budget 0` or `//alloc budget 0`, is refused. Telling those from prose is a guess, and `// Submit. alloc:budget 0` is taken for prose. A function that the report doesn't name wasn't checked against a budget of its own.
 
 ## What counts
 Each of these is one site, each time it can run:
