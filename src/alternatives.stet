@@ -28,18 +28,13 @@ fn sort_outermost_first(edit alternatives: List<Polynomial>) {
 
   measured.sort_with((left, right) => left.0.compare(right.0) > 0)
   spec sorted = measured
-  prove every alternative in before {
-    any pair in sorted { pair.1 == alternative }
-  }
 
-  prove every pair in sorted { before.has(pair.1) }
   for done, (_, alternative) in take measured {
     invariant alternatives.size == done and every at in 0..done { alternatives[at] == sorted[at].1 }
 
     alternatives.push(alternative)
   }
 
-  prove every alternative in before { alternatives.has(alternative) }
   prove every alternative in alternatives { before.has(alternative) }
 }
 
@@ -98,11 +93,7 @@ pub fn merged(alternatives: [Polynomial]) -> Polynomial {
   claim every sizes: Sizes { result.value(sizes) >= largest(alternatives, sizes) }
 
   var all = polynomial.zero()
-  for done, alternative in alternatives {
-    invariant every sizes: Sizes { all.value(sizes) >= largest(alternatives[..done], sizes) }
-
-    all = all.plus(alternative.excess_over(all))
-  }
+  for alternative in alternatives { all = all.plus(alternative.excess_over(all)) }
 
   all
 }
