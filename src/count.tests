@@ -1,4 +1,3 @@
-import arrays
 import random
 import ./program { Place }
 
@@ -61,7 +60,9 @@ fn formula_of(points: [Point]) -> Formula {
 }
 
 fn pointwise(first: Point, second: Point, join: fn(Int, Int) -> Int) -> Point {
-  arrays.map([0, 1, 2, 3], at => join(first[at], second[at]))
+  var joined = first
+  for at in 0..4 { joined[at] = join(first[at], second[at]) }
+  joined
 }
 
 fn is_under(point: Point, first: Point, weight: Int, second: Point, other_weight: Int) -> Bool {
