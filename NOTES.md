@@ -4,18 +4,27 @@
 None.
 
 ## Rules that must always hold
-1. An order never passes through more allocation sites than the formula says, as long as my loop bounds are true and it takes no rare branch.
+1. An order's unwaived sites and stated costs never add up to more than the formula says, as long as my loop bounds are true and it takes no rare branch.
 2. Steps in sequence add, alternatives take the larger count and loops multiply, in whole numbers that never round or wrap.
 3. If an entry point passes, its count is within its budget for every size of order.
-4. An allocating loop without a bound never passes a budget.
-5. A call that can't be resolved is always listed as an unknown cost.
+4. A loop without a bound never passes a budget if it reaches an unwaived site, or a stated cost that isn't 0.
+5. A call that can't be resolved is always listed as an unknown cost, even if it's counted as stated.
 6. When a budget is exceeded, I'm shown the sites that are responsible.
 7. An `//alloc:` comment that I misspelled or misplaced is an error, and is never silently ignored.
 8. Unless the report says that alternatives were merged, shortening a count hasn't changed its value at any size.
 9. If a skipped file has a budget, the report names that file.
+10. Every stated cost and waiver that an entry point relies on is listed under it, even when it passes.
+11. A stated cost never replaces the count of code that can be read, and a waiver never covers a call's cost or a second site.
+12. A package that uses neither `//alloc:cost` nor `//alloc:waive` keeps the counts and verdicts that it had without them.
 
 ## Other rules
-- An unknown cost fails a budget, unless it's in a rare branch. There it's only listed.
+- An unknown cost fails a budget, unless it's stated or in a rare branch. In a rare branch it's only listed, with just its name, even if it's stated.
+- A field or an interface's method is named for the top-level type whose declaration spells it out. So after `type B A` it's still `A.f`. One of a local or unnamed type has no name, and an error's method is `error.Error`.
+- A cost may be stated for a call in any function, even one that no entry point reaches. A call that only gives a top-level variable its first value isn't an unknown call.
+- A name in a cost's formula means what it does at the top level of that file, whatever hides it where the call is.
+- A cost works out to 0 if it's 0 for every size. Such a call is never listed as exceeding a budget or as repeated.
+- A stated call or a waived site is listed even in a loop whose bound is 0.
+- A waiver's reason is all that follows its second `//`. A second waiver for one line is refused. Sites of one kind at one column are waived together, and listed once, with the outermost one's source.
 - A count is compared with its budget term by term. So `n` is over a budget of `n*n`, and `2 + n` is over `3*n`. It may also fit a weighted average of two of the budget's alternatives, as `a + b` does with `2*max(a, b)`.
 - A count keeps no alternative that fits, term by term, within a weighted average of two of its others. If more than 32 are left, for any part of a function, they're merged into one, with the largest coefficient for each term. A budget is never merged, and only loses an alternative that fits within one other.
 - A site is responsible if the worst run through it exceeds the budget, in a term that the site adds to. That run takes the same path in each iteration of a loop. If only merging put the count over, every site is listed.
@@ -30,6 +39,7 @@ None.
 - Generic code is counted once for all type arguments, and is a site if it could be for any of them. But a value is only taken to be large if it is for a type argument that the package uses, or that a constraint lists. A captured variable that holds a type parameter's value is always a site.
 - A case can't be rare if an ordinary case falls through into it. A rare mark above a case is refused if it's indented further than that case, as part of the one before.
 - A comment is a misspelled annotation if it starts within two typing slips of one, in any case, as `//Allocs budget 0` does, or with a longer word, as `//allocation:budget 0` does. It's prose if it has a space in that part and goes on as a sentence, as `// alloc budget is tight here` does.
+- "Alloc cost" is everyday prose, so with a space it's only taken for a misspelled cost if it goes on as one does: with a dotted name or the name of a top-level function or function variable, and then no sentence. With a space, a misspelled waiver has to have the word `waive` or a second `//`.
 - An annotation partway through a comment, as in `//nolint //alloc:budget 0`, is refused where it would have applied. Elsewhere it's taken for code that's commented out.
 - A package with no budget, or that doesn't compile, is refused. So is a formula that's nested more than 1,000 deep.
 - The limit of 256 is on the alternatives that are left once any that fit within another are dropped. So `max(a, b)` added fourteen times has 15. Sums and products are taken from the left, and each step is a part.
