@@ -14,7 +14,7 @@ Build it with `stet release -o out/allocbudget`, which needs Go 1.24 or later an
         example/book.go:40:13: append may grow a slice: append(b.events, trade)  [fills per order]
         example/book.go:40:30: a value is wrapped in an interface: trade  [fills per order]
       unknown costs in rare branches, not counted:
-        example/book.go:25:3: a call of a function value: b.Alert
+        example/book.go:25:3: a call of a function value: b.Alert  [Book.Alert]
 
     example/book.go:48:1: Book.Cancel: within budget
       per order: 0

@@ -47,6 +47,9 @@ func convertAction(action reader.Action) Action {
 		return ActionCall{Place: place, Body: action.Body}
 	case reader.CallUnknown:
 		call := UnknownCall{Place: place, Callee: Callee(action.Reason), Source: action.Source}
+		if action.Name != "" {
+			call.Name = &action.Name
+		}
 		return ActionCallUnknown{call}
 	case reader.Evaluate:
 		return ActionEvaluate{action.Body}

@@ -97,13 +97,13 @@ test "what can't be counted is listed, and exits with 1" with scenarios {
       sites that are repeated without a bound:
         gaps.go:12:11: append may grow a slice: append(all, fill)
       unknown costs in rare branches, not counted:
-        gaps.go:8:5: a call through an interface: feed.Publish
+        gaps.go:8:5: a call through an interface: feed.Publish  [Feed.Publish]
 
     gaps.go:18:1: Cancel: unknown cost
       per order: unknown
       budget:    0
       unknown costs:
-        gaps.go:18:26: a call through an interface: feed.Publish
+        gaps.go:18:26: a call through an interface: feed.Publish  [Feed.Publish]
 
     gaps.go:21:1: Peek: within budget
       per order: 0

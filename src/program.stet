@@ -43,7 +43,8 @@ pub table Callee   | description: Str {
   iterator         | "a range over a function"
 }
 
-pub data UnknownCall { place: Place, callee: Callee, source: Text }
+// A callee has a name if it's top-level, or is a method or a field of a type that is.
+pub data UnknownCall { place: Place, callee: Callee, source: Text, name: Text? }
 
 pub data Loop { place: Place, bound: Annotation? }
 

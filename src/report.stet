@@ -22,7 +22,8 @@ fn culprit_line(culprit: Culprit, has_note: Bool) -> Text {
 }
 
 fn call_line(call: UnknownCall) -> Text {
-  line_at(call.place, "{call.callee.description}: {call.source}")
+  label = if call.name is some(name) { "  [{name}]" } else { "" }
+  line_at(call.place, "{call.callee.description}: {call.source}{label}")
 }
 
 fn section(title: Str, lines: [Text]) -> Text {

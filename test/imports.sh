@@ -35,13 +35,13 @@ feed.go:14:1: Touch: within budget
   per order: 0
   budget:    0
   unknown costs in rare branches, not counted:
-    feed.go:16:10: a call into another package: fmt.Errorf
+    feed.go:16:10: a call into another package: fmt.Errorf  [fmt.Errorf]
 
 feed.go:23:1: Describe: unknown cost
   per order: 2 + unknown
   budget:    2
   unknown costs:
-    feed.go:24:9: a call into another package: fmt.Sprint
+    feed.go:24:9: a call into another package: fmt.Sprint  [fmt.Sprint]
 
 1 of 2 entry points within budget
 END

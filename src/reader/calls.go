@@ -35,14 +35,14 @@ func (f *function) call(call *ast.CallExpr) {
 		if body, reason := f.resolve(function); body != nil {
 			f.add(Action{Kind: Call, Place: f.place(call.Pos()), Body: f.firstBlock(body)})
 		} else {
-			f.unknownCall(reason, call.Fun)
+			f.unknownCall(reason, call.Fun, f.calleeName(f.objectNamed(function)))
 		}
 	}
 }
 
 // unknownCall is given the name of one of the Callee cases in src/program.stet.
-func (f *function) unknownCall(reason string, callee ast.Expr) {
-	f.add(Action{Kind: CallUnknown, Place: f.place(callee.Pos()), Reason: reason, Source: f.excerpt(callee)})
+func (f *function) unknownCall(reason string, callee ast.Expr, name string) {
+	f.add(Action{Kind: CallUnknown, Place: f.place(callee.Pos()), Reason: reason, Source: f.excerpt(callee), Name: name})
 }
 
 // resolve returns the only body that a callee can have, or else why that isn't known.

@@ -46,6 +46,7 @@ type Action struct {
 	Bound  *Annotation // For Repeat.
 	Reason string      // The name of a SiteKind for Allocate, or of a Callee for CallUnknown.
 	Source string      // For those two as well.
+	Name   string      // For CallUnknown, if the callee has one.
 }
 
 type Block struct {
@@ -72,6 +73,7 @@ type reader struct {
 	loopLabels    map[types.Object]bool           // The labels that a goto goes back to.
 	bodies        map[*ast.BlockStmt]int          // The first block of each function.
 	argumentSizes map[*types.TypeParam]int64      // The largest size of each one's type arguments.
+	owners        map[*types.Scope]owners         // For each package that a callee is a member of.
 	program       Program
 	problems      []string
 }
@@ -79,7 +81,7 @@ type reader struct {
 // Read describes the package that's made of files, or else says what's wrong with it. If goRoot
 // is empty, it looks for Go's folder in the usual places.
 func Read(files []File, goRoot string) (program Program, problems []string) {
-	r := &reader{fset: token.NewFileSet(), sources: map[*token.File][]byte{}}
+	r := &reader{fset: token.NewFileSet(), sources: map[*token.File][]byte{}, owners: map[*types.Scope]owners{}}
 	stages := []func(){
 		func() { r.parse(files) },
 		func() { r.checkTypes(goRoot) },

@@ -207,7 +207,7 @@ func (f *function) forStatement(statement *ast.ForStmt, labeled *ast.LabeledStmt
 func (f *function) rangeStatement(statement *ast.RangeStmt, labeled *ast.LabeledStmt) {
 	f.evaluate(statement.X)
 	if f.rangesOverFunction(statement) {
-		f.unknownCall("iterator", statement.X)
+		f.unknownCall("iterator", statement.X, "")
 	}
 	f.loop(statement, statement.Body, labeled, func() {
 		f.evaluate(statement.Key, statement.Value)
