@@ -1,4 +1,4 @@
-// Parses the formula of a budget or a bound:
+// Parses the formula of a budget, a bound or a cost:
 //
 //   sum     = product { "+" product }
 //   product = factor { "*" factor }

@@ -1,9 +1,11 @@
 // Finds the costs that a formula has no number for: unknown calls, and sites that can repeat
-// without a bound. It goes by what can be reached, so no larger alternative or zero bound hides
-// one.
+// without a bound. It also finds what the formula takes on trust. It goes by what can be reached,
+// so no larger alternative or zero bound hides any of them.
+import ./annotation
+import ./formula
 import ./paths { Paths, target_of }
-import ./program { Action, Block, BlockId, Place, Site, UnknownCall }
-import ./runs { allocates, can_allocate, can_come_back, enters, has_site, reaches }
+import ./program { Action, Block, BlockId, Place, Site, StatedCall, UnknownCall }
+import ./runs { allocates, can_allocate, can_come_back, enters, has_site, is_site, reaches }
 
 pub table Repeater | description: Str {
   plain_loop       | "this loop has no //alloc:bound"
@@ -16,7 +18,8 @@ pub data Repetition { place: Place, repeater: Repeater }
 // Each list is in the order of the source.
 pub data Gaps {
   unknown_calls: List<UnknownCall> = [],
-  rare_unknown_calls: List<UnknownCall> = [],  // Only a rare branch leads to these.
+  stated_calls: List<StatedCall> = [],
+  rare_unknown_calls: List<UnknownCall> = [],  // Only a rare branch leads to these, stated or not.
   repetitions: List<Repetition> = [],
   unbounded_sites: List<Site> = [],  // The sites that those repeat.
 }
@@ -30,6 +33,20 @@ pub spec fn Gaps.has_every_unknown_call(self, blocks: [Block], start: Int) -> Bo
         (if reaches(blocks, start, id, :usual) { @unknown_calls.has(call) })
           and if reaches(blocks, start, id, :with_rare) {
             @unknown_calls.has(call) or @rare_unknown_calls.has(call)
+          }
+      }
+    }
+  }
+}
+
+// So is every call that has a stated cost, and with that cost if an ordinary order can come to it.
+pub spec fn Gaps.has_every_stated_call(self, blocks: [Block], start: Int) -> Bool {
+  every id, block in blocks {
+    every action in block.actions {
+      if action is :call_stated(stated) {
+        (if reaches(blocks, start, id, :usual) { @stated_calls.has(stated) })
+          and if reaches(blocks, start, id, :with_rare) {
+            @stated_calls.has(stated) or @rare_unknown_calls.has(stated.call)
           }
       }
     }
@@ -85,8 +102,22 @@ pub type Finder {
     }
   }
 
+fn site_of(action: Action) -> Site? {
+  claim if is_site(action) { result is not none }
+
+  match action {
+    :allocate(site) => site
+    :call_stated(stated) => {
+      cost = annotation.parse(stated.cost) catch _ { panic("the plan refuses a malformed cost") }
+      if cost.fits(formula.zero()) { none } else { stated.site() }
+    }
+    else => none
+  }
+}
+
 fn may_allocate(action: Action, reaches_site: [Bool]) -> Bool {
-  action is :allocate(_) or (target_of(action, :usual) is some(target) and reaches_site[target])
+  site_of(action) is not none
+    or (target_of(action, :usual) is some(target) and reaches_site[target])
 }
 
 fn blocks_with_sites(blocks: [Block]) -> List<Int> {
@@ -96,7 +127,7 @@ fn blocks_with_sites(blocks: [Block]) -> List<Int> {
 
   var ids = List<Int>()
   for id, block in blocks {
-    if block.actions.any(action => action is :allocate(_)) { ids.push(id) }
+    if block.actions.any(action => site_of(action) is not none) { ids.push(id) }
   }
 
   ids
@@ -183,7 +214,7 @@ fn sites_in(blocks: [Block], ids: [u32]) -> List<Site> {
   var sites = List<Site>()
   for id in ids {
     for action in blocks[id].actions {
-      if action is :allocate(site) { sites.push(site) }
+      if site_of(action) is some(site) { sites.push(site) }
     }
   }
 
@@ -204,10 +235,11 @@ fn Finder.repeated_sites(self, ids: [u32]) -> List<Site> {
   sites_in(@paths.blocks, inside.ids + on_cycles)
 }
 
-fn unknown_calls_in(blocks: [Block], ids: [u32]) -> List<UnknownCall> {
+fn unknown_calls_in(blocks: [Block], ids: [u32], with_stated: Bool) -> List<UnknownCall> {
   claim every id in ids {
     id < blocks.size and every action in blocks[id].actions {
-      if action is :call_unknown(call) { result.has(call) }
+      (if action is :call_unknown(call) { result.has(call) })
+        and if with_stated and action is :call_stated(stated) { result.has(stated.call) }
     }
   }
 
@@ -215,6 +247,7 @@ fn unknown_calls_in(blocks: [Block], ids: [u32]) -> List<UnknownCall> {
   for id in ids {
     for action in blocks[id].actions {
       if action is :call_unknown(call) { calls.push(call) }
+      if with_stated and action is :call_stated(stated) { calls.push(stated.call) }
     }
   }
 
@@ -222,8 +255,27 @@ fn unknown_calls_in(blocks: [Block], ids: [u32]) -> List<UnknownCall> {
   calls
 }
 
+fn stated_calls_in(blocks: [Block], ids: [u32]) -> List<StatedCall> {
+  claim every id in ids {
+    id < blocks.size and every action in blocks[id].actions {
+      if action is :call_stated(stated) { result.has(stated) }
+    }
+  }
+
+  var calls = List<StatedCall>()
+  for id in ids {
+    for action in blocks[id].actions {
+      if action is :call_stated(stated) { calls.push(stated) }
+    }
+  }
+
+  calls.sort_by(stated => stated.call.place)
+  calls
+}
+
 pub fn Finder.gaps_from(self, start: BlockId) -> Gaps {
   claim result.has_every_unknown_call(@paths.blocks, start)
+  claim result.has_every_stated_call(@paths.blocks, start)
   claim result.has_every_repetition(@paths.blocks, start)
 
   // The plan leaves out the actions of whatever it takes for a cycle.
@@ -241,8 +293,9 @@ pub fn Finder.gaps_from(self, start: BlockId) -> Gaps {
   usual = @paths.reached([start], :usual)
   rare = @paths.reached([start], :with_rare).ids.filter(id => not usual.flags[id])
   Gaps {
-    unknown_calls: unknown_calls_in(@paths.blocks, usual.ids),
-    rare_unknown_calls: unknown_calls_in(@paths.blocks, rare),
+    unknown_calls: unknown_calls_in(@paths.blocks, usual.ids, with_stated: false),
+    stated_calls: stated_calls_in(@paths.blocks, usual.ids),
+    rare_unknown_calls: unknown_calls_in(@paths.blocks, rare, with_stated: true),
     repetitions: @repetitions_in(usual.ids),
     unbounded_sites: @repeated_sites(usual.ids),
   }

@@ -50,6 +50,9 @@ func convertAction(action reader.Action) Action {
 		if action.Name != "" {
 			call.Name = &action.Name
 		}
+		if action.Cost != nil {
+			return ActionCallStated{StatedCall{Call: call, Cost: convertAnnotation(*action.Cost)}}
+		}
 		return ActionCallUnknown{call}
 	case reader.Evaluate:
 		return ActionEvaluate{action.Body}

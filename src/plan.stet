@@ -84,6 +84,13 @@ fn Plan.add_action(edit self, action: Action) -> NodeId {
 
   match action {
     :allocate(site) => @add(:site(site))
+    :call_stated(stated) => {
+      cost = annotation.parse(stated.cost)
+      if cost.fits(formula.zero()) { return nothing }
+
+      once = @add(:site(stated.site()))
+      @add(:repeat(cost, once))
+    }
     :call(_, body) | :evaluate(body) => @starts[body]
     :repeat(header, body) => {
       bound = header.bound else return nothing
@@ -148,15 +155,17 @@ fn Plan.add_cycle(edit self, blocks: [Block], members: [BlockId]) -> NodeId {
   @add_choice(members.flat_map(member => copy blocks[member].next))
 }
 
-// A malformed bound is refused even if its loop is never counted.
-fn check_bounds(blocks: [Block]) {
-  claim if succeeds { runs.has_valid_bounds(blocks) }
+// A malformed bound or cost is refused even if its loop or call is never counted.
+fn check_formulas(blocks: [Block]) {
+  claim if succeeds { runs.has_valid_formulas(blocks) }
 
   for block in blocks {
     for action in block.actions {
       if action is :repeat(header, _) and header.bound is some(bound) {
         _ = annotation.parse(bound)
       }
+
+      if action is :call_stated(stated) { _ = annotation.parse(stated.cost) }
     }
   }
 }
@@ -242,14 +251,14 @@ fn Plan.add_component(edit self, paths: Paths, component: Size) {
 }
 
 pub fn Plan.new(paths: Paths) -> Plan {
-  claim if succeeds { runs.has_valid_bounds(paths.blocks) }
+  claim if succeeds { runs.has_valid_formulas(paths.blocks) }
   claim if succeeds {
     result.starts.size == paths.blocks.size and every id in 0..paths.blocks.size {
       every sizes: Sizes { covers(result.limits(sizes), paths, id, sizes) }
     }
   }
 
-  check_bounds(paths.blocks)
+  check_formulas(paths.blocks)
 
   // Each component comes after those that it leads to.
   var plan = Plan { nodes: [:nothing], starts: List.filled(paths.blocks.size, nothing) }

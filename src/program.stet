@@ -10,7 +10,7 @@ pub fn Place.text(self) -> Text { "{@file}:{@line}:{@column}" }
 // may be something other than a whole number, such as -1 or "abc".
 pub type Token = number(Text) | name(Text) | symbol(Text)
 
-// The formula of a budget or a bound.
+// The formula of a budget, a bound or a cost.
 pub data Annotation { place: Place, tokens: List<Token> }
 
 pub table SiteKind   | description: Str {
@@ -30,6 +30,7 @@ pub table SiteKind   | description: Str {
   variadic           | "variadic arguments are put in a slice"
   goroutine          | "a goroutine is started"
   repeated_defer     | "a defer in a loop is put on the heap"
+  stated_cost        | "a call with a stated cost"
 }
 
 // A place that may allocate, with the start of its source text.
@@ -46,6 +47,14 @@ pub table Callee   | description: Str {
 // A callee has a name if it's top-level, or is a method or a field of a type that is.
 pub data UnknownCall { place: Place, callee: Callee, source: Text, name: Text? }
 
+// An unknown call that counts as `cost` sites, on the engineer's word.
+pub data StatedCall { call: UnknownCall, cost: Annotation }
+
+// How it's shown among sites.
+pub fn StatedCall.site(self) -> Site {
+  Site { place: @call.place, kind: :stated_cost, source: @call.source }
+}
+
 pub data Loop { place: Place, bound: Annotation? }
 
 // A position in a program's list of blocks.
@@ -56,6 +65,7 @@ pub type Action =
   | allocate(site: Site)
   | call(place: Place, body: BlockId)
   | call_unknown(call: UnknownCall)
+  | call_stated(stated: StatedCall)
   | evaluate(condition: BlockId)  // A loop's condition, which is needed in two places.
   | repeat(header: Loop, body: BlockId)
   | rare(body: BlockId)

@@ -1,7 +1,8 @@
 // Words the findings for the user.
 import printf
+import ./annotation
 import ./blame { Culprit }
-import ./program { Place, Site, UnknownCall }
+import ./program { Place, Site, StatedCall, UnknownCall }
 import ./verdict { Finding }
 
 const merged_note = "  note: alternatives were merged, so the count may be too high\n"
@@ -21,9 +22,13 @@ fn culprit_line(culprit: Culprit, has_note: Bool) -> Text {
   "{site_line(culprit.site)}  [{culprit.times.text()} per order{remark}]"
 }
 
-fn call_line(call: UnknownCall) -> Text {
-  label = if call.name is some(name) { "  [{name}]" } else { "" }
+fn call_line(call: UnknownCall, after_name: Str = "") -> Text {
+  label = if call.name is some(name) { "  [{name}{after_name}]" } else { "" }
   line_at(call.place, "{call.callee.description}: {call.source}{label}")
+}
+
+fn stated_line(stated: StatedCall) -> Text {
+  call_line(stated.call, " costs {annotation.parse(stated.cost).text()}")
 }
 
 fn section(title: Str, lines: [Text]) -> Text {
@@ -54,8 +59,12 @@ fn finding_text(finding: Finding) -> Text {
     section("sites that exceed the budget", culprits),
     section("repeats without a bound", repetitions),
     section("sites that are repeated without a bound", gaps.unbounded_sites.map(site_line)),
-    section("unknown costs", gaps.unknown_calls.map(call_line)),
-    section("unknown costs in rare branches, not counted", gaps.rare_unknown_calls.map(call_line)),
+    section("unknown costs", gaps.unknown_calls.map(call => call_line(call))),
+    section("unknown costs, counted as stated", gaps.stated_calls.map(stated_line)),
+    section(
+      "unknown costs in rare branches, not counted",
+      gaps.rare_unknown_calls.map(call => call_line(call)),
+    ),
   ]
   parts.join("")
 }

@@ -4,14 +4,14 @@ part proofs/runs
 
 import ./annotation
 import ./polynomial { Sizes }
-import ./program { Action, Block, Branches, Loop }
+import ./program { Action, Annotation, Block, Branches, Loop }
 
 // Whether an action runs this block.
 pub spec fn enters(action: Action, target: Int, branches: Branches) -> Bool {
   match action {
     :call(_, body) | :evaluate(body) | :repeat(_, body) => body == target
     :rare(body) => body == target and branches is :with_rare
-    :allocate(_) | :call_unknown(_) | :jump_back(_) => false
+    :allocate(_) | :call_unknown(_) | :call_stated(_) | :jump_back(_) => false
   }
 }
 
@@ -43,8 +43,24 @@ pub spec fn reaches(blocks: [Block], from: Int, to: Int, branches: Branches) -> 
   any steps: Steps { reaches_within(blocks, from, to, branches, steps.count) }
 }
 
+// How many sites a call with this cost counts as. A package that has a malformed one is refused.
+pub spec fn stated_sites(cost: Annotation, sizes: Sizes) -> Int {
+  claim result >= 0
+
+  if annotation.parse(cost) returns formula { formula.value(sizes) } else { 0 }
+}
+
+// A call with a stated cost is taken for a site, unless that cost is always 0.
+pub spec fn is_site(action: Action) -> Bool {
+  match action {
+    :allocate(_) => true
+    :call_stated(stated) => any sizes: Sizes { stated_sites(stated.cost, sizes) > 0 }
+    else => false
+  }
+}
+
 pub spec fn has_site(block: Block) -> Bool {
-  any action in block.actions { action is :allocate(_) }
+  any action in block.actions { is_site(action) }
 }
 
 // Whether an ordinary order that starts at this block can come to a site.
@@ -54,7 +70,7 @@ pub spec fn can_allocate(blocks: [Block], from: Int) -> Bool {
 
 // Whether an action is a site, or runs a block that can come to one.
 pub spec fn allocates(blocks: [Block], action: Action) -> Bool {
-  action is :allocate(_) or any target in 0..blocks.size {
+  is_site(action) or any target in 0..blocks.size {
     enters(action, target, :usual) and can_allocate(blocks, target)
   }
 }
@@ -66,7 +82,8 @@ pub spec fn can_come_back(blocks: [Block], id: Int) -> Bool {
   }
 }
 
-// Whether an action of this block isn't an unknown call, and doesn't allocate without a bound.
+// Whether an action of this block isn't an unknown call with no stated cost, and doesn't allocate
+// without a bound.
 pub spec fn has_known_cost(blocks: [Block], id: Int, action: Action) -> Bool {
   is_unbounded =
     can_come_back(blocks, id) or (action is :repeat(header, _) and header.bound is none)
@@ -87,11 +104,13 @@ pub spec fn iterations(header: Loop, order: Order) -> Int {
   }
 }
 
-pub spec fn has_valid_bounds(blocks: [Block]) -> Bool {
+pub spec fn has_valid_formulas(blocks: [Block]) -> Bool {
   every block in blocks {
     every action in block.actions {
-      if action is :repeat(header, _) and header.bound is some(bound) {
-        annotation.parse(bound) succeeds
+      match action {
+        :repeat(header, _) => if header.bound is some(bound) { annotation.parse(bound) succeeds }
+        :call_stated(stated) => annotation.parse(stated.cost) succeeds
+        else => true
       }
     }
   }
@@ -105,6 +124,7 @@ pub spec fn action_sites(action: Action, most: [Int], order: Order) -> Int {
 
   match action {
     :allocate(_) => 1
+    :call_stated(stated) => stated_sites(stated.cost, order.sizes)
     :call(_, body) | :evaluate(body) => sites_from(body, most)
     :repeat(header, body) => iterations(header, order) * sites_from(body, most)
     :call_unknown(_) | :rare(_) | :jump_back(_) => 0

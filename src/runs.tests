@@ -1,5 +1,5 @@
 // The proofs are only as good as these definitions, so they're tried on programs counted by hand.
-import ./program { Annotation, Place, Site, Token }
+import ./program { Annotation, Place, Site, StatedCall, Token, UnknownCall }
 
 const here = Place { file: "a.go", line: 1, column: 1 }
 
@@ -22,6 +22,17 @@ test "steps add, alternatives take the larger and loops multiply" {
   ]
   sizes: Sizes = Map.of_pairs([("n", 10)])
   claim most_sites(blocks, Order { sizes, laps: 0 }, 3) == [15, 1, 2]
+}
+
+test "a call counts as many sites as its stated cost" {
+  call = UnknownCall { place: here, callee: :function_value, source: "hook", name: "hook" }
+  cost = Annotation { place: here, tokens: [Token.name("n")] }
+  blocks = [
+    Block { actions: [site(), :call_unknown(call), bounded_by_n(1)] },
+    Block { actions: [:call_stated(StatedCall { call, cost })] },
+  ]
+  sizes: Sizes = Map.of_pairs([("n", 10)])
+  claim most_sites(blocks, Order { sizes, laps: 0 }, 2) == [101, 10]
 }
 
 test "a loop without a bound and a cycle have no most" {

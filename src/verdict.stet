@@ -25,7 +25,7 @@ pub table Verdict | description: Str {
 pub data Finding {
   name: Text,
   place: Place,
-  count: Count,  // This leaves out the gaps.
+  count: Count,  // This leaves out the gaps, but has the stated costs.
   budget: Formula,
   gaps: Gaps,
   culprits: List<Culprit> = [],  // The sites that take the count over the budget.
@@ -64,12 +64,14 @@ pub spec fn never_exceeds(blocks: [Block], start: Int, limit: Formula) -> Bool {
   }
 }
 
-// The finding is about this entry point, lists all that couldn't be counted, and counts the rest.
+// The finding is about this entry point, lists all that couldn't be counted or was taken on trust,
+// and counts all that has a number.
 pub spec fn Finding.is_true_of(self, entry: EntryPoint, blocks: [Block]) -> Bool {
   @name == entry.name
     and @place == entry.place
     and (annotation.parse(entry.budget) returns budget and @budget == budget)
     and @gaps.has_every_unknown_call(blocks, entry.body)
+    and @gaps.has_every_stated_call(blocks, entry.body)
     and @gaps.has_every_repetition(blocks, entry.body)
     and if not @gaps.is_unbounded() { never_exceeds(blocks, entry.body, @count.formula) }
 }

@@ -15,7 +15,7 @@ spec fn is_all_counted(paths: Paths, start: Int) -> Bool {
 
 proof fn limit_is_enough(paths: Paths, limits: [Int], order: Order, depth: Int, id: Int) {
   require every other in 0..paths.blocks.size { covers(limits, paths, other, order.sizes) }
-  require runs.has_valid_bounds(paths.blocks), is_all_counted(paths, id)
+  require runs.has_valid_formulas(paths.blocks), is_all_counted(paths, id)
   claim sites_from(id, most_sites(paths.blocks, order, depth)) <= sites_from(id, limits)
   decreases depth
 
@@ -56,7 +56,7 @@ proof fn count_is_enough(paths: Paths, planned: Plan, start: Int, counted: Formu
     every sizes: Sizes { covers(planned.limits(sizes), paths, id, sizes) }
   }
 
-  require runs.has_valid_bounds(paths.blocks), is_all_counted(paths, start)
+  require runs.has_valid_formulas(paths.blocks), is_all_counted(paths, start)
   require every sizes: Sizes {
     sites_from(start, planned.limits(sizes)) <= counted.value(sizes)
   }

@@ -17,6 +17,7 @@ const (
 	budgetWord = "budget"
 	boundWord  = "bound"
 	rareWord   = "rare"
+	costWord   = "cost"
 )
 
 // placements says where each kind of annotation belongs.
@@ -24,6 +25,7 @@ var placements = map[string]string{
 	budgetWord: "directly above a function that has a body",
 	boundWord:  "directly above a for loop or after its {",
 	rareWord:   "directly above an if or a case, or after the { or : that opens a branch",
+	costWord:   "on a line of its own, outside any function",
 }
 
 // A comment in prose, such as "alloc: none here", has a space after its colon. But "alloc: budget" is
@@ -52,6 +54,11 @@ type Annotation struct {
 type comment struct {
 	pos        token.Pos
 	word, rest string
+	code       token.Pos // What it's next to, as anchorOf finds it.
+}
+
+func (c *comment) followsCode() bool {
+	return c.code.IsValid() && c.code < c.pos
 }
 
 // anchor is the code that an annotation is next to.
@@ -66,7 +73,7 @@ func (r *reader) findAnnotations() {
 		for _, group := range file.Comments {
 			for _, line := range group.List {
 				if match := annotationPattern.FindStringSubmatch(line.Text); match != nil {
-					r.addAnnotation(&comment{line.Pos(), match[1], match[2]}, line, group)
+					r.addAnnotation(&comment{line.Pos(), match[1], match[2], r.anchorOf(group)}, line)
 				} else if word := lookalike(line.Text); word != "" {
 					r.problemAt(line.Pos(), "this looks like a misspelled //alloc:%s", word)
 				}
@@ -78,13 +85,15 @@ func (r *reader) findAnnotations() {
 	}
 }
 
-func (r *reader) addAnnotation(found *comment, line *ast.Comment, group *ast.CommentGroup) {
-	key := anchor{found.word, r.anchorOf(group)}
+func (r *reader) addAnnotation(found *comment, line *ast.Comment) {
+	key := anchor{found.word, found.code}
 	switch {
 	case strings.HasPrefix(line.Text, "/*"):
 		r.problemAt(found.pos, "an annotation has to be a // comment")
 	case placements[found.word] == "":
 		r.problemAt(found.pos, "there's no annotation named alloc:%s", found.word)
+	case found.word == costWord:
+		r.costs = append(r.costs, found)
 	case !key.pos.IsValid():
 		r.refuseMisplaced(found)
 	case r.annotations[key] != nil:
@@ -165,8 +174,8 @@ func (r *reader) refuseMisplaced(found *comment) {
 }
 
 // formula splits an annotation into Go's tokens, and replaces each constant with its value. Its
-// names mean what they do at the start of the function's or loop's body, wherever the comment is.
-func (r *reader) formula(found *comment, body *ast.BlockStmt) Annotation {
+// names mean what they do at start, which is where a function's or loop's body or a file starts.
+func (r *reader) formula(found *comment, start token.Pos) Annotation {
 	annotation := Annotation{Place: r.place(found.pos)}
 	var words scanner.Scanner
 	onError := func(_ token.Position, message string) { r.problemAt(found.pos, "%s", message) }
@@ -178,7 +187,7 @@ func (r *reader) formula(found *comment, body *ast.BlockStmt) Annotation {
 		case kind == token.EOF || text == "\n":
 			return annotation
 		case kind == token.IDENT:
-			next = r.nameOrConstant(text, body.Lbrace)
+			next = r.nameOrConstant(text, start)
 		case kind.IsLiteral():
 			next = number(constant.MakeFromLiteral(text, kind, 0))
 		default:

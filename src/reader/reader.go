@@ -7,6 +7,7 @@ import (
 	"go/ast"
 	"go/token"
 	"go/types"
+	"iter"
 	"strings"
 )
 
@@ -47,6 +48,7 @@ type Action struct {
 	Reason string      // The name of a SiteKind for Allocate, or of a Callee for CallUnknown.
 	Source string      // For those two as well.
 	Name   string      // For CallUnknown, if the callee has one.
+	Cost   *Annotation // For CallUnknown, if one is stated for that name.
 }
 
 type Block struct {
@@ -69,6 +71,7 @@ type reader struct {
 	info          *types.Info
 	annotations   map[anchor]*comment
 	buried        map[anchor]*comment             // What looks like an annotation, partway through a comment.
+	costs         []*comment                      // These apply by name, and not to the code that they're next to.
 	declared      map[types.Object]*ast.BlockStmt // The body that a call of each name runs.
 	loopLabels    map[types.Object]bool           // The labels that a goto goes back to.
 	bodies        map[*ast.BlockStmt]int          // The first block of each function.
@@ -91,6 +94,7 @@ func Read(files []File, goRoot string) (program Program, problems []string) {
 		r.findArgumentSizes,
 		r.findUsage,
 		r.readFunctions,
+		r.applyCosts,
 		r.refuseUnusedAnnotations,
 	}
 	for _, stage := range stages {
@@ -105,6 +109,19 @@ func (r *reader) inspect(visit func(ast.Node)) {
 	for _, file := range r.files {
 		for node := range ast.Preorder(file) {
 			visit(node)
+		}
+	}
+}
+
+// actions yields all that have been read of one kind.
+func (r *reader) actions(kind ActionKind) iter.Seq[*Action] {
+	return func(yield func(*Action) bool) {
+		for _, block := range r.program.Blocks {
+			for i := range block.Actions {
+				if block.Actions[i].Kind == kind && !yield(&block.Actions[i]) {
+					return
+				}
+			}
 		}
 	}
 }
@@ -134,7 +151,7 @@ func (r *reader) readBudget(function *ast.FuncDecl) {
 		r.program.EntryPoints = append(r.program.EntryPoints, EntryPoint{
 			Name:   functionName(function),
 			Place:  r.place(function.Pos()),
-			Budget: r.formula(budget, function.Body),
+			Budget: r.formula(budget, function.Body.Lbrace),
 			Body:   r.firstBlock(function.Body),
 		})
 	}

@@ -224,7 +224,7 @@ func (f *function) loop(statement ast.Stmt, body *ast.BlockStmt, labeled *ast.La
 		positions = append(positions, labeled.Pos())
 	}
 	if found := f.takeAnnotation(boundWord, positions...); found != nil {
-		bound := f.formula(found, body)
+		bound := f.formula(found, body.Lbrace)
 		repeat.Bound = &bound
 	}
 

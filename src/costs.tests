@@ -1,0 +1,112 @@
+// What a stated cost applies to, and how it's counted.
+import ./helpers { count_of, function_with, problems_in, read_source }
+import ./verdict { Finding }
+
+const declared = `
+  type Feed interface{ Publish(any, ...int); Next() Feed }
+  var feed Feed
+  var hook func()
+  var each func(func() bool)
+  `
+
+fn finding_of(body: Str, costs: Str, budget: Str = "0") -> Finding {
+  verdict.assess(read_source("{function_with(body, budget)}{costs}\n{declared}"))[0]
+}
+
+// Returns the first problem with a package that calls hook, and has this from line 2 on.
+fn problem_with(source: Str) -> Text {
+  _ = verdict.assess(read_source("\n{source}\n{function_with("hook()")}{declared}")) catch e {
+    return e.problems[0]
+  }
+
+  ""
+}
+
+test "a cost covers the callee and its callbacks, but not its receiver or arguments" {
+  costs = "{declared}\n//alloc:cost Feed.Publish k\n//alloc:cost each 10"
+  expect count_of(`(*new(Feed)).Publish(n, 1); each(nil)`, costs) == "13 + k"
+  expect count_of(`feed.Publish(nil); each(func() bool { $; $; return a })`, costs) == "11 + k"
+}
+
+test "each call in a chain is counted and listed" {
+  finding = finding_of(`feed.Next().Next()`, "//alloc:cost Feed.Next 2")
+  expect finding.count.text() == "4"
+  expect finding.gaps.stated_calls.map(stated => copy stated.call.source)
+    == ["feed.Next().Next", "feed.Next"]
+}
+
+test "a cost isn't for a range over a function, or a variable that hides the name" {
+  finding =
+    finding_of(`each(nil); for range each {}; each := each; each(nil)`, "//alloc:cost each 1")
+  expect finding.count.text() == "1" and finding.gaps.unknown_calls.size == 2
+}
+
+test "a cost's names mean what they do at the top level" {
+  costs = "{declared}\nconst k = 7\ntype T[k any] struct \{\n//alloc:cost hook k + m // why\n}"
+  expect count_of(`const k, m = 1, 2; hook()`, costs) == "7 + m"
+}
+
+test "any cost but 0 is unbounded in a loop, in recursion or by a goto" {
+  body = each(`for a { hook() }`, `hook(); F(a, b, n)`, `again: hook(); goto again`)
+  repeated = finding_of(body, "//alloc:cost hook {each("1", "k", "max(0, k)")}", "9 + 9*k")
+  expect repeated.verdict() == :unbounded
+  expect repeated.gaps.unbounded_sites.map(site => site.kind.name) == ["stated_cost"]
+
+  free = finding_of(body, "//alloc:cost hook {each("0", "0*k", "max(0, k*0)")}")
+  expect free.passes() and free.gaps.stated_calls.size == 1
+}
+
+test "a cost of 0 isn't blamed, even if only merging exceeds the budget" {
+  names = helpers.size_names(33)
+  body = "hook(); {helpers.switch_over(names)}"
+  culprits = finding_of(body, "//alloc:cost hook 0", "max({names.join(", ")})").culprits
+  expect culprits.size == 33 and culprits.all(culprit => culprit.site.kind is :new)
+}
+
+test "a cost may be anywhere outside functions, on a line of its own" {
+  source = each(
+    "COST\n",
+    "COST\nfunc g() \{}",
+    "// g does nothing.\nCOST // why\n//alloc:budget 0\nfunc g() \{}",
+    "func g() \{}\n\tCOST\nfunc h() \{}",
+    "type I interface \{\nCOST\nM()\n}",
+    "var _ = []func()\{\nfunc() \{},\nCOST\n}",
+    "var _ int // note\nCOST",
+  )
+  expect problem_with(source.replace("COST", "//alloc:cost hook 1")) == ""
+}
+
+test "a cost anywhere else is refused" {
+  (source, place) = each(
+    ("var _ int COST", "2:11"),
+    ("func g() \{} COST", "2:13"),
+    ("func g() \{\nCOST\n}", "3:1"),
+    ("func g(\nCOST\n) \{}", "3:1"),
+    ("func g() \{\n_ = func() \{}\nCOST\n}", "4:1"),
+    ("var _ = func() \{\nCOST\n}", "3:1"),
+  )
+  expect problem_with(source.replace("COST", "//alloc:cost hook 1"))
+    == "a.go:{place}: alloc:cost belongs once, on a line of its own, outside any function"
+}
+
+test "a cost needs the name of an unknown call" {
+  expect problem_with("//alloc:cost") == "a.go:2:1: alloc:cost needs a callee's name and a formula"
+  for name in ["F", "Hook", "each", "Feed.Publish", "a.hook"] {
+    expect problem_with("//alloc:cost {name} 0")
+      == "a.go:2:1: no unknown call in the package is named {name}"
+  }
+
+  expect problem_with("//alloc:cost each 0\nfunc unused() \{ each(nil) }") == ""
+  expect problem_with("//alloc:cost hook 0\n//alloc:cost hook 0")
+    == "a.go:3:1: the cost of hook is given twice"
+}
+
+test "a malformed cost is refused, even if no order comes to its call" {
+  unused = "\nfunc unused() \{ each(nil) }"
+  expect problem_with("//alloc:cost each n - 1{unused}")
+    == "a.go:2:1: expected `+` or `*`, but found `-`"
+  expect problem_with("//alloc:cost each{unused}").ends_with("found the end of the formula")
+
+  terms = List.filled_by(9, index => "max(a{index}, b{index})").join(" + ")
+  expect problem_with("//alloc:cost each {terms}{unused}").contains("too many alternatives")
+}
