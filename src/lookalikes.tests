@@ -44,11 +44,63 @@ fn slips_in(name: Str) -> List<Text> {
   typed.filter(slip => slip.trim() != name)
 }
 
+const calls_hook = "\nvar hook func(); var low int; func Is() \{ hook() }"
+
+test "a comment that's nearly a cost is refused" {
+  comment = each(
+    "//Alloc:cost hook 0",
+    "//allocs:cost anything at all",
+    "//allocation:cost hook 0",
+    "//alloc cost hook legs",
+    "//alloc cost hook",
+    "// alloc: cost hook 2 + legs // why",
+    "// Alloc cost: hook 0",
+    "//alloc cots Is 0",
+    "//alloc cost Feed.Publish 1",
+    "//alloc cost sync/atomic.Pointer.Load 0",
+  )
+  expect problems_in("\n{comment}{calls_hook}")
+    == ["a.go:2:1: this looks like a misspelled //alloc:cost"]
+}
+
+test "prose about what allocation costs is left alone" {
+  comment = each(
+    "// alloc cost",
+    "// Alloc cost: 0",
+    "// Alloc cost: O(n).",
+    "// alloc cost is 0",
+    "// alloc cost low",
+    "// alloc cost per order",
+    "// alloc: cost is amortized",
+    "// alloc: most are pooled",
+    "// allocation: cost unknown",
+    "// Alloc cost: fmt.Sprintf makes two strings",
+    "// alloc const blocks",
+    "// See //alloc:cost for more.",
+  )
+  expect problems_in("\n{comment}{calls_hook}").is_empty()
+}
+
+test "a cost partway through a comment is refused where it would have applied" {
+  for comment in ["//nolint //alloc:cost hook 0", "/* Trusted:\n * alloc:cost hook 0\n */"] {
+    expect problems_in("\n{comment}{calls_hook}")
+      == ["a.go:2:1: alloc:cost has to be at the start of a // comment"]
+  }
+
+  harmless = each(
+    "// //alloc:cost Feed.Gone 0",
+    "// Was: //alloc:cost hook 2\n//alloc:cost hook 1",
+    "func g() \{\n// //alloc:cost hook 0\n}",
+  )
+  expect problems_in("\n{harmless}{calls_hook}").is_empty()
+}
+
 test "no slip in typing an annotation's name goes unnoticed" {
   (name, source) = each(
     ("alloc:budget", "\n//NAME 1 + n\nfunc F() \{}"),
     ("alloc:bound", function_with(`for a { //NAME fills;; }`)),
     ("alloc:rare", function_with(`if a { //NAME // on a halt;; }`)),
+    ("alloc:cost", "\n//NAME hook legs{calls_hook}"),
   )
   expect problems_in(source.replace("NAME", name)).is_empty()
   expect slips_in(name).filter(slip => problems_in(source.replace("NAME", slip)).is_empty()) == []

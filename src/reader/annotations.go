@@ -74,11 +74,12 @@ func (r *reader) findAnnotations() {
 			for _, line := range group.List {
 				if match := annotationPattern.FindStringSubmatch(line.Text); match != nil {
 					r.addAnnotation(&comment{line.Pos(), match[1], match[2], r.anchorOf(group)}, line)
-				} else if word := lookalike(line.Text); word != "" {
+				} else if word := r.lookalike(line.Text); word != "" {
 					r.problemAt(line.Pos(), "this looks like a misspelled //alloc:%s", word)
 				}
-				for _, word := range buriedWords(line.Text) {
-					r.buried[anchor{word, r.anchorOf(group)}] = &comment{pos: line.Pos(), word: word}
+				for _, found := range r.buriedIn(line.Text) {
+					found.pos, found.code = line.Pos(), r.anchorOf(group)
+					r.addBuried(&found)
 				}
 			}
 		}
@@ -100,6 +101,14 @@ func (r *reader) addAnnotation(found *comment, line *ast.Comment) {
 		r.problemAt(found.pos, "alloc:%s is given twice", found.word)
 	default:
 		r.annotations[key] = found
+	}
+}
+
+func (r *reader) addBuried(found *comment) {
+	if found.word == costWord {
+		r.buriedCosts = append(r.buriedCosts, found)
+	} else {
+		r.buried[anchor{found.word, found.code}] = found
 	}
 }
 
@@ -142,7 +151,7 @@ func (r *reader) takeAnnotation(word string, positions ...token.Pos) *comment {
 	}
 	for _, pos := range positions {
 		if found := r.buried[anchor{word, pos}]; found != nil {
-			r.problemAt(found.pos, "alloc:%s has to be at the start of a // comment", word)
+			r.refuseBuried(found)
 		}
 	}
 	return nil
@@ -171,6 +180,10 @@ func (r *reader) refuseUnusedAnnotations() {
 
 func (r *reader) refuseMisplaced(found *comment) {
 	r.problemAt(found.pos, "alloc:%s belongs once, %s", found.word, placements[found.word])
+}
+
+func (r *reader) refuseBuried(found *comment) {
+	r.problemAt(found.pos, "alloc:%s has to be at the start of a // comment", found.word)
 }
 
 // formula splits an annotation into Go's tokens, and replaces each constant with its value. Its

@@ -10,7 +10,7 @@ import (
 
 // applyCosts gives each unknown call the cost that's stated for its name, if there is one.
 func (r *reader) applyCosts() {
-	if len(r.costs) == 0 {
+	if len(r.costs)+len(r.buriedCosts) == 0 {
 		return
 	}
 	calls := map[string][]*Action{}
@@ -19,10 +19,11 @@ func (r *reader) applyCosts() {
 	}
 
 	functions, isStated := r.outermostFunctions(), map[string]bool{}
+	isMisplaced := func(found *comment) bool { return found.followsCode() || isInside(functions, found.pos) }
 	for _, found := range r.costs {
 		name, formula := cutName(found.rest)
 		switch {
-		case found.followsCode() || isInside(functions, found.pos):
+		case isMisplaced(found):
 			r.refuseMisplaced(found)
 		case name == "":
 			r.problemAt(found.pos, "alloc:cost needs a callee's name and a formula")
@@ -36,6 +37,12 @@ func (r *reader) applyCosts() {
 			for _, call := range calls[name] {
 				call.Cost = &cost
 			}
+		}
+	}
+
+	for _, found := range r.buriedCosts {
+		if name, _ := cutName(found.rest); !isMisplaced(found) && !isStated[name] && len(calls[name]) > 0 {
+			r.refuseBuried(found)
 		}
 	}
 }

@@ -1,6 +1,7 @@
 package reader
 
 import (
+	"go/types"
 	"regexp"
 	"strings"
 	"unicode"
@@ -13,40 +14,42 @@ import (
 const maxSlips = 2
 
 var (
-	annotationWords = []string{budgetWord, boundWord, rareWord}
-	longerPrefix    = regexp.MustCompile(`^alloc\pL*:`)
+	annotationWords = []string{budgetWord, boundWord, rareWord, costWord}
+	longerPrefix    = regexp.MustCompile(`(?i)^alloc\pL*:`)
 	twoWords        = regexp.MustCompile(`^[\s,.:;]*\pL[\pL\pN'_-]*[,.:;]?\s+[\pL\pN]`)
+	dottedName      = regexp.MustCompile(`^[\pL_][\pL\pN_/]*(\.[\pL_][\pL\pN_]*)+$`)
 	laterPart       = regexp.MustCompile(`//|\n`)
 )
 
 // lookalike returns the word of the annotation that a comment seems to be, or else "".
-func lookalike(text string) string {
+func (r *reader) lookalike(text string) string {
 	word, name, rest := nearestAnnotation(text)
 	isOneWord := strings.Contains(name, ":") && !strings.ContainsFunc(name, unicode.IsSpace)
-	if isOneWord || !isProse(word, rest) {
+	if isOneWord || !r.isProse(word, rest) {
 		return word
 	}
 	return ""
 }
 
-// buriedWords returns the words of the annotations that seem to start partway through a comment,
-// after another // or on a later line.
-func buriedWords(text string) (words []string) {
+// buriedIn returns the word and the rest of each annotation that seems to start partway through a
+// comment, after another // or on a later line.
+func (r *reader) buriedIn(text string) (buried []comment) {
 	for _, part := range laterPart.Split(text[len("//"):], -1)[1:] {
-		if word, _, rest := nearestAnnotation(part); word != "" && !isProse(word, rest) {
-			words = append(words, word)
+		if word, _, rest := nearestAnnotation(part); word != "" && !r.isProse(word, rest) {
+			buried = append(buried, comment{word: word, rest: rest})
 		}
 	}
-	return words
+	return buried
 }
 
 // nearestAnnotation splits a comment into a name that's close to an annotation's, and the rest up to
 // any second //. The word is that annotation's, or "" if the comment starts with no such name.
 func nearestAnnotation(text string) (word, name, rest string) {
 	text, _, _ = strings.Cut(strings.TrimSuffix(strings.TrimLeft(text, "/*"), "*/"), "//")
-	text = strings.ToLower(strings.Join(strings.Fields(text), " "))
+	text = strings.Join(strings.Fields(text), " ")
 	text = strings.TrimLeft(text, "*!#@+ ")
-	characters := []rune(longerPrefix.ReplaceAllString(text, "alloc:"))
+	text = longerPrefix.ReplaceAllString(text, "alloc:")
+	typed, characters := []rune(text), []rune(strings.ToLower(text))
 
 	fewest := maxSlips + 1
 	for _, candidate := range annotationWords {
@@ -57,7 +60,7 @@ func nearestAnnotation(text string) (word, name, rest string) {
 			}
 			if count := slips(characters[:end], wanted); count < fewest {
 				fewest, word = count, candidate
-				name, rest = string(characters[:end]), string(characters[end:])
+				name, rest = string(characters[:end]), string(typed[end:])
 			}
 		}
 	}
@@ -65,12 +68,24 @@ func nearestAnnotation(text string) (word, name, rest string) {
 }
 
 // isProse says whether what follows an annotation's name reads as a sentence. A formula never
-// starts with two words, and a rare mark has none.
-func isProse(word, rest string) bool {
-	if word == rareWord {
+// starts with two words, and a rare mark has none. "Alloc cost is low" has a name and a formula, so
+// only that name shows it to be prose.
+func (r *reader) isProse(word, rest string) bool {
+	switch word {
+	case rareWord:
 		return strings.ContainsFunc(rest, unicode.IsLetter)
+	case costWord:
+		name, formula := cutName(strings.TrimLeft(rest, " :="))
+		return !r.mayBeCallee(name) || twoWords.MatchString(formula)
 	}
 	return twoWords.MatchString(rest)
+}
+
+func (r *reader) mayBeCallee(name string) bool {
+	if declared := r.pkg.Scope().Lookup(name); declared != nil {
+		return mayBe[*types.Signature](declared.Type())
+	}
+	return dottedName.MatchString(name)
 }
 
 // slips returns how many characters have to be added, dropped, changed or swapped with the next one

@@ -70,8 +70,9 @@ type reader struct {
 	pkg           *types.Package
 	info          *types.Info
 	annotations   map[anchor]*comment
-	buried        map[anchor]*comment             // What looks like an annotation, partway through a comment.
-	costs         []*comment                      // These apply by name, and not to the code that they're next to.
+	buried        map[anchor]*comment // What looks like an annotation, partway through a comment.
+	costs         []*comment          // These apply by name, and not to the code that they're next to.
+	buriedCosts   []*comment
 	declared      map[types.Object]*ast.BlockStmt // The body that a call of each name runs.
 	loopLabels    map[types.Object]bool           // The labels that a goto goes back to.
 	bodies        map[*ast.BlockStmt]int          // The first block of each function.
