@@ -4,7 +4,7 @@
 import ./annotation
 import ./formula
 import ./paths { Paths, target_of }
-import ./program { Action, Block, BlockId, Place, Site, StatedCall, UnknownCall }
+import ./program { Action, Block, BlockId, Place, Site, StatedCall, UnknownCall, Waiver }
 import ./runs { allocates, can_allocate, can_come_back, enters, has_site, is_site, reaches }
 
 pub table Repeater | description: Str {
@@ -19,6 +19,7 @@ pub data Repetition { place: Place, repeater: Repeater }
 pub data Gaps {
   unknown_calls: List<UnknownCall> = [],
   stated_calls: List<StatedCall> = [],
+  waivers: List<Waiver> = [],
   rare_unknown_calls: List<UnknownCall> = [],  // Only a rare branch leads to these, stated or not.
   repetitions: List<Repetition> = [],
   unbounded_sites: List<Site> = [],  // The sites that those repeat.
@@ -49,6 +50,14 @@ pub spec fn Gaps.has_every_stated_call(self, blocks: [Block], start: Int) -> Boo
             @stated_calls.has(stated) or @rare_unknown_calls.has(stated.call)
           }
       }
+    }
+  }
+}
+
+pub spec fn Gaps.has_every_waiver(self, blocks: [Block], start: Int) -> Bool {
+  every id, block in blocks {
+    every action in block.actions {
+      if action is :waived(waiver) and reaches(blocks, start, id, :usual) { @waivers.has(waiver) }
     }
   }
 }
@@ -273,9 +282,30 @@ fn stated_calls_in(blocks: [Block], ids: [u32]) -> List<StatedCall> {
   calls
 }
 
+// Several actions may have the same waiver, as those for a loop's own variable do.
+fn waivers_in(blocks: [Block], ids: [u32]) -> List<Waiver> {
+  claim every id in ids {
+    id < blocks.size and every action in blocks[id].actions {
+      if action is :waived(waiver) { result.has(waiver) }
+    }
+  }
+
+  var waivers = List<Waiver>()
+  for id in ids {
+    for action in blocks[id].actions {
+      if action is :waived(waiver) { waivers.push(waiver) }
+    }
+  }
+
+  waivers.sort_by(waiver => waiver.site.place)
+  waivers.dedup()
+  waivers
+}
+
 pub fn Finder.gaps_from(self, start: BlockId) -> Gaps {
   claim result.has_every_unknown_call(@paths.blocks, start)
   claim result.has_every_stated_call(@paths.blocks, start)
+  claim result.has_every_waiver(@paths.blocks, start)
   claim result.has_every_repetition(@paths.blocks, start)
 
   // The plan leaves out the actions of whatever it takes for a cycle.
@@ -295,6 +325,7 @@ pub fn Finder.gaps_from(self, start: BlockId) -> Gaps {
   Gaps {
     unknown_calls: unknown_calls_in(@paths.blocks, usual.ids, with_stated: false),
     stated_calls: stated_calls_in(@paths.blocks, usual.ids),
+    waivers: waivers_in(@paths.blocks, usual.ids),
     rare_unknown_calls: unknown_calls_in(@paths.blocks, rare, with_stated: true),
     repetitions: @repetitions_in(usual.ids),
     unbounded_sites: @repeated_sites(usual.ids),

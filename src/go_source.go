@@ -42,7 +42,11 @@ func convertAction(action reader.Action) Action {
 	place := Place(action.Place)
 	switch action.Kind {
 	case reader.Allocate:
-		return ActionAllocate{Site{Place: place, Kind: SiteKind(action.Reason), Source: action.Source}}
+		site := Site{Place: place, Kind: SiteKind(action.Reason), Source: action.Source}
+		if action.Waiver != "" {
+			return ActionWaived{Waiver{Site: site, Reason: action.Waiver}}
+		}
+		return ActionAllocate{site}
 	case reader.Call:
 		return ActionCall{Place: place, Body: action.Body}
 	case reader.CallUnknown:

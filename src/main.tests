@@ -400,3 +400,76 @@ test "a cost is refused for code that can be read, or if it's a second one" with
   expect report_on(stated, "package book\n\n//alloc:cost hook 1\n")
     == refusal("book/costs.go:3:1: the cost of hook is given twice")
 }
+
+test "a waiver covers just its line's site, and is listed" with scenarios {
+  source = `
+    package book
+
+    var queue []*int
+
+    func fresh() *int { return new(int) }
+
+    func push(p *int) {
+    	queue = append(queue, p) //alloc:waive // the queue is sized at start
+    }
+
+    //alloc:budget 0
+    func Requeue(p *int) {
+    	push(p)
+    	push(p)
+    }
+
+    //alloc:budget 0
+    func Submit(next func() *int) {
+    	//alloc:waive // as in push
+    	queue = append(queue, fresh(), next(),
+    		new(int))
+    }
+
+    //alloc:budget 0
+    func Cancel(p *int) {
+    	if p == nil { //alloc:rare
+    		push(p)
+    	}
+    }
+    `
+  expected = """
+    book/book.go:12:1: Requeue: within budget
+      per order: 0
+      budget:    0
+      waived sites:
+        book/book.go:8:10: append may grow a slice: append(queue, p)  [the queue is sized at start]
+
+    book/book.go:18:1: Submit: over budget
+      per order: 2 + unknown
+      budget:    0
+      sites that exceed the budget:
+        book/book.go:5:28: new allocates: new(int)  [1 per order]
+        book/book.go:21:3: new allocates: new(int)  [1 per order]
+      unknown costs:
+        book/book.go:20:33: a call of a function value: next
+      waived sites:
+        book/book.go:20:10: append may grow a slice: append(queue, fresh(), next(),...  [as in push]
+
+    book/book.go:25:1: Cancel: within budget
+      per order: 0
+      budget:    0
+
+    2 of 3 entry points within budget
+
+    """
+  expect report_on(source) == CommandResult { exit_code: 1, stdout: expected }
+}
+
+test "a waiver is refused if a second site could hide behind it" with scenarios {
+  source = "package book\n\nvar events []any\n\n//alloc:budget 0\nfunc Submit(price int) \{\n"
+    + "\tevents = append(events, price) //alloc:waive // room is made at start\n}\n"
+  expect report_on(source)
+    == refusal("book/book.go:7:33: alloc:waive is for exactly one site, but its line has more")
+}
+
+test "a waiver's reason can't control the terminal" with scenarios {
+  source = "package book\n//alloc:budget 0\nfunc F() \{ _ = new(int) } //alloc:waive // a\u{1b}[2Jb"
+  printed = report_on(source).stdout
+  expect printed.contains("[2Jb]") and not printed.contains("\u{1b}")
+}

@@ -13,7 +13,7 @@ pub fn target_of(action: Action, branches: Branches) -> BlockId? {
   match action {
     :call(_, body) | :evaluate(body) | :repeat(_, body) => body
     :rare(body) => if branches is :with_rare { body } else { none }
-    :allocate(_) | :call_unknown(_) | :call_stated(_) | :jump_back(_) => none
+    :allocate(_) | :waived(_) | :call_unknown(_) | :call_stated(_) | :jump_back(_) => none
   }
 }
 

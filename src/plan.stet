@@ -1,5 +1,6 @@
-// Turns blocks into the nodes that are counted. The nodes leave out rare branches, and all that
-// has no number: unknown calls, loops without a bound, and whatever recursion or a goto repeats.
+// Turns blocks into the nodes that are counted. The nodes leave out rare branches, waived sites,
+// and all that has no number: unknown calls with no stated cost, loops without a bound, and
+// whatever recursion or a goto repeats.
 part proofs/plan
 
 import ./annotation
@@ -102,7 +103,7 @@ fn Plan.add_action(edit self, action: Action) -> NodeId {
 
       @add(:repeat(iterations, @starts[body]))
     }
-    :call_unknown(_) | :rare(_) | :jump_back(_) => nothing
+    :waived(_) | :call_unknown(_) | :rare(_) | :jump_back(_) => nothing
   }
 }
 

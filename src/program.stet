@@ -36,6 +36,9 @@ pub table SiteKind   | description: Str {
 // A place that may allocate, with the start of its source text.
 pub data Site { place: Place, kind: SiteKind, source: Text }
 
+// A site that counts for nothing, on the engineer's word.
+pub data Waiver { site: Site, reason: Text }
+
 pub table Callee   | description: Str {
   function_value   | "a call of a function value"
   interface_method | "a call through an interface"
@@ -63,6 +66,7 @@ pub type BlockId = Size
 // An action that names a block runs from there until a block has nothing next, and then comes back.
 pub type Action =
   | allocate(site: Site)
+  | waived(waiver: Waiver)
   | call(place: Place, body: BlockId)
   | call_unknown(call: UnknownCall)
   | call_stated(stated: StatedCall)

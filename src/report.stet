@@ -2,7 +2,7 @@
 import printf
 import ./annotation
 import ./blame { Culprit }
-import ./program { Place, Site, StatedCall, UnknownCall }
+import ./program { Place, Site, StatedCall, UnknownCall, Waiver }
 import ./verdict { Finding }
 
 const merged_note = "  note: alternatives were merged, so the count may be too high\n"
@@ -29,6 +29,10 @@ fn call_line(call: UnknownCall, after_name: Str = "") -> Text {
 
 fn stated_line(stated: StatedCall) -> Text {
   call_line(stated.call, " costs {annotation.parse(stated.cost).text()}")
+}
+
+fn waiver_line(waiver: Waiver) -> Text {
+  "{site_line(waiver.site)}  [{printf.replace_control_chars(waiver.reason)}]"
 }
 
 fn section(title: Str, lines: [Text]) -> Text {
@@ -61,6 +65,7 @@ fn finding_text(finding: Finding) -> Text {
     section("sites that are repeated without a bound", gaps.unbounded_sites.map(site_line)),
     section("unknown costs", gaps.unknown_calls.map(call => call_line(call))),
     section("unknown costs, counted as stated", gaps.stated_calls.map(stated_line)),
+    section("waived sites", gaps.waivers.map(waiver_line)),
     section(
       "unknown costs in rare branches, not counted",
       gaps.rare_unknown_calls.map(call => call_line(call)),

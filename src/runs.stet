@@ -11,7 +11,7 @@ pub spec fn enters(action: Action, target: Int, branches: Branches) -> Bool {
   match action {
     :call(_, body) | :evaluate(body) | :repeat(_, body) => body == target
     :rare(body) => body == target and branches is :with_rare
-    :allocate(_) | :call_unknown(_) | :call_stated(_) | :jump_back(_) => false
+    :allocate(_) | :waived(_) | :call_unknown(_) | :call_stated(_) | :jump_back(_) => false
   }
 }
 
@@ -50,7 +50,7 @@ pub spec fn stated_sites(cost: Annotation, sizes: Sizes) -> Int {
   if annotation.parse(cost) returns formula { formula.value(sizes) } else { 0 }
 }
 
-// A call with a stated cost is taken for a site, unless that cost is always 0.
+// A call with a stated cost is taken for a site, unless that cost is always 0. A waived site isn't.
 pub spec fn is_site(action: Action) -> Bool {
   match action {
     :allocate(_) => true
@@ -127,7 +127,7 @@ pub spec fn action_sites(action: Action, most: [Int], order: Order) -> Int {
     :call_stated(stated) => stated_sites(stated.cost, order.sizes)
     :call(_, body) | :evaluate(body) => sites_from(body, most)
     :repeat(header, body) => iterations(header, order) * sites_from(body, most)
-    :call_unknown(_) | :rare(_) | :jump_back(_) => 0
+    :waived(_) | :call_unknown(_) | :rare(_) | :jump_back(_) => 0
   }
 }
 

@@ -72,6 +72,7 @@ pub spec fn Finding.is_true_of(self, entry: EntryPoint, blocks: [Block]) -> Bool
     and (annotation.parse(entry.budget) returns budget and @budget == budget)
     and @gaps.has_every_unknown_call(blocks, entry.body)
     and @gaps.has_every_stated_call(blocks, entry.body)
+    and @gaps.has_every_waiver(blocks, entry.body)
     and @gaps.has_every_repetition(blocks, entry.body)
     and if not @gaps.is_unbounded() { never_exceeds(blocks, entry.body, @count.formula) }
 }

@@ -18,6 +18,7 @@ const (
 	boundWord  = "bound"
 	rareWord   = "rare"
 	costWord   = "cost"
+	waiveWord  = "waive"
 )
 
 // placements says where each kind of annotation belongs.
@@ -26,6 +27,7 @@ var placements = map[string]string{
 	boundWord:  "directly above a for loop or after its {",
 	rareWord:   "directly above an if or a case, or after the { or : that opens a branch",
 	costWord:   "on a line of its own, outside any function",
+	waiveWord:  "at the end of a line that has exactly one site, or directly above it",
 }
 
 // A comment in prose, such as "alloc: none here", has a space after its colon. But "alloc: budget" is
@@ -87,7 +89,7 @@ func (r *reader) findAnnotations() {
 }
 
 func (r *reader) addAnnotation(found *comment, line *ast.Comment) {
-	key := anchor{found.word, found.code}
+	key := r.anchorFor(found)
 	switch {
 	case strings.HasPrefix(line.Text, "/*"):
 		r.problemAt(found.pos, "an annotation has to be a // comment")
@@ -95,6 +97,8 @@ func (r *reader) addAnnotation(found *comment, line *ast.Comment) {
 		r.problemAt(found.pos, "there's no annotation named alloc:%s", found.word)
 	case found.word == costWord:
 		r.costs = append(r.costs, found)
+	case found.word == waiveWord && waiverReason(found) == "":
+		r.problemAt(found.pos, "alloc:waive takes only a reason, which has to come after another //")
 	case !key.pos.IsValid():
 		r.refuseMisplaced(found)
 	case r.annotations[key] != nil:
@@ -108,8 +112,16 @@ func (r *reader) addBuried(found *comment) {
 	if found.word == costWord {
 		r.buriedCosts = append(r.buriedCosts, found)
 	} else {
-		r.buried[anchor{found.word, found.code}] = found
+		r.buried[r.anchorFor(found)] = found
 	}
+}
+
+// A waiver is for the whole line of the code that it's next to.
+func (r *reader) anchorFor(found *comment) anchor {
+	if found.word == waiveWord && found.code.IsValid() {
+		return anchor{found.word, r.lineStart(found.code)}
+	}
+	return anchor{found.word, found.code}
 }
 
 // anchorOf returns the last character before a comment that follows code on its line. For comments

@@ -49,6 +49,8 @@ type Action struct {
 	Source string      // For those two as well.
 	Name   string      // For CallUnknown, if the callee has one.
 	Cost   *Annotation // For CallUnknown, if one is stated for that name.
+	Waiver string      // For Allocate, the reason why it's waived, if it is.
+	pos    token.Pos   // For Allocate, the same as Place.
 }
 
 type Block struct {
@@ -96,6 +98,7 @@ func Read(files []File, goRoot string) (program Program, problems []string) {
 		r.findUsage,
 		r.readFunctions,
 		r.applyCosts,
+		r.applyWaivers,
 		r.refuseUnusedAnnotations,
 	}
 	for _, stage := range stages {
@@ -171,6 +174,10 @@ func functionName(function *ast.FuncDecl) string {
 func (r *reader) place(pos token.Pos) Place {
 	position := r.fset.PositionFor(pos, false)
 	return Place{position.Filename, position.Line, position.Column}
+}
+
+func (r *reader) lineStart(pos token.Pos) token.Pos {
+	return pos - token.Pos(r.place(pos).Column-1)
 }
 
 // excerpt returns the start of a node's source text, on one line.

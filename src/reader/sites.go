@@ -142,5 +142,9 @@ func (r *reader) values(expressions []ast.Expr) (all []value) {
 
 // site is given the name of one of the SiteKind cases in src/program.stet.
 func (f *function) site(kind string, node ast.Node) {
-	f.add(Action{Kind: Allocate, Place: f.place(node.Pos()), Reason: kind, Source: f.excerpt(node)})
+	f.siteAt(kind, node.Pos(), f.excerpt(node))
+}
+
+func (f *function) siteAt(kind string, pos token.Pos, source string) {
+	f.add(Action{Kind: Allocate, Place: f.place(pos), Reason: kind, Source: source, pos: pos})
 }

@@ -198,7 +198,7 @@ func (f *function) declare(variable types.Object) {
 	if name == "" {
 		name = types.TypeString(t, types.RelativeTo(f.pkg))
 	}
-	f.add(Action{Kind: Allocate, Place: f.place(variable.Pos()), Reason: kind, Source: name})
+	f.siteAt(kind, variable.Pos(), name)
 }
 
 // declareAgain is for a for statement's own variables, of which each iteration gets a new copy.
