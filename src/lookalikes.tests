@@ -95,12 +95,38 @@ test "a cost partway through a comment is refused where it would have applied" {
   expect problems_in("\n{harmless}{calls_hook}").is_empty()
 }
 
+fn problems_after_site(comment: Str) -> List<Text> { problems_in(function_with("$ {comment}")) }
+
+test "a comment that's nearly a waiver is refused" {
+  comment = each(
+    "//Alloc:waive // why",
+    "//allocs:waive it's pooled",
+    "//allocation:waive // why",
+    "//alloc waive",
+    "// alloc: waive // why",
+    "//alloc wiave // why",
+  )
+  expect problems_after_site(comment) == ["a.go:3:14: this looks like a misspelled //alloc:waive"]
+}
+
+test "a remark beside a site isn't taken for a waiver" {
+  comment = each("// alloc: naive", "// alloc wave", "// alloc waived for market makers")
+  expect problems_after_site(comment).is_empty()
+}
+
+test "a waiver partway through a comment is refused where it would have applied" {
+  expect problems_after_site("//nolint //alloc:waive // why")
+    == ["a.go:3:14: alloc:waive has to be at the start of a // comment"]
+  expect problems_in(function_with(`// $ //alloc:waive // why;; n++`)).is_empty()
+}
+
 test "no slip in typing an annotation's name goes unnoticed" {
   (name, source) = each(
     ("alloc:budget", "\n//NAME 1 + n\nfunc F() \{}"),
     ("alloc:bound", function_with(`for a { //NAME fills;; }`)),
     ("alloc:rare", function_with(`if a { //NAME // on a halt;; }`)),
     ("alloc:cost", "\n//NAME hook legs{calls_hook}"),
+    ("alloc:waive", function_with(`$ //NAME // it's pooled`)),
   )
   expect problems_in(source.replace("NAME", name)).is_empty()
   expect slips_in(name).filter(slip => problems_in(source.replace("NAME", slip)).is_empty()) == []

@@ -14,7 +14,7 @@ import (
 const maxSlips = 2
 
 var (
-	annotationWords = []string{budgetWord, boundWord, rareWord, costWord}
+	annotationWords = []string{budgetWord, boundWord, rareWord, costWord, waiveWord}
 	longerPrefix    = regexp.MustCompile(`(?i)^alloc\pL*:`)
 	twoWords        = regexp.MustCompile(`^[\s,.:;]*\pL[\pL\pN'_-]*[,.:;]?\s+[\pL\pN]`)
 	dottedName      = regexp.MustCompile(`^[\pL_][\pL\pN_/]*(\.[\pL_][\pL\pN_]*)+$`)
@@ -25,10 +25,16 @@ var (
 func (r *reader) lookalike(text string) string {
 	word, name, rest := nearestAnnotation(text)
 	isOneWord := strings.Contains(name, ":") && !strings.ContainsFunc(name, unicode.IsSpace)
-	if isOneWord || !r.isProse(word, rest) {
+	if isOneWord {
 		return word
 	}
-	return ""
+
+	// A remark such as "alloc: naive" is within two slips of a waiver, but has no reason after it.
+	isRemark := word == waiveWord && !strings.Contains(name, waiveWord) && strings.Count(text, "//") < 2
+	if isRemark || r.isProse(word, rest) {
+		return ""
+	}
+	return word
 }
 
 // buriedIn returns the word and the rest of each annotation that seems to start partway through a
@@ -68,11 +74,11 @@ func nearestAnnotation(text string) (word, name, rest string) {
 }
 
 // isProse says whether what follows an annotation's name reads as a sentence. A formula never
-// starts with two words, and a rare mark has none. "Alloc cost is low" has a name and a formula, so
-// only that name shows it to be prose.
+// starts with two words, and a rare mark or a waiver has none. "Alloc cost is low" has a name and a
+// formula, so only that name shows it to be prose.
 func (r *reader) isProse(word, rest string) bool {
 	switch word {
-	case rareWord:
+	case rareWord, waiveWord:
 		return strings.ContainsFunc(rest, unicode.IsLetter)
 	case costWord:
 		name, formula := cutName(strings.TrimLeft(rest, " :="))
