@@ -82,11 +82,13 @@ fn is_responsible(share: tally.Share, budget: Cost) -> Bool {
   share.times.by_term.any((term, _) => share.through.of(term) > budget.of(term))
 }
 
-// Each line has at most one site, which this turns into something that doesn't allocate.
+// Each line has at most one site or stated call, which this turns into something that doesn't
+// allocate.
 fn Sample.without_sites(self, lines: [Line]) -> Sample {
   var code = @source.lines().map(line => Text(line))
   for line in lines {
     code[line - 1] = code[line - 1].replace("new(int)", "(*int)(nil)").replace("*new(bool)", "a")
+    if code[line - 1].starts_with("costs_") { code[line - 1] = "costs_zero()" }
   }
 
   Sample { ..self, source: code.join("\n") }
@@ -95,9 +97,9 @@ fn Sample.without_sites(self, lines: [Line]) -> Sample {
 test "exactly the responsible sites are listed, and without them the budget is met" (seed: u64) {
   var rng = random.new(seed)
   for_each_sample(seed, sample => {
-    if facts_of(sample).has_allocating_cycle() { return }
-
     has_sizes = rng.chance(0.5)
+    if facts_of(sample, has_sizes: has_sizes).has_allocating_cycle() { return }
+
     constants: Constants = if has_sizes { :only_q } else { :all_three }
     counts = counts_of(sample, has_sizes)
     budget = counts.sites.cut(edit rng)

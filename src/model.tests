@@ -62,6 +62,8 @@ fn Walk.step(self, step: Step) -> Runs {
   match step {
     :site(line) => one_run(tally: if @is_counting { one_site(line) } else { noting(:site(line)) })
     :unknown(line) => one_run(tally: noting(:unknown(line)))
+    :waived(line) => one_run(tally: noting(:waived(line)))
+    :stated(line, cost) => one_run(tally: @stated(line, cost).plus(noting(:stated(line))))
     :call(line, function) => one_run(tally: @call(line, function))
     :either(branches) => @either(branches)
     :rare(body) => if @takes_rare { @either([body, []]) } else { one_run() }
@@ -70,6 +72,12 @@ fn Walk.step(self, step: Step) -> Runs {
     :resume(after, body) => @steps(body).then(one_run(), after)
     :labeled(parts) => @labeled(parts)
   }
+}
+
+// The call counts as that many sites, so with a cost of 0 it isn't one at all.
+fn Walk.stated(self, line: Line, cost: Bound) -> Tally {
+  (number, term) = @amount(cost)
+  if number == 0 { Tally {} } else { @step(:site(line)).worst().times(number, term) }
 }
 
 fn Walk.call(self, line: Line, function: Int) -> Tally {
@@ -128,6 +136,14 @@ fn Walk.iterations(self, bound: Bound) -> Int {
   }
 }
 
+fn Walk.amount(self, bound: Bound) -> (Int, Term) {
+  match bound {
+    :p if @has_sizes => (1, Term { p: 1 })
+    :r if @has_sizes => (1, Term { r: 1 })
+    else => (@iterations(bound), Term {})
+  }
+}
+
 fn Walk.repeat(self, line: Line, bound: Bound, body: [Step]) -> Runs {
   once = @steps(body)
   if @loops is :as_run(_) {
@@ -136,12 +152,9 @@ fn Walk.repeat(self, line: Line, bound: Bound, body: [Step]) -> Runs {
     return runs
   }
 
-  all = match bound {
-    :missing => once.worst().times(0).repeated_by(:unbounded_loop(line))
-    :p if @has_sizes => once.worst().times(1, Term { p: 1 })
-    :r if @has_sizes => once.worst().times(1, Term { r: 1 })
-    else => once.worst().times(@iterations(bound))
-  }
+  (number, term) = @amount(bound)
+  counted = once.worst().times(number, term)
+  all = if bound is :missing { counted.repeated_by(:unbounded_loop(line)) } else { counted }
 
   // Any jump out of the loop may come after its worst iterations.
   var runs = one_run(:onward, all)
@@ -156,7 +169,7 @@ fn jumps_in(steps: [Step]) -> List<Ending> {
     :either(branches) => branches.flat_map(jumps_in)
     :repeat(_, _, body) | :resume(_, body) => jumps_in(body)
     :labeled(parts) => parts.flat_map(part => jumps_in(part.steps))
-    :site(_) | :unknown(_) | :call(_, _) | :rare(_) => List<Ending>()
+    :site(_) | :waived(_) | :unknown(_) | :stated(_, _) | :call(_, _) | :rare(_) => List<Ending>()
   })
 }
 
@@ -171,8 +184,8 @@ fn Walk.order(take self, rounds: Int = function_count) -> Tally {
 }
 
 // It takes more rounds to go round a recursion, and then pass that up.
-pub fn facts_of(sample: Sample, takes_rare: Bool = false) -> Tally {
-  Walk { sample, takes_rare, is_counting: false }.order(rounds: 2 * function_count + 1)
+pub fn facts_of(sample: Sample, takes_rare: Bool = false, has_sizes: Bool = false) -> Tally {
+  Walk { sample, takes_rare, has_sizes, is_counting: false }.order(rounds: 2 * function_count + 1)
 }
 
 pub fn counts_of(sample: Sample, has_sizes: Bool) -> Tally { Walk { sample, has_sizes }.order() }
@@ -196,7 +209,7 @@ test "with known sizes, the count is exactly what the spec's rules give" (seed: 
 
 test "no run allocates more than the printed formula says" (seed: u64) {
   for_each_sample(seed, sample => {
-    if facts_of(sample).has_allocating_cycle() { return }
+    if facts_of(sample, has_sizes: true).has_allocating_cycle() { return }
 
     finding = sample.assess("0", :no_constants)
     printed = finding.count.text()
@@ -217,8 +230,8 @@ fn lines_in(tally: Tally, line_of: fn(Fact) -> Line?) -> List<Line> {
   tally.facts.filter_map(line_of).sorted()
 }
 
-fn unknown_calls_in(tally: Tally) -> List<Line> {
-  lines_in(tally, fact => if fact is :unknown(line) { line } else { none })
+fn unresolved_calls_in(tally: Tally) -> List<Line> {
+  lines_in(tally, fact => if fact is :unknown(line) | :stated(line) { line } else { none })
 }
 
 fn Gaps.lines_of(self, repeater: Repeater) -> List<Line> {
@@ -231,11 +244,11 @@ test "exactly the unbounded loops and unknown calls that can be reached are list
     finding = sample.assess("1000000000", :all_three)
     gaps = finding.gaps
 
-    unknown = unknown_calls_in(usual)
-    with_rare = unknown_calls_in(facts_of(sample, takes_rare: true))
+    unknown = lines_in(usual, fact => if fact is :unknown(line) { line } else { none })
+    with_rare = unresolved_calls_in(facts_of(sample, takes_rare: true))
     expect gaps.unknown_calls.map(call => Line(call.place.line)) == unknown
     expect gaps.rare_unknown_calls.map(call => Line(call.place.line))
-      == with_rare.filter(line => not unknown.has(line))
+      == with_rare.filter(line => not unresolved_calls_in(usual).has(line))
 
     repeated = lines_in(usual, fact => if fact is :repeated_site(line) { line } else { none })
     expect gaps.unbounded_sites.map(site => Line(site.place.line)) == repeated
@@ -252,5 +265,18 @@ test "exactly the unbounded loops and unknown calls that can be reached are list
 
     expect gaps.repetitions.is_empty() == repeated.is_empty()
     expect finding.passes() == (repeated.is_empty() and unknown.is_empty())
+  })
+}
+
+test "exactly the stated costs and waivers that an ordinary order can reach are listed" (
+  seed: u64,
+) {
+  for_each_sample(seed, sample => {
+    usual = facts_of(sample)
+    gaps = sample.assess("0", :no_constants).gaps
+    expect gaps.stated_calls.map(stated => Line(stated.call.place.line))
+      == lines_in(usual, fact => if fact is :stated(line) { line } else { none })
+    expect gaps.waivers.map(waiver => Line(waiver.site.place.line))
+      == lines_in(usual, fact => if fact is :waived(line) { line } else { none })
   })
 }

@@ -24,11 +24,14 @@ fn Sample.rearranged(self, edit rng: random.Rng) -> Sample {
 
     note = inline_notes[rng.below(inline_notes.size)]
     between = note_lines[rng.below(note_lines.size)]
+
+    // A waiver has to be on its site's own line, if it comes after it.
+    last_note = if annotation.starts_with("waive") { note.replace("\n", " ") } else { copy note }
     lines.push(
       if rng.chance(0.5) {
         "//alloc:{annotation}\n{between}{note}{code}"
       } else {
-        "{note}{code}{note}//alloc:{annotation}\n{between}"
+        "{note}{code}{last_note}//alloc:{annotation}\n{between}"
       }
     )
   }
@@ -41,7 +44,8 @@ fn Sample.summary(self) -> Text {
   finding = @assess("1 + p", :no_constants)
   gaps = finding.gaps
   listed = [gaps.unknown_calls.size, gaps.rare_unknown_calls.size, gaps.repetitions.size]
-  "{finding.name}: {finding.count.text()}, {listed}"
+  trusted = [gaps.stated_calls.size, gaps.waivers.size]
+  "{finding.name}: {finding.count.text()}, {listed}, {trusted}"
 }
 
 test "an annotation means the same in either place, whatever comments are around it" (seed: u64) {

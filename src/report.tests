@@ -27,6 +27,10 @@ test "everything that's found is printed, under its own title" (seed: u64) {
       == gaps.unbounded_sites.map(site => site.place.text())
     expect places_under("unknown costs", report)
       == gaps.unknown_calls.map(call => call.place.text())
+    expect places_under("unknown costs, counted as stated", report)
+      == gaps.stated_calls.map(stated => stated.call.place.text())
+    expect places_under("waived sites", report)
+      == gaps.waivers.map(waiver => waiver.site.place.text())
     expect places_under("unknown costs in rare branches, not counted", report)
       == gaps.rare_unknown_calls.map(call => call.place.text())
     expect report.contains("f0: within budget\n") == finding.passes()

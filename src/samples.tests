@@ -13,6 +13,9 @@ pub table Bound | comment: Str {
   r             | "//alloc:bound r"
 }
 
+// Each of these is also the stated cost of a function variable, such as costs_two.
+const costs: List<Bound> = [:zero, :two, :p, :q_and_one, :r]
+
 // A site, a call or a loop is known by its line of the source.
 pub type Line = Int
 
@@ -21,7 +24,9 @@ pub type Ending = onward | by_return | by_break(Label) | by_continue(Label) | by
 
 pub type Step =
   | site(Line)
+  | waived(Line)
   | unknown(Line)
+  | stated(line: Line, cost: Bound)
   | call(line: Line, function: Int)
   | either(List<List<Step>>)
   | rare(List<Step>)
@@ -40,7 +45,9 @@ pub data Sample { source: Text, functions: List<List<Step>>, p: Int, q: Int, r: 
 table Kind    | weight: F64 {
   site        | 3.0
   two_sites   | 1.0
+  waived      | 1.0
   unknown     | 1.0
+  stated      | 1.5
   call        | 3.0
   branch      | 3.0
   rare_branch | 1.0
@@ -120,6 +127,11 @@ fn Writer.statement(edit self, around: Surroundings) -> List<Step> {
     :site => [:site(@write("_ = new(int)"))]
     :two_sites => [:site(@write("_, _ = new(int),")), :site(@write("new(int)"))]
     :unknown => [:unknown(@write("hook()"))]
+    :waived => [:waived(@write("_ = new(int) //alloc:waive // why"))]
+    :stated => {
+      cost = @pick(costs)
+      [:stated(@write("costs_{cost.name}()"), cost)]
+    }
     :call => @call(around)
     :branch => @branch(around)
     :rare_branch => {
@@ -261,6 +273,10 @@ fn Writer.leave(edit self, around: Surroundings) -> List<Step> {
 fn draw(edit rng: random.Rng, most_statements: Int) -> Sample {
   var writer = Writer.new(rng.next())
   writer.write("var (a bool; c chan *int; x any; hook func())")
+  for cost in costs {
+    writer.write("var costs_{cost.name} func(); func _() \{ costs_{cost.name}() }")
+    writer.write(cost.comment.replace("bound", "cost costs_{cost.name}"))
+  }
 
   var functions = List<List<Step>>()
   for function in 0..function_count {

@@ -39,7 +39,9 @@ fn Cost.times(self, factor: Int, by: Term) -> Cost {
 // What a run can come to, whatever the sizes are.
 pub type Fact =
   | site(Line)
+  | waived(Line)
   | unknown(Line)
+  | stated(Line)
   | call(Line)
   | unbounded_loop(Line)
   | recursion(Line)

@@ -70,6 +70,7 @@ test "a waiver is refused unless its line has exactly one site" {
 
 test "a waiver isn't taken for another line's, or another file's" {
   expect problems_in(source_with(`$;; n++ #;; $`))[0].contains("one site")
+  expect problems_in(source_with(`$ /* a;; note */ #;; $`))[0].contains("one site")
   expect problems_in("\nvar _ = new(int) //alloc:waive // why")[0].contains("one site")
   expect problems_in(source_with(`#;;$ #`)) == ["a.go:4:14: alloc:waive is given twice"]
 
