@@ -42,6 +42,8 @@ pub spec fn Gaps.has_every_unknown_call(self, blocks: [Block], start: Int) -> Bo
 
 // So is every call that has a stated cost, and with that cost if an ordinary order can come to it.
 pub spec fn Gaps.has_every_stated_call(self, blocks: [Block], start: Int) -> Bool {
+  opaque
+
   every id, block in blocks {
     every action in block.actions {
       if action is :call_stated(stated) {
@@ -55,6 +57,8 @@ pub spec fn Gaps.has_every_stated_call(self, blocks: [Block], start: Int) -> Boo
 }
 
 pub spec fn Gaps.has_every_waiver(self, blocks: [Block], start: Int) -> Bool {
+  opaque
+
   every id, block in blocks {
     every action in block.actions {
       if action is :waived(waiver) and reaches(blocks, start, id, :usual) { @waivers.has(waiver) }

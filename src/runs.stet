@@ -52,6 +52,8 @@ pub spec fn stated_sites(cost: Annotation, sizes: Sizes) -> Int {
 
 // A call with a stated cost is taken for a site, unless that cost is always 0. A waived site isn't.
 pub spec fn is_site(action: Action) -> Bool {
+  opaque
+
   match action {
     :allocate(_) => true
     :call_stated(stated) => any sizes: Sizes { stated_sites(stated.cost, sizes) > 0 }
