@@ -64,3 +64,14 @@ awk -v bound="$widest" 'BEGIN {
   for (i = 10; i < 42; i++) print "case a:\nfor a { //alloc:bound n" i "\n_ = new(int)\n}"
   print "}\n}\n}"
 }' | expect_count "$(echo "$merged" | sed 's/+/ + /g')" 32
+
+# An interface of 10,000 methods, each with a stated cost, and a waived site beside each call.
+awk 'BEGIN {
+  print "package large\ntype Feed interface {"
+  for (i = 0; i < 10000; i++) print "//alloc:cost Feed.M" i " 1 + legs\nM" i "(*int)"
+  print "}\n//alloc:budget 0\nfunc Submit(feed Feed) {"
+  for (i = 0; i < 10000; i++) print "feed.M" i "(new(int)) //alloc:waive // pooled"
+  print "}"
+}' | expect_count '10000 + 10000*legs' 10000
+test "$(grep -c 'costs 1 + legs]$' report)" = 10000
+test "$(grep -c 'pooled]$' report)" = 10000
