@@ -1,7 +1,7 @@
 # Notes
 
 ## Open questions about the spec
-None.
+- Rules 7 and 12 clash on a comment that's nearly a cost or a waiver, such as `//Alloc:cost` or `// alloc cost hook 0`, which used to be ignored. It's now refused, and prose such as `// alloc cost is low` isn't. Is that line in the right place?
 
 ## Rules that must always hold
 1. An order's unwaived sites and stated costs never add up to more than the formula says, as long as my loop bounds are true and it takes no rare branch.

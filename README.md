@@ -34,12 +34,37 @@ The package may import only the standard library, whose types are read from Go's
 | `//alloc:budget 1 + 2*fills` | directly above a function, or after its `{` | This is an entry point, and one call of it is one order. |
 | `//alloc:bound fills` | directly above a `for`, or after its `{` | The body starts at most this many times, each time the loop is reached. |
 | `//alloc:rare` | directly above an `if` or a `case`, or after the `{` or `:` that opens a branch | Leave this branch out. |
+| `//alloc:cost Listener.OnFill 2 + legs` | on a line of its own, outside any function | Each unknown call of this name in the package counts as this many sites. |
+| `//alloc:waive // room is made at start` | at the end of a line of code, or directly above it | The one site on this line counts for nothing. |
 
-A formula has whole numbers, names, `+`, `*`, parentheses and `max(a, b)`. The name of a Go constant stands for its value, unless a parameter or a variable hides it where the body starts. Any other name is a size, which means the same number throughout the package, and a budget has to hold whatever that number is. Put a reason after a second `//`. Bounds and rare marks are taken on trust.
+A formula has whole numbers, names, `+`, `*`, parentheses and `max(a, b)`. The name of a Go constant stands for its value, unless a parameter or a variable hides it where a budget's or a bound's body starts. Any other name is a size, which means the same number throughout the package, and a budget has to hold whatever that number is. Put a reason after a second `//`. Bounds, rare marks, costs and waivers are taken on trust.
 
-A budget or a bound is refused if it, or any part of it, multiplies out to more than 256 alternatives.
+A formula is refused if it, or any part of it, multiplies out to more than 256 alternatives.
 
 A comment that's nearly an annotation, such as `//Alloc:budget 0` or `//alloc budget 0`, is refused. Telling those from prose is a guess, and `// Submit. alloc:budget 0` is taken for prose. A function that the report doesn't name wasn't checked against a budget of its own.
+
+### Stated costs and waivers
+    //alloc:cost Listener.OnFill 2 + legs
+
+    //alloc:budget 2 + legs
+    func (e *Engine) Report(fill Fill) {
+        e.fills = append(e.fills, fill) //alloc:waive // room is made at start
+        e.out.OnFill(fill)
+    }
+
+Whatever its verdict, an entry point lists each cost and waiver that an ordinary order can come to:
+
+    engine.go:14:1: Engine.Report: within budget
+      per order: 2 + legs
+      budget:    2 + legs
+      unknown costs, counted as stated:
+        engine.go:16:2: a call through an interface: e.out.OnFill  [Listener.OnFill costs 2 + legs]
+      waived sites:
+        engine.go:15:12: append may grow a slice: append(e.fills, fill)  [room is made at start]
+
+Copy a cost's name from the brackets after an unknown call, as in `[hook]`, `[Book.Alert]` or `[sync/atomic.Pointer.Load]`. Only top-level functions and variables, and the methods and fields of top-level types, have names. So a call of a parameter or of `handlers[i]` stays unknown, as does a range over a function. A cost covers all that the callee does, callbacks included, but not its receiver or arguments. It's refused if its name already has a cost, or if no unknown call has that name.
+
+A waiver needs a reason, and is refused unless its line has exactly one site. Sites of one kind at one column count as one. It holds even in a loop without a bound, but never covers a call's cost or the statement's other lines.
 
 ## What counts
 Each of these is one site, each time it can run:
@@ -55,19 +80,22 @@ Each of these is one site, each time it can run:
 There's no escape analysis, so Go may allocate less than this says. A site counts once even if it allocates twice, as a growing map may, and what the runtime allocates for itself isn't counted.
 
 Two things never pass, and are shown in the formula as words:
-- **unbounded:** a site in a loop that has no bound, in recursion, or in a loop made by `goto`.
-- **unknown:** a call through an interface or a function value, a call into another package or into assembly, or a range over a function.
+- **unbounded:** an unwaived site, or a stated cost that isn't 0, in a loop that has no bound, in recursion, or in a loop made by `goto`.
+- **unknown:** a call through an interface or a function value, a call into another package or into assembly, or a range over a function, unless it has a stated cost.
 
 A count drops each alternative that fits within a weighted average of two others, so a thousand steps of `max(asks, bids)` are `max(1000*asks, 1000*bids)`. If more than 32 are left, they're merged into one, which can raise the count. Each entry point that this went into has the line `note: alternatives were merged, so the count may be too high`.
 
 ## What's proved, and what's tested
 The Go reader turns a package into blocks of sites, calls and loops. The proofs start at those blocks, and end at each entry point's finding and the exit code. src/runs.stet says what a run of the blocks can do.
 
+Below, a call with a stated cost counts as that many sites, and isn't an unknown call. A waived site isn't a site.
+
 Proved, for any blocks and all sizes:
 - Adding formulas, multiplying them and taking the larger are exact, unless the result is refused for having too many alternatives.
 - Shortening a count never lowers it. Unless the count is marked as merged, its value is the same as if nothing had been shortened.
 - Unless an entry point is unbounded, no order passes through more sites than its count, if it keeps to the loop bounds and takes no rare branch. What an unknown call allocates isn't in the count.
 - Every unknown call that an order can come to is found, even in a rare branch. If an ordinary order can come to it, it's among the unknown costs that fail the budget.
+- Every stated cost and waiver that an ordinary order can come to is in its entry point's finding. A stated call that only a rare branch leads to is found too.
 - Every loop without a bound and every recursive call is found, if an ordinary order can come to it and it can reach a site. Any of those makes the entry point unbounded, and so does a `goto` that can repeat a site.
 - If an entry point passes, no ordinary order exceeds its budget, comes to an unknown call or repeats a site without a bound.
 - Once a package has been read, the exit code is only 0 if that's true of every entry point that the reader found.
@@ -75,10 +103,11 @@ Proved, for any blocks and all sizes:
 Checked on every run: the graph library puts the blocks' cycles in order, and has no proof of that. The program panics if the order is wrong.
 
 Only tested:
-- Finding the sites, calls, branches and loops in Go code. Generated programs are compared with a model, and test/measure.sh compares counts with the allocations that Go really makes. test/forms.sh does that for a list of ways to use a value, at the sizes where Go changes what it does, in plain and generic code. The generated programs have branches, loops, switches, selects, `fallthrough`, labeled jumps, `goto` and recursion, but their only site is `new`. The other kinds of site and call have hand-written examples.
+- Finding the sites, calls, branches and loops in Go code. Generated programs are compared with a model, and test/measure.sh compares counts with the allocations that Go really makes. test/forms.sh does that for a list of ways to use a value, at the sizes where Go changes what it does, in plain and generic code. The generated programs have branches, loops, switches, selects, `fallthrough`, labeled jumps, `goto`, recursion, stated costs and waivers, but their only site is `new`. The other kinds of site and call have hand-written examples.
 - Finding the annotations, and refusing those that are misspelled or misplaced.
+- Naming unknown calls, giving each cost to the calls of its name and each waiver to its line's site, and refusing the costs and waivers that don't fit.
 - Finding and naming the skipped files that have a budget.
-- Parsing a formula, and refusing just those with over 256 alternatives. The proofs take a bound or a budget to mean whatever the parser returns, which is compared with plain arithmetic on generated formulas.
+- Parsing a formula, and refusing just those with over 256 alternatives. The proofs take a bound, a cost or a budget to mean whatever the parser returns, which is compared with plain arithmetic on generated formulas.
 - That a count is no higher than it needs to be, that nothing is listed without cause, and that an entry point within its budget passes. Each has exceptions, which NOTES.md lists.
 - That a count keeps no alternative that's between two others, and is only merged if more than 32 are left. Both are compared with a slow model.
 - The number beside `unbounded` in a formula, and which repeated sites and gotos are listed.
