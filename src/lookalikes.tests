@@ -54,7 +54,6 @@ test "a comment that's nearly a cost is refused" {
     "//alloc cost hook legs",
     "//alloc cost hook",
     "// alloc: cost hook 2 + legs // why",
-    "// Alloc cost: hook 0",
     "//alloc cots Is 0",
     "//alloc cost Feed.Publish 1",
     "//alloc cost sync/atomic.Pointer.Load 0",
@@ -75,6 +74,8 @@ test "prose about what allocation costs is left alone" {
     "// alloc: most are pooled",
     "// allocation: cost unknown",
     "// Alloc cost: fmt.Sprintf makes two strings",
+    "// Alloc cost: fmt.Sprintf (1 string)",
+    "// Alloc cost: hook 0",
     "// alloc const blocks",
     "// See //alloc:cost for more.",
   )
@@ -110,7 +111,12 @@ test "a comment that's nearly a waiver is refused" {
 }
 
 test "a remark beside a site isn't taken for a waiver" {
-  comment = each("// alloc: naive", "// alloc wave", "// alloc waived for market makers")
+  comment = each(
+    "// alloc: naive",
+    "// alloc wave",
+    "//nolint // alloc: naive",
+    "// alloc waived for market makers",
+  )
   expect problems_after_site(comment).is_empty()
 }
 

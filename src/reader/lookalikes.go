@@ -25,23 +25,22 @@ var (
 func (r *reader) lookalike(text string) string {
 	word, name, rest := nearestAnnotation(text)
 	isOneWord := strings.Contains(name, ":") && !strings.ContainsFunc(name, unicode.IsSpace)
-	if isOneWord {
+	if isOneWord || !r.isProse(word, rest) && !isRemark(word, name, text) {
 		return word
 	}
+	return ""
+}
 
-	// A remark such as "alloc: naive" is within two slips of a waiver, but has no reason after it.
-	isRemark := word == waiveWord && !strings.Contains(name, waiveWord) && strings.Count(text, "//") < 2
-	if isRemark || r.isProse(word, rest) {
-		return ""
-	}
-	return word
+// A remark such as "alloc: naive" is within two slips of a waiver, but has no reason after it.
+func isRemark(word, name, text string) bool {
+	return word == waiveWord && !strings.Contains(name, waiveWord) && strings.Count(text, "//") < 2
 }
 
 // buriedIn returns the word and the rest of each annotation that seems to start partway through a
 // comment, after another // or on a later line.
 func (r *reader) buriedIn(text string) (buried []comment) {
 	for _, part := range laterPart.Split(text[len("//"):], -1)[1:] {
-		if word, _, rest := nearestAnnotation(part); word != "" && !r.isProse(word, rest) {
+		if word, name, rest := nearestAnnotation(part); word != "" && !r.isProse(word, rest) && !isRemark(word, name, part) {
 			buried = append(buried, comment{word: word, rest: rest})
 		}
 	}
@@ -81,7 +80,7 @@ func (r *reader) isProse(word, rest string) bool {
 	case rareWord, waiveWord:
 		return strings.ContainsFunc(rest, unicode.IsLetter)
 	case costWord:
-		name, formula := cutName(strings.TrimLeft(rest, " :="))
+		name, formula := cutName(rest)
 		return !r.mayBeCallee(name) || twoWords.MatchString(formula)
 	}
 	return twoWords.MatchString(rest)
