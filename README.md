@@ -113,3 +113,4 @@ Only tested:
 - The number beside `unbounded` in a formula, and which repeated sites and gotos are listed.
 - Choosing the responsible sites and their counts per order, which are compared with the model too.
 - Printing formulas and the report, with its note on a merged count, and the choice between exit codes 1 and 2.
+- That a call into the Go reader doesn't wait a minute for Go's garbage collector. src/go_source.go works around that fault in Go 1.26, and test/stall.sh provokes it.

@@ -2,7 +2,20 @@
 // the reader can't import them, so this file converts between the two.
 package main
 
-import "allocbudget/src/reader"
+import (
+	"allocbudget/src/reader"
+	"time"
+)
+
+// Go 1.26's garbage collector can miss a thread that leaves Go just as it stops the world, as one
+// does at the end of each call. The next call then waits until the runtime's monitor wakes up and
+// notices, which it does after a minute, or when a timer is due. So this keeps a timer pending.
+func init() {
+	go func() {
+		for range time.Tick(100 * time.Millisecond) {
+		}
+	}()
+}
 
 func ReadPackage(files []File) (Program, error) {
 	return ReadPackageUsing(files, "")
