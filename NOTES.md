@@ -1,7 +1,7 @@
 # Notes
 
 ## Open questions about the spec
-- Rules 7 and 12 clash on a comment that's nearly a cost or a waiver, such as `//Alloc:cost` or `// alloc cost hook 0`, which used to be ignored. It's now refused, and prose such as `// alloc cost is low` isn't. Is that line in the right place?
+- Taking a bound from `for i := A; i < B; i++` clashes with rule 1 if the loop can outrun its header. So it still needs `//alloc:bound` if its counter would wrap round, as in `for i := uint(3); i >= 0; i--`, or if its body or further tests change the counter or take its address. That takes in some harmless loops, such as one that skips ahead with a second `i++`, or only reads through `&i`. Should those bound themselves too?
 
 ## Rules that must always hold
 1. An order's unwaived sites and stated costs never add up to more than the formula says, as long as my loop bounds are true and it takes no rare branch.
@@ -15,7 +15,9 @@
 9. If a skipped file has a budget, the report names that file.
 10. Every stated cost and waiver that an entry point relies on is listed under it, even when it passes.
 11. A stated cost never replaces the count of code that can be read, and a waiver never covers a call's cost or a second site.
-12. A package that uses neither `//alloc:cost` nor `//alloc:waive` keeps the counts and verdicts that it had without them.
+12. A loop that has an `//alloc:bound` is multiplied by that bound, whatever its header says.
+13. A bound that's taken from a loop's header is true of every order that takes no rare branch.
+14. An entry point that would pass with no bounds taken from headers passes with them, and with the same count.
 
 ## Other rules
 - An unknown cost fails a budget, unless it's stated or in a rare branch. In a rare branch it's only listed, with just its name, even if it's stated.
@@ -30,7 +32,11 @@
 - A site is responsible if the worst run through it exceeds the budget, in a term that the site adds to. That run takes the same path in each iteration of a loop. If only merging put the count over, every site is listed.
 - A site's own count and the worst run through it are shortened like any count, so merging can list a site without cause. If a site's count was merged and its entry point's wasn't, its line ends with `; alternatives were merged]`.
 - If an entry point has several problems, its verdict is the first of unbounded, over budget and unknown cost. All of them are listed.
-- Only an annotation bounds a loop, even `for range 3`. A loop multiplies its worst iteration, even one that returns, and the code after a loop or a rare branch always counts as reachable. So does the target of any jump out of a loop, even a jump in dead code.
+- A loop's counter has to be declared alone by its `:=`, and be on the left of its first test. Parentheses make no difference. So `i = 0`, `i, j := 0, 0`, `8 > i`, `i != 8`, `qty > 0 && i < 8` and `i += 1` give no bound.
+- A counter may be a float, if its limits are whole and its type holds every whole number on the way.
+- A counter that fails its test at the start gives a bound of 0, whatever the body would do to it. One that's only changed in a rare branch keeps its bound.
+- A range over a type parameter's value bounds itself if every type that its constraint lists is an array of one length, or a pointer to one. A range over a constant string doesn't.
+- A loop multiplies its worst iteration, even one that returns, and the code after a loop or a rare branch always counts as reachable. So does the target of any jump out of a loop, even a jump in dead code.
 - A loop without a bound is fine if it reaches no site, and so is recursion. Recursion can't be given a bound.
 - A path that returns or panics is an alternative to the rest of its function. Both sides of `&&` and `||` count, and so do the tests of all of a switch's cases.
 - A `go` or `defer` statement is charged for its call.
