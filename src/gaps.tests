@@ -74,7 +74,7 @@ test "an unknown call is listed wherever it is" {
 
 test "a loop without a bound matters only if it allocates" {
   expect gaps_of(`_ = new(bool); for a { $ }; _ = new(bool)`) == "plain_loop, new(int)"
-  expect gaps_of(`for range 3 { s.Push(1) }`, declared) == "plain_loop, append(s.items, item)"
+  expect gaps_of(`for range n { s.Push(1) }`, declared) == "plain_loop, append(s.items, item)"
   expect gaps_of(`for *new(bool) {}`) == "plain_loop, new(bool)"
   expect gaps_of(`for a { $; break }`) == "plain_loop, new(int)"
   expect gaps_of(`for a { //alloc:bound 0;; for b { $ } }`) == "plain_loop, new(int)"

@@ -473,3 +473,50 @@ test "a waiver's reason can't control the terminal" with scenarios {
   printed = report_on(source).stdout
   expect printed.contains("[2Jb]") and not printed.contains("\u{1b}")
 }
+
+test "a range over a constant or an array bounds itself" with scenarios {
+  source = `
+    package book
+
+    const Legs = 4
+
+    type Book struct {
+    	asks [64]int
+    	bids *[32]int
+    	log  []int
+    }
+
+    //alloc:budget 7
+    func (b *Book) Spread() {
+    	for range 3 {
+    		b.log = append(b.log, 0)
+    	}
+    	for leg := range Legs {
+    		b.log = append(b.log, leg)
+    	}
+    }
+
+    //alloc:budget 96
+    func (b *Book) Snapshot() {
+    	for _, qty := range b.asks {
+    		b.log = append(b.log, qty)
+    	}
+    	for _, qty := range b.bids {
+    		b.log = append(b.log, qty)
+    	}
+    }
+    `
+  expected = """
+    book/book.go:12:1: Book.Spread: within budget
+      per order: 7
+      budget:    7
+
+    book/book.go:22:1: Book.Snapshot: within budget
+      per order: 96
+      budget:    96
+
+    2 of 2 entry points within budget
+
+    """
+  expect report_on(source) == CommandResult { stdout: expected }
+}

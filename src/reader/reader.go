@@ -51,6 +51,7 @@ type Action struct {
 	Cost   *Annotation // For CallUnknown, if one is stated for that name.
 	Waiver string      // For Allocate, the reason why it's waived, if it is.
 	pos    token.Pos   // For Allocate, the same as Place.
+	loop   ast.Stmt    // For Repeat.
 }
 
 type Block struct {
@@ -97,6 +98,7 @@ func Read(files []File, goRoot string) (program Program, problems []string) {
 		r.findArgumentSizes,
 		r.findUsage,
 		r.readFunctions,
+		r.boundLoops,
 		r.applyCosts,
 		r.applyWaivers,
 		r.refuseUnusedAnnotations,

@@ -218,7 +218,7 @@ func (f *function) rangeStatement(statement *ast.RangeStmt, labeled *ast.Labeled
 
 // loop calls readHeader for the part of the header that runs in every iteration.
 func (f *function) loop(statement ast.Stmt, body *ast.BlockStmt, labeled *ast.LabeledStmt, readHeader func()) {
-	repeat := Action{Kind: Repeat, Place: f.place(statement.Pos())}
+	repeat := Action{Kind: Repeat, Place: f.place(statement.Pos()), loop: statement}
 	positions := []token.Pos{statement.Pos(), body.Lbrace}
 	if labeled != nil {
 		positions = append(positions, labeled.Pos())

@@ -1,0 +1,67 @@
+package reader
+
+import (
+	"go/ast"
+	"go/constant"
+	"go/token"
+	"go/types"
+)
+
+var zero = constant.MakeInt64(0)
+
+// boundLoops gives each loop that has no written bound the one that its header sets, if it sets one.
+func (r *reader) boundLoops() {
+	for repeat := range r.actions(Repeat) {
+		if repeat.Bound != nil {
+			continue
+		}
+		if laps := r.laps(repeat.loop); laps != nil {
+			repeat.Bound = &Annotation{Place: repeat.Place, Tokens: []Token{number(laps)}}
+		}
+	}
+}
+
+// laps returns the most times that a loop's body can start, or nil if its header doesn't say.
+func (r *reader) laps(loop ast.Stmt) constant.Value {
+	switch loop := loop.(type) {
+	case *ast.RangeStmt:
+		return r.rangeLaps(loop.X)
+	}
+	return nil
+}
+
+func (r *reader) rangeLaps(over ast.Expr) constant.Value {
+	switch count := r.wholeConstant(over); {
+	case count == nil:
+		return arrayLength(r.info.TypeOf(over))
+	case constant.Sign(count) < 0:
+		return zero
+	default:
+		return count
+	}
+}
+
+// arrayLength returns nil unless each of t's shapes is an array of the same length, or points to one.
+func arrayLength(t types.Type) (length constant.Value) {
+	for _, shape := range shapes(t) {
+		if pointer, ok := shape.(*types.Pointer); ok {
+			shape = pointer.Elem().Underlying()
+		}
+		array, ok := shape.(*types.Array)
+		if !ok || length != nil && constant.Compare(length, token.NEQ, constant.MakeInt64(array.Len())) {
+			return nil
+		}
+		length = constant.MakeInt64(array.Len())
+	}
+	return length
+}
+
+// wholeConstant returns nil unless an expression is a constant whole number, which may be negative.
+func (r *reader) wholeConstant(expression ast.Expr) constant.Value {
+	if value := r.info.Types[expression].Value; value != nil {
+		if whole := constant.ToInt(value); whole.Kind() == constant.Int {
+			return whole
+		}
+	}
+	return nil
+}
