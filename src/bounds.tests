@@ -53,9 +53,122 @@ test "a range over a type parameter's value is bounded if that can only be an ar
   expect counted(`g("abc")`, generic.replace("LISTED", only_string)) == "unbounded"
 }
 
-test "a written bound wins over a range's" {
+test "a counter between constants is bounded by the distance" {
+  first = each(-3, 0, 1, 4)
+  limit = each(-3, 0, 1, 4)
+  expect laps("k := {first}; k < {limit}; k++") == "{max(limit - first, 0)}"
+  expect laps("k := {first}; k <= {limit}; k++") == "{max(limit - first + 1, 0)}"
+  expect laps("k := {first}; k > {limit}; k--") == "{max(first - limit, 0)}"
+  expect laps("k := {first}; k >= {limit}; k--") == "{max(first - limit + 1, 0)}"
+}
+
+test "a counter's limits may be any whole constants, and more tests may follow its own" {
+  header = each(
+    "i := Levels - 1; i >= 0; i--",
+    "i := 1; i <= len(asks); i++",
+    "c := 'a'; c <= 'h'; c++",
+    "i := 2; i < 1e1; i++",
+    "x := 0.0; x < Levels; x++",
+    "i := 0; i < 8 && a && (b || n > 0); i++",
+    "i := (0); (((i) < (8)) && a) && b; (i)++",
+  )
+  expect laps(header) == "8"
+  expect laps("i := int64(-1 << 63); i < 1<<63 - 1; i++") == "18446744073709551615"
+}
+
+test "any other counter needs a written bound" {
+  header = each(
+    "i := n; i < 8; i++",
+    "i := 0; i < n; i++",
+    "x := 0.5; x < 8; x++",
+    "x := 0.0; x < 7.5; x++",
+    "n = 0; n < 8; n++",
+    "n += 0; n < 8; n++",
+    "asks[0] = 0; asks[0] < 8; asks[0]++",
+    "i, j := 0, -1; j < 8 && i < 8; j++",
+    "; n < 8; n++",
+    "i := 0; ; i++",
+    "i := 0; n < 8; i++",
+    "i := 0; i != 8; i++",
+    "i := 0; 8 > i; i++",
+    "i := 0; i-1 < 8; i++",
+    "i := 0; a && i < 8; i++",
+    "i := 0; i < 8 && a || b; i++",
+    "i := 0; (i < 8 || a) && b; i++",
+    "i := 0; i < 8 == a; i++",
+    "i := 0; i < 8;",
+    "i := 0; i < 8; n++",
+    "i := 0; i < 8; i += 1",
+    "i := 0; i < 8; i--",
+    "i := 0; i <= 8; i--",
+    "i := 8; i > 0; i++",
+    "i := 8; i >= 0; i++",
+  )
+  expect laps(header) == "unbounded"
+}
+
+test "a counter that would wrap round or get stuck gives no bound" {
+  expect laps("i := uint(3); i > 0; i--") == "3"
+  expect laps("i := uint(3); i >= 0; i--") == "unbounded"
+  expect laps("x := float32(1<<24 - 3); x < 1<<24; x++") == "3"
+  expect laps("x := float32(1<<24 - 3); x < 1<<24 + 2; x++") == "unbounded"
+
+  level = "type Level uint8"
+  expect counted(`for i := Level(0); i <= 254; i++ { $ }`, level) == "255"
+  expect counted(`for i := Level(0); i <= 255 && a; i++ { $ }`, level) == "unbounded"
+}
+
+// Each of these can set back a counter named i.
+const setbacks: List<Text> = [
+  `i--`,
+  `(i) = 0`,
+  `i -= Level(n)`,
+  `n, i = 0, 0`,
+  `for i = range 2 {}`,
+  `for _, i = range [1]Level{} {}`,
+  `for ; a; i-- {}`,
+  `select { case i = <-levels: }`,
+  `reset(&i)`,
+  `i.Back()`,
+  `back := i.Back; back()`,
+  `func() { i-- }()`,
+]
+
+const for_setbacks = `
+  type Level int
+  func (level *Level) Back() { *level-- }
+  func reset(level *Level) { *level = 0 }
+  var levels chan Level
+  `
+
+test "a counter that the loop may change gives no bound" {
+  setback = each(setbacks)
+  in_body = "for i := Level(0); i < 8; i++ \{ $; if a \{ {setback} } }"
+  in_test = "for i := Level(0); i < 8 && func() bool \{ {setback}; return a }(); i++ \{ $ }"
+  expect counted(each(in_body, in_test), for_setbacks) == "unbounded"
+}
+
+test "even skipping ahead can take a counter round again" {
+  expect laps("i := int8(0); i < 127; i++", "i++") == "unbounded"
+}
+
+test "a counter that's only read, or hidden by another variable, keeps its bound" {
+  header = "i := 0; i < 8; i++"
+  harmless = each("asks[i]--", "_ = &asks[i]", "n = i", "i := i; i--", `for i := 0; a; i-- {}`)
+  expect laps(header, harmless) == "8"
+
+  // Each lap also has a closure and its own copy of the counter, and there's one copy to start
+  // with.
+  expect laps(header, `_ = func() int { return i }`) == "25"
+}
+
+test "a loop that never starts can't change its counter" {
+  expect laps("i := 0; i < 0; i++", "i--") == "0"
+}
+
+test "a written bound wins over the header's" {
   bound = each("0", "2", "10", "k")
-  header = each("range 3", "range asks")
+  header = each("range 3", "range asks", "i := 0; i < 3; i++", "i := 0; i > 0; i--")
   expect counted("for {header} \{ //alloc:bound {bound};; $ }") == bound
   expect counted("//alloc:bound {bound};; out: for {header} \{ $; continue out }") == bound
 }

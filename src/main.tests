@@ -520,3 +520,64 @@ test "a range over a constant or an array bounds itself" with scenarios {
     """
   expect report_on(source) == CommandResult { stdout: expected }
 }
+
+test "a counter between constants bounds its loop" with scenarios {
+  source = `
+    package book
+
+    const MaxLevels = 64
+
+    var asks [MaxLevels]int
+    var log []int
+
+    //alloc:budget 63
+    func Behind() {
+    	for i := 1; i < len(asks); i++ {
+    		log = append(log, asks[i])
+    	}
+    }
+
+    //alloc:budget 5
+    func Around() {
+    	for tick := int64(-2); tick <= 2; tick++ {
+    		log = append(log, int(tick))
+    	}
+    }
+
+    //alloc:budget 64
+    func Sweep(qty int) {
+    	for i := MaxLevels - 1; i >= 0 && qty > 0 && asks[i] > 0; i-- {
+    		qty -= asks[i]
+    		log = append(log, i)
+    	}
+    }
+
+    //alloc:budget 3
+    func Retry() {
+    	for left := 3; left > 0; left-- {
+    		log = append(log, left)
+    	}
+    }
+    `
+  expected = """
+    book/book.go:9:1: Behind: within budget
+      per order: 63
+      budget:    63
+
+    book/book.go:16:1: Around: within budget
+      per order: 5
+      budget:    5
+
+    book/book.go:23:1: Sweep: within budget
+      per order: 64
+      budget:    64
+
+    book/book.go:31:1: Retry: within budget
+      per order: 3
+      budget:    3
+
+    4 of 4 entry points within budget
+
+    """
+  expect report_on(source) == CommandResult { stdout: expected }
+}

@@ -7,7 +7,7 @@ import (
 	"go/types"
 )
 
-var zero = constant.MakeInt64(0)
+var zero, one = constant.MakeInt64(0), constant.MakeInt64(1)
 
 // boundLoops gives each loop that has no written bound the one that its header sets, if it sets one.
 func (r *reader) boundLoops() {
@@ -23,11 +23,10 @@ func (r *reader) boundLoops() {
 
 // laps returns the most times that a loop's body can start, or nil if its header doesn't say.
 func (r *reader) laps(loop ast.Stmt) constant.Value {
-	switch loop := loop.(type) {
-	case *ast.RangeStmt:
+	if loop, ok := loop.(*ast.RangeStmt); ok {
 		return r.rangeLaps(loop.X)
 	}
-	return nil
+	return r.counterLaps(loop.(*ast.ForStmt))
 }
 
 func (r *reader) rangeLaps(over ast.Expr) constant.Value {

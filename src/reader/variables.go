@@ -13,6 +13,7 @@ type usage struct {
 
 	capturing map[*ast.FuncLit]bool
 	literals  map[types.Object]*ast.FuncLit // The function that a variable starts out as.
+	mayChange map[*ast.Ident]bool           // The mentions that change a variable, or take its address.
 }
 
 func (r *reader) findUsage() {
@@ -22,6 +23,7 @@ func (r *reader) findUsage() {
 		isAddressed: map[types.Object]bool{},
 		capturing:   map[*ast.FuncLit]bool{},
 		literals:    map[types.Object]*ast.FuncLit{},
+		mayChange:   map[*ast.Ident]bool{},
 	}
 	r.inspect(r.noteUsage)
 
@@ -143,11 +145,12 @@ func (r *reader) noteFirstValue(name *ast.Ident, index int, values []ast.Expr) {
 }
 
 // mark flags the variable whose own memory an expression names, as x.a[0] does if there's no
-// pointer, slice or map on the way.
+// pointer, slice or map on the way. It's for expressions that are changed or have their address taken.
 func (r *reader) mark(flags map[types.Object]bool, expression ast.Expr) {
 	switch expression := ast.Unparen(expression).(type) {
 	case *ast.Ident:
 		flags[r.info.ObjectOf(expression)] = true
+		r.mayChange[expression] = true
 	case *ast.SelectorExpr:
 		if selection := r.info.Selections[expression]; selection != nil && !selection.Indirect() {
 			r.mark(flags, expression.X)
