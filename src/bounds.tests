@@ -128,6 +128,10 @@ const setbacks: List<Text> = [
   `for _, i = range [1]Level{} {}`,
   `for ; a; i-- {}`,
   `select { case i = <-levels: }`,
+]
+
+// So can these, which also move it to the heap.
+const indirect_setbacks: List<Text> = [
   `reset(&i)`,
   `i.Back()`,
   `back := i.Back; back()`,
@@ -142,10 +146,39 @@ const for_setbacks = `
   `
 
 test "a counter that the loop may change gives no bound" {
-  setback = each(setbacks)
+  setback = each(setbacks + indirect_setbacks)
   in_body = "for i := Level(0); i < 8; i++ \{ $; if a \{ {setback} } }"
   in_test = "for i := Level(0); i < 8 && func() bool \{ {setback}; return a }(); i++ \{ $ }"
   expect counted(each(in_body, in_test), for_setbacks) == "unbounded"
+}
+
+test "a counter that only a rare branch changes keeps its bound" {
+  branch = each(
+    `if a { //alloc:rare;; SETBACK }`,
+    `if a {} else { //alloc:rare;; SETBACK }`,
+    `switch { case a: //alloc:rare;; SETBACK }`,
+    `select { case <-levels: //alloc:rare;; SETBACK }`,
+  )
+  body = "for i := Level(0); i < 8; i++ \{ $; {branch} }"
+  for setback in setbacks {
+    expect counted(body.replace("SETBACK", setback), for_setbacks) == "8"
+  }
+
+  // Every order pays for the counter's nine copies.
+  for setback in indirect_setbacks {
+    expect counted(body.replace("SETBACK", setback), for_setbacks) == "17"
+  }
+}
+
+test "a change beside a rare branch, or in its test, isn't rare" {
+  beside = each(
+    `if i--; a { //alloc:rare;; }`,
+    `if a { //alloc:rare;; } else { i-- }`,
+    `switch { case a: //alloc:rare;; fallthrough; case b: i-- }`,
+    `switch { case func() bool { i--; return a }(): //alloc:rare;; }`,
+    `select { case <-func() chan int { i--; return nil }(): //alloc:rare;; default: }`,
+  )
+  expect laps("i := 0; i < 8; i++", beside) == "unbounded"
 }
 
 test "even skipping ahead can take a counter round again" {

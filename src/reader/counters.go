@@ -98,13 +98,14 @@ func holdsAll(t types.Type, low, high constant.Value) bool {
 	return constant.Compare(least, token.LEQ, low) && constant.Compare(high, token.LEQ, most)
 }
 
-// disturbs says whether part of a loop may change its counter, even in a function literal.
+// disturbs says whether part of a loop may change its counter, even in a function literal. A bound
+// only has to hold for ordinary orders, so rare branches are left out.
 func (r *reader) disturbs(part ast.Node, c counter) (isFound bool) {
 	ast.Inspect(part, func(node ast.Node) bool {
 		if name, ok := node.(*ast.Ident); ok && r.mayChange[name] && r.info.Uses[name] == c.variable {
 			isFound = true
 		}
-		return !isFound
+		return !isFound && !r.isRare[node]
 	})
 	return isFound
 }

@@ -79,6 +79,7 @@ type reader struct {
 	declared      map[types.Object]*ast.BlockStmt // The body that a call of each name runs.
 	loopLabels    map[types.Object]bool           // The labels that a goto goes back to.
 	bodies        map[*ast.BlockStmt]int          // The first block of each function.
+	isRare        map[ast.Node]bool               // The statements that make up rare branches.
 	argumentSizes map[*types.TypeParam]int64      // The largest size of each one's type arguments.
 	owners        map[*types.Scope]owners         // For each package that a callee is a member of.
 	program       Program
@@ -133,7 +134,7 @@ func (r *reader) actions(kind ActionKind) iter.Seq[*Action] {
 }
 
 func (r *reader) readFunctions() {
-	r.bodies = map[*ast.BlockStmt]int{}
+	r.bodies, r.isRare = map[*ast.BlockStmt]int{}, map[ast.Node]bool{}
 	var genericEnd token.Pos // Where the latest generic function ends.
 	r.inspect(func(node ast.Node) {
 		switch node := node.(type) {

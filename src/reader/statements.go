@@ -80,8 +80,11 @@ func (f *function) takeRare(positions ...token.Pos) bool {
 	return true
 }
 
-func (f *function) branch(isRare bool, readBranch func()) {
+func (f *function) branch(list []ast.Stmt, isRare bool, readBranch func()) {
 	if isRare {
+		for _, statement := range list {
+			f.isRare[statement] = true
+		}
 		f.enclose(Action{Kind: Rare}, readBranch)
 	} else {
 		readBranch()
@@ -94,14 +97,15 @@ func (f *function) ifStatement(statement *ast.IfStmt) {
 
 	f.moveOn(f.newTarget())
 	isRare := f.takeRare(statement.If, statement.Body.Lbrace)
-	f.branch(isRare, func() { f.statements(statement.Body.List) })
+	f.branch(statement.Body.List, isRare, func() { f.statements(statement.Body.List) })
 	f.moveOn(after)
 
 	f.current = fork
 	if statement.Else != nil {
 		f.moveOn(f.newTarget())
 		block, isBlock := statement.Else.(*ast.BlockStmt)
-		f.branch(isBlock && f.takeRare(block.Lbrace), func() { f.statement(statement.Else, nil) })
+		isRare := isBlock && f.takeRare(block.Lbrace)
+		f.branch([]ast.Stmt{statement.Else}, isRare, func() { f.statement(statement.Else, nil) })
 	}
 	f.moveOn(after)
 }
@@ -148,7 +152,7 @@ func (f *function) clauses(body *ast.BlockStmt, labeled *ast.LabeledStmt) {
 
 		f.current = fork
 		f.moveOn(starts[i])
-		f.branch(isRare, func() {
+		f.branch(list, isRare, func() {
 			f.declare(f.info.Implicits[clause]) // A type switch has a variable for each case.
 			f.statements(list)
 		})
