@@ -280,3 +280,12 @@ test "exactly the stated costs and waivers that an ordinary order can reach are 
       == lines_in(usual, fact => if fact is :waived(line) { line } else { none })
   })
 }
+
+test "what passes with no bounds from headers passes with them, and counts the same" (seed: u64) {
+  for_each_sample(seed, sample => {
+    without = sample.with_variable_limits().assess("1000000000", :all_three)
+    if not without.passes() { return }
+
+    expect sample.assess("1000000000", :all_three) == without
+  })
+}

@@ -16,6 +16,23 @@ pub table Bound | comment: Str {
 // Each of these is also the stated cost of a function variable, such as costs_two.
 const costs: List<Bound> = [:zero, :two, :p, :q_and_one, :r]
 
+// A header can set these by itself, with a constant such as limit_two or an array such as legs_two.
+const limits: List<(Bound, Int)> = [(:zero, 0), (:two, 2)]
+
+// LIMIT stands for the name of one of those, and TEST for a condition.
+table Header | code: Str                                     | is_limited: Bool {
+  condition  | "TEST"                                        | false
+  channel    | "range c"                                     | false
+  number     | "range limit_LIMIT"                           | true
+  array      | "range legs_LIMIT"                            | true
+  up         | "i := 0; i < limit_LIMIT && TEST; i++"        | true
+  up_to      | "i := 1; i <= limit_LIMIT; i++"               | true
+  down       | "i := limit_LIMIT; i > 0; i--"                | true
+  down_to    | "i := limit_LIMIT - 1; i >= 0 && TEST; i--"   | true
+  either     | "i := 0; i < limit_LIMIT || TEST; i++"        | false
+  wrapping   | "i := uint(limit_LIMIT); i >= 0 && TEST; i--" | false
+}
+
 // A site, a call or a loop is known by its line of the source.
 pub type Line = Int
 
@@ -165,13 +182,18 @@ fn Writer.branch(edit self, around: Surroundings) -> List<Step> {
 }
 
 fn Writer.repeat(edit self, around: Surroundings) -> List<Step> {
-  bound = @pick(Bound.all)
-  condition_allocates = @rng.chance(0.2)
-  header = if condition_allocates { "*new(bool)" } else { @pick(["a", "range c"]) }
+  written: Bound = if @rng.chance(0.3) { :missing } else { @pick(Bound.all) }
+  form = @pick(Header.all)
+  (limit, _) = @pick(limits)
+  bound = if written is :missing and form.is_limited { limit } else { written }
+
+  test = if @rng.chance(0.4) { "*new(bool)" } else { "a" }
+  header = form.code.replace("LIMIT", limit.name).replace("TEST", test)
+  condition_allocates = header.contains("new")
 
   label = @new_label()
   @write("L{label}:")
-  line = @write("for {header} \{ {bound.comment}")
+  line = @write("for {header} \{ {written.comment}")
   inside = Surroundings {
     ..around,
     loops: around.loops + [label],
@@ -278,6 +300,11 @@ fn draw(edit rng: random.Rng, most_statements: Int) -> Sample {
     writer.write(cost.comment.replace("bound", "cost costs_{cost.name}"))
   }
 
+  for (limit, number) in limits {
+    writer.write("const limit_{limit.name} = {number}")
+    writer.write("var legs_{limit.name} [{number}]int")
+  }
+
   var functions = List<List<Step>>()
   for function in 0..function_count {
     writer.write("func f{function}() \{ {if function == 0 { "//alloc:budget BUDGET" } else { "" }}")
@@ -314,4 +341,14 @@ pub fn Sample.assess(self, budget: Str, constants: Constants) -> Finding {
   }
 
   verdict.assess(read_source("{@source.replace("BUDGET", budget)}\n{declaration}"))[0]
+}
+
+// Returns the same program with variables and slices for limits, so that no loop bounds itself.
+pub fn Sample.with_variable_limits(self) -> Sample {
+  var source = @source.replace("const limit_", "var limit_")
+  for (limit, number) in limits {
+    source = source.replace("legs_{limit.name} [{number}]", "legs_{limit.name} []")
+  }
+
+  Sample { ..self, source }
 }
