@@ -75,3 +75,21 @@ awk 'BEGIN {
 }' | expect_count '10000 + 10000*legs' 10000
 test "$(grep -c 'costs 1 + legs]$' report)" = 10000
 test "$(grep -c 'pooled]$' report)" = 10000
+
+# 10,000 functions, each with two loops that bound themselves.
+awk 'BEGIN {
+  print "package large\nvar legs [4]int\n//alloc:budget 0\nfunc Submit() {"
+  for (i = 0; i < 10000; i++) print "f" i "()"
+  print "}"
+  for (i = 0; i < 10000; i++) {
+    print "func f" i "() { for i := 0; i < 8; i++ { for range legs { _ = new(int) } } }"
+  }
+}' | expect_count 320000 10000
+
+# Counters that are nested 200 deep.
+awk 'BEGIN {
+  print "package large\n//alloc:budget 0\nfunc Submit() {"
+  for (i = 0; i < 200; i++) print "for i := 0; i < 2; i++ {"
+  print "_ = new(int)"
+  for (i = 0; i <= 200; i++) print "}"
+}' | expect_count 1606938044258990275541962092341162602522202993782792835301376 1

@@ -31,7 +31,8 @@ func (r *reader) counterLaps(loop *ast.ForStmt) constant.Value {
 	}
 
 	low, high := c.span()
-	if !holdsAll(c.variable.Type(), low, high) || r.disturbs(loop.Cond, c) || r.disturbs(loop.Body, c) {
+	isOnlyStepped := r.changes[c.variable] == 1
+	if !isOnlyStepped || !holdsAll(c.variable.Type(), low, high) {
 		return nil
 	}
 	return constant.BinaryOp(high, token.SUB, low)
@@ -98,14 +99,15 @@ func holdsAll(t types.Type, low, high constant.Value) bool {
 	return constant.Compare(least, token.LEQ, low) && constant.Compare(high, token.LEQ, most)
 }
 
-// disturbs says whether part of a loop may change its counter, even in a function literal. A bound
-// only has to hold for ordinary orders, so rare branches are left out.
-func (r *reader) disturbs(part ast.Node, c counter) (isFound bool) {
-	ast.Inspect(part, func(node ast.Node) bool {
-		if name, ok := node.(*ast.Ident); ok && r.mayChange[name] && r.info.Uses[name] == c.variable {
-			isFound = true
-		}
-		return !isFound && !r.isRare[node]
-	})
-	return isFound
+// countChanges leaves out rare branches, since a bound only has to hold for ordinary orders.
+func (r *reader) countChanges() {
+	r.changes = map[types.Object]int{}
+	for _, file := range r.files {
+		ast.Inspect(file, func(node ast.Node) bool {
+			if name, ok := node.(*ast.Ident); ok && r.mayChange[name] {
+				r.changes[r.info.ObjectOf(name)]++
+			}
+			return !r.isRare[node]
+		})
+	}
 }

@@ -80,6 +80,7 @@ type reader struct {
 	loopLabels    map[types.Object]bool           // The labels that a goto goes back to.
 	bodies        map[*ast.BlockStmt]int          // The first block of each function.
 	isRare        map[ast.Node]bool               // The statements that make up rare branches.
+	changes       map[types.Object]int            // How many places outside those may change each variable.
 	argumentSizes map[*types.TypeParam]int64      // The largest size of each one's type arguments.
 	owners        map[*types.Scope]owners         // For each package that a callee is a member of.
 	program       Program
@@ -99,6 +100,7 @@ func Read(files []File, goRoot string) (program Program, problems []string) {
 		r.findArgumentSizes,
 		r.findUsage,
 		r.readFunctions,
+		r.countChanges,
 		r.boundLoops,
 		r.applyCosts,
 		r.applyWaivers,
