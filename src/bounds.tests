@@ -107,6 +107,11 @@ test "any other counter needs a written bound" {
   expect laps(header) == "unbounded"
 }
 
+test "a type parameter's value is never a constant" {
+  generic = `func g[T ~int8]() { for i := T(0); i < 3; i++ { _ = new(int) } }`
+  expect counted("g[int8]()", generic) == "unbounded"
+}
+
 test "a counter that would wrap round or get stuck gives no bound" {
   expect laps("i := uint(3); i > 0; i--") == "3"
   expect laps("i := uint(3); i >= 0; i--") == "unbounded"
