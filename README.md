@@ -37,11 +37,27 @@ The package may import only the standard library, whose types are read from Go's
 | `//alloc:cost Listener.OnFill 2 + legs` | on a line of its own, outside any function | Each unknown call of this name in the package counts as this many sites. |
 | `//alloc:waive // room is made at start` | at the end of a line of code, or directly above it | The one site on this line counts for nothing. |
 
-A formula has whole numbers, names, `+`, `*`, parentheses and `max(a, b)`. The name of a Go constant stands for its value, unless a parameter or a variable hides it where a budget's or a bound's body starts. Any other name is a size, which means the same number throughout the package, and a budget has to hold whatever that number is. Put a reason after a second `//`. Bounds, rare marks, costs and waivers are taken on trust.
+A formula has whole numbers, names, `+`, `*`, parentheses and `max(a, b)`. The name of a Go constant stands for its value, unless a parameter or a variable hides it where a budget's or a bound's body starts. Any other name is a size, which means the same number throughout the package, and a budget has to hold whatever that number is. Put a reason after a second `//`. Written bounds, rare marks, costs and waivers are taken on trust.
 
 A formula is refused if it, or any part of it, multiplies out to more than 256 alternatives.
 
 A comment that's nearly an annotation, such as `//Alloc:budget 0` or `//alloc budget 0`, is refused. Telling those from prose is a guess, and `// Submit. alloc:budget 0` is taken for prose. A function that the report doesn't name wasn't checked against a budget of its own.
+
+### Loops that need no annotation
+| Header | Bound |
+|-|-|
+| `for range N` or `for i := range N` | N |
+| a range over an array, or a pointer to one | its length |
+| `for i := A; i < B; i++` | B - A, or one more with `<=` |
+| `for i := A; i > B; i--` | A - B, or one more with `>=` |
+
+N, A and B are whole numbers that Go takes for constants, such as `MaxLevels - 1` or an array's `len`. A bound that works out below 0 is 0. The counter may have any name, and its test may be followed by `&&` and further tests, as in `i < MaxLevels && qty > 0`.
+
+Such a loop is counted and reported as if it had that `//alloc:bound`. A written bound always wins, whether it's smaller or larger.
+
+Any other form still needs the annotation, such as one with a variable limit or another step. So does a loop that might outrun its header:
+- Its body or its further tests change the counter or take its address, outside a rare branch. A range's variable may be changed freely.
+- Its counter would wrap round or get stuck before failing its test, as in `for i := uint(3); i >= 0; i--` or `for i := uint8(0); i <= 255; i++`.
 
 ### Stated costs and waivers
     //alloc:cost Listener.OnFill 2 + legs
@@ -104,6 +120,7 @@ Checked on every run: the graph library puts the blocks' cycles in order, and ha
 
 Only tested:
 - Finding the sites, calls, branches and loops in Go code. Generated programs are compared with a model, and test/measure.sh compares counts with the allocations that Go really makes. test/forms.sh does that for a list of ways to use a value, at the sizes where Go changes what it does, in plain and generic code. The generated programs have branches, loops, switches, selects, `fallthrough`, labeled jumps, `goto`, recursion, stated costs and waivers, but their only site is `new`. The other kinds of site and call have hand-written examples.
+- Taking a bound from a loop's header, that a written bound wins, and that an entry point that passes without such bounds keeps its count. The proofs take those bounds on trust, as they do written ones. The generated programs have loops of each form, and test/counters.sh compares counters at the ends of each number type with the laps that Go really makes. Noticing that a loop changes its counter has hand-written examples.
 - Finding the annotations, and refusing those that are misspelled or misplaced.
 - Naming unknown calls, giving each cost to the calls of its name and each waiver to its line's site, and refusing the costs and waivers that don't fit.
 - Finding and naming the skipped files that have a budget.
