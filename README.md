@@ -102,21 +102,21 @@ Two things never pass, and are shown in the formula as words:
 A count drops each alternative that fits within a weighted average of two others, so a thousand steps of `max(asks, bids)` are `max(1000*asks, 1000*bids)`. If more than 32 are left, they're merged into one, which can raise the count. Each entry point that this went into has the line `note: alternatives were merged, so the count may be too high`.
 
 ## What's proved, and what's tested
-The Go reader turns a package into blocks of sites, calls and loops. The proofs start at those blocks, and end at each entry point's finding and the exit code. src/runs.stet says what a run of the blocks can do.
+The program first reads the Go code into an outline of its sites, calls, branches and loops. That step, the Go reader, is only tested, and so is printing the report. The proofs cover what comes between, and the exit code. So they're about the sites that the reader found, and not about what Go really allocates: if it misses a site, an order that allocates can pass. src/runs.stet says how an order can run through the outline.
 
-Below, a call with a stated cost counts as that many sites, and isn't an unknown call. A waived site isn't a site.
+Below, an ordinary order is one that takes no rare branch and keeps to the loop bounds. A call with a stated cost counts as that many sites, and isn't an unknown call. A waived site isn't a site.
 
-Proved, for any blocks and all sizes:
-- Adding formulas, multiplying them and taking the larger are exact, unless the result is refused for having too many alternatives.
-- Shortening a count never lowers it. Unless the count is marked as merged, its value is the same as if nothing had been shortened.
-- Unless an entry point is unbounded, no order passes through more sites than its count, if it keeps to the loop bounds and takes no rare branch. What an unknown call allocates isn't in the count.
-- Every unknown call that an order can come to is found, even in a rare branch. If an ordinary order can come to it, it's among the unknown costs that fail the budget.
-- Every stated cost and waiver that an ordinary order can come to is in its entry point's finding. A stated call that only a rare branch leads to is found too.
-- Every loop without a bound and every recursive call is found, if an ordinary order can come to it and it can reach a site. Any of those makes the entry point unbounded, and so does a `goto` that can repeat a site.
+Proved, for any outline and all sizes:
 - If an entry point passes, no ordinary order exceeds its budget, comes to an unknown call or repeats a site without a bound.
 - Once a package has been read, the exit code is only 0 if that's true of every entry point that the reader found.
+- Unless an entry point is unbounded, no ordinary order passes through more sites than its count. What an unknown call allocates isn't in the count.
+- Every unknown call that an order can come to is found, even in a rare branch. If an ordinary order can come to it, the entry point doesn't pass.
+- Every stated cost and waiver that an ordinary order can come to is found for its entry point. So is a call with a stated cost that only a rare branch leads to.
+- An entry point is unbounded if an ordinary order can repeat a site by a loop that has no bound, by recursion or by `goto`. Each such loop and recursive call is found.
+- Adding formulas, multiplying them and taking the larger are exact, unless the result is refused for having too many alternatives.
+- Dropping a count's alternatives never changes its value. Merging them can raise it but never lowers it, and the count is then marked as merged.
 
-Checked on every run: the graph library puts the blocks' cycles in order, and has no proof of that. The program panics if the order is wrong.
+Checked on every run: each part of the outline is counted after the parts that it leads to, apart from recursion and `goto` loops. That order comes from a library that has no proof of it, and the program panics if it's wrong.
 
 Only tested:
 - Finding the sites, calls, branches and loops in Go code. Generated programs are compared with a model, and test/measure.sh compares counts with the allocations that Go really makes. test/forms.sh does that for a list of ways to use a value, at the sizes where Go changes what it does, in plain and generic code. The generated programs have branches, loops, switches, selects, `fallthrough`, labeled jumps, `goto`, recursion, stated costs and waivers, but their only site is `new`. The other kinds of site and call have hand-written examples.
