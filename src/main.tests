@@ -758,3 +758,56 @@ test "a loop that never starts adds no site, but its unknown call is listed" wit
     """
   expect report_on(source) == CommandResult { exit_code: 1, stdout: expected }
 }
+
+test "a received variable counts if a closure in a loop captures it" with scenarios {
+  source = `
+    package book
+
+    var (
+    	in, quit = make(chan int, 1), make(chan bool)
+    	levels   [8]int
+    	halted   bool
+    	retry    func() int
+    )
+
+    //alloc:budget 0
+    func Next() {
+    	select {
+    	case qty := <-in:
+    		for i := range levels {
+    			if halted { //alloc:rare
+    				retry = func() int { return qty }
+    			}
+    			levels[i] += qty
+    		}
+    	case <-quit:
+    	}
+    }
+
+    //alloc:budget 3
+    func Twice() {
+    	select {
+    	case qty := <-in:
+    		for range 2 {
+    			retry = func() int { return qty }
+    		}
+    	case <-quit:
+    	}
+    }
+    `
+  expected = """
+    book/book.go:11:1: Next: over budget
+      per order: 1
+      budget:    0
+      sites that exceed the budget:
+        book/book.go:13:7: a captured variable may be moved to the heap: qty  [1 per order]
+
+    book/book.go:25:1: Twice: within budget
+      per order: 3
+      budget:    3
+
+    1 of 2 entry points within budget
+
+    """
+  expect report_on(source) == CommandResult { exit_code: 1, stdout: expected }
+}
