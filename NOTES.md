@@ -41,6 +41,7 @@
 - A path that returns or panics is an alternative to the rest of its function. Both sides of `&&` and `||` count, and so do the tests of all of a switch's cases.
 - A `go` or `defer` statement is charged for its call.
 - A variable that's moved to the heap counts where it's declared, even if only a rare branch captures it. A range over a function captures as a closure does, and captures the function's results if it returns any.
+- The `v` of a select's `case v := <-c:` is a site if a closure captures it in a loop within the case, or after a label there that a `goto` goes back to. Inlining can bring that about too. So a closure inside another is taken to be in a loop, and so is one after a call that may reach such a label in this package. Other packages aren't searched for one. But a closure is taken as it stands if it's started by `go`, deferred, or assigned to something other than a local variable. Once one of those has captured `v`, the rest of its block makes no difference.
 - A local variable that starts as a function literal and never changes is a resolved call. An interface's method never is, even if only one type has it.
 - Generic code is counted once for all type arguments, and is a site if it could be for any of them. But a value is only taken to be large if it is for a type argument that the package uses, or that a constraint lists. A captured variable that holds a type parameter's value is always a site.
 - A case can't be rare if an ordinary case falls through into it. A rare mark above a case is refused if it's indented further than that case, as part of the one before.

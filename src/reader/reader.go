@@ -99,6 +99,7 @@ func Read(files []File, goRoot string) (program Program, problems []string) {
 		r.findLoopLabels,
 		r.findArgumentSizes,
 		r.findUsage,
+		r.findReceivedChanges,
 		r.readFunctions,
 		r.countChanges,
 		r.boundLoops,
