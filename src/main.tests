@@ -811,3 +811,49 @@ test "a received variable counts if a closure in a loop captures it" with scenar
     """
   expect report_on(source) == CommandResult { exit_code: 1, stdout: expected }
 }
+
+test "each line of a chain of calls has its own site, and its own waiver" with scenarios {
+  source = `
+    package book
+
+    type Log struct{}
+
+    var kept []int
+
+    func (l Log) With(v ...int) Log { kept = v; return l }
+
+    //alloc:budget 0
+    func Submit(l Log, a, b, c int) {
+    	l.With(a). //alloc:waive // only this one
+    		With(b).
+    		With(c)
+    }
+
+    //alloc:budget 2
+    func Cancel(l Log, x, y, z int) {
+    	l.With(x).
+    		With(y).
+    		With(z) //alloc:waive // only the last
+    }
+    `
+  expected = """
+    book/book.go:10:1: Submit: over budget
+      per order: 2
+      budget:    0
+      sites that exceed the budget:
+        book/book.go:12:3: variadic arguments are put in a slice: With(b)  [1 per order]
+        book/book.go:13:3: variadic arguments are put in a slice: With(c)  [1 per order]
+      waived sites:
+        book/book.go:11:2: variadic arguments are put in a slice: l.With(a)  [only this one]
+
+    book/book.go:17:1: Cancel: within budget
+      per order: 2
+      budget:    2
+      waived sites:
+        book/book.go:20:3: variadic arguments are put in a slice: With(z)  [only the last]
+
+    1 of 2 entry points within budget
+
+    """
+  expect report_on(source) == CommandResult { exit_code: 1, stdout: expected }
+}
