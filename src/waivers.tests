@@ -1,4 +1,5 @@
 // What a waiver applies to, and what it leaves counted.
+import random
 import ./go_source
 import ./helpers { function_with, problems_in, read_source }
 import ./verdict { Finding }
@@ -105,4 +106,89 @@ test "a waiver needs a reason, which is all that follows its second //" {
   }
 
   expect finding_of(`$ //alloc:waive  //see a // b `).gaps.waivers[0].reason == "see a // b"
+}
+
+const chained = `
+  type Chain func(...int) Chain
+  var chain Chain
+  func (c Chain) With(...int) Chain { return c }
+  func (c Chain) Plain(int) Chain { return c }
+  func (c Chain) Parts() (parts struct{ next Chain; all []Chain; held any }) { return }
+  func (c Chain) Size() int { return 0 }
+  func (c Chain) Huge() (huge [1 << 20]byte, ok bool) { return }
+  `
+
+// A link is `before`, then `callee`, and then its arguments.
+table Link | before: Str | callee: Str    | is_site: Bool {
+  method   | "."         | "With"         | true
+  plain    | "."         | "Plain"        | false
+  field    | ".Parts()." | "next"         | true
+  element  | ".Parts()." | "all[0]"       | true
+  asserted | ".Parts()." | "held.(Chain)" | true
+  returned | ""          | ""             | true
+}
+
+type Links = List<Link> where 1 <= it.size <= 5
+
+// Returns a line that has one site, and then a line for each link.
+fn chain_lines(links: [Link], edit rng: random.Rng) -> List<Text> {
+  var code = "chain.With(n"
+  for link in links {
+    call = "{link.before}{link.callee}(n"
+    breaks_at_dot = call.starts_with(".") and rng.chance(0.5)
+    code.add(if breaks_at_dot { ").\n{call[1..]}" } else { ",\n){call}" })
+  }
+
+  "{code})".lines().map(line => Text(line))
+}
+
+fn Finding.counted_lines(self) -> List<Int> {
+  @culprits.map(culprit => Int(culprit.site.place.line))
+}
+
+test "a waiver in a chain covers the call on its own line, and no other" (links: Links, seed: u64) {
+  var rng = random.new(seed)
+  lines = chain_lines(links, edit rng)
+  first_line = 3
+  var site_lines: List<Int> = [first_line]
+  for at, link in links {
+    if link.is_site { site_lines.push(first_line + 1 + at) }
+  }
+
+  unwaived = finding_of(lines.join("\n"), chained)
+  expect unwaived.counted_lines() == site_lines
+  for culprit in unwaived.culprits[1..] {
+    at = culprit.site.place.line - first_line
+    call = "{links[at - 1].callee}(n"
+    expect culprit.site.source.starts_with(call)
+    expect lines[at][culprit.site.place.column - 1..].starts_with(call)
+  }
+
+  for at, line in lines {
+    var marked = copy lines
+    marked[at] = if rng.chance(0.5) { "{line} #" } else { "#\n{line}" }
+    body = marked.join("\n")
+    if site_lines.has(first_line + at) {
+      expect finding_of(body, chained).counted_lines()
+        == site_lines.filter(other => other != first_line + at)
+    } else {
+      expect problems_in("{source_with(body)}\n{chained}")[0].contains("one site")
+    }
+  }
+}
+
+test "a call's sites are on the line that names it, even those for its result" {
+  (body, source) = each(
+    (`held = chain.;; Size() #`, "Size()"),
+    (`_, a = chain.;; Huge() #`, "Huge()"),
+    (`chain.With( #;; n,;; )`, "chain.With( //alloc:waive // why..."),
+    (`#;;func(...int) {;; }(n)`, "func(...int) \{..."),
+  )
+  finding = finding_of(body, chained)
+  expect finding.count.text() == "0" and finding.waived() == [source]
+}
+
+test "two calls on a later line of a chain are two sites" {
+  expect problems_in(source_with(`log.;; With(1).With(2) #`))
+    == ["a.go:4:18: alloc:waive is for exactly one site, but its line has more"]
 }
