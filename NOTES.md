@@ -27,6 +27,7 @@
 - A cost works out to 0 if it's 0 for every size. Such a call is never listed as exceeding a budget or as repeated.
 - A stated call or a waived site is listed even in a loop whose bound is 0.
 - A waiver's reason is all that follows its second `//`. A second waiver for one line is refused. Sites of one kind at one column are waived together, and listed once, with the outermost one's source.
+- A call that's named on a later line of a chain has the sites for its result there too, such as wrapping it in an interface. A call of what another call returned has no name of its own, so on a later line it's listed at its `(`. An unknown call is listed where its chain starts, even if its cost is stated.
 - A count is compared with its budget term by term. So `n` is over a budget of `n*n`, and `2 + n` is over `3*n`. It may also fit a weighted average of two of the budget's alternatives, as `a + b` does with `2*max(a, b)`.
 - A count keeps no alternative that fits, term by term, within a weighted average of two of its others. If more than 32 are left, for any part of a function, they're merged into one, with the largest coefficient for each term. A budget is never merged, and only loses an alternative that fits within one other.
 - A site is responsible if the worst run through it exceeds the budget, in a term that the site adds to. That run takes the same path in each iteration of a loop. If only merging put the count over, every site is listed.

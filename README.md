@@ -80,7 +80,7 @@ Whatever its verdict, an entry point lists each cost and waiver that an ordinary
 
 Copy a cost's name from the brackets after an unknown call, as in `[hook]`, `[Book.Alert]` or `[sync/atomic.Pointer.Load]`. Only top-level functions and variables, and the methods and fields of top-level types, have names. So a call of a parameter or of `handlers[i]` stays unknown, as does a range over a function. A cost covers all that the callee does, callbacks included, but not its receiver or arguments. It's refused if its name already has a cost, or if no unknown call has that name.
 
-A waiver needs a reason, and is refused unless its line has exactly one site. Sites of one kind at one column count as one. It holds even in a loop without a bound, but never covers a call's cost or the statement's other lines.
+A waiver needs a reason, and is refused unless its line has exactly one site. Sites of one kind at one column count as one. It holds even in a loop without a bound, but never covers a call's cost or the statement's other lines. The site of a call that's named on a later line of a chain belongs to that line. It's listed at that name, with its source from there on, as `With(b)`.
 
 ## What counts
 Each of these is one site, each time it can run:

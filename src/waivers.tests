@@ -166,11 +166,13 @@ test "a waiver in a chain covers the call on its own line, and no other" (links:
 
   for at, line in lines {
     var marked = copy lines
-    marked[at] = if rng.chance(0.5) { "{line} #" } else { "#\n{line}" }
+    is_above = rng.chance(0.5)
+    marked[at] = if is_above { "#\n{line}" } else { "{line} #" }
     body = marked.join("\n")
     if site_lines.has(first_line + at) {
+      others = site_lines.filter(other => other != first_line + at)
       expect finding_of(body, chained).counted_lines()
-        == site_lines.filter(other => other != first_line + at)
+        == others.map(other => if is_above and other > first_line + at { other + 1 } else { other })
     } else {
       expect problems_in("{source_with(body)}\n{chained}")[0].contains("one site")
     }
@@ -185,7 +187,9 @@ test "a call's sites are on the line that names it, even those for its result" {
     (`#;;func(...int) {;; }(n)`, "func(...int) \{..."),
   )
   finding = finding_of(body, chained)
-  expect finding.count.text() == "0" and finding.waived() == [source]
+  in_callee = if source == "Huge()" { "huge" } else { "" }
+  expect finding.waived() == [source]
+  expect finding.culprits.map(culprit => copy culprit.site.source).join(", ") == in_callee
 }
 
 test "two calls on a later line of a chain are two sites" {

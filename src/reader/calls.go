@@ -2,6 +2,7 @@ package reader
 
 import (
 	"go/ast"
+	"go/token"
 	"go/types"
 )
 
@@ -42,7 +43,41 @@ func (f *function) call(call *ast.CallExpr) {
 
 // unknownCall is given the name of one of the Callee cases in src/program.stet.
 func (f *function) unknownCall(reason string, callee ast.Expr, name string) {
-	f.add(Action{Kind: CallUnknown, Place: f.place(callee.Pos()), Reason: reason, Source: f.excerpt(callee), Name: name})
+	source := f.excerpt(callee.Pos(), callee.End())
+	f.add(Action{Kind: CallUnknown, Place: f.place(callee.Pos()), Reason: reason, Source: source, Name: name})
+}
+
+// callStart returns where a call's sites are listed. On a later line of a chain, that's at its name,
+// or at its ( if it calls what another call returned.
+func (r *reader) callStart(call *ast.CallExpr) token.Pos {
+	start, own := call.Pos(), call.Pos()
+	switch link := lastLink(call.Fun).(type) {
+	case *ast.SelectorExpr:
+		own = link.Sel.Pos()
+	case *ast.CallExpr:
+		start, own = r.callStart(link), call.Lparen
+	}
+	if r.lineStart(own) > start {
+		return own
+	}
+	return start
+}
+
+// lastLink turns a.b[0] or a.b.(T) into a.b.
+func lastLink(callee ast.Expr) ast.Expr {
+	switch callee := callee.(type) {
+	case *ast.ParenExpr:
+		return lastLink(callee.X)
+	case *ast.IndexExpr:
+		return lastLink(callee.X)
+	case *ast.IndexListExpr:
+		return lastLink(callee.X)
+	case *ast.SliceExpr:
+		return lastLink(callee.X)
+	case *ast.TypeAssertExpr:
+		return lastLink(callee.X)
+	}
+	return callee
 }
 
 // resolve returns the only body that a callee can have, or else why that isn't known.

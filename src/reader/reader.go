@@ -186,11 +186,11 @@ func (r *reader) lineStart(pos token.Pos) token.Pos {
 	return pos - token.Pos(r.place(pos).Column-1)
 }
 
-// excerpt returns the start of a node's source text, on one line.
-func (r *reader) excerpt(node ast.Node) string {
+// excerpt returns the start of some source text, on one line.
+func (r *reader) excerpt(start, end token.Pos) string {
 	const maxBytes = 60
-	file := r.fset.File(node.Pos())
-	text := r.sources[file][file.Offset(node.Pos()):file.Offset(node.End())]
+	file := r.fset.File(start)
+	text := r.sources[file][file.Offset(start):file.Offset(end)]
 	shown, _, hasMoreLines := strings.Cut(string(text[:min(len(text), maxBytes)]), "\n")
 	if hasMoreLines || len(text) > maxBytes {
 		return strings.TrimSpace(strings.ToValidUTF8(shown, "")) + "..."

@@ -142,7 +142,11 @@ func (r *reader) values(expressions []ast.Expr) (all []value) {
 
 // site is given the name of one of the SiteKind cases in src/program.stet.
 func (f *function) site(kind string, node ast.Node) {
-	f.siteAt(kind, node.Pos(), f.excerpt(node))
+	start := node.Pos()
+	if call, ok := node.(*ast.CallExpr); ok {
+		start = f.callStart(call)
+	}
+	f.siteAt(kind, start, f.excerpt(start, node.End()))
 }
 
 func (f *function) siteAt(kind string, pos token.Pos, source string) {
