@@ -857,3 +857,74 @@ test "each line of a chain of calls has its own site, and its own waiver" with s
     """
   expect report_on(source) == CommandResult { exit_code: 1, stdout: expected }
 }
+
+test "a rare mark isn't handed on when its if is commented out" with scenarios {
+  source = `
+    package book
+
+    var s []int
+
+    //alloc:budget 0
+    func Submit(qty int) {
+    	//alloc:rare
+    	// if halted { return }
+    	if qty > 0 {
+    		s = append(s, 1)
+    	}
+    }
+    `
+  expect report_on(source) == refusal(
+    "book/book.go:7:2: alloc:rare belongs once, directly above an if or a case, or after the \{ "
+      + "or : that opens a branch"
+  )
+}
+
+test "a waiver isn't handed on when its line is commented out" with scenarios {
+  source = `
+    package book
+
+    var s []int
+
+    //alloc:budget 0
+    func Submit() {
+    	//alloc:waive // room is made at start
+    	// s = append(s, 1)
+    	s = make([]int, 100)
+    }
+    `
+  expect report_on(source) == refusal(
+    "book/book.go:7:2: alloc:waive belongs once, at the end of a line that has exactly one "
+      + "site, or directly above it"
+  )
+}
+
+test "annotations may be stacked, and a budget may be anywhere in its function's comment"
+    with scenarios {
+  source = `
+    package book
+
+    var s []int
+
+    //alloc:budget unknownLegs
+    // Submit books each leg.
+    func Submit(n int) {
+    	// A spread has few legs.
+    	//alloc:bound unknownLegs
+    	//alloc:waive // stays on the stack
+    	for range make([]int, n) {
+    		s = append(s, 1)
+    	}
+    }
+    `
+  expected = """
+    book/book.go:7:1: Submit: within budget
+      per order: unknownLegs
+      budget:    unknownLegs
+      waived sites:
+        book/book.go:11:12: make allocates: make([]int, n)  [stays on the stack]
+
+    1 of 1 entry point within budget
+
+    """
+  expect report_on(source) == CommandResult { stdout: expected }
+}
