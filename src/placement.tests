@@ -55,6 +55,64 @@ test "an annotation means the same in either place, whatever comments are around
   })
 }
 
+// The last two start the line of the code.
+const remarks: List<Text> = [
+  "// note\n",
+  "//\n",
+  "// if a \{ return }\n",
+  "//nolint:all\n",
+  "// alloc: nothing to see here\n",
+  "// for a \{ //alloc:bound 2\n",
+  "/* note */\n",
+  "/* note */ ",
+  "/* a\nnote */ ",
+]
+
+fn is_misplaced(source: Str, line: Int, word: Str) -> Bool {
+  problems_in(source).any(problem => {
+    problem.starts_with("a.go:{line}:") and problem.contains("alloc:{word} belongs once")
+  })
+}
+
+test "no waiver, bound or rare mark reaches past a comment that isn't an annotation" (seed: u64) {
+  var rng = random.new(seed)
+  for_each_sample(seed, sample => {
+    lines = sample.source.lines().map(line => Text(line))
+    for at, line in lines {
+      (code, some(annotation)) = line.cut_text("//alloc:") else continue
+      word = annotation.cut(' ').0
+      if word is "budget" | "cost" { continue }
+
+      var parted = copy lines
+      parted[at] = if rng.chance(0.9) {
+        "//alloc:{annotation}\n{remarks[rng.below(remarks.size)]}{code}"
+      } else {
+        "{code}/* a\nnote */ //alloc:{annotation}"
+      }
+
+      own_line = if parted[at].starts_with("//") { at + 1 } else { at + 2 }
+      line_end = if rng.chance(0.5) { "\r\n" } else { "\n" }
+      expect is_misplaced(parted.join("\n").replace("\n", line_end), own_line, word)
+    }
+  })
+}
+
+test "only other annotations may come between, even after a loop's label" {
+  (body, word) = each(
+    (`//alloc:bound 2;;GAP//alloc:waive // why;;for *new(bool) { $ }`, "bound"),
+    (`//alloc:rare;;//alloc:waive // why;;GAPif *new(bool) { $ }`, "rare"),
+    (`//alloc:bound 2;;again:;;GAPfor a { $; continue again }`, "bound"),
+  )
+  source = function_with(body.replace("$", ";;$"))
+  expect problems_in(source.replace("GAP", "")).is_empty()
+  expect is_misplaced(source.replace("GAP", each(remarks)), 3, word)
+}
+
+test "an annotation that's commented out with its line is left alone" {
+  expect count_of(`// //alloc:rare;; // if b { return };; if a { $ }`) == "1"
+  expect count_of(`// //alloc:waive // why;; // $;; $`) == "1"
+}
+
 test "a rare mark at the end of a case isn't taken for the next one's" {
   body = "switch \{\ncase a:\n\t//alloc:rare\ncase b:\n\t$\n}"
   expect problems_in(function_with(body))
