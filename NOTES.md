@@ -18,6 +18,7 @@
 12. A loop that has an `//alloc:bound` is multiplied by that bound, whatever its header says.
 13. A bound that's taken from a loop's header is true of every order that takes no rare branch.
 14. An entry point that would pass with no bounds taken from headers passes with them, and with the same count.
+15. A waiver covers a site of its own line alone, and no waiver, bound or rare mark reaches past a comment that isn't an annotation.
 
 ## Other rules
 - An unknown cost fails a budget, unless it's stated or in a rare branch. In a rare branch it's only listed, with just its name, even if it's stated.
@@ -46,6 +47,7 @@
 - A local variable that starts as a function literal and never changes is a resolved call. An interface's method never is, even if only one type has it.
 - Generic code is counted once for all type arguments, and is a site if it could be for any of them. But a value is only taken to be large if it is for a type argument that the package uses, or that a constraint lists. A captured variable that holds a type parameter's value is always a site.
 - A case can't be rare if an ordinary case falls through into it. A rare mark above a case is refused if it's indented further than that case, as part of the one before.
+- A waiver, a bound or a rare mark above its code is also refused for a directive in between, such as `//nolint`, for a `/* */` that starts the code's line, and for a comment between a label and its loop. One that follows its code has to be on the same line, where a `/* */` may come first.
 - A comment is a misspelled annotation if it starts within two typing slips of one, in any case, as `//Allocs budget 0` does, or with a longer word, as `//allocation:budget 0` does. It's prose if it has a space in that part and goes on as a sentence, as `// alloc budget is tight here` does.
 - "Alloc cost" is everyday prose, so with a space it's only taken for a misspelled cost if it goes on as one does: with a dotted name or the name of a top-level function or function variable, and then no sentence. So `// Alloc cost: Submit 0`, with its colon, is prose. With a space, a misspelled waiver has to have the word `waive` or a second `//`.
 - An annotation partway through a comment, as in `//nolint //alloc:budget 0`, is refused where it would have applied. Elsewhere it's taken for code that's commented out.

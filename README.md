@@ -37,6 +37,8 @@ The package may import only the standard library, whose types are read from Go's
 | `//alloc:cost Listener.OnFill 2 + legs` | on a line of its own, outside any function | Each unknown call of this name in the package counts as this many sites. |
 | `//alloc:waive // room is made at start` | at the end of a line of code, or directly above it | The one site on this line counts for nothing. |
 
+When a bound, a rare mark or a waiver stands above its code, only other annotations may come between. Any other comment there, even prose, has it refused as misplaced, so commenting out a line can't hand its annotation to the next. A budget may stand anywhere in its function's comment.
+
 A formula has whole numbers, names, `+`, `*`, parentheses and `max(a, b)`. The name of a Go constant stands for its value, unless a parameter or a variable hides it where a budget's or a bound's body starts. Any other name is a size, which means the same number throughout the package, and a budget has to hold whatever that number is. Put a reason after a second `//`. Written bounds, rare marks, costs and waivers are taken on trust.
 
 A formula is refused if it, or any part of it, multiplies out to more than 256 alternatives.

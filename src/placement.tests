@@ -4,13 +4,13 @@ import ./helpers { count_of, function_with, problems_in, read_source }
 import ./samples { Sample, for_each_sample }
 import ./verdict
 
-test "an annotation applies to the next line's code, even if a comment starts that line" {
+test "a budget applies to the next line's code, even if a comment starts that line" {
   source = "\n//alloc:budget 0\n/* hot */ func F() \{}\nfunc G() \{}"
   expect read_source(source).entry_points.map(entry => copy entry.name) == ["F"]
-  expect count_of(`//alloc:rare;; /* halted */ if a { $ };; if b { $; $ }`) == "2"
 }
 
-// Moves some annotations from the end of their line to above it, and adds ordinary comments.
+// Moves some annotations from the end of their line to above it, and adds ordinary comments
+// wherever they're allowed.
 fn Sample.rearranged(self, edit rng: random.Rng) -> Sample {
   inline_notes: List<Text> = ["", "", "/* note */ ", "/* a\nnote */ "]
   note_lines: List<Text> = ["", "", "// note\n", "/* note */\n"]
@@ -25,13 +25,15 @@ fn Sample.rearranged(self, edit rng: random.Rng) -> Sample {
     note = inline_notes[rng.below(inline_notes.size)]
     between = note_lines[rng.below(note_lines.size)]
 
-    // A waiver has to be on its site's own line, if it comes after it.
-    last_note = if annotation.starts_with("waive") { note.replace("\n", " ") } else { copy note }
+    may_be_parted = annotation.starts_with("budget") or annotation.starts_with("cost")
+    last_note = if may_be_parted { copy note } else { note.replace("\n", " ") }
     lines.push(
       if rng.chance(0.5) {
+        "{note}{code}{last_note}//alloc:{annotation}\n{between}"
+      } else if may_be_parted {
         "//alloc:{annotation}\n{between}{note}{code}"
       } else {
-        "{note}{code}{last_note}//alloc:{annotation}\n{between}"
+        "{between}{note}//alloc:{annotation}\n{code}"
       }
     )
   }
@@ -122,7 +124,7 @@ test "a rare mark at the end of a case isn't taken for the next one's" {
 test "a rare mark inside a branch is refused, and one that's level with a case marks that case" {
   (first, second) = each(
     ("switch \{\ncase a:", "case b:"),
-    ("switch \{\ndefault:", "/* usual */ case b:"),
+    ("switch \{\ndefault:", "case b: /* usual */"),
     ("switch any(nil).(type) \{\ncase int:", "default:"),
     ("select \{\ncase <-chan int(nil):", "default:"),
   )

@@ -29,7 +29,7 @@ test "a waiver goes at the end of its site's line, or directly above it" {
   body = each(
     `$ #`,
     `#;; $`,
-    `#;; // note;; /* note */ $`,
+    `// note;; /* note */ #;; $ // note`,
     `#;; //alloc:bound 2;; for *new(bool) {}`,
     `if a { $ } #`,
     `func() { $ }() #`,

@@ -69,6 +69,23 @@ type anchor struct {
 	pos  token.Pos
 }
 
+func (r *reader) findRemarks() {
+	for _, file := range r.files {
+		for _, group := range file.Comments {
+			for _, line := range group.List {
+				if !annotationPattern.MatchString(line.Text) {
+					r.remarks = append(r.remarks, line.Pos())
+				}
+			}
+		}
+	}
+}
+
+func (r *reader) hasRemarkBetween(start, end token.Pos) bool {
+	next, _ := slices.BinarySearch(r.remarks, start+1)
+	return next < len(r.remarks) && r.remarks[next] < end
+}
+
 func (r *reader) findAnnotations() {
 	r.annotations, r.buried = map[anchor]*comment{}, map[anchor]*comment{}
 	for _, file := range r.files {
@@ -118,10 +135,21 @@ func (r *reader) addBuried(found *comment) {
 
 // A waiver is for the whole line of the code that it's next to.
 func (r *reader) anchorFor(found *comment) anchor {
-	if found.word == waiveWord && found.code.IsValid() {
+	switch {
+	case !found.code.IsValid() || found.word != budgetWord && r.isPartedFromCode(found):
+		return anchor{found.word, token.NoPos}
+	case found.word == waiveWord:
 		return anchor{found.word, r.lineStart(found.code)}
 	}
 	return anchor{found.word, found.code}
+}
+
+// A comment in between may be the code that the annotation was written for.
+func (r *reader) isPartedFromCode(found *comment) bool {
+	if found.followsCode() {
+		return found.code < r.lineStart(found.pos)
+	}
+	return r.hasRemarkBetween(found.pos, found.code)
 }
 
 // anchorOf returns the last character before a comment that follows code on its line. For comments

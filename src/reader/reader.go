@@ -72,6 +72,7 @@ type reader struct {
 	files         []*ast.File
 	pkg           *types.Package
 	info          *types.Info
+	remarks       []token.Pos // The comments that aren't annotations, in order.
 	annotations   map[anchor]*comment
 	buried        map[anchor]*comment // What looks like an annotation, partway through a comment.
 	costs         []*comment          // These apply by name, and not to the code that they're next to.
@@ -94,6 +95,7 @@ func Read(files []File, goRoot string) (program Program, problems []string) {
 	stages := []func(){
 		func() { r.parse(files) },
 		func() { r.checkTypes(goRoot) },
+		r.findRemarks,
 		r.findAnnotations,
 		r.findDeclarations,
 		r.findLoopLabels,
