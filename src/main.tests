@@ -928,3 +928,68 @@ test "annotations may be stacked, and a budget may be anywhere in its function's
     """
   expect report_on(source) == CommandResult { stdout: expected }
 }
+
+test "a variable that a select's case declares belongs to that case" with scenarios {
+  source = `
+    package book
+
+    type Order struct{ qty int }
+
+    var buys, sells, halts chan Order
+    var acks chan *Order
+    var last *Order
+    var total int
+
+    //alloc:budget 1
+    func Next() {
+    	select {
+    	case o := <-buys:
+    		last = &o
+    	case o := <-sells:
+    		last = &o
+    	case o := <-halts: //alloc:rare
+    		last = &o
+    	}
+    }
+
+    //alloc:budget 0
+    func Drain() {
+    	for {
+    		select {
+    		case o := <-buys:
+    			total += o.qty
+    		case o := <-halts: //alloc:rare
+    			last = &o
+    		default:
+    			return
+    		}
+    	}
+    }
+
+    //alloc:budget 2
+    func Ack() {
+    	select {
+    	case acks <- new(Order):
+    	case o := <-buys:
+    		last = &o
+    	}
+    }
+    `
+  expected = """
+    book/book.go:11:1: Next: within budget
+      per order: 1
+      budget:    1
+
+    book/book.go:23:1: Drain: within budget
+      per order: 0
+      budget:    0
+
+    book/book.go:37:1: Ack: within budget
+      per order: 2
+      budget:    2
+
+    3 of 3 entry points within budget
+
+    """
+  expect report_on(source) == CommandResult { stdout: expected }
+}
