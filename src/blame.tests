@@ -88,6 +88,7 @@ fn Sample.without_sites(self, lines: [Line]) -> Sample {
   var code = @source.lines().map(line => Text(line))
   for line in lines {
     code[line - 1] = code[line - 1].replace("new(int)", "(*int)(nil)").replace("*new(bool)", "a")
+    if code[line] == "_ = &v" { code[line] = "_ = v" }
     if code[line - 1].starts_with("costs_") { code[line - 1] = "costs_zero()" }
   }
 

@@ -222,11 +222,19 @@ fn Writer.choose(edit self, around: Surroundings) -> List<Step> {
   for at in 0..case_count {
     must_be_usual = cases.last() is some(last) and last.falls_through and not last.is_rare
     is_rare = not must_be_usual and @rng.chance(0.2)
-    test = if at == default_at { "default" } else { "case {@test(chooser, at)}" }
-    line = @write("{test}: {if is_rare { "//alloc:rare" } else { "" }}")
-    if test.contains("new") { tests.push(:site(line)) }
+    (opening, timing) = if at == default_at {
+      ("default:", :no_site)
+    } else {
+      @opening(chooser, at)
+    }
 
-    body = @statements(inside)
+    (test, statement) = opening.cut_last(':')
+    line = @write("{test}: {if is_rare { "//alloc:rare" } else { "" }}")
+    if statement is some(code) and not code.is_empty() { @write(code.trim()) }
+    if timing is :before_choice { tests.push(:site(line)) }
+
+    var body: List<Step> = if timing is :once_chosen { [:site(line)] } else { [] }
+    body += @statements(inside)
     falls_through = chooser.can_fall_through and at < case_count - 1 and @rng.chance(0.5)
     if falls_through { @write("fallthrough") }
     cases.push(Case { body, is_rare, falls_through })
@@ -238,11 +246,32 @@ fn Writer.choose(edit self, around: Surroundings) -> List<Step> {
   tests + [Step.resume(:by_break(label), [:either(branches)])]
 }
 
-fn Writer.test(edit self, chooser: Chooser, at: Int) -> Text {
+// When the site on a case's first line runs.
+type Timing = no_site | before_choice | once_chosen
+
+const switch_openings: List<(Text, Timing)> = [
+  ("case a:", :no_site),
+  ("case a:", :no_site),
+  ("case *new(bool):", :before_choice),
+]
+
+const select_openings: List<(Text, Timing)> = [
+  ("case <-c:", :no_site),
+  ("case v := <-c: _ = v", :no_site),
+  ("case x, a = <-c:", :no_site),
+  ("case c <- new(int):", :before_choice),
+  ("case <-queues[*new(int)]:", :before_choice),
+  ("case v := (<-queues[*new(int)]): _ = v", :before_choice),
+  ("case v := <-c: _ = &v", :once_chosen),
+  ("case _, v := <-c: _ = &v", :once_chosen),
+  ("case *new(int) = <-queues[0]:", :once_chosen),
+]
+
+fn Writer.opening(edit self, chooser: Chooser, at: Int) -> (Text, Timing) {
   match chooser {
-    :switch => @pick(["a", "a", "*new(bool)"])
-    :type_switch => "[{at}]int"
-    :select => @pick(["<-c", "<-c", "c <- new(int)"])
+    :switch => @pick(switch_openings)
+    :type_switch => ("case [{at}]int:", :no_site)
+    :select => @pick(select_openings)
   }
 }
 
@@ -294,7 +323,7 @@ fn Writer.leave(edit self, around: Surroundings) -> List<Step> {
 // The entry point's budget is left as the word BUDGET.
 fn draw(edit rng: random.Rng, most_statements: Int) -> Sample {
   var writer = Writer.new(rng.next())
-  writer.write("var (a bool; c chan *int; x any; hook func())")
+  writer.write("var (a bool; c chan *int; queues []chan int; x any; hook func())")
   for cost in costs {
     writer.write("var costs_{cost.name} func(); func _() \{ costs_{cost.name}() }")
     writer.write(cost.comment.replace("bound", "cost costs_{cost.name}"))

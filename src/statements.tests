@@ -98,3 +98,22 @@ test "a range over a function captures what it assigns to and returns in, even i
   expect count_of(finder.replace("BODY", "_ = func() int \{ return 1 }"), each_id) == "0"
   expect count_of(`if a { //alloc:rare;; for range each { return } }`, each_id) == "0"
 }
+
+test "what a select's case does with the value that it receives is part of that case" {
+  declared = `
+    var (c chan int; huge chan [1 << 15]int; held any; byID map[int]int)
+    func slot() *int { return new(int) }
+    `
+  opening = each(
+    `case v := <-c: _ = &v`,
+    `case v := <-huge: _ = v`,
+    `case v := <-c: for a { if b { //alloc:rare;; _ = func() { _ = v } } }`,
+    `case held = <-c:`,
+    `case held, a = <-c:`,
+    `case byID[n] = <-c:`,
+    `case *slot() = <-c:`,
+  )
+  expect count_of("select \{ {opening};; {opening};; default: $ }", declared) == "1"
+  expect count_of("select \{ {opening};; $;; case <-make(chan int): }", declared) == "3"
+  expect count_of("select \{;;//alloc:rare;;{opening};; default: }", declared) == "0"
+}
