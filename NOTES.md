@@ -19,6 +19,7 @@
 13. A bound that's taken from a loop's header is true of every order that takes no rare branch.
 14. An entry point that would pass with no bounds taken from headers passes with them, and with the same count.
 15. A waiver covers a site of its own line alone, and no waiver, bound or rare mark reaches past a comment that isn't an annotation.
+16. A variable that a select's case declares counts as part of that case, if the compiler moves it to the heap.
 
 ## Other rules
 - An unknown cost fails a budget, unless it's stated or in a rare branch. In a rare branch it's only listed, with just its name, even if it's stated.
@@ -41,6 +42,7 @@
 - A loop multiplies its worst iteration, even one that returns, and the code after a loop or a rare branch always counts as reachable. So does the target of any jump out of a loop, even a jump in dead code.
 - A loop without a bound is fine if it reaches no site, and so is recursion. Recursion can't be given a bound.
 - A path that returns or panics is an alternative to the rest of its function. Both sides of `&&` and `||` count, and so do the tests of all of a switch's cases.
+- A select's channels, and the values that it may send, count whichever case is chosen. The left side of a receive, and storing or wrapping what's received, are part of their own case.
 - A `go` or `defer` statement is charged for its call.
 - A variable that's moved to the heap counts where it's declared, even if only a rare branch captures it. A range over a function captures as a closure does, and captures the function's results if it returns any.
 - The `v` of a select's `case v := <-c:` is a site if a closure captures it in a loop within the case, or after a label there that a `goto` goes back to. Inlining can bring that about too. So a closure inside another is taken to be in a loop, and so is one after a call that may reach such a label in this package. Other packages aren't searched for one. But a closure is taken as it stands if it's started by `go`, deferred, or assigned to something other than a local variable. Once one of those has captured `v`, the rest of its block makes no difference.

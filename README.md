@@ -122,7 +122,7 @@ Proved, for any outline and all sizes:
 Checked on every run: each part of the outline is counted after the parts that it leads to, apart from recursion and `goto` loops. That order comes from a library that has no proof of it, and the program panics if it's wrong.
 
 Only tested:
-- Finding the sites, calls, branches and loops in Go code. Generated programs are compared with a model, and test/measure.sh compares counts with the allocations that Go really makes. test/forms.sh does that for a list of ways to use a value, at the sizes where Go changes what it does, in plain and generic code, and test/captures.sh for each way to declare a variable and capture it. The generated programs have branches, loops, switches, selects, `fallthrough`, labeled jumps, `goto`, recursion, stated costs and waivers, but their only site is `new`. The other kinds of site and call have hand-written examples.
+- Finding the sites, calls, branches and loops in Go code. Generated programs are compared with a model, and test/measure.sh compares counts with the allocations that Go really makes. test/forms.sh does that for a list of ways to use a value, at the sizes where Go changes what it does, in plain and generic code, and test/captures.sh for each way to declare a variable and capture it. The generated programs have branches, loops, switches, selects, `fallthrough`, labeled jumps, `goto`, recursion, stated costs and waivers, but their only sites are `new` and a select's variable whose address is taken. The other kinds of site and call have hand-written examples.
 - Taking a bound from a loop's header, that a written bound wins, and that an entry point that passes without such bounds keeps its count. The proofs take those bounds on trust, as they do written ones. The generated programs have loops of each form, and test/counters.sh compares counters at the ends of each number type with the laps that Go really makes. Noticing that a loop changes its counter has hand-written examples.
 - Finding the annotations, and refusing those that are misspelled or misplaced.
 - Naming unknown calls, giving each cost to the calls of its name and each waiver to its line's site, and refusing the costs and waivers that don't fit.

@@ -124,7 +124,7 @@ func (f *function) clauses(body *ast.BlockStmt, labeled *ast.LabeledStmt) {
 			}
 		case *ast.CommClause:
 			hasDefault = true // A select never goes on without choosing a case.
-			f.evaluate(clause.Comm)
+			f.evaluate(beforeChoice(clause))
 		}
 	}
 
@@ -154,11 +154,29 @@ func (f *function) clauses(body *ast.BlockStmt, labeled *ast.LabeledStmt) {
 		f.moveOn(starts[i])
 		f.branch(list, isRare, func() {
 			f.declare(f.info.Implicits[clause]) // A type switch has a variable for each case.
+			if clause, ok := clause.(*ast.CommClause); ok {
+				f.receive(clause)
+			}
 			f.statements(list)
 		})
 		f.moveOn(after)
 	}
 	f.current, f.exits = after.block, outer
+}
+
+// beforeChoice returns the part of a select's case that runs whichever is chosen, or nil.
+func beforeChoice(clause *ast.CommClause) ast.Node {
+	if assignment, ok := clause.Comm.(*ast.AssignStmt); ok {
+		return ast.Unparen(assignment.Rhs[0]).(*ast.UnaryExpr).X
+	}
+	return clause.Comm
+}
+
+// receive evaluates the rest, which declares or assigns what was received.
+func (f *function) receive(clause *ast.CommClause) {
+	if done := beforeChoice(clause); done != nil {
+		ast.Inspect(clause.Comm, func(node ast.Node) bool { return node != done && f.visit(node) })
+	}
 }
 
 func clauseParts(clause ast.Stmt) (colon token.Pos, body []ast.Stmt) {
