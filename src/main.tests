@@ -993,3 +993,53 @@ test "a variable that a select's case declares belongs to that case" with scenar
     """
   expect report_on(source) == CommandResult { stdout: expected }
 }
+
+test "a budget with max doesn't blame the sites that it allows for" with scenarios {
+  source = `
+    package book
+
+    var s []int
+
+    //alloc:budget max(asks, bids)
+    func Submit(buy bool, n int) {
+    	s = append(s, 0)
+    	if buy {
+    		for range n { //alloc:bound asks
+    			s = append(s, 1)
+    		}
+    	} else {
+    		for range n { //alloc:bound bids
+    			s = append(s, 2)
+    		}
+    	}
+    }
+
+    //alloc:budget max(asks, bids)
+    func Uncross(n int) {
+    	for range n { //alloc:bound asks
+    		s = append(s, 3)
+    	}
+    	for range n { //alloc:bound bids
+    		s = append(s, 4)
+    	}
+    }
+    `
+  expected = """
+    book/book.go:6:1: Submit: over budget
+      per order: 1 + max(asks, bids)
+      budget:    max(asks, bids)
+      sites that exceed the budget:
+        book/book.go:7:6: append may grow a slice: append(s, 0)  [1 per order]
+
+    book/book.go:20:1: Uncross: over budget
+      per order: asks + bids
+      budget:    max(asks, bids)
+      sites that exceed the budget:
+        book/book.go:22:7: append may grow a slice: append(s, 3)  [asks per order]
+        book/book.go:25:7: append may grow a slice: append(s, 4)  [bids per order]
+
+    0 of 2 entry points within budget
+
+    """
+  expect report_on(source) == CommandResult { exit_code: 1, stdout: expected }
+}
