@@ -132,3 +132,98 @@ test "a site that's called twice is blamed if the worst run through either call 
     `
   expect blamed(each("pick(a); fill()", "fill(); pick(a)"), "2", functions) == "Y 1, Z 1, X 2"
 }
+
+const drawn_terms: List<Text> = ["1", "p", "q", "p*q"]
+
+// A number for each of those terms.
+data Amounts { numbers: List<Int> }
+
+fn draw_amounts(edit rng: random.Rng, most: Int) -> Amounts {
+  Amounts { numbers: drawn_terms.map(_ => rng.between(0, most)) }
+}
+
+fn Amounts.text(self) -> Text {
+  List.filled_by(drawn_terms.size, at => "{@numbers[at]}*{drawn_terms[at]}").join(" + ")
+}
+
+fn Amounts.over(self, limit: Amounts) -> Amounts {
+  Amounts {
+    numbers: List.filled_by(drawn_terms.size, at => max(@numbers[at] - limit.numbers[at], 0)),
+  }
+}
+
+fn Amounts.holds_more_than(self, other: Amounts) -> Bool {
+  self != other and other.over(self).numbers.sum() == 0
+}
+
+fn max_of(budget: [Amounts]) -> Text { "max({budget.map(limit => limit.text()).join(", ")})" }
+
+// A site that runs `times` times a term, either in one branch of an if or before it.
+type Side = both | first | second
+data Spender { source: Text, side: Side, term: Int, times: Int }
+
+fn finding_for(spenders: [Spender], budget: [Amounts]) -> verdict.Finding {
+  code = Side.all.map(side => {
+    spenders
+      .filter(site => site.side == side)
+      .map(
+        site => "for \{ //alloc:bound {site.times}*{drawn_terms[site.term]};; _ = {site.source} };;"
+      )
+      .join("")
+  })
+
+  body = "{code[0]} if a \{ {code[1]} } else \{ {code[2]} }"
+  verdict.assess(read_source(function_with(body, max_of(budget))))[0]
+}
+
+test "under a max, just the sites that add to one of a run's least excesses are blamed" (
+  seed: u64,
+) {
+  var rng = random.new(seed)
+  for _ in 0..10 {
+    budget = List.filled_by(rng.between(2, 4), _ => draw_amounts(edit rng, 3))
+    var spenders = List<Spender>()
+    for side in Side.all {
+      for term, times in draw_amounts(edit rng, 2).numbers {
+        source = "new([{spenders.size}]int)"
+        if times > 0 { spenders.push(Spender { source, side, term, times }) }
+      }
+    }
+
+    var expected = Set<Text>()
+    for left_out in [Side.first, Side.second] {
+      run = spenders.filter(site => site.side != left_out)
+      if finding_for(run, budget).passes() { continue }
+
+      var total = Amounts { numbers: List.filled(drawn_terms.size, 0) }
+      for site in run { total.numbers[site.term] += site.times }
+      excesses = budget.map(limit => total.over(limit))
+      for excess in excesses {
+        if excesses.any(other => excess.holds_more_than(other)) { continue }
+        expected.extend(
+          run.filter(site => excess.numbers[site.term] > 0).map(site => copy site.source)
+        )
+      }
+    }
+
+    finding = finding_for(spenders, budget)
+    listed = Set.of(finding.culprits.map(culprit => copy culprit.site.source))
+    expect listed == expected
+    expect listed.is_empty() == finding.passes()
+    expect finding_for(spenders.filter(site => not listed.has(site.source)), budget).passes()
+  }
+}
+
+test "an entry point that's over a budget with max always lists a site" (seed: u64) {
+  var rng = random.new(seed)
+  for_each_sample(seed, sample => {
+    budget = List.filled_by(rng.between(2, 4), _ => draw_amounts(edit rng, 4))
+    finding = sample.assess(max_of(budget), :no_constants)
+    expect finding.culprits.is_empty() == finding.count.fits(finding.budget)
+  })
+}
+
+test "equal excesses don't excuse each other" {
+  body = `_ = new(W); for a { //alloc:bound k;; _ = new(X) }`
+  expect blamed(body, "k + max(p, q)") == "W 1"
+}
