@@ -84,13 +84,16 @@ pub fn Formula.fits(self, limit: Formula) -> Bool {
   @alternatives.all(alternative => limit.allows(alternative))
 }
 
-// Whether this part of `total` has one of the terms in which `total` exceeds `limit`.
+// Whether this part of `total` has one of the terms in which `total` exceeds `limit`. There's an
+// excess over each of the limit's alternatives, and one that holds all of another and more is
+// disregarded.
 pub fn Formula.adds_to_excess(self, total: Formula, limit: Formula) -> Bool {
   for alternative in total.alternatives {
     if limit.allows(alternative) { continue }
-    for allowed in limit.alternatives {
-      excess = (copy alternative).excess_over(allowed)
-      if @alternatives.any(part => part.shares_term_with(excess)) { return true }
+    excesses = limit.alternatives.map(allowed => (copy alternative).excess_over(allowed))
+    for excess in excesses {
+      if not @alternatives.any(part => part.shares_term_with(excess)) { continue }
+      if not excesses.any(other => other.fits(excess) and not excess.fits(other)) { return true }
     }
   }
 
