@@ -1043,3 +1043,21 @@ test "a budget with max doesn't blame the sites that it allows for" with scenari
     """
   expect report_on(source) == CommandResult { exit_code: 1, stdout: expected }
 }
+
+test "a size can't be named unbounded" with scenarios {
+  source = `
+    package book
+
+    var s []int
+
+    //alloc:budget unbounded
+    func Submit(n int) {
+    	for range n { //alloc:bound unbounded
+    		s = append(s, 1)
+    	}
+    }
+    `
+  problem = "a formula can't have the name unbounded, which the report uses for what it can't count"
+  expect report_on(source)
+    == refusal("book/book.go:7:16: {problem}\nallocbudget: book/book.go:5:1: {problem}")
+}
