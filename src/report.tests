@@ -1,3 +1,4 @@
+import ./helpers { function_with, problems_in, read_source }
 import ./samples { for_each_sample }
 
 // Returns the places that a report lists under a title.
@@ -35,4 +36,35 @@ test "everything that's found is printed, under its own title" (seed: u64) {
       == gaps.rare_unknown_calls.map(call => call.place.text())
     expect report.contains("f0: within budget\n") == finding.passes()
   })
+}
+
+// Returns the words in the count of an order that has each kind of gap, and no size.
+fn words_for_gaps() -> List<Text> {
+  body = `var hook func(); hook(); for a { $ }; F(a, b, n); again: $; goto again`
+  count_text(verdict.assess(read_source(function_with(body)))[0])
+    .words()
+    .filter(word => word[0].is_letter())
+    .map(word => Text(word))
+}
+
+test "no formula may have a word that a count uses for a gap, though a longer name is fine" {
+  word = each(words_for_gaps())
+  formula = each("NAME", "1 + 0*NAME", "max(k, (NAME))")
+  annotated = each(
+    function_with("", formula),
+    function_with("for a \{ //alloc:bound {formula};; }"),
+    "\nvar hook func(); func unused() \{ hook() }\n//alloc:cost hook {formula}\n",
+  )
+  source = annotated + each("", "const NAME = 3", "var NAME int")
+  expect problems_in(source.replace("NAME", word)) is [problem] and problem.contains(word)
+
+  for name in ["{word}Legs", "{word}2", "_{word}", word.upper_ascii()] {
+    expect problems_in(source.replace("NAME", name)).is_empty()
+  }
+}
+
+test "a callee or a reason may have such a word" {
+  word = each(words_for_gaps())
+  source = function_with("{word}()", "1 // {word}") + "var {word} func()\n//alloc:cost {word} 1"
+  expect verdict.assess(read_source(source))[0].passes()
 }
