@@ -41,7 +41,7 @@ When a bound, a rare mark or a waiver stands above its code, only other annotati
 
 A formula has whole numbers, names, `+`, `*`, parentheses and `max(a, b)`. The name of a Go constant stands for its value, unless a parameter or a variable hides it where a budget's or a bound's body starts. Any other name is a size, which means the same number throughout the package, and a budget has to hold whatever that number is. Put a reason after a second `//`. Written bounds, rare marks, costs and waivers are taken on trust.
 
-A formula is refused if it, or any part of it, multiplies out to more than 256 alternatives.
+A formula is refused if it, or any part of it, multiplies out to more than 256 alternatives. It's also refused if it has the name `unbounded` or `unknown`, even a constant's. Longer names, such as `unknownLegs`, are fine.
 
 A comment that's nearly an annotation, such as `//Alloc:budget 0` or `//alloc budget 0`, is refused. Telling those from prose is a guess, and `// Submit. alloc:budget 0` is taken for prose. A function that the report doesn't name wasn't checked against a budget of its own.
 

@@ -239,6 +239,9 @@ func (r *reader) formula(found *comment, start token.Pos) Annotation {
 		switch {
 		case kind == token.EOF || text == "\n":
 			return annotation
+		case text == "unbounded" || text == "unknown":
+			r.problemAt(found.pos, "a formula can't have the name %s, which the report uses for what it can't count", text)
+			return annotation
 		case kind == token.IDENT:
 			next = r.nameOrConstant(text, start)
 		case kind.IsLiteral():
