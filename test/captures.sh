@@ -21,6 +21,7 @@ exact    switch v := held.(type) { case int: USE }
 exact    select { case v := <-closed: USE }
 exact    select { case v := (<-closed): USE; default: }
 exact    select { case <-never: case v := <-closed: USE }
+exact    select { case <-never: case v := <-ready(): USE }
 exact    select { case <-never: case v, _ := <-closed: USE }
 exact    select { case <-never: case v, ok := <-closed: _ = ok; USE }
 exact    select { case <-never: case _, v := <-closed: USE }
@@ -104,6 +105,7 @@ func keep(f func()) int { hook = f; return number }
 func repeat(f func())         { for range 2 { f() } }
 func twice(yield func() bool) { for range 2 { if !yield() { return } } }
 func spin()                   { again: if halted { goto again } }
+func ready() chan int         { spin(); return closed }
 func wait() bool              { spin(); return halted }
 END
 

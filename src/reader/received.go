@@ -18,6 +18,7 @@ func (r *reader) findReceivedChanges() {
 		if clause, ok := node.(*ast.CommClause); ok {
 			search := captureSearch{reader: r, variable: r.loneVariable(clause), goesBack: goesBack}
 			if r.isCaptured[search.variable] && !r.isChanged[search.variable] {
+				search.walk(false, clause.Comm)
 				search.statements(false, clause.Body)
 				r.isChanged[search.variable] = search.isFound
 			}
