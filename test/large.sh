@@ -93,3 +93,25 @@ awk 'BEGIN {
   print "_ = new(int)"
   for (i = 0; i <= 200; i++) print "}"
 }' | expect_count 1606938044258990275541962092341162602522202993782792835301376 1
+
+# A select of 5,000 cases, whose variables are each captured in a loop.
+awk 'BEGIN {
+  print "package large\nvar hook func()\n//alloc:budget 0\nfunc Next(in chan int) {\nselect {"
+  for (i = 0; i < 5000; i++) print "case v := <-in:\nfor range 2 { hook = func() { _ = v } }"
+  print "}\n}"
+}' | expect_count 3 10000
+
+# A chain of 2,000 calls, half of them waived, with a comment before each waiver.
+awk 'BEGIN {
+  print "package large\ntype Log int\nfunc (l Log) With(...int) Log { return l }"
+  print "//alloc:budget 0\nfunc Submit(l Log) {\nl."
+  for (i = 0; i < 1000; i++) print "With(1).\n// A note.\n//alloc:waive // pooled\nWith(2)."
+  print "With()\n}"
+}' | expect_count 1000 1000
+
+# One site too many, beside 100 loops that the widest budget allows for.
+awk -v budget="100*($widest)" 'BEGIN {
+  print "package large\n//alloc:budget " budget "\nfunc Submit(a bool) {\n_ = new(int)"
+  for (i = 0; i < 100; i++) print "for a { //alloc:bound b" (i % 8 + 1) "\n_ = new(int)\n}"
+  print "}"
+}' | expect_count '1 + 13*b1 + 13*b2 + 13*b3 + 13*b4 + 12*b5 + 12*b6 + 12*b7 + 12*b8' 1
