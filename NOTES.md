@@ -1,7 +1,8 @@
 # Notes
 
 ## Open questions about the spec
-- Taking a bound from `for i := A; i < B; i++` clashes with rule 1 if the loop can outrun its header. So it still needs `//alloc:bound` if its counter would wrap round, as in `for i := uint(3); i >= 0; i--`, or if its body or further tests change the counter or take its address. That takes in some harmless loops, such as one that skips ahead with a second `i++`, or only reads through `&i`. Should those bound themselves too?
+- Should a run's excess also be taken over the weighted averages of a budget's alternatives? Take one append and then two `if`s that each walk the asks or the bids, under `2*max(asks, bids)`. The run `1 + asks + bids` has the excesses `1 + bids` and `1 + asks`, so the loops are blamed too, though the budget is met without the append.
+- Should an unknown call on a later line of a chain be listed at its name, as a site is? It's listed where the chain starts, since it isn't a site and no waiver covers it.
 
 ## Rules that must always hold
 1. An order's unwaived sites and stated costs never add up to more than the formula says, as long as my loop bounds are true and it takes no rare branch.
@@ -24,6 +25,7 @@
 ## Other rules
 - An unknown cost fails a budget, unless it's stated or in a rare branch. In a rare branch it's only listed, with just its name, even if it's stated.
 - A field or an interface's method is named for the top-level type whose declaration spells it out. So after `type B A` it's still `A.f`. One of a local or unnamed type has no name, and an error's method is `error.Error`.
+- A cost covers every unknown call of its name, even if two callees share it, as a local type's `log.Print` and the standard one do.
 - A cost may be stated for a call in any function, even one that no entry point reaches. A call that only gives a top-level variable its first value isn't an unknown call.
 - A name in a cost's formula means what it does at the top level of that file, whatever hides it where the call is.
 - A cost works out to 0 if it's 0 for every size. Such a call is never listed as exceeding a budget or as repeated.
@@ -36,6 +38,7 @@
 - A site's own count and the worst run through it are shortened like any count, so merging can list a site without cause. If a site's count was merged and its entry point's wasn't, its line ends with `; alternatives were merged]`.
 - If an entry point has several problems, its verdict is the first of unbounded, over budget and unknown cost. All of them are listed.
 - A loop's counter has to be declared alone by its `:=`, and be on the left of its first test. Parentheses make no difference. So `i = 0`, `i, j := 0, 0`, `8 > i`, `i != 8`, `qty > 0 && i < 8` and `i += 1` give no bound.
+- A loop that wraps, changes its counter or takes its address needs a written bound even if it's harmless, as one is that skips ahead with a second `i++`, or only reads through `&i`.
 - A counter may be a float, if its limits are whole and its type holds every whole number on the way.
 - A counter that fails its test at the start gives a bound of 0, whatever the body would do to it. One that's only changed in a rare branch keeps its bound.
 - A range over a type parameter's value bounds itself if every type that its constraint lists is an array of one length, or a pointer to one. A range over a constant string doesn't.
@@ -47,10 +50,10 @@
 - A variable that's moved to the heap counts where it's declared, even if only a rare branch captures it. A range over a function captures as a closure does, and captures the function's results if it returns any.
 - The `v` of a select's `case v := <-c:` is a site if a closure captures it in a loop within the case, or after a label there that a `goto` goes back to. Inlining can bring that about too. So a closure inside another is taken to be in a loop, and so is one after a call that may reach such a label in this package. Other packages aren't searched for one. But a closure is taken as it stands if it's started by `go`, deferred, or assigned to something other than a local variable. Once one of those has captured `v`, the rest of its block makes no difference.
 - A local variable that starts as a function literal and never changes is a resolved call. An interface's method never is, even if only one type has it.
-- Generic code is counted once for all type arguments, and is a site if it could be for any of them. But a value is only taken to be large if it is for a type argument that the package uses, or that a constraint lists. A captured variable that holds a type parameter's value is always a site.
+- Generic code is counted once for all type arguments, and is a site if it could be for any of them. But a value is only taken to be large if it is for a type argument that the package uses, or that a constraint lists. So it doesn't allow for large type arguments that only other packages use. A captured variable that holds a type parameter's value is always a site.
 - A case can't be rare if an ordinary case falls through into it. A rare mark above a case is refused if it's indented further than that case, as part of the one before.
 - A waiver, a bound or a rare mark above its code is also refused for a directive in between, such as `//nolint`, for a `/* */` that starts the code's line, and for a comment between a label and its loop. One that follows its code has to be on the same line, where a `/* */` may come first.
-- A comment is a misspelled annotation if it starts within two typing slips of one, in any case, as `//Allocs budget 0` does, or with a longer word, as `//allocation:budget 0` does. It's prose if it has a space in that part and goes on as a sentence, as `// alloc budget is tight here` does.
+- A comment is a misspelled annotation if it starts within two typing slips of one, in any case, as `//Allocs budget 0` does, or with a longer word, as `//allocation:budget 0` does. It's prose if it has a space in that part and goes on as a sentence, as `// alloc budget is tight here` does. But `alloc:` in lower case, a space and then `budget`, `bound` or `rare`, is always refused, as in `// alloc: rare in practice`.
 - "Alloc cost" is everyday prose, so with a space it's only taken for a misspelled cost if it goes on as one does: with a dotted name or the name of a top-level function or function variable, and then no sentence. So `// Alloc cost: Submit 0`, with its colon, is prose. With a space, a misspelled waiver has to have the word `waive` or a second `//`.
 - An annotation partway through a comment, as in `//nolint //alloc:budget 0`, is refused where it would have applied. Elsewhere it's taken for code that's commented out.
 - A package with no budget, or that doesn't compile, is refused. So is a formula that's nested more than 1,000 deep.

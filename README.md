@@ -24,7 +24,7 @@ Build it with `stet release -o out/allocbudget`, which needs Go 1.24 or later an
 
 Give it a package's folder, or its only file. It exits with 0 if every entry point is within budget, with 1 if one isn't, and with 2 if the package can't be analyzed or the report can't be written.
 
-Test files, and files that `go build` leaves out on this machine, are skipped. If one has the text `//alloc:budget`, the report says `book/fast.go: skipped, so its budgets weren't checked`. That changes neither the total nor the exit code.
+Test files, and files that `go build` leaves out on this machine, are skipped. If one has the text `//alloc:budget`, the report says `book/fast.go: skipped, so its budgets weren't checked`. That changes neither the total nor the exit code. Files are chosen with cgo off, so a stub under `//go:build !cgo` may be counted in place of the real code.
 
 The package may import only the standard library, whose types are read from Go's source. If Go isn't in the usual place, add `--goroot "$(go env GOROOT)"`.
 
@@ -96,6 +96,8 @@ Each of these is one site, each time it can run:
 - a variable whose address is taken, or that's too large for the stack, even one that Go adds to hold a result or a deferred argument
 - `go`, and `defer` in a loop, and each of their arguments that's over 128 bytes
 
+A variable that a select's case declares counts as part of that case. Whatever is made before a case is chosen counts for all of them.
+
 There's no escape analysis, so Go may allocate less than this says. A site counts once even if it allocates twice, as a growing map may, and what the runtime allocates for itself isn't counted.
 
 Two things never pass, and are shown in the formula as words:
@@ -125,12 +127,12 @@ Only tested:
 - Finding the sites, calls, branches and loops in Go code. Generated programs are compared with a model, and test/measure.sh compares counts with the allocations that Go really makes. test/forms.sh does that for a list of ways to use a value, at the sizes where Go changes what it does, in plain and generic code, and test/captures.sh for each way to declare a variable and capture it. The generated programs have branches, loops, switches, selects, `fallthrough`, labeled jumps, `goto`, recursion, stated costs and waivers, but their only sites are `new` and a select's variable whose address is taken. The other kinds of site and call have hand-written examples.
 - Taking a bound from a loop's header, that a written bound wins, and that an entry point that passes without such bounds keeps its count. The proofs take those bounds on trust, as they do written ones. The generated programs have loops of each form, and test/counters.sh compares counters at the ends of each number type with the laps that Go really makes. Noticing that a loop changes its counter has hand-written examples.
 - Finding the annotations, and refusing those that are misspelled or misplaced.
-- Naming unknown calls, giving each cost to the calls of its name and each waiver to its line's site, and refusing the costs and waivers that don't fit.
+- Naming unknown calls, giving each cost to the calls of its name and each waiver to its line's site, and refusing the costs and waivers that don't fit. Each line of a generated chain of calls is waived in turn.
 - Finding and naming the skipped files that have a budget.
 - Parsing a formula, and refusing just those with over 256 alternatives. The proofs take a bound, a cost or a budget to mean whatever the parser returns, which is compared with plain arithmetic on generated formulas.
 - That a count is no higher than it needs to be, that nothing is listed without cause, and that an entry point within its budget passes. Each has exceptions, which NOTES.md lists.
 - That a count keeps no alternative that's between two others, and is only merged if more than 32 are left. Both are compared with a slow model.
 - The number beside `unbounded` in a formula, and which repeated sites and gotos are listed.
-- Choosing the responsible sites and their counts per order, which are compared with the model too.
+- Choosing the responsible sites and their counts per order, which are compared with the model too. So is disregarding an excess under a budget with `max`, and that an entry point that's over budget always lists a site.
 - Printing formulas and the report, with its note on a merged count, and the choice between exit codes 1 and 2.
 - That a call into the Go reader doesn't wait a minute for Go's garbage collector. src/go_source.go works around that fault in Go 1.26, and test/stall.sh provokes it.
