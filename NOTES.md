@@ -1,9 +1,5 @@
 # Notes
 
-## Open questions about the spec
-- Should a run's excess also be taken over the weighted averages of a budget's alternatives? Take one append and then two `if`s that each walk the asks or the bids, under `2*max(asks, bids)`. The run `1 + asks + bids` has the excesses `1 + bids` and `1 + asks`, so the loops are blamed too, though the budget is met without the append.
-- Should an unknown call on a later line of a chain be listed at its name, as a site is? It's listed where the chain starts, since it isn't a site and no waiver covers it.
-
 ## Rules that must always hold
 1. An order's unwaived sites and stated costs never add up to more than the formula says, as long as my loop bounds are true and it takes no rare branch.
 2. Steps in sequence add, alternatives take the larger count and loops multiply, in whole numbers that never round or wrap.
@@ -34,7 +30,7 @@
 - A call that's named on a later line of a chain has the sites for its result there too, such as wrapping it in an interface. A call of what another call returned has no name of its own, so on a later line it's listed at its `(`. An unknown call is listed where its chain starts, even if its cost is stated.
 - A count is compared with its budget term by term. So `n` is over a budget of `n*n`, and `2 + n` is over `3*n`. It may also fit a weighted average of two of the budget's alternatives, as `a + b` does with `2*max(a, b)`.
 - A count keeps no alternative that fits, term by term, within a weighted average of two of its others. If more than 32 are left, for any part of a function, they're merged into one, with the largest coefficient for each term. A budget is never merged, and only loses an alternative that fits within one other.
-- A site is responsible if the worst run through it exceeds the budget, in a term that the site adds to. The run has an excess over each of the budget's alternatives, term by term, and one that holds all of another and more is disregarded, as `1 + asks` is beside `1`. That run takes the same path in each iteration of a loop. If only merging put the count over, every site is listed.
+- A site is responsible if the worst run through it exceeds the budget, in a term that the site adds to. The run has an excess over each of the budget's alternatives, term by term, and one that holds all of another and more is disregarded, as `1 + asks` is beside `1`. An excess is taken only over the budget's own alternatives, and not their averages. That run takes the same path in each iteration of a loop. If only merging put the count over, every site is listed.
 - A site's own count and the worst run through it are shortened like any count, so merging can list a site without cause. If a site's count was merged and its entry point's wasn't, its line ends with `; alternatives were merged]`.
 - If an entry point has several problems, its verdict is the first of unbounded, over budget and unknown cost. All of them are listed.
 - A loop's counter has to be declared alone by its `:=`, and be on the left of its first test. Parentheses make no difference. So `i = 0`, `i, j := 0, 0`, `8 > i`, `i != 8`, `qty > 0 && i < 8` and `i += 1` give no bound.
