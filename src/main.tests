@@ -1061,3 +1061,264 @@ test "a size can't be named unbounded" with scenarios {
   expect report_on(source)
     == refusal("book/book.go:7:16: {problem}\nallocbudget: book/book.go:5:1: {problem}")
 }
+
+test "sites for strings, literals, maps and interfaces are described" with scenarios {
+  source = `
+    package book
+
+    type Order struct{ qty int }
+
+    var byKey map[string]*Order
+    var last any
+
+    //alloc:budget 0
+    func Submit(firm string, raw []byte, qty int) {
+    	id := string(raw)
+    	key := firm + "/" + id
+    	order := &Order{qty}
+    	byKey[key] = order
+    	last = qty
+    }
+    `
+  expected = """
+    book/book.go:9:1: Submit: over budget
+      per order: 5
+      budget:    0
+      sites that exceed the budget:
+        book/book.go:10:8: a conversion copies a string: string(raw)  [1 per order]
+        book/book.go:11:9: strings are joined: firm + "/" + id  [1 per order]
+        book/book.go:12:11: a literal may be put on the heap: &Order\{qty}  [1 per order]
+        book/book.go:13:2: storing a key may grow a map: byKey[key]  [1 per order]
+        book/book.go:14:9: a value is wrapped in an interface: qty  [1 per order]
+
+    0 of 1 entry point within budget
+
+    """
+  expect report_on(source) == CommandResult { exit_code: 1, stdout: expected }
+}
+
+test "sites for large variables, function values, go and defer are described" with scenarios {
+  source = `
+    package book
+
+    type Book struct{ best int }
+
+    func (b *Book) flush() {}
+
+    var retry func()
+
+    //alloc:budget 0
+    func (b *Book) Close(qty, legs int) {
+    	var copied [20000]int64
+    	b.best = int(copied[qty])
+    	retry = func() { b.best = qty }
+    	retry = b.flush
+    	go b.flush()
+    	for range legs { //alloc:bound legs
+    		defer b.flush()
+    	}
+    }
+    `
+  expected = """
+    book/book.go:10:1: Book.Close: over budget
+      per order: 4 + legs
+      budget:    0
+      sites that exceed the budget:
+        book/book.go:11:6: a variable is too large for the stack: copied  [1 per order]
+        book/book.go:13:10: a closure holds what it captures: func() \{ b.best = qty }  [1 per order]
+        book/book.go:14:10: a method value holds its receiver: b.flush  [1 per order]
+        book/book.go:15:2: a goroutine is started: go b.flush()  [1 per order]
+        book/book.go:17:3: a defer in a loop is put on the heap: defer b.flush()  [legs per order]
+
+    0 of 1 entry point within budget
+
+    """
+  expect report_on(source) == CommandResult { exit_code: 1, stdout: expected }
+}
+
+test "recursion and a goto that goes back are listed as having no bound" with scenarios {
+  source = `
+    package book
+
+    var log []int
+
+    //alloc:budget 100
+    func Trigger(stops int) {
+    	log = append(log, stops)
+    	if stops > 0 {
+    		Trigger(stops - 1)
+    	}
+    }
+
+    //alloc:budget 100
+    func Retry(tries int) {
+    again:
+    	log = append(log, tries)
+    	if tries--; tries > 0 {
+    		goto again
+    	}
+    	log = append(log, 0)
+    }
+    `
+  expected = """
+    book/book.go:6:1: Trigger: unbounded
+      per order: unbounded
+      budget:    100
+      repeats without a bound:
+        book/book.go:9:3: this call is recursive
+      sites that are repeated without a bound:
+        book/book.go:7:8: append may grow a slice: append(log, stops)
+
+    book/book.go:14:1: Retry: unbounded
+      per order: 1 + unbounded
+      budget:    100
+      repeats without a bound:
+        book/book.go:18:3: this goto makes a loop
+      sites that are repeated without a bound:
+        book/book.go:16:8: append may grow a slice: append(log, tries)
+
+    0 of 2 entry points within budget
+
+    """
+  expect report_on(source) == CommandResult { exit_code: 1, stdout: expected }
+}
+
+test "unknown calls are described, and one in a chain is listed where that starts" with scenarios {
+  source = `
+    package book
+
+    type Feed interface {
+    	Topic(int) Feed
+    	Send()
+    }
+
+    func ticks() int
+
+    var levels func(func(int) bool)
+
+    //alloc:budget 100
+    func Publish(feed Feed) {
+    	now := ticks()
+    	for range levels {
+    	}
+    	feed.Topic(now).
+    		Send()
+    }
+    `
+  expected = """
+    book/book.go:13:1: Publish: unknown cost
+      per order: unknown
+      budget:    100
+      unknown costs:
+        book/book.go:14:9: a call of a function that has no Go body: ticks  [ticks]
+        book/book.go:15:12: a range over a function: levels
+        book/book.go:17:2: a call through an interface: feed.Topic(now)....  [Feed.Send]
+        book/book.go:17:2: a call through an interface: feed.Topic  [Feed.Topic]
+
+    0 of 1 entry point within budget
+
+    """
+  expect report_on(source) == CommandResult { exit_code: 1, stdout: expected }
+}
+
+test "a return or a panic ends its path, and a fallthrough adds the next case" with scenarios {
+  source = `
+    package book
+
+    var log []int
+
+    func note() { log = append(log, 0) }
+
+    //alloc:budget 2
+    func Check(qty int) {
+    	if qty < 0 {
+    		note()
+    		panic("negative")
+    	}
+    	if qty == 0 {
+    		note()
+    		note()
+    		return
+    	}
+    	note()
+    }
+
+    //alloc:budget 3
+    func Route(kind int) {
+    	switch kind {
+    	case 0:
+    		note()
+    		fallthrough
+    	case 1:
+    		note()
+    		note()
+    	default:
+    		note()
+    	}
+    }
+    `
+  expected = """
+    book/book.go:8:1: Check: within budget
+      per order: 2
+      budget:    2
+
+    book/book.go:22:1: Route: within budget
+      per order: 3
+      budget:    3
+
+    2 of 2 entry points within budget
+
+    """
+  expect report_on(source) == CommandResult { stdout: expected }
+}
+
+test "a bound isn't handed on when its loop is commented out" with scenarios {
+  source = `
+    package book
+
+    var log []int
+
+    //alloc:budget 2
+    func Sweep(n int) {
+    	//alloc:bound 2
+    	// for range 2 {
+    	for range n {
+    		log = append(log, n)
+    	}
+    }
+    `
+  expect report_on(source) == refusal(
+    "book/book.go:7:2: alloc:bound belongs once, directly above a for loop or after its \{"
+  )
+}
+
+test "a misspelled budget is refused, even beside one that's met" with scenarios {
+  source = `
+    package book
+
+    var last *int
+
+    //alloc:budget 0
+    func Cancel() {}
+
+    //Alloc:budget 0
+    func Submit() { last = new(int) }
+    `
+  expect report_on(source)
+    == refusal("book/book.go:8:1: this looks like a misspelled //alloc:budget")
+}
+
+test "a cost that's partway through a comment is refused" with scenarios {
+  source = `
+    package book
+
+    var hook func()
+
+    //nolint //alloc:cost hook 0
+
+    //alloc:budget 0
+    func Submit() { hook() }
+    `
+  expect report_on(source)
+    == refusal("book/book.go:5:1: alloc:cost has to be at the start of a // comment")
+}
