@@ -68,7 +68,7 @@ func convertAction(action reader.Action) Action {
 			call.Name = &action.Name
 		}
 		if action.Cost != nil {
-			return ActionCallStated{StatedCall{Call: call, Cost: convertAnnotation(*action.Cost)}}
+			return ActionCallStated{StatedCall{Call: call, Cost: convertFormula(*action.Cost)}}
 		}
 		return ActionCallUnknown{call}
 	case reader.Evaluate:
@@ -76,7 +76,7 @@ func convertAction(action reader.Action) Action {
 	case reader.Repeat:
 		header := Loop{Place: place}
 		if action.Bound != nil {
-			bound := convertAnnotation(*action.Bound)
+			bound := convertFormula(*action.Bound)
 			header.Bound = &bound
 		}
 		return ActionRepeat{Header: header, Body: action.Body}
@@ -92,15 +92,15 @@ func convertEntryPoint(entry reader.EntryPoint) EntryPoint {
 	return EntryPoint{
 		Name:   entry.Name,
 		Place:  Place(entry.Place),
-		Budget: convertAnnotation(entry.Budget),
+		Budget: convertFormula(entry.Budget),
 		Body:   entry.Body,
 	}
 }
 
-func convertAnnotation(annotation reader.Annotation) Annotation {
+func convertFormula(formula reader.Formula) Annotation {
 	return Annotation{
-		Place:  Place(annotation.Place),
-		Tokens: convertAll(annotation.Tokens, convertToken),
+		Place:  Place(formula.Place),
+		Tokens: convertAll(formula.Tokens, convertToken),
 	}
 }
 

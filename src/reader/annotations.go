@@ -3,10 +3,7 @@ package reader
 import (
 	"bytes"
 	"go/ast"
-	"go/constant"
-	"go/scanner"
 	"go/token"
-	"go/types"
 	"maps"
 	"regexp"
 	"slices"
@@ -34,32 +31,14 @@ var placements = map[string]string{
 // matched, so that it's refused and not ignored. lookalikes.go finds the other misspellings.
 var annotationPattern = regexp.MustCompile(`(?s)^/[/*]\s*alloc:(\S+|\s+(?:budget|bound|rare)\b)(.*)`)
 
-type TokenKind int
-
-const (
-	Number TokenKind = iota
-	Name
-	Symbol
-)
-
-type Token struct {
-	Kind TokenKind
-	Text string
-}
-
-type Annotation struct {
-	Place  Place
-	Tokens []Token
-}
-
-// comment is an annotation that hasn't yet been matched with what it describes.
-type comment struct {
+// annotation is an //alloc: comment that hasn't yet been matched with what it describes.
+type annotation struct {
 	pos        token.Pos
 	word, rest string
 	code       token.Pos // What it's next to, as anchorOf finds it.
 }
 
-func (c *comment) followsCode() bool {
+func (c *annotation) followsCode() bool {
 	return c.code.IsValid() && c.code < c.pos
 }
 
@@ -69,30 +48,30 @@ type anchor struct {
 	pos  token.Pos
 }
 
-func (r *reader) findRemarks() {
+func (r *reader) findOtherComments() {
 	for _, file := range r.files {
 		for _, group := range file.Comments {
 			for _, line := range group.List {
 				if !annotationPattern.MatchString(line.Text) {
-					r.remarks = append(r.remarks, line.Pos())
+					r.otherComments = append(r.otherComments, line.Pos())
 				}
 			}
 		}
 	}
 }
 
-func (r *reader) hasRemarkBetween(start, end token.Pos) bool {
-	next, _ := slices.BinarySearch(r.remarks, start+1)
-	return next < len(r.remarks) && r.remarks[next] < end
+func (r *reader) hasOtherCommentBetween(start, end token.Pos) bool {
+	next, _ := slices.BinarySearch(r.otherComments, start+1)
+	return next < len(r.otherComments) && r.otherComments[next] < end
 }
 
 func (r *reader) findAnnotations() {
-	r.annotations, r.buried = map[anchor]*comment{}, map[anchor]*comment{}
+	r.annotations, r.buried = map[anchor]*annotation{}, map[anchor]*annotation{}
 	for _, file := range r.files {
 		for _, group := range file.Comments {
 			for _, line := range group.List {
 				if match := annotationPattern.FindStringSubmatch(line.Text); match != nil {
-					r.addAnnotation(&comment{line.Pos(), match[1], match[2], r.anchorOf(group)}, line)
+					r.addAnnotation(&annotation{line.Pos(), match[1], match[2], r.anchorOf(group)}, line)
 				} else if word := r.lookalike(line.Text); word != "" {
 					r.problemAt(line.Pos(), "this looks like a misspelled //alloc:%s", word)
 				}
@@ -105,7 +84,7 @@ func (r *reader) findAnnotations() {
 	}
 }
 
-func (r *reader) addAnnotation(found *comment, line *ast.Comment) {
+func (r *reader) addAnnotation(found *annotation, line *ast.Comment) {
 	key := r.anchorFor(found)
 	switch {
 	case strings.HasPrefix(line.Text, "/*"):
@@ -125,7 +104,7 @@ func (r *reader) addAnnotation(found *comment, line *ast.Comment) {
 	}
 }
 
-func (r *reader) addBuried(found *comment) {
+func (r *reader) addBuried(found *annotation) {
 	if found.word == costWord {
 		r.buriedCosts = append(r.buriedCosts, found)
 	} else {
@@ -134,7 +113,7 @@ func (r *reader) addBuried(found *comment) {
 }
 
 // A waiver is for the whole line of the code that it's next to.
-func (r *reader) anchorFor(found *comment) anchor {
+func (r *reader) anchorFor(found *annotation) anchor {
 	switch {
 	case !found.code.IsValid() || found.word != budgetWord && r.isPartedFromCode(found):
 		return anchor{found.word, token.NoPos}
@@ -145,11 +124,11 @@ func (r *reader) anchorFor(found *comment) anchor {
 }
 
 // A comment in between may be the code that the annotation was written for.
-func (r *reader) isPartedFromCode(found *comment) bool {
+func (r *reader) isPartedFromCode(found *annotation) bool {
 	if found.followsCode() {
 		return found.code < r.lineStart(found.pos)
 	}
-	return r.hasRemarkBetween(found.pos, found.code)
+	return r.hasOtherCommentBetween(found.pos, found.code)
 }
 
 // anchorOf returns the last character before a comment that follows code on its line. For comments
@@ -182,7 +161,7 @@ func (r *reader) anchorOf(group *ast.CommentGroup) token.Pos {
 
 // takeAnnotation returns the annotation that's next to one of positions, or nil. If there's a
 // second, it's left unused, and so is refused later.
-func (r *reader) takeAnnotation(word string, positions ...token.Pos) *comment {
+func (r *reader) takeAnnotation(word string, positions ...token.Pos) *annotation {
 	for _, pos := range positions {
 		if found := r.annotations[anchor{word, pos}]; found != nil {
 			delete(r.annotations, anchor{word, pos})
@@ -212,58 +191,16 @@ func (r *reader) indentation(pos token.Pos) int {
 }
 
 func (r *reader) refuseUnusedAnnotations() {
-	byPosition := func(a, b *comment) int { return int(a.pos - b.pos) }
+	byPosition := func(a, b *annotation) int { return int(a.pos - b.pos) }
 	for _, unused := range slices.SortedFunc(maps.Values(r.annotations), byPosition) {
 		r.refuseMisplaced(unused)
 	}
 }
 
-func (r *reader) refuseMisplaced(found *comment) {
+func (r *reader) refuseMisplaced(found *annotation) {
 	r.problemAt(found.pos, "alloc:%s belongs once, %s", found.word, placements[found.word])
 }
 
-func (r *reader) refuseBuried(found *comment) {
+func (r *reader) refuseBuried(found *annotation) {
 	r.problemAt(found.pos, "alloc:%s has to be at the start of a // comment", found.word)
-}
-
-// formula splits an annotation into Go's tokens, and replaces each constant with its value. Its
-// names mean what they do at start, which is where a function's or loop's body or a file starts.
-func (r *reader) formula(found *comment, start token.Pos) Annotation {
-	annotation := Annotation{Place: r.place(found.pos)}
-	var words scanner.Scanner
-	onError := func(_ token.Position, message string) { r.problemAt(found.pos, "%s", message) }
-	words.Init(token.NewFileSet().AddFile("", -1, len(found.rest)), []byte(found.rest), onError, 0)
-	for {
-		_, kind, text := words.Scan()
-		var next Token
-		switch {
-		case kind == token.EOF || text == "\n":
-			return annotation
-		case text == "unbounded" || text == "unknown":
-			r.problemAt(found.pos, "a formula can't have the name %s, which the report uses for what it can't count", text)
-			return annotation
-		case kind == token.IDENT:
-			next = r.nameOrConstant(text, start)
-		case kind.IsLiteral():
-			next = number(constant.MakeFromLiteral(text, kind, 0))
-		default:
-			next = Token{Symbol, kind.String()}
-		}
-		annotation.Tokens = append(annotation.Tokens, next)
-	}
-}
-
-func (r *reader) nameOrConstant(name string, pos token.Pos) Token {
-	_, object := r.pkg.Scope().Innermost(pos).LookupParent(name, pos)
-	if declared, ok := object.(*types.Const); ok {
-		return number(declared.Val())
-	}
-	return Token{Name, name}
-}
-
-func number(value constant.Value) Token {
-	if whole := constant.ToInt(value); whole.Kind() == constant.Int {
-		return Token{Number, whole.ExactString()}
-	}
-	return Token{Number, validText(value.String())}
 }

@@ -16,7 +16,7 @@ func (r *reader) boundLoops() {
 			continue
 		}
 		if laps := r.laps(repeat.loop); laps != nil {
-			repeat.Bound = &Annotation{Place: repeat.Place, Tokens: []Token{number(laps)}}
+			repeat.Bound = &Formula{Place: repeat.Place, Tokens: []Token{number(laps)}}
 		}
 	}
 }

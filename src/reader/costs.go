@@ -19,7 +19,7 @@ func (r *reader) applyCosts() {
 	}
 
 	functions, isStated := r.outermostFunctions(), map[string]bool{}
-	isMisplaced := func(found *comment) bool { return found.followsCode() || isInside(functions, found.pos) }
+	isMisplaced := func(found *annotation) bool { return found.followsCode() || isInside(functions, found.pos) }
 	for _, found := range r.costs {
 		name, formula := cutName(found.rest)
 		switch {
@@ -33,7 +33,7 @@ func (r *reader) applyCosts() {
 			r.problemAt(found.pos, "no unknown call in the package is named %s", name)
 		default:
 			isStated[name] = true
-			cost := r.formula(&comment{pos: found.pos, rest: formula}, r.fset.File(found.pos).Pos(0))
+			cost := r.formula(formula, found.pos, r.fset.File(found.pos).Pos(0))
 			for _, call := range calls[name] {
 				call.Cost = &cost
 			}

@@ -25,23 +25,23 @@ var (
 func (r *reader) lookalike(text string) string {
 	word, name, rest := nearestAnnotation(text)
 	isOneWord := strings.Contains(name, ":") && !strings.ContainsFunc(name, unicode.IsSpace)
-	if isOneWord || !r.isProse(word, rest) && !isRemark(word, name, text) {
+	if isOneWord || !r.isProse(word, rest) && !onlySoundsLikeWaiver(word, name, text) {
 		return word
 	}
 	return ""
 }
 
-// A remark such as "alloc: naive" is within two slips of a waiver, but has no reason after it.
-func isRemark(word, name, text string) bool {
+// Prose such as "alloc: naive" is within two slips of a waiver, but has no reason after it.
+func onlySoundsLikeWaiver(word, name, text string) bool {
 	return word == waiveWord && !strings.Contains(name, waiveWord) && strings.Count(text, "//") < 2
 }
 
 // buriedIn returns the word and the rest of each annotation that seems to start partway through a
 // comment, after another // or on a later line.
-func (r *reader) buriedIn(text string) (buried []comment) {
+func (r *reader) buriedIn(text string) (buried []annotation) {
 	for _, part := range laterPart.Split(text[len("//"):], -1)[1:] {
-		if word, name, rest := nearestAnnotation(part); word != "" && !r.isProse(word, rest) && !isRemark(word, name, part) {
-			buried = append(buried, comment{word: word, rest: rest})
+		if word, name, rest := nearestAnnotation(part); word != "" && !r.isProse(word, rest) && !onlySoundsLikeWaiver(word, name, part) {
+			buried = append(buried, annotation{word: word, rest: rest})
 		}
 	}
 	return buried

@@ -24,7 +24,7 @@ type Place struct {
 type EntryPoint struct {
 	Name   string
 	Place  Place
-	Budget Annotation
+	Budget Formula
 	Body   int
 }
 
@@ -43,15 +43,15 @@ const (
 type Action struct {
 	Kind   ActionKind
 	Place  Place
-	Body   int         // For Call, Evaluate, Repeat and Rare.
-	Bound  *Annotation // For Repeat.
-	Reason string      // The name of a SiteKind for Allocate, or of a Callee for CallUnknown.
-	Source string      // For those two as well.
-	Name   string      // For CallUnknown, if the callee has one.
-	Cost   *Annotation // For CallUnknown, if one is stated for that name.
-	Waiver string      // For Allocate, the reason why it's waived, if it is.
-	pos    token.Pos   // For Allocate, the same as Place.
-	loop   ast.Stmt    // For Repeat.
+	Body   int       // For Call, Evaluate, Repeat and Rare.
+	Bound  *Formula  // For Repeat.
+	Reason string    // The name of a SiteKind for Allocate, or of a Callee for CallUnknown.
+	Source string    // For those two as well.
+	Name   string    // For CallUnknown, if the callee has one.
+	Cost   *Formula  // For CallUnknown, if one is stated for that name.
+	Waiver string    // For Allocate, the reason why it's waived, if it is.
+	pos    token.Pos // For Allocate, the same as Place.
+	loop   ast.Stmt  // For Repeat.
 }
 
 type Block struct {
@@ -72,11 +72,11 @@ type reader struct {
 	files         []*ast.File
 	pkg           *types.Package
 	info          *types.Info
-	remarks       []token.Pos // The comments that aren't annotations, in order.
-	annotations   map[anchor]*comment
-	buried        map[anchor]*comment // What looks like an annotation, partway through a comment.
-	costs         []*comment          // These apply by name, and not to the code that they're next to.
-	buriedCosts   []*comment
+	otherComments []token.Pos // The comments that aren't annotations, in order.
+	annotations   map[anchor]*annotation
+	buried        map[anchor]*annotation // What looks like an annotation, partway through a comment.
+	costs         []*annotation          // These apply by name, and not to the code that they're next to.
+	buriedCosts   []*annotation
 	declared      map[types.Object]*ast.BlockStmt // The body that a call of each name runs.
 	loopLabels    map[types.Object]bool           // The labels that a goto goes back to.
 	bodies        map[*ast.BlockStmt]int          // The first block of each function.
@@ -95,7 +95,7 @@ func Read(files []File, goRoot string) (program Program, problems []string) {
 	stages := []func(){
 		func() { r.parse(files) },
 		func() { r.checkTypes(goRoot) },
-		r.findRemarks,
+		r.findOtherComments,
 		r.findAnnotations,
 		r.findDeclarations,
 		r.findLoopLabels,
@@ -163,7 +163,7 @@ func (r *reader) readBudget(function *ast.FuncDecl) {
 		r.program.EntryPoints = append(r.program.EntryPoints, EntryPoint{
 			Name:   functionName(function),
 			Place:  r.place(function.Pos()),
-			Budget: r.formula(budget, function.Body.Lbrace),
+			Budget: r.formula(budget.rest, budget.pos, function.Body.Lbrace),
 			Body:   r.firstBlock(function.Body),
 		})
 	}

@@ -243,14 +243,14 @@ func (f *function) loop(statement ast.Stmt, body *ast.BlockStmt, labeled *ast.La
 	repeat := Action{Kind: Repeat, Place: f.place(statement.Pos()), loop: statement}
 	positions := []token.Pos{statement.Pos(), body.Lbrace}
 	if labeled != nil {
-		if !f.hasRemarkBetween(labeled.Pos(), statement.Pos()) {
+		if !f.hasOtherCommentBetween(labeled.Pos(), statement.Pos()) {
 			positions = append(positions, labeled.Pos())
 		} else if parted := f.annotations[anchor{boundWord, labeled.Pos()}]; parted != nil {
 			f.refuseMisplaced(parted)
 		}
 	}
 	if found := f.takeAnnotation(boundWord, positions...); found != nil {
-		bound := f.formula(found, body.Lbrace)
+		bound := f.formula(found.rest, found.pos, body.Lbrace)
 		repeat.Bound = &bound
 	}
 

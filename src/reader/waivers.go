@@ -22,7 +22,7 @@ func (r *reader) applyWaivers() {
 }
 
 // waive is given all of a line's sites. Those of one kind at one column are taken for the first.
-func (r *reader) waive(found *comment, sites []*Action) {
+func (r *reader) waive(found *annotation, sites []*Action) {
 	first := sites[0]
 	isOther := func(site *Action) bool { return site.Place != first.Place || site.Reason != first.Reason }
 	if slices.ContainsFunc(sites, isOther) {
@@ -35,7 +35,7 @@ func (r *reader) waive(found *comment, sites []*Action) {
 }
 
 // waiverReason returns "" unless a waiver has a reason after a second //, and nothing before that.
-func waiverReason(found *comment) string {
+func waiverReason(found *annotation) string {
 	if reason, ok := strings.CutPrefix(strings.TrimSpace(found.rest), "//"); ok {
 		return strings.TrimSpace(reason)
 	}
