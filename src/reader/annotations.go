@@ -4,56 +4,51 @@ import (
 	"bytes"
 	"go/ast"
 	"go/token"
-	"maps"
 	"regexp"
 	"slices"
 	"strings"
 )
 
-const (
-	budgetWord = "budget"
-	boundWord  = "bound"
-	rareWord   = "rare"
-	costWord   = "cost"
-	waiveWord  = "waive"
-)
-
-// placements says where each kind of annotation belongs.
-var placements = map[string]string{
-	budgetWord: "directly above a function that has a body",
-	boundWord:  "directly above a for loop or after its {",
-	rareWord:   "directly above an if or a case, or after the { or : that opens a branch",
-	costWord:   "on a line of its own, outside any function",
-	waiveWord:  "at the end of a line that has exactly one site, or directly above it",
-}
-
 // A comment in prose, such as "alloc: none here", has a space after its colon. But "alloc: budget" is
 // matched, so that it's refused and not ignored. lookalikes.go finds the other misspellings.
 var annotationPattern = regexp.MustCompile(`(?s)^/[/*]\s*alloc:(\S+|\s+(?:budget|bound|rare)\b)(.*)`)
 
-// annotation is an //alloc: comment that hasn't yet been matched with what it describes.
+// annotation is an //alloc: comment.
 type annotation struct {
-	pos        token.Pos
-	word, rest string
-	code       token.Pos // What it's next to, as anchorOf finds it.
+	kind *annotationKind
+	pos  token.Pos
+	rest string    // What follows its word.
+	code token.Pos // What it's next to, as codeNextTo finds it.
+
+	// Whether it starts partway through its comment. Such an annotation never applies. It's refused
+	// where it would have, and elsewhere is taken for code that's commented out.
+	isBuried bool
 }
 
-func (c *annotation) followsCode() bool {
-	return c.code.IsValid() && c.code < c.pos
+func (a *annotation) followsCode() bool {
+	return a.code.IsValid() && a.code < a.pos
 }
 
-// anchor is the code that an annotation is next to.
+// reason returns "" unless an annotation has a reason after a second //, and nothing before that.
+func (a *annotation) reason() string {
+	if reason, ok := strings.CutPrefix(strings.TrimSpace(a.rest), "//"); ok {
+		return strings.TrimSpace(reason)
+	}
+	return ""
+}
+
+// anchor is where an annotation waits to be taken by the code that it describes.
 type anchor struct {
-	word string
+	kind *annotationKind
 	pos  token.Pos
 }
 
 func (r *reader) findOtherComments() {
 	for _, file := range r.files {
 		for _, group := range file.Comments {
-			for _, line := range group.List {
-				if !annotationPattern.MatchString(line.Text) {
-					r.otherComments = append(r.otherComments, line.Pos())
+			for _, comment := range group.List {
+				if !annotationPattern.MatchString(comment.Text) {
+					r.otherComments = append(r.otherComments, comment.Pos())
 				}
 			}
 		}
@@ -66,74 +61,110 @@ func (r *reader) hasOtherCommentBetween(start, end token.Pos) bool {
 }
 
 func (r *reader) findAnnotations() {
-	r.annotations, r.buried = map[anchor]*annotation{}, map[anchor]*annotation{}
+	r.waiting = map[anchor][]*annotation{}
 	for _, file := range r.files {
 		for _, group := range file.Comments {
-			for _, line := range group.List {
-				if match := annotationPattern.FindStringSubmatch(line.Text); match != nil {
-					r.addAnnotation(&annotation{line.Pos(), match[1], match[2], r.anchorOf(group)}, line)
-				} else if word := r.lookalike(line.Text); word != "" {
-					r.problemAt(line.Pos(), "this looks like a misspelled //alloc:%s", word)
-				}
-				for _, found := range r.buriedIn(line.Text) {
-					found.pos, found.code = line.Pos(), r.anchorOf(group)
-					r.addBuried(&found)
-				}
+			for _, comment := range group.List {
+				r.readComment(comment, group)
 			}
 		}
 	}
 }
 
-func (r *reader) addAnnotation(found *annotation, line *ast.Comment) {
-	key := r.anchorFor(found)
-	switch {
-	case strings.HasPrefix(line.Text, "/*"):
-		r.problemAt(found.pos, "an annotation has to be a // comment")
-	case placements[found.word] == "":
-		r.problemAt(found.pos, "there's no annotation named alloc:%s", found.word)
-	case found.word == costWord:
-		r.costs = append(r.costs, found)
-	case found.word == waiveWord && waiverReason(found) == "":
-		r.problemAt(found.pos, "alloc:waive takes only a reason, which has to come after another //")
-	case !key.pos.IsValid():
-		r.refuseMisplaced(found)
-	case r.annotations[key] != nil:
-		r.problemAt(found.pos, "alloc:%s is given twice", found.word)
+func (r *reader) readComment(comment *ast.Comment, group *ast.CommentGroup) {
+	pos := comment.Pos()
+	switch match := annotationPattern.FindStringSubmatch(comment.Text); {
+	case match == nil:
+		if kind := r.lookalike(comment.Text); kind != nil {
+			r.problemAt(pos, "this looks like a misspelled //alloc:%s", kind.word)
+		}
+	case strings.HasPrefix(comment.Text, "/*"):
+		r.problemAt(pos, "an annotation has to be a // comment")
+	case kindNamed(match[1]) == nil:
+		r.problemAt(pos, "there's no annotation named alloc:%s", match[1])
 	default:
-		r.annotations[key] = found
+		r.addAnnotation(&annotation{kind: kindNamed(match[1]), pos: pos, rest: match[2], code: r.codeNextTo(group)})
+	}
+
+	for _, buried := range r.buriedIn(comment.Text) {
+		buried.pos, buried.code = pos, r.codeNextTo(group)
+		r.addAnnotation(&buried)
 	}
 }
 
-func (r *reader) addBuried(found *annotation) {
-	if found.word == costWord {
-		r.buriedCosts = append(r.buriedCosts, found)
-	} else {
-		r.buried[r.anchorFor(found)] = found
-	}
-}
-
-// A waiver is for the whole line of the code that it's next to.
-func (r *reader) anchorFor(found *annotation) anchor {
+func (r *reader) addAnnotation(found *annotation) {
+	at := anchor{found.kind, found.kind.anchorOf(r, found)}
 	switch {
-	case !found.code.IsValid() || found.word != budgetWord && r.isPartedFromCode(found):
-		return anchor{found.word, token.NoPos}
-	case found.word == waiveWord:
-		return anchor{found.word, r.lineStart(found.code)}
+	case found.isBuried:
+		r.waiting[at] = append(r.waiting[at], found)
+	case found.kind.needsReason && found.reason() == "":
+		r.problemAt(found.pos, "alloc:%s takes only a reason, which has to come after another //", found.kind.word)
+	case !at.pos.IsValid():
+		r.refuseMisplaced(found)
+	case r.peek(at.kind, at.pos) != nil:
+		r.problemAt(found.pos, "alloc:%s is given twice", found.kind.word)
+	default:
+		r.waiting[at] = slices.Insert(r.waiting[at], 0, found)
 	}
-	return anchor{found.word, found.code}
 }
 
-// A comment in between may be the code that the annotation was written for.
-func (r *reader) isPartedFromCode(found *annotation) bool {
-	if found.followsCode() {
-		return found.code < r.lineStart(found.pos)
+// peek returns the annotation that's waiting at pos and isn't buried, or nil.
+func (r *reader) peek(kind *annotationKind, pos token.Pos) *annotation {
+	if all := r.waiting[anchor{kind, pos}]; len(all) > 0 && !all[0].isBuried {
+		return all[0]
 	}
-	return r.hasOtherCommentBetween(found.pos, found.code)
+	return nil
 }
 
-// anchorOf returns the last character before a comment that follows code on its line. For comments
+// take returns the annotation that's waiting at one of positions, or nil. If there's a second, it's
+// left waiting, and so is refused later.
+func (r *reader) take(kind *annotationKind, positions ...token.Pos) *annotation {
+	for _, pos := range positions {
+		if found := r.peek(kind, pos); found != nil {
+			delete(r.waiting, anchor{kind, pos})
+			return found
+		}
+	}
+	for _, pos := range positions {
+		if buried := r.waiting[anchor{kind, pos}]; len(buried) > 0 {
+			r.refuseBuried(buried[len(buried)-1])
+		}
+	}
+	return nil
+}
+
+// takeAll returns every annotation of some kinds, buried or not, in the order of the source.
+func (r *reader) takeAll(kinds ...*annotationKind) (taken []*annotation) {
+	for at, all := range r.waiting {
+		if slices.Contains(kinds, at.kind) {
+			taken = append(taken, all...)
+			delete(r.waiting, at)
+		}
+	}
+	slices.SortFunc(taken, func(first, second *annotation) int { return int(first.pos - second.pos) })
+	return taken
+}
+
+// refuseUntaken refuses the annotations that no code has taken.
+func (r *reader) refuseUntaken() {
+	for _, found := range r.takeAll(annotationKinds...) {
+		if !found.isBuried {
+			r.refuseMisplaced(found)
+		}
+	}
+}
+
+func (r *reader) refuseMisplaced(found *annotation) {
+	r.problemAt(found.pos, "alloc:%s belongs once, %s", found.kind.word, found.kind.belongs)
+}
+
+func (r *reader) refuseBuried(found *annotation) {
+	r.problemAt(found.pos, "alloc:%s has to be at the start of a // comment", found.kind.word)
+}
+
+// codeNextTo returns the last character before a comment that follows code on its line. For comments
 // that start a line, it returns the first character after them, unless a blank line comes between.
-func (r *reader) anchorOf(group *ast.CommentGroup) token.Pos {
+func (r *reader) codeNextTo(group *ast.CommentGroup) token.Pos {
 	const blanks = " \t\r"
 	file := r.fset.File(group.Pos())
 	source := r.sources[file]
@@ -157,50 +188,4 @@ func (r *reader) anchorOf(group *ast.CommentGroup) token.Pos {
 		return token.NoPos
 	}
 	return file.Pos(len(source) - len(after))
-}
-
-// takeAnnotation returns the annotation that's next to one of positions, or nil. If there's a
-// second, it's left unused, and so is refused later.
-func (r *reader) takeAnnotation(word string, positions ...token.Pos) *annotation {
-	for _, pos := range positions {
-		if found := r.annotations[anchor{word, pos}]; found != nil {
-			delete(r.annotations, anchor{word, pos})
-			return found
-		}
-	}
-	for _, pos := range positions {
-		if found := r.buried[anchor{word, pos}]; found != nil {
-			r.refuseBuried(found)
-		}
-	}
-	return nil
-}
-
-// No brace ends a case, so only its indentation says which of two cases a comment belongs to.
-func (r *reader) refuseIndentedRare(clause ast.Stmt) {
-	found := r.annotations[anchor{rareWord, clause.Pos()}]
-	if found != nil && r.indentation(found.pos) > r.indentation(clause.Pos()) {
-		r.problemAt(found.pos, "alloc:rare is indented as part of the case before, so put it after its case's :")
-	}
-}
-
-func (r *reader) indentation(pos token.Pos) int {
-	file := r.fset.File(pos)
-	line := r.sources[file][file.Offset(pos)-(r.place(pos).Column-1):]
-	return len(line) - len(bytes.TrimLeft(line, " \t"))
-}
-
-func (r *reader) refuseUnusedAnnotations() {
-	byPosition := func(a, b *annotation) int { return int(a.pos - b.pos) }
-	for _, unused := range slices.SortedFunc(maps.Values(r.annotations), byPosition) {
-		r.refuseMisplaced(unused)
-	}
-}
-
-func (r *reader) refuseMisplaced(found *annotation) {
-	r.problemAt(found.pos, "alloc:%s belongs once, %s", found.word, placements[found.word])
-}
-
-func (r *reader) refuseBuried(found *annotation) {
-	r.problemAt(found.pos, "alloc:%s has to be at the start of a // comment", found.word)
 }

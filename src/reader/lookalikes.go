@@ -14,42 +14,41 @@ import (
 const maxSlips = 2
 
 var (
-	annotationWords = []string{budgetWord, boundWord, rareWord, costWord, waiveWord}
-	longerPrefix    = regexp.MustCompile(`(?i)^alloc\pL*:`)
-	twoWords        = regexp.MustCompile(`^[\s,.:;]*\pL[\pL\pN'_-]*[,.:;]?\s+[\pL\pN]`)
-	dottedName      = regexp.MustCompile(`^[\pL_][\pL\pN_/]*(\.[\pL_][\pL\pN_]*)+$`)
-	laterPart       = regexp.MustCompile(`//|\n`)
+	longerPrefix = regexp.MustCompile(`(?i)^alloc\pL*:`)
+	twoWords     = regexp.MustCompile(`^[\s,.:;]*\pL[\pL\pN'_-]*[,.:;]?\s+[\pL\pN]`)
+	dottedName   = regexp.MustCompile(`^[\pL_][\pL\pN_/]*(\.[\pL_][\pL\pN_]*)+$`)
+	laterPart    = regexp.MustCompile(`//|\n`)
 )
 
-// lookalike returns the word of the annotation that a comment seems to be, or else "".
-func (r *reader) lookalike(text string) string {
-	word, name, rest := nearestAnnotation(text)
+// lookalike returns the kind of annotation that a comment seems to be, or else nil.
+func (r *reader) lookalike(text string) *annotationKind {
+	kind, name, rest := nearestAnnotation(text)
 	isOneWord := strings.Contains(name, ":") && !strings.ContainsFunc(name, unicode.IsSpace)
-	if isOneWord || !r.isProse(word, rest) && !onlySoundsLikeWaiver(word, name, text) {
-		return word
+	if isOneWord || !r.isProse(kind, rest) && !onlySoundsLikeWaiver(kind, name, text) {
+		return kind
 	}
-	return ""
+	return nil
 }
 
 // Prose such as "alloc: naive" is within two slips of a waiver, but has no reason after it.
-func onlySoundsLikeWaiver(word, name, text string) bool {
-	return word == waiveWord && !strings.Contains(name, waiveWord) && strings.Count(text, "//") < 2
+func onlySoundsLikeWaiver(kind *annotationKind, name, text string) bool {
+	return kind == waiverKind && !strings.Contains(name, kind.word) && strings.Count(text, "//") < 2
 }
 
-// buriedIn returns the word and the rest of each annotation that seems to start partway through a
+// buriedIn returns the kind and the rest of each annotation that seems to start partway through a
 // comment, after another // or on a later line.
 func (r *reader) buriedIn(text string) (buried []annotation) {
 	for _, part := range laterPart.Split(text[len("//"):], -1)[1:] {
-		if word, name, rest := nearestAnnotation(part); word != "" && !r.isProse(word, rest) && !onlySoundsLikeWaiver(word, name, part) {
-			buried = append(buried, annotation{word: word, rest: rest})
+		if kind, name, rest := nearestAnnotation(part); kind != nil && !r.isProse(kind, rest) && !onlySoundsLikeWaiver(kind, name, part) {
+			buried = append(buried, annotation{kind: kind, rest: rest, isBuried: true})
 		}
 	}
 	return buried
 }
 
 // nearestAnnotation splits a comment into a name that's close to an annotation's, and the rest up to
-// any second //. The word is that annotation's, or "" if the comment starts with no such name.
-func nearestAnnotation(text string) (word, name, rest string) {
+// any second //. The kind is that annotation's, or nil if the comment starts with no such name.
+func nearestAnnotation(text string) (kind *annotationKind, name, rest string) {
 	text, _, _ = strings.Cut(strings.TrimSuffix(strings.TrimLeft(text, "/*"), "*/"), "//")
 	text = strings.Join(strings.Fields(text), " ")
 	text = strings.TrimLeft(text, "*!#@+ ")
@@ -57,29 +56,29 @@ func nearestAnnotation(text string) (word, name, rest string) {
 	typed, characters := []rune(text), []rune(strings.ToLower(text))
 
 	fewest := maxSlips + 1
-	for _, candidate := range annotationWords {
-		wanted := []rune("alloc:" + candidate)
+	for _, candidate := range annotationKinds {
+		wanted := []rune("alloc:" + candidate.word)
 		for end := len(wanted) - maxSlips; end <= min(len(wanted)+maxSlips, len(characters)); end++ {
 			if end < len(characters) && unicode.IsLetter(characters[end]) {
 				continue
 			}
 			if count := slips(characters[:end], wanted); count < fewest {
-				fewest, word = count, candidate
+				fewest, kind = count, candidate
 				name, rest = string(characters[:end]), string(typed[end:])
 			}
 		}
 	}
-	return word, name, rest
+	return kind, name, rest
 }
 
 // isProse says whether what follows an annotation's name reads as a sentence. A formula never
 // starts with two words, and a rare mark or a waiver has none. "Alloc cost is low" has a name and a
 // formula, so only that name shows it to be prose.
-func (r *reader) isProse(word, rest string) bool {
-	switch word {
-	case rareWord, waiveWord:
+func (r *reader) isProse(kind *annotationKind, rest string) bool {
+	switch kind {
+	case rareKind, waiverKind:
 		return strings.ContainsFunc(rest, unicode.IsLetter)
-	case costWord:
+	case costKind:
 		name, formula := cutName(rest)
 		return !r.mayBeCallee(name) || twoWords.MatchString(formula)
 	}

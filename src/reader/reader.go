@@ -72,11 +72,8 @@ type reader struct {
 	files         []*ast.File
 	pkg           *types.Package
 	info          *types.Info
-	otherComments []token.Pos // The comments that aren't annotations, in order.
-	annotations   map[anchor]*annotation
-	buried        map[anchor]*annotation // What looks like an annotation, partway through a comment.
-	costs         []*annotation          // These apply by name, and not to the code that they're next to.
-	buriedCosts   []*annotation
+	otherComments []token.Pos                     // The comments that aren't annotations, in order.
+	waiting       map[anchor][]*annotation        // At each anchor, all but the first are buried.
 	declared      map[types.Object]*ast.BlockStmt // The body that a call of each name runs.
 	loopLabels    map[types.Object]bool           // The labels that a goto goes back to.
 	bodies        map[*ast.BlockStmt]int          // The first block of each function.
@@ -107,7 +104,7 @@ func Read(files []File, goRoot string) (program Program, problems []string) {
 		r.boundLoops,
 		r.applyCosts,
 		r.applyWaivers,
-		r.refuseUnusedAnnotations,
+		r.refuseUntaken,
 	}
 	for _, stage := range stages {
 		if stage(); len(r.problems) > 0 {
@@ -159,7 +156,7 @@ func (r *reader) readFunctions() {
 }
 
 func (r *reader) readBudget(function *ast.FuncDecl) {
-	if budget := r.takeAnnotation(budgetWord, function.Pos(), function.Body.Lbrace); budget != nil {
+	if budget := r.takeBudget(function); budget != nil {
 		r.program.EntryPoints = append(r.program.EntryPoints, EntryPoint{
 			Name:   functionName(function),
 			Place:  r.place(function.Pos()),

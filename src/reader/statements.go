@@ -4,7 +4,6 @@ import (
 	"go/ast"
 	"go/token"
 	"go/types"
-	"strings"
 )
 
 func (f *function) statements(list []ast.Stmt) {
@@ -69,17 +68,6 @@ func (f *function) isPanic(statement ast.Stmt) bool {
 	return false
 }
 
-func (f *function) takeRare(positions ...token.Pos) bool {
-	found := f.takeAnnotation(rareWord, positions...)
-	if found == nil {
-		return false
-	}
-	if words, _, _ := strings.Cut(found.rest, "//"); strings.TrimSpace(words) != "" {
-		f.problemAt(found.pos, "alloc:rare takes nothing, so put a reason after another //")
-	}
-	return true
-}
-
 func (f *function) branch(list []ast.Stmt, isRare bool, readBranch func()) {
 	if isRare {
 		for _, statement := range list {
@@ -96,15 +84,14 @@ func (f *function) ifStatement(statement *ast.IfStmt) {
 	fork, after := f.current, f.newTarget()
 
 	f.moveOn(f.newTarget())
-	isRare := f.takeRare(statement.If, statement.Body.Lbrace)
+	isRare := f.takeRareIf(statement)
 	f.branch(statement.Body.List, isRare, func() { f.statements(statement.Body.List) })
 	f.moveOn(after)
 
 	f.current = fork
 	if statement.Else != nil {
 		f.moveOn(f.newTarget())
-		block, isBlock := statement.Else.(*ast.BlockStmt)
-		isRare := isBlock && f.takeRare(block.Lbrace)
+		isRare := f.takeRareElse(statement)
 		f.branch([]ast.Stmt{statement.Else}, isRare, func() { f.statement(statement.Else, nil) })
 	}
 	f.moveOn(after)
@@ -138,10 +125,7 @@ func (f *function) clauses(body *ast.BlockStmt, labeled *ast.LabeledStmt) {
 	isFallenInto := false
 	for i, clause := range body.List {
 		colon, list := clauseParts(clause)
-		if i > 0 {
-			f.refuseIndentedRare(clause)
-		}
-		isRare := f.takeRare(clause.Pos(), colon)
+		isRare := f.takeRareCase(clause, colon, i == 0)
 		if isRare && isFallenInto {
 			f.problemAt(clause.Pos(), "a case can't be rare if an ordinary case falls through into it")
 		}
@@ -241,15 +225,7 @@ func (f *function) rangeStatement(statement *ast.RangeStmt, labeled *ast.Labeled
 // loop calls readHeader for the part of the header that runs in every iteration.
 func (f *function) loop(statement ast.Stmt, body *ast.BlockStmt, labeled *ast.LabeledStmt, readHeader func()) {
 	repeat := Action{Kind: Repeat, Place: f.place(statement.Pos()), loop: statement}
-	positions := []token.Pos{statement.Pos(), body.Lbrace}
-	if labeled != nil {
-		if !f.hasOtherCommentBetween(labeled.Pos(), statement.Pos()) {
-			positions = append(positions, labeled.Pos())
-		} else if parted := f.annotations[anchor{boundWord, labeled.Pos()}]; parted != nil {
-			f.refuseMisplaced(parted)
-		}
-	}
-	if found := f.takeAnnotation(boundWord, positions...); found != nil {
+	if found := f.takeBound(statement, body, labeled); found != nil {
 		bound := f.formula(found.rest, found.pos, body.Lbrace)
 		repeat.Bound = &bound
 	}
