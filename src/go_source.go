@@ -55,17 +55,17 @@ func convertAction(action reader.Action) Action {
 	place := Place(action.Place)
 	switch action.Kind {
 	case reader.Allocate:
-		site := Site{Place: place, Kind: SiteKind(action.Reason), Source: action.Source}
-		if action.Waiver != "" {
-			return ActionWaived{Waiver{Site: site, Reason: action.Waiver}}
+		site := Site{Place: place, Kind: SiteKind(action.SiteKind), Source: action.Source}
+		if action.WaiverReason != "" {
+			return ActionWaived{Waiver{Site: site, Reason: action.WaiverReason}}
 		}
 		return ActionAllocate{site}
 	case reader.Call:
 		return ActionCall{Place: place, Body: action.Body}
 	case reader.CallUnknown:
-		call := UnknownCall{Place: place, Callee: Callee(action.Reason), Source: action.Source}
-		if action.Name != "" {
-			call.Name = &action.Name
+		call := UnknownCall{Place: place, Callee: Callee(action.CalleeKind), Source: action.Source}
+		if action.CalleeName != "" {
+			call.Name = &action.CalleeName
 		}
 		if action.Cost != nil {
 			return ActionCallStated{StatedCall{Call: call, Cost: convertFormula(*action.Cost)}}

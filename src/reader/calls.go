@@ -33,18 +33,18 @@ func (f *function) call(call *ast.CallExpr) {
 		if selector, ok := function.(*ast.SelectorExpr); ok {
 			f.isCalled[selector.Sel] = true
 		}
-		if body, reason := f.resolve(function); body != nil {
+		if body, kind := f.resolve(function); body != nil {
 			f.add(Action{Kind: Call, Place: f.place(call.Pos()), Body: f.firstBlock(body)})
 		} else {
-			f.unknownCall(reason, call.Fun, f.calleeName(f.objectNamed(function)))
+			f.unknownCall(kind, call.Fun, f.calleeName(f.objectNamed(function)))
 		}
 	}
 }
 
 // unknownCall is given the name of one of the Callee cases in src/program.stet.
-func (f *function) unknownCall(reason string, callee ast.Expr, name string) {
+func (f *function) unknownCall(kind string, callee ast.Expr, name string) {
 	source := f.excerpt(callee.Pos(), callee.End())
-	f.add(Action{Kind: CallUnknown, Place: f.place(callee.Pos()), Reason: reason, Source: source, Name: name})
+	f.add(Action{Kind: CallUnknown, Place: f.place(callee.Pos()), CalleeKind: kind, Source: source, CalleeName: name})
 }
 
 // callStart returns where a call's sites are listed. On a later line of a chain, that's at its name,
@@ -80,8 +80,8 @@ func lastLink(callee ast.Expr) ast.Expr {
 	return callee
 }
 
-// resolve returns the only body that a callee can have, or else why that isn't known.
-func (r *reader) resolve(callee ast.Expr) (body *ast.BlockStmt, reason string) {
+// resolve returns the only body that a callee can have, or else the kind of unknown callee that it is.
+func (r *reader) resolve(callee ast.Expr) (body *ast.BlockStmt, kind string) {
 	if literal, ok := callee.(*ast.FuncLit); ok {
 		return literal.Body, ""
 	}

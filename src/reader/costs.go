@@ -9,7 +9,7 @@ import (
 func (r *reader) applyCosts() {
 	calls := map[string][]*Action{}
 	for call := range r.actions(CallUnknown) {
-		calls[call.Name] = append(calls[call.Name], call)
+		calls[call.CalleeName] = append(calls[call.CalleeName], call)
 	}
 
 	var buried []*annotation

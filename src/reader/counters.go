@@ -31,7 +31,7 @@ func (r *reader) counterLaps(loop *ast.ForStmt) constant.Value {
 	}
 
 	low, high := c.span()
-	isOnlyStepped := r.changes[c.variable] == 1
+	isOnlyStepped := r.ordinaryWrites[c.variable] == 1
 	if !isOnlyStepped || !holdsAll(c.variable.Type(), low, high) {
 		return nil
 	}
@@ -99,13 +99,13 @@ func holdsAll(t types.Type, low, high constant.Value) bool {
 	return constant.Compare(least, token.LEQ, low) && constant.Compare(high, token.LEQ, most)
 }
 
-// countChanges leaves out rare branches, since a bound only has to hold for ordinary orders.
-func (r *reader) countChanges() {
-	r.changes = map[types.Object]int{}
+// countOrdinaryWrites leaves out rare branches, since a bound only has to hold for ordinary orders.
+func (r *reader) countOrdinaryWrites() {
+	r.ordinaryWrites = map[types.Object]int{}
 	for _, file := range r.files {
 		ast.Inspect(file, func(node ast.Node) bool {
-			if name, ok := node.(*ast.Ident); ok && r.mayChange[name] {
-				r.changes[r.info.ObjectOf(name)]++
+			if name, ok := node.(*ast.Ident); ok && r.isWritingMention[name] {
+				r.ordinaryWrites[r.info.ObjectOf(name)]++
 			}
 			return !r.isRare[node]
 		})

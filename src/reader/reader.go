@@ -43,15 +43,22 @@ const (
 type Action struct {
 	Kind   ActionKind
 	Place  Place
-	Body   int       // For Call, Evaluate, Repeat and Rare.
-	Bound  *Formula  // For Repeat.
-	Reason string    // The name of a SiteKind for Allocate, or of a Callee for CallUnknown.
-	Source string    // For those two as well.
-	Name   string    // For CallUnknown, if the callee has one.
-	Cost   *Formula  // For CallUnknown, if one is stated for that name.
-	Waiver string    // For Allocate, the reason why it's waived, if it is.
-	pos    token.Pos // For Allocate, the same as Place.
-	loop   ast.Stmt  // For Repeat.
+	Body   int    // For Call, Evaluate, Repeat and Rare.
+	Source string // For Allocate and CallUnknown.
+
+	// For Allocate.
+	SiteKind     string    // The name of one of SiteKind's cases.
+	WaiverReason string    // This is "" unless the site is waived.
+	pos          token.Pos // The same as Place.
+
+	// For CallUnknown.
+	CalleeKind string // The name of one of Callee's cases.
+	CalleeName string // This is "" if no cost could be stated for it.
+	Cost       *Formula
+
+	// For Repeat.
+	Bound *Formula
+	loop  ast.Stmt
 }
 
 type Block struct {
@@ -67,22 +74,22 @@ type Program struct {
 // reader holds what's known about the whole package.
 type reader struct {
 	usage
-	fset          *token.FileSet
-	sources       map[*token.File][]byte
-	files         []*ast.File
-	pkg           *types.Package
-	info          *types.Info
-	otherComments []token.Pos                     // The comments that aren't annotations, in order.
-	waiting       map[anchor][]*annotation        // At each anchor, all but the first are buried.
-	declared      map[types.Object]*ast.BlockStmt // The body that a call of each name runs.
-	loopLabels    map[types.Object]bool           // The labels that a goto goes back to.
-	bodies        map[*ast.BlockStmt]int          // The first block of each function.
-	isRare        map[ast.Node]bool               // The statements that make up rare branches.
-	changes       map[types.Object]int            // How many places outside those may change each variable.
-	argumentSizes map[*types.TypeParam]int64      // The largest size of each one's type arguments.
-	owners        map[*types.Scope]owners         // For each package that a callee is a member of.
-	program       Program
-	problems      []string
+	fset           *token.FileSet
+	sources        map[*token.File][]byte
+	files          []*ast.File
+	pkg            *types.Package
+	info           *types.Info
+	otherComments  []token.Pos                     // The comments that aren't annotations, in order.
+	waiting        map[anchor][]*annotation        // At each anchor, all but the first are buried.
+	declared       map[types.Object]*ast.BlockStmt // The body that a call of each name runs.
+	loopLabels     map[types.Object]bool           // The labels that a goto goes back to.
+	bodies         map[*ast.BlockStmt]int          // The first block of each function.
+	isRare         map[ast.Node]bool               // The statements that make up rare branches.
+	ordinaryWrites map[types.Object]int            // How many places outside those may change each variable.
+	argumentSizes  map[*types.TypeParam]int64      // The largest size of each one's type arguments.
+	owners         map[*types.Scope]owners         // For each package that a callee is a member of.
+	program        Program
+	problems       []string
 }
 
 // Read describes the package that's made of files, or else says what's wrong with it. If goRoot
@@ -100,7 +107,7 @@ func Read(files []File, goRoot string) (program Program, problems []string) {
 		r.findUsage,
 		r.findReceivedChanges,
 		r.readFunctions,
-		r.countChanges,
+		r.countOrdinaryWrites,
 		r.boundLoops,
 		r.applyCosts,
 		r.applyWaivers,

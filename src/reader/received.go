@@ -17,10 +17,10 @@ func (r *reader) findReceivedChanges() {
 	r.inspect(func(node ast.Node) {
 		if clause, ok := node.(*ast.CommClause); ok {
 			search := captureSearch{reader: r, variable: r.loneVariable(clause), goesBack: goesBack}
-			if r.isCaptured[search.variable] && !r.isChanged[search.variable] {
+			if r.isCaptured[search.variable] && !r.isReassigned[search.variable] {
 				search.walk(false, clause.Comm)
 				search.statements(false, clause.Body)
-				r.isChanged[search.variable] = search.isFound
+				r.isReassigned[search.variable] = search.isFound
 			}
 		}
 	})

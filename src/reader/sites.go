@@ -150,5 +150,5 @@ func (f *function) site(kind string, node ast.Node) {
 }
 
 func (f *function) siteAt(kind string, pos token.Pos, source string) {
-	f.add(Action{Kind: Allocate, Place: f.place(pos), Reason: kind, Source: source, pos: pos})
+	f.add(Action{Kind: Allocate, Place: f.place(pos), SiteKind: kind, Source: source, pos: pos})
 }

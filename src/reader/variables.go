@@ -9,27 +9,29 @@ import (
 // usage says what's done with local variables, and so which of them may be moved to the heap.
 // There's no escape analysis: any address that's taken is assumed to outlive its function.
 type usage struct {
-	isCaptured, isChanged, isAddressed map[types.Object]bool
+	isCaptured   map[types.Object]bool
+	isReassigned map[types.Object]bool // Whether it, or a part of it, is set after it's declared.
+	isAddressed  map[types.Object]bool
 
-	capturing map[*ast.FuncLit]bool
-	literals  map[types.Object]*ast.FuncLit // The function that a variable starts out as.
-	mayChange map[*ast.Ident]bool           // The mentions that change a variable, or take its address.
+	isWritingMention map[*ast.Ident]bool // The names that reassign a variable or take its address.
+	capturing        map[*ast.FuncLit]bool
+	literals         map[types.Object]*ast.FuncLit // The function that a variable starts out as.
 }
 
 func (r *reader) findUsage() {
 	r.usage = usage{
-		isCaptured:  map[types.Object]bool{},
-		isChanged:   map[types.Object]bool{},
-		isAddressed: map[types.Object]bool{},
-		capturing:   map[*ast.FuncLit]bool{},
-		literals:    map[types.Object]*ast.FuncLit{},
-		mayChange:   map[*ast.Ident]bool{},
+		isCaptured:       map[types.Object]bool{},
+		isReassigned:     map[types.Object]bool{},
+		isAddressed:      map[types.Object]bool{},
+		capturing:        map[*ast.FuncLit]bool{},
+		literals:         map[types.Object]*ast.FuncLit{},
+		isWritingMention: map[*ast.Ident]bool{},
 	}
 	r.inspect(r.noteUsage)
 
 	// A call of a variable that can only ever hold one function is a call of that function.
 	for variable, literal := range r.literals {
-		if !r.isChanged[variable] && !r.isAddressed[variable] {
+		if !r.isReassigned[variable] && !r.isAddressed[variable] {
 			r.declared[variable] = literal.Body
 		}
 	}
@@ -48,7 +50,7 @@ func (r *reader) noteUsage(node ast.Node) {
 		if node.Results != nil {
 			for _, result := range node.Results.List {
 				for _, name := range result.Names {
-					r.mark(r.isChanged, name) // A return statement changes it.
+					r.mark(r.isReassigned, name) // A return statement changes it.
 				}
 			}
 		}
@@ -57,7 +59,7 @@ func (r *reader) noteUsage(node ast.Node) {
 			if name, ok := destination.(*ast.Ident); ok && r.info.Defs[name] != nil {
 				r.noteFirstValue(name, i, node.Rhs)
 			} else {
-				r.mark(r.isChanged, destination)
+				r.mark(r.isReassigned, destination)
 			}
 		}
 	case *ast.ValueSpec:
@@ -65,10 +67,10 @@ func (r *reader) noteUsage(node ast.Node) {
 			r.noteFirstValue(name, i, node.Values)
 		}
 	case *ast.IncDecStmt:
-		r.mark(r.isChanged, node.X)
+		r.mark(r.isReassigned, node.X)
 	case *ast.RangeStmt:
-		r.mark(r.isChanged, node.Key)
-		r.mark(r.isChanged, node.Value)
+		r.mark(r.isReassigned, node.Key)
+		r.mark(r.isReassigned, node.Value)
 		if r.rangesOverFunction(node) {
 			// Go passes the iterator a closure, which assigns to the key and value and runs the body.
 			for _, part := range []ast.Node{node.Key, node.Value, node.Body} {
@@ -119,7 +121,7 @@ func (r *reader) noteCapturedResults(body *ast.BlockStmt, signature *types.Signa
 	})
 	if isCaptured {
 		for result := range signature.Results().Variables() {
-			r.isCaptured[result], r.isChanged[result] = true, true
+			r.isCaptured[result], r.isReassigned[result] = true, true
 		}
 	}
 }
@@ -150,7 +152,7 @@ func (r *reader) mark(flags map[types.Object]bool, expression ast.Expr) {
 	switch expression := ast.Unparen(expression).(type) {
 	case *ast.Ident:
 		flags[r.info.ObjectOf(expression)] = true
-		r.mayChange[expression] = true
+		r.isWritingMention[expression] = true
 	case *ast.SelectorExpr:
 		if selection := r.info.Selections[expression]; selection != nil && !selection.Indirect() {
 			r.mark(flags, expression.X)
@@ -185,7 +187,7 @@ func (f *function) declare(variable types.Object) {
 
 	t := variable.Type()
 	size := f.largestSize(t)
-	isCopied := !f.isChanged[variable] && !dependsOnParameter(t) && size <= maxCapturedByValue
+	isCopied := !f.isReassigned[variable] && !dependsOnParameter(t) && size <= maxCapturedByValue
 	var kind string
 	switch {
 	case f.isCaptured[variable] && !isCopied:

@@ -16,7 +16,7 @@ func (r *reader) applyWaivers() {
 	for _, line := range slices.Sorted(maps.Keys(sites)) {
 		if found := r.takeWaiver(line, areSeveral(sites[line])); found != nil {
 			for _, site := range sites[line] {
-				site.Source, site.Waiver = sites[line][0].Source, found.reason()
+				site.Source, site.WaiverReason = sites[line][0].Source, found.reason()
 			}
 		}
 	}
@@ -25,6 +25,6 @@ func (r *reader) applyWaivers() {
 // Sites of one kind at one column count as one, and are listed as the first of them.
 func areSeveral(sites []*Action) bool {
 	return slices.ContainsFunc(sites, func(site *Action) bool {
-		return site.pos != sites[0].pos || site.Reason != sites[0].Reason
+		return site.pos != sites[0].pos || site.SiteKind != sites[0].SiteKind
 	})
 }
