@@ -2,6 +2,7 @@ package reader
 
 import (
 	"bytes"
+	"fmt"
 	"go/ast"
 	"go/token"
 	"regexp"
@@ -43,74 +44,84 @@ type anchor struct {
 	pos  token.Pos
 }
 
-func (r *reader) findOtherComments() {
-	for _, file := range r.files {
+// annotationSet has a package's annotations until they're taken, and what's been wrong with them.
+type annotationSet struct {
+	*source
+	otherComments []token.Pos              // The comments that aren't annotations, in order.
+	waiting       map[anchor][]*annotation // At each anchor, all but perhaps the first are buried.
+	problems      []string
+}
+
+func findAnnotations(src *source) *annotationSet {
+	set := &annotationSet{source: src, otherComments: findOtherComments(src), waiting: map[anchor][]*annotation{}}
+	for _, file := range src.files {
+		for _, group := range file.Comments {
+			for _, comment := range group.List {
+				set.readComment(comment, group)
+			}
+		}
+	}
+	return set
+}
+
+func findOtherComments(src *source) (positions []token.Pos) {
+	for _, file := range src.files {
 		for _, group := range file.Comments {
 			for _, comment := range group.List {
 				if !annotationPattern.MatchString(comment.Text) {
-					r.otherComments = append(r.otherComments, comment.Pos())
+					positions = append(positions, comment.Pos())
 				}
 			}
 		}
 	}
+	return positions
 }
 
-func (r *reader) hasOtherCommentBetween(start, end token.Pos) bool {
-	next, _ := slices.BinarySearch(r.otherComments, start+1)
-	return next < len(r.otherComments) && r.otherComments[next] < end
+func (set *annotationSet) hasOtherCommentBetween(start, end token.Pos) bool {
+	next, _ := slices.BinarySearch(set.otherComments, start+1)
+	return next < len(set.otherComments) && set.otherComments[next] < end
 }
 
-func (r *reader) findAnnotations() {
-	r.waiting = map[anchor][]*annotation{}
-	for _, file := range r.files {
-		for _, group := range file.Comments {
-			for _, comment := range group.List {
-				r.readComment(comment, group)
-			}
-		}
-	}
-}
-
-func (r *reader) readComment(comment *ast.Comment, group *ast.CommentGroup) {
+func (set *annotationSet) readComment(comment *ast.Comment, group *ast.CommentGroup) {
 	pos := comment.Pos()
 	switch match := annotationPattern.FindStringSubmatch(comment.Text); {
 	case match == nil:
-		if kind := r.lookalike(comment.Text); kind != nil {
-			r.problemAt(pos, "this looks like a misspelled //alloc:%s", kind.word)
+		if kind := set.lookalike(comment.Text); kind != nil {
+			set.problemAt(pos, "this looks like a misspelled //alloc:%s", kind.word)
 		}
 	case strings.HasPrefix(comment.Text, "/*"):
-		r.problemAt(pos, "an annotation has to be a // comment")
+		set.problemAt(pos, "an annotation has to be a // comment")
 	case kindNamed(match[1]) == nil:
-		r.problemAt(pos, "there's no annotation named alloc:%s", match[1])
+		set.problemAt(pos, "there's no annotation named alloc:%s", match[1])
 	default:
-		r.addAnnotation(&annotation{kind: kindNamed(match[1]), pos: pos, rest: match[2], code: r.codeNextTo(group)})
+		set.add(&annotation{kind: kindNamed(match[1]), pos: pos, rest: match[2], code: set.codeNextTo(group)})
 	}
 
-	for _, buried := range r.buriedIn(comment.Text) {
-		buried.pos, buried.code = pos, r.codeNextTo(group)
-		r.addAnnotation(&buried)
+	for _, buried := range set.buriedIn(comment.Text) {
+		buried.pos, buried.code = pos, set.codeNextTo(group)
+		set.add(&buried)
 	}
 }
 
-func (r *reader) addAnnotation(found *annotation) {
-	at := anchor{found.kind, found.kind.anchorOf(r, found)}
+func (set *annotationSet) add(found *annotation) {
+	at := anchor{found.kind, found.kind.anchorOf(set, found)}
 	switch {
 	case found.isBuried:
-		r.waiting[at] = append(r.waiting[at], found)
+		set.waiting[at] = append(set.waiting[at], found)
 	case found.kind.needsReason && found.reason() == "":
-		r.problemAt(found.pos, "alloc:%s takes only a reason, which has to come after another //", found.kind.word)
+		set.problemAt(found.pos, "alloc:%s takes only a reason, which has to come after another //", found.kind.word)
 	case !at.pos.IsValid():
-		r.refuseMisplaced(found)
-	case r.peek(at.kind, at.pos) != nil:
-		r.problemAt(found.pos, "alloc:%s is given twice", found.kind.word)
+		set.refuseMisplaced(found)
+	case set.peek(at.kind, at.pos) != nil:
+		set.problemAt(found.pos, "alloc:%s is given twice", found.kind.word)
 	default:
-		r.waiting[at] = slices.Insert(r.waiting[at], 0, found)
+		set.waiting[at] = slices.Insert(set.waiting[at], 0, found)
 	}
 }
 
 // peek returns the annotation that's waiting at pos and isn't buried, or nil.
-func (r *reader) peek(kind *annotationKind, pos token.Pos) *annotation {
-	if all := r.waiting[anchor{kind, pos}]; len(all) > 0 && !all[0].isBuried {
+func (set *annotationSet) peek(kind *annotationKind, pos token.Pos) *annotation {
+	if all := set.waiting[anchor{kind, pos}]; len(all) > 0 && !all[0].isBuried {
 		return all[0]
 	}
 	return nil
@@ -118,27 +129,27 @@ func (r *reader) peek(kind *annotationKind, pos token.Pos) *annotation {
 
 // take returns the annotation that's waiting at one of positions, or nil. If there's a second, it's
 // left waiting, and so is refused later.
-func (r *reader) take(kind *annotationKind, positions ...token.Pos) *annotation {
+func (set *annotationSet) take(kind *annotationKind, positions ...token.Pos) *annotation {
 	for _, pos := range positions {
-		if found := r.peek(kind, pos); found != nil {
-			delete(r.waiting, anchor{kind, pos})
+		if found := set.peek(kind, pos); found != nil {
+			delete(set.waiting, anchor{kind, pos})
 			return found
 		}
 	}
 	for _, pos := range positions {
-		if buried := r.waiting[anchor{kind, pos}]; len(buried) > 0 {
-			r.refuseBuried(buried[len(buried)-1])
+		if buried := set.waiting[anchor{kind, pos}]; len(buried) > 0 {
+			set.refuseBuried(buried[len(buried)-1])
 		}
 	}
 	return nil
 }
 
 // takeAll returns every annotation of some kinds, buried or not, in the order of the source.
-func (r *reader) takeAll(kinds ...*annotationKind) (taken []*annotation) {
-	for at, all := range r.waiting {
+func (set *annotationSet) takeAll(kinds ...*annotationKind) (taken []*annotation) {
+	for at, all := range set.waiting {
 		if slices.Contains(kinds, at.kind) {
 			taken = append(taken, all...)
-			delete(r.waiting, at)
+			delete(set.waiting, at)
 		}
 	}
 	slices.SortFunc(taken, func(first, second *annotation) int { return int(first.pos - second.pos) })
@@ -146,37 +157,42 @@ func (r *reader) takeAll(kinds ...*annotationKind) (taken []*annotation) {
 }
 
 // refuseUntaken refuses the annotations that no code has taken.
-func (r *reader) refuseUntaken() {
-	for _, found := range r.takeAll(annotationKinds...) {
+func (set *annotationSet) refuseUntaken() {
+	for _, found := range set.takeAll(annotationKinds...) {
 		if !found.isBuried {
-			r.refuseMisplaced(found)
+			set.refuseMisplaced(found)
 		}
 	}
 }
 
-func (r *reader) refuseMisplaced(found *annotation) {
-	r.problemAt(found.pos, "alloc:%s belongs once, %s", found.kind.word, found.kind.belongs)
+func (set *annotationSet) refuseMisplaced(found *annotation) {
+	set.problemAt(found.pos, "alloc:%s belongs once, %s", found.kind.word, found.kind.belongs)
 }
 
-func (r *reader) refuseBuried(found *annotation) {
-	r.problemAt(found.pos, "alloc:%s has to be at the start of a // comment", found.kind.word)
+func (set *annotationSet) refuseBuried(found *annotation) {
+	set.problemAt(found.pos, "alloc:%s has to be at the start of a // comment", found.kind.word)
+}
+
+func (set *annotationSet) problemAt(pos token.Pos, format string, arguments ...any) {
+	problem := fmt.Sprintf("%v: %s", set.fset.PositionFor(pos, false), fmt.Sprintf(format, arguments...))
+	set.problems = append(set.problems, validText(problem))
 }
 
 // codeNextTo returns the last character before a comment that follows code on its line. For comments
 // that start a line, it returns the first character after them, unless a blank line comes between.
-func (r *reader) codeNextTo(group *ast.CommentGroup) token.Pos {
+func (src *source) codeNextTo(group *ast.CommentGroup) token.Pos {
 	const blanks = " \t\r"
-	file := r.fset.File(group.Pos())
-	source := r.sources[file]
+	file := src.fset.File(group.Pos())
+	contents := src.contents[file]
 
-	before := bytes.TrimRight(source[:file.Offset(group.Pos())], blanks)
+	before := bytes.TrimRight(contents[:file.Offset(group.Pos())], blanks)
 	if len(before) > 0 && before[len(before)-1] != '\n' {
 		return file.Pos(len(before) - 1)
 	}
 
 	// A comment's End is too early if it has carriage returns.
 	last := group.List[len(group.List)-1]
-	after := source[file.Offset(last.Pos())+len("//"):]
+	after := contents[file.Offset(last.Pos())+len("//"):]
 	if strings.HasPrefix(last.Text, "/*") {
 		_, after, _ = bytes.Cut(after, []byte("*/"))
 		after = bytes.TrimPrefix(bytes.TrimLeft(after, blanks), []byte("\n"))
@@ -187,5 +203,5 @@ func (r *reader) codeNextTo(group *ast.CommentGroup) token.Pos {
 	if len(after) == 0 || after[0] == '\n' {
 		return token.NoPos
 	}
-	return file.Pos(len(source) - len(after))
+	return file.Pos(len(contents) - len(after))
 }

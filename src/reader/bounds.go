@@ -29,10 +29,10 @@ func (r *reader) laps(loop ast.Stmt) constant.Value {
 	return r.counterLaps(loop.(*ast.ForStmt))
 }
 
-func (r *reader) rangeLaps(over ast.Expr) constant.Value {
-	switch count := r.wholeConstant(over); {
+func (src *source) rangeLaps(over ast.Expr) constant.Value {
+	switch count := src.wholeConstant(over); {
 	case count == nil:
-		return arrayLength(r.info.TypeOf(over))
+		return arrayLength(src.info.TypeOf(over))
 	case constant.Sign(count) < 0:
 		return zero
 	default:
@@ -56,8 +56,8 @@ func arrayLength(t types.Type) (length constant.Value) {
 }
 
 // wholeConstant returns nil unless an expression is a constant whole number, which may be negative.
-func (r *reader) wholeConstant(expression ast.Expr) constant.Value {
-	if value := r.info.Types[expression].Value; value != nil {
+func (src *source) wholeConstant(expression ast.Expr) constant.Value {
+	if value := src.info.Types[expression].Value; value != nil {
 		if whole := constant.ToInt(value); whole.Kind() == constant.Int {
 			return whole
 		}

@@ -135,8 +135,8 @@ func (f *function) assignAll(sources []ast.Expr, destination func(int) types.Typ
 }
 
 // A constant's box is made when the program is compiled.
-func (r *reader) isBoxed(wrapped value) bool {
-	return r.info.Types[wrapped.source].Value == nil && needsBox(wrapped.t)
+func (src *source) isBoxed(wrapped value) bool {
+	return src.info.Types[wrapped.source].Value == nil && needsBox(wrapped.t)
 }
 
 // The blank identifier has a nil type.

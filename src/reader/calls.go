@@ -49,15 +49,15 @@ func (f *function) unknownCall(kind string, callee ast.Expr, name string) {
 
 // callStart returns where a call's sites are listed. On a later line of a chain, that's at its name,
 // or at its ( if it calls what another call returned.
-func (r *reader) callStart(call *ast.CallExpr) token.Pos {
+func (src *source) callStart(call *ast.CallExpr) token.Pos {
 	start, own := call.Pos(), call.Pos()
 	switch link := lastLink(call.Fun).(type) {
 	case *ast.SelectorExpr:
 		own = link.Sel.Pos()
 	case *ast.CallExpr:
-		start, own = r.callStart(link), call.Lparen
+		start, own = src.callStart(link), call.Lparen
 	}
-	if r.lineStart(own) > start {
+	if src.lineStart(own) > start {
 		return own
 	}
 	return start
@@ -102,23 +102,23 @@ func (r *reader) resolve(callee ast.Expr) (body *ast.BlockStmt, kind string) {
 }
 
 // objectNamed returns what a name or a selector refers to, and nil for any other expression.
-func (r *reader) objectNamed(expression ast.Expr) types.Object {
+func (src *source) objectNamed(expression ast.Expr) types.Object {
 	switch expression := ast.Unparen(expression).(type) {
 	case *ast.Ident:
-		return r.info.Uses[expression]
+		return src.info.Uses[expression]
 	case *ast.SelectorExpr:
-		return r.info.Uses[expression.Sel]
+		return src.info.Uses[expression.Sel]
 	}
 	return nil
 }
 
 // withoutTypeArguments turns f[int] into f, but leaves handlers[0] as it is.
-func (r *reader) withoutTypeArguments(callee ast.Expr) ast.Expr {
+func (src *source) withoutTypeArguments(callee ast.Expr) ast.Expr {
 	switch callee := ast.Unparen(callee).(type) {
 	case *ast.IndexListExpr:
 		return ast.Unparen(callee.X)
 	case *ast.IndexExpr:
-		if _, ok := r.objectNamed(callee.X).(*types.Func); ok {
+		if _, ok := src.objectNamed(callee.X).(*types.Func); ok {
 			return ast.Unparen(callee.X)
 		}
 	}
@@ -126,8 +126,8 @@ func (r *reader) withoutTypeArguments(callee ast.Expr) ast.Expr {
 }
 
 // builtinName returns "" unless the call is of one of Go's built-in functions.
-func (r *reader) builtinName(call *ast.CallExpr) string {
-	if builtin, ok := r.objectNamed(call.Fun).(*types.Builtin); ok {
+func (src *source) builtinName(call *ast.CallExpr) string {
+	if builtin, ok := src.objectNamed(call.Fun).(*types.Builtin); ok {
 		return builtin.Name()
 	}
 	return ""

@@ -14,20 +14,20 @@ func (r *reader) applyCosts() {
 
 	var buried []*annotation
 	isStated := map[string]bool{}
-	r.takeCosts(func(found *annotation) {
+	r.annotations.takeCosts(func(found *annotation) {
 		name, formula := cutName(found.rest)
 		switch {
 		case found.isBuried:
 			buried = append(buried, found)
 		case name == "":
-			r.problemAt(found.pos, "alloc:cost needs a callee's name and a formula")
+			r.annotations.problemAt(found.pos, "alloc:cost needs a callee's name and a formula")
 		case isStated[name]:
-			r.problemAt(found.pos, "the cost of %s is given twice", name)
+			r.annotations.problemAt(found.pos, "the cost of %s is given twice", name)
 		case len(calls[name]) == 0:
-			r.problemAt(found.pos, "no unknown call in the package is named %s", name)
+			r.annotations.problemAt(found.pos, "no unknown call in the package is named %s", name)
 		default:
 			isStated[name] = true
-			cost := r.formula(formula, found.pos, r.fset.File(found.pos).Pos(0))
+			cost := r.annotations.formula(formula, found.pos, r.fset.File(found.pos).Pos(0))
 			for _, call := range calls[name] {
 				call.Cost = &cost
 			}
@@ -36,7 +36,7 @@ func (r *reader) applyCosts() {
 
 	for _, found := range buried {
 		if name, _ := cutName(found.rest); !isStated[name] && len(calls[name]) > 0 {
-			r.refuseBuried(found)
+			r.annotations.refuseBuried(found)
 		}
 	}
 }

@@ -38,7 +38,7 @@ func (r *reader) counterLaps(loop *ast.ForStmt) constant.Value {
 	return constant.BinaryOp(high, token.SUB, low)
 }
 
-func (r *reader) counterOf(loop *ast.ForStmt) (c counter, ok bool) {
+func (src *source) counterOf(loop *ast.ForStmt) (c counter, ok bool) {
 	start, hasStart := loop.Init.(*ast.AssignStmt)
 	test := firstTest(loop.Cond)
 	step, hasStep := loop.Post.(*ast.IncDecStmt)
@@ -47,13 +47,13 @@ func (r *reader) counterOf(loop *ast.ForStmt) (c counter, ok bool) {
 	}
 
 	c = counter{
-		variable: r.info.Defs[start.Lhs[0].(*ast.Ident)],
-		first:    r.wholeConstant(start.Rhs[0]),
-		limit:    r.wholeConstant(test.Y),
+		variable: src.info.Defs[start.Lhs[0].(*ast.Ident)],
+		first:    src.wholeConstant(start.Rhs[0]),
+		limit:    src.wholeConstant(test.Y),
 		test:     test.Op,
 	}
 	return c, c.first != nil && c.limit != nil && step.Tok == steps[c.test] &&
-		r.objectNamed(test.X) == c.variable && r.objectNamed(step.X) == c.variable
+		src.objectNamed(test.X) == c.variable && src.objectNamed(step.X) == c.variable
 }
 
 // firstTest returns what comes before a condition's first &&, or nil if that has no operator.

@@ -28,10 +28,10 @@ type Formula struct {
 
 // formula splits the text that's written at pos into Go's tokens, and replaces each constant with
 // its value. Its names mean what they do at scope, which is where a body or a file starts.
-func (r *reader) formula(written string, pos, scope token.Pos) Formula {
-	formula := Formula{Place: r.place(pos)}
+func (set *annotationSet) formula(written string, pos, scope token.Pos) Formula {
+	formula := Formula{Place: set.place(pos)}
 	var words scanner.Scanner
-	onError := func(_ token.Position, message string) { r.problemAt(pos, "%s", message) }
+	onError := func(_ token.Position, message string) { set.problemAt(pos, "%s", message) }
 	words.Init(token.NewFileSet().AddFile("", -1, len(written)), []byte(written), onError, 0)
 	for {
 		_, kind, text := words.Scan()
@@ -40,10 +40,10 @@ func (r *reader) formula(written string, pos, scope token.Pos) Formula {
 		case kind == token.EOF || text == "\n":
 			return formula
 		case text == "unbounded" || text == "unknown":
-			r.problemAt(pos, "a formula can't have the name %s, which the report uses for what it can't count", text)
+			set.problemAt(pos, "a formula can't have the name %s, which the report uses for what it can't count", text)
 			return formula
 		case kind == token.IDENT:
-			next = r.nameOrConstant(text, scope)
+			next = set.nameOrConstant(text, scope)
 		case kind.IsLiteral():
 			next = number(constant.MakeFromLiteral(text, kind, 0))
 		default:
@@ -53,8 +53,8 @@ func (r *reader) formula(written string, pos, scope token.Pos) Formula {
 	}
 }
 
-func (r *reader) nameOrConstant(name string, pos token.Pos) Token {
-	_, object := r.pkg.Scope().Innermost(pos).LookupParent(name, pos)
+func (src *source) nameOrConstant(name string, pos token.Pos) Token {
+	_, object := src.pkg.Scope().Innermost(pos).LookupParent(name, pos)
 	if declared, ok := object.(*types.Const); ok {
 		return number(declared.Val())
 	}

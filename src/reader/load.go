@@ -6,6 +6,7 @@ import (
 	"go/ast"
 	"go/parser"
 	"go/scanner"
+	"go/token"
 	"go/types"
 	"io"
 	"path"
@@ -20,39 +21,47 @@ func IsBuilt(file File) (bool, error) {
 	return context.MatchFile(path.Split(file.Name))
 }
 
-func (r *reader) parse(files []File) {
+// load parses and type-checks the files that are built, or else says what's wrong with them.
+func load(files []File, goRoot string) (src *source, problems []string) {
+	src = &source{fset: token.NewFileSet(), contents: map[*token.File][]byte{}}
+	refuse := func(err error) { problems = append(problems, validText(err.Error())) }
 	for _, file := range files {
-		isBuilt, err := IsBuilt(file)
-		if err != nil {
-			r.problem(err.Error())
+		if isBuilt, err := IsBuilt(file); err != nil {
+			refuse(err)
 		} else if isBuilt {
-			r.parseFile(file)
+			src.parse(file, refuse)
 		}
 	}
-	if len(r.files) == 0 && len(r.problems) == 0 {
-		r.problem("there are no Go files to build")
+	if len(problems) > 0 {
+		return nil, problems
 	}
+	if len(src.files) == 0 {
+		return nil, []string{"there are no Go files to build"}
+	}
+
+	src.checkTypes(goRoot, refuse)
+	return src, problems
 }
 
-func (r *reader) parseFile(file File) {
+func (src *source) parse(file File, refuse func(error)) {
 	const mode = parser.ParseComments | parser.SkipObjectResolution
-	parsed, err := parser.ParseFile(r.fset, file.Name, file.Contents, mode)
+	parsed, err := parser.ParseFile(src.fset, file.Name, file.Contents, mode)
 	var syntaxErrors scanner.ErrorList
 	switch {
 	case errors.As(err, &syntaxErrors):
 		for _, syntaxError := range syntaxErrors {
-			r.problem(syntaxError.Error())
+			refuse(syntaxError)
 		}
 	case err != nil:
-		r.problem(err.Error())
+		refuse(err)
 	default:
-		r.files = append(r.files, parsed)
-		r.sources[r.fset.File(parsed.Package)] = file.Contents
+		src.files = append(src.files, parsed)
+		src.contents[src.fset.File(parsed.Package)] = file.Contents
 	}
 }
 
-func (r *reader) checkTypes(goRoot string) {
-	r.info = &types.Info{
+func (src *source) checkTypes(goRoot string, refuse func(error)) {
+	src.info = &types.Info{
 		Types:      map[ast.Expr]types.TypeAndValue{},
 		Defs:       map[*ast.Ident]types.Object{},
 		Uses:       map[*ast.Ident]types.Object{},
@@ -63,8 +72,8 @@ func (r *reader) checkTypes(goRoot string) {
 	config := types.Config{
 		Importer: newStandardLibrary(goRoot),
 		Sizes:    sizes,
-		Error:    func(err error) { r.problem(err.Error()) },
+		Error:    refuse,
 	}
 	// Every error has been passed to config.Error.
-	r.pkg, _ = config.Check(r.files[0].Name.Name, r.fset, r.files, r.info)
+	src.pkg, _ = config.Check(src.files[0].Name.Name, src.fset, src.files, src.info)
 }

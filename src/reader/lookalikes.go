@@ -21,10 +21,10 @@ var (
 )
 
 // lookalike returns the kind of annotation that a comment seems to be, or else nil.
-func (r *reader) lookalike(text string) *annotationKind {
+func (src *source) lookalike(text string) *annotationKind {
 	kind, name, rest := nearestAnnotation(text)
 	isOneWord := strings.Contains(name, ":") && !strings.ContainsFunc(name, unicode.IsSpace)
-	if isOneWord || !r.isProse(kind, rest) && !onlySoundsLikeWaiver(kind, name, text) {
+	if isOneWord || !src.isProse(kind, rest) && !onlySoundsLikeWaiver(kind, name, text) {
 		return kind
 	}
 	return nil
@@ -37,9 +37,9 @@ func onlySoundsLikeWaiver(kind *annotationKind, name, text string) bool {
 
 // buriedIn returns the kind and the rest of each annotation that seems to start partway through a
 // comment, after another // or on a later line.
-func (r *reader) buriedIn(text string) (buried []annotation) {
+func (src *source) buriedIn(text string) (buried []annotation) {
 	for _, part := range laterPart.Split(text[len("//"):], -1)[1:] {
-		if kind, name, rest := nearestAnnotation(part); kind != nil && !r.isProse(kind, rest) && !onlySoundsLikeWaiver(kind, name, part) {
+		if kind, name, rest := nearestAnnotation(part); kind != nil && !src.isProse(kind, rest) && !onlySoundsLikeWaiver(kind, name, part) {
 			buried = append(buried, annotation{kind: kind, rest: rest, isBuried: true})
 		}
 	}
@@ -74,19 +74,19 @@ func nearestAnnotation(text string) (kind *annotationKind, name, rest string) {
 // isProse says whether what follows an annotation's name reads as a sentence. A formula never
 // starts with two words, and a rare mark or a waiver has none. "Alloc cost is low" has a name and a
 // formula, so only that name shows it to be prose.
-func (r *reader) isProse(kind *annotationKind, rest string) bool {
+func (src *source) isProse(kind *annotationKind, rest string) bool {
 	switch kind {
 	case rareKind, waiverKind:
 		return strings.ContainsFunc(rest, unicode.IsLetter)
 	case costKind:
 		name, formula := cutName(rest)
-		return !r.mayBeCallee(name) || twoWords.MatchString(formula)
+		return !src.mayBeCallee(name) || twoWords.MatchString(formula)
 	}
 	return twoWords.MatchString(rest)
 }
 
-func (r *reader) mayBeCallee(name string) bool {
-	if declared := r.pkg.Scope().Lookup(name); declared != nil {
+func (src *source) mayBeCallee(name string) bool {
+	if declared := src.pkg.Scope().Lookup(name); declared != nil {
 		return mayBe[*types.Signature](declared.Type())
 	}
 	return dottedName.MatchString(name)

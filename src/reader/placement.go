@@ -17,7 +17,7 @@ type annotationKind struct {
 	needsReason bool
 
 	// anchorOf returns where an annotation is to wait, or NoPos if no code could take it.
-	anchorOf func(*reader, *annotation) token.Pos
+	anchorOf func(*annotationSet, *annotation) token.Pos
 }
 
 var annotationKinds = []*annotationKind{budgetKind, boundKind, rareKind, costKind, waiverKind}
@@ -33,8 +33,8 @@ func kindNamed(word string) *annotationKind {
 
 // adjoiningCode returns the code that an annotation follows on its line, or that it stands above with
 // only annotations between. Any other comment there may be the code that it was written for.
-func (r *reader) adjoiningCode(found *annotation) token.Pos {
-	if found.code < r.lineStart(found.pos) || r.hasOtherCommentBetween(found.pos, found.code) {
+func (set *annotationSet) adjoiningCode(found *annotation) token.Pos {
+	if found.code < set.lineStart(found.pos) || set.hasOtherCommentBetween(found.pos, found.code) {
 		return token.NoPos
 	}
 	return found.code
@@ -44,72 +44,72 @@ func (r *reader) adjoiningCode(found *annotation) token.Pos {
 var budgetKind = &annotationKind{
 	word:     "budget",
 	belongs:  "directly above a function that has a body",
-	anchorOf: func(_ *reader, found *annotation) token.Pos { return found.code },
+	anchorOf: func(_ *annotationSet, found *annotation) token.Pos { return found.code },
 }
 
-func (r *reader) takeBudget(function *ast.FuncDecl) *annotation {
-	return r.take(budgetKind, function.Pos(), function.Body.Lbrace)
+func (set *annotationSet) takeBudget(function *ast.FuncDecl) *annotation {
+	return set.take(budgetKind, function.Pos(), function.Body.Lbrace)
 }
 
 // A bound has to adjoin its loop's for, its { or its label.
 var boundKind = &annotationKind{
 	word:     "bound",
 	belongs:  "directly above a for loop or after its {",
-	anchorOf: (*reader).adjoiningCode,
+	anchorOf: (*annotationSet).adjoiningCode,
 }
 
 // takeBound is given the loop's label, or nil. A comment after that parts it from the loop.
-func (r *reader) takeBound(loop ast.Stmt, body *ast.BlockStmt, labeled *ast.LabeledStmt) *annotation {
+func (set *annotationSet) takeBound(loop ast.Stmt, body *ast.BlockStmt, labeled *ast.LabeledStmt) *annotation {
 	positions := []token.Pos{loop.Pos(), body.Lbrace}
 	if labeled != nil {
-		if !r.hasOtherCommentBetween(labeled.Pos(), loop.Pos()) {
+		if !set.hasOtherCommentBetween(labeled.Pos(), loop.Pos()) {
 			positions = append(positions, labeled.Pos())
-		} else if parted := r.peek(boundKind, labeled.Pos()); parted != nil {
-			r.refuseMisplaced(parted)
+		} else if parted := set.peek(boundKind, labeled.Pos()); parted != nil {
+			set.refuseMisplaced(parted)
 		}
 	}
-	return r.take(boundKind, positions...)
+	return set.take(boundKind, positions...)
 }
 
 // A rare mark has to adjoin an if, a case, or the { or : that opens a branch.
 var rareKind = &annotationKind{
 	word:     "rare",
 	belongs:  "directly above an if or a case, or after the { or : that opens a branch",
-	anchorOf: (*reader).adjoiningCode,
+	anchorOf: (*annotationSet).adjoiningCode,
 }
 
-func (r *reader) takeRareIf(statement *ast.IfStmt) bool {
-	return r.takeRare(statement.If, statement.Body.Lbrace)
+func (set *annotationSet) takeRareIf(statement *ast.IfStmt) bool {
+	return set.takeRare(statement.If, statement.Body.Lbrace)
 }
 
-func (r *reader) takeRareElse(statement *ast.IfStmt) bool {
+func (set *annotationSet) takeRareElse(statement *ast.IfStmt) bool {
 	block, isBlock := statement.Else.(*ast.BlockStmt)
-	return isBlock && r.takeRare(block.Lbrace)
+	return isBlock && set.takeRare(block.Lbrace)
 }
 
 // No brace ends a case, so only its indentation says which of two cases a mark belongs to.
-func (r *reader) takeRareCase(clause ast.Stmt, colon token.Pos, isFirst bool) bool {
-	above := r.peek(rareKind, clause.Pos())
-	if above != nil && !isFirst && r.indentation(above.pos) > r.indentation(clause.Pos()) {
-		r.problemAt(above.pos, "alloc:rare is indented as part of the case before, so put it after its case's :")
+func (set *annotationSet) takeRareCase(clause ast.Stmt, colon token.Pos, isFirst bool) bool {
+	above := set.peek(rareKind, clause.Pos())
+	if above != nil && !isFirst && set.indentation(above.pos) > set.indentation(clause.Pos()) {
+		set.problemAt(above.pos, "alloc:rare is indented as part of the case before, so put it after its case's :")
 	}
-	return r.takeRare(clause.Pos(), colon)
+	return set.takeRare(clause.Pos(), colon)
 }
 
-func (r *reader) takeRare(positions ...token.Pos) bool {
-	found := r.take(rareKind, positions...)
+func (set *annotationSet) takeRare(positions ...token.Pos) bool {
+	found := set.take(rareKind, positions...)
 	if found == nil {
 		return false
 	}
 	if words, _, _ := strings.Cut(found.rest, "//"); strings.TrimSpace(words) != "" {
-		r.problemAt(found.pos, "alloc:rare takes nothing, so put a reason after another //")
+		set.problemAt(found.pos, "alloc:rare takes nothing, so put a reason after another //")
 	}
 	return true
 }
 
-func (r *reader) indentation(pos token.Pos) int {
-	file := r.fset.File(pos)
-	line := r.sources[file][file.Offset(pos)-(r.place(pos).Column-1):]
+func (src *source) indentation(pos token.Pos) int {
+	file := src.fset.File(pos)
+	line := src.contents[file][file.Offset(pos)-(src.place(pos).Column-1):]
 	return len(line) - len(bytes.TrimLeft(line, " \t"))
 }
 
@@ -117,28 +117,28 @@ func (r *reader) indentation(pos token.Pos) int {
 var costKind = &annotationKind{
 	word:     "cost",
 	belongs:  "on a line of its own, outside any function",
-	anchorOf: func(_ *reader, found *annotation) token.Pos { return found.pos },
+	anchorOf: func(_ *annotationSet, found *annotation) token.Pos { return found.pos },
 }
 
 // takeCosts passes on each cost that stands where it may, in order, even if it's buried.
-func (r *reader) takeCosts(use func(*annotation)) {
-	costs := r.takeAll(costKind)
+func (set *annotationSet) takeCosts(use func(*annotation)) {
+	costs := set.takeAll(costKind)
 	if len(costs) == 0 {
 		return
 	}
-	functions := r.outermostFunctions()
+	functions := set.outermostFunctions()
 	for _, found := range costs {
 		if !found.followsCode() && !isInside(functions, found.pos) {
 			use(found)
 		} else if !found.isBuried {
-			r.refuseMisplaced(found)
+			set.refuseMisplaced(found)
 		}
 	}
 }
 
 // outermostFunctions returns the functions and function literals that aren't in another, in order.
-func (r *reader) outermostFunctions() (functions []ast.Node) {
-	for _, file := range r.files {
+func (src *source) outermostFunctions() (functions []ast.Node) {
+	for _, file := range src.files {
 		ast.Inspect(file, func(node ast.Node) bool {
 			switch node.(type) {
 			case *ast.FuncDecl, *ast.FuncLit:
@@ -164,19 +164,19 @@ var waiverKind = &annotationKind{
 	word:        "waive",
 	belongs:     "at the end of a line that has exactly one site, or directly above it",
 	needsReason: true,
-	anchorOf: func(r *reader, found *annotation) token.Pos {
-		if code := r.adjoiningCode(found); code.IsValid() {
-			return r.lineStart(code)
+	anchorOf: func(set *annotationSet, found *annotation) token.Pos {
+		if code := set.adjoiningCode(found); code.IsValid() {
+			return set.lineStart(code)
 		}
 		return token.NoPos
 	},
 }
 
 // takeWaiver is given the start of a line that has at least one site.
-func (r *reader) takeWaiver(line token.Pos, hasSeveralSites bool) *annotation {
-	found := r.take(waiverKind, line)
+func (set *annotationSet) takeWaiver(line token.Pos, hasSeveralSites bool) *annotation {
+	found := set.take(waiverKind, line)
 	if found != nil && hasSeveralSites {
-		r.problemAt(found.pos, "alloc:waive is for exactly one site, but its line has more")
+		set.problemAt(found.pos, "alloc:waive is for exactly one site, but its line has more")
 		return nil
 	}
 	return found

@@ -3,7 +3,6 @@
 package reader
 
 import (
-	"fmt"
 	"go/ast"
 	"go/token"
 	"go/types"
@@ -74,13 +73,8 @@ type Program struct {
 // reader holds what's known about the whole package.
 type reader struct {
 	usage
-	fset           *token.FileSet
-	sources        map[*token.File][]byte
-	files          []*ast.File
-	pkg            *types.Package
-	info           *types.Info
-	otherComments  []token.Pos                     // The comments that aren't annotations, in order.
-	waiting        map[anchor][]*annotation        // At each anchor, all but the first are buried.
+	*source
+	annotations    *annotationSet
 	declared       map[types.Object]*ast.BlockStmt // The body that a call of each name runs.
 	loopLabels     map[types.Object]bool           // The labels that a goto goes back to.
 	bodies         map[*ast.BlockStmt]int          // The first block of each function.
@@ -89,18 +83,22 @@ type reader struct {
 	argumentSizes  map[*types.TypeParam]int64      // The largest size of each one's type arguments.
 	owners         map[*types.Scope]owners         // For each package that a callee is a member of.
 	program        Program
-	problems       []string
 }
 
 // Read describes the package that's made of files, or else says what's wrong with it. If goRoot
 // is empty, it looks for Go's folder in the usual places.
 func Read(files []File, goRoot string) (program Program, problems []string) {
-	r := &reader{fset: token.NewFileSet(), sources: map[*token.File][]byte{}, owners: map[*types.Scope]owners{}}
+	src, problems := load(files, goRoot)
+	if len(problems) > 0 {
+		return Program{}, problems
+	}
+	annotations := findAnnotations(src)
+	if len(annotations.problems) > 0 {
+		return Program{}, annotations.problems
+	}
+
+	r := &reader{source: src, annotations: annotations, owners: map[*types.Scope]owners{}}
 	stages := []func(){
-		func() { r.parse(files) },
-		func() { r.checkTypes(goRoot) },
-		r.findOtherComments,
-		r.findAnnotations,
 		r.findDeclarations,
 		r.findLoopLabels,
 		r.findArgumentSizes,
@@ -111,22 +109,14 @@ func Read(files []File, goRoot string) (program Program, problems []string) {
 		r.boundLoops,
 		r.applyCosts,
 		r.applyWaivers,
-		r.refuseUntaken,
+		annotations.refuseUntaken,
 	}
 	for _, stage := range stages {
-		if stage(); len(r.problems) > 0 {
-			return Program{}, r.problems
+		if stage(); len(annotations.problems) > 0 {
+			return Program{}, annotations.problems
 		}
 	}
 	return r.program, nil
-}
-
-func (r *reader) inspect(visit func(ast.Node)) {
-	for _, file := range r.files {
-		for node := range ast.Preorder(file) {
-			visit(node)
-		}
-	}
 }
 
 // actions yields all that have been read of one kind.
@@ -163,11 +153,11 @@ func (r *reader) readFunctions() {
 }
 
 func (r *reader) readBudget(function *ast.FuncDecl) {
-	if budget := r.takeBudget(function); budget != nil {
+	if budget := r.annotations.takeBudget(function); budget != nil {
 		r.program.EntryPoints = append(r.program.EntryPoints, EntryPoint{
 			Name:   functionName(function),
 			Place:  r.place(function.Pos()),
-			Budget: r.formula(budget.rest, budget.pos, function.Body.Lbrace),
+			Budget: r.annotations.formula(budget.rest, budget.pos, function.Body.Lbrace),
 			Body:   r.firstBlock(function.Body),
 		})
 	}
@@ -180,36 +170,6 @@ func functionName(function *ast.FuncDecl) string {
 	}
 	receiver := strings.Trim(types.ExprString(function.Recv.List[0].Type), "(*)")
 	return receiver + "." + function.Name.Name
-}
-
-// place ignores //line directives, so that it names a file that was read.
-func (r *reader) place(pos token.Pos) Place {
-	position := r.fset.PositionFor(pos, false)
-	return Place{position.Filename, position.Line, position.Column}
-}
-
-func (r *reader) lineStart(pos token.Pos) token.Pos {
-	return pos - token.Pos(r.place(pos).Column-1)
-}
-
-// excerpt returns the start of some source text, on one line.
-func (r *reader) excerpt(start, end token.Pos) string {
-	const maxBytes = 60
-	file := r.fset.File(start)
-	text := r.sources[file][file.Offset(start):file.Offset(end)]
-	shown, _, hasMoreLines := strings.Cut(string(text[:min(len(text), maxBytes)]), "\n")
-	if hasMoreLines || len(text) > maxBytes {
-		return strings.TrimSpace(strings.ToValidUTF8(shown, "")) + "..."
-	}
-	return shown
-}
-
-func (r *reader) problemAt(pos token.Pos, format string, arguments ...any) {
-	r.problem(fmt.Sprintf("%v: %s", r.fset.PositionFor(pos, false), fmt.Sprintf(format, arguments...)))
-}
-
-func (r *reader) problem(message string) {
-	r.problems = append(r.problems, validText(message))
 }
 
 // validText makes text fit to cross into Stet, which only takes UTF-8.

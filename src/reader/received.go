@@ -27,9 +27,9 @@ func (r *reader) findReceivedChanges() {
 }
 
 // loneVariable returns nil unless a case declares exactly one.
-func (r *reader) loneVariable(clause *ast.CommClause) types.Object {
+func (src *source) loneVariable(clause *ast.CommClause) types.Object {
 	if receive, ok := clause.Comm.(*ast.AssignStmt); ok && receive.Tok == token.DEFINE && len(receive.Lhs) == 1 {
-		return r.info.Defs[receive.Lhs[0].(*ast.Ident)]
+		return src.info.Defs[receive.Lhs[0].(*ast.Ident)]
 	}
 	return nil
 }
@@ -121,7 +121,7 @@ func (s *captureSearch) usesVariable(part ast.Node) bool {
 
 // keptClosure returns the closure that a statement starts, defers, or stores somewhere other than a
 // local variable, or else nil. Such a closure is never inlined.
-func (r *reader) keptClosure(statement ast.Stmt) *ast.FuncLit {
+func (src *source) keptClosure(statement ast.Stmt) *ast.FuncLit {
 	var kept ast.Expr
 	switch statement := statement.(type) {
 	case *ast.GoStmt:
@@ -130,7 +130,7 @@ func (r *reader) keptClosure(statement ast.Stmt) *ast.FuncLit {
 		kept = statement.Call.Fun
 	case *ast.AssignStmt:
 		name, isName := ast.Unparen(statement.Lhs[0]).(*ast.Ident)
-		if variable := r.info.Uses[name]; !isName || variable != nil && !isLocal(variable) {
+		if variable := src.info.Uses[name]; !isName || variable != nil && !isLocal(variable) {
 			kept = statement.Rhs[0]
 		}
 	}

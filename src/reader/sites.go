@@ -68,8 +68,8 @@ func (f *function) visit(node ast.Node) bool {
 	return true
 }
 
-func (r *reader) isConcatenation(sum *ast.BinaryExpr) bool {
-	known := r.info.Types[sum]
+func (src *source) isConcatenation(sum *ast.BinaryExpr) bool {
+	known := src.info.Types[sum]
 	return sum.Op == token.ADD && known.Value == nil && mayBeString(known.Type)
 }
 
@@ -127,14 +127,14 @@ type value struct {
 	t      types.Type
 }
 
-func (r *reader) values(expressions []ast.Expr) (all []value) {
+func (src *source) values(expressions []ast.Expr) (all []value) {
 	for _, expression := range expressions {
-		if tuple, ok := r.info.TypeOf(expression).(*types.Tuple); ok {
+		if tuple, ok := src.info.TypeOf(expression).(*types.Tuple); ok {
 			for part := range tuple.Variables() {
 				all = append(all, value{expression, part.Type()})
 			}
 		} else {
-			all = append(all, value{expression, r.info.TypeOf(expression)})
+			all = append(all, value{expression, src.info.TypeOf(expression)})
 		}
 	}
 	return all

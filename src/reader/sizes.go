@@ -36,17 +36,17 @@ func (r *reader) findArgumentSizes() {
 
 // typeArguments returns the types that the package gives each type parameter, and those that its
 // constraint lists.
-func (r *reader) typeArguments() map[*types.TypeParam][]types.Type {
+func (src *source) typeArguments() map[*types.TypeParam][]types.Type {
 	arguments := map[*types.TypeParam][]types.Type{}
-	for name, instance := range r.info.Instances {
-		generic := r.info.Uses[name].Type().(interface{ TypeParams() *types.TypeParamList })
+	for name, instance := range src.info.Instances {
+		generic := src.info.Uses[name].Type().(interface{ TypeParams() *types.TypeParamList })
 		for i := range instance.TypeArgs.Len() {
 			parameter := generic.TypeParams().At(i)
 			arguments[parameter] = append(arguments[parameter], instance.TypeArgs.At(i))
 		}
 	}
 
-	for _, object := range r.info.Defs {
+	for _, object := range src.info.Defs {
 		switch object := object.(type) {
 		case *types.TypeName:
 			if parameter, ok := object.Type().(*types.TypeParam); ok {

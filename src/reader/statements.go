@@ -84,14 +84,14 @@ func (f *function) ifStatement(statement *ast.IfStmt) {
 	fork, after := f.current, f.newTarget()
 
 	f.moveOn(f.newTarget())
-	isRare := f.takeRareIf(statement)
+	isRare := f.annotations.takeRareIf(statement)
 	f.branch(statement.Body.List, isRare, func() { f.statements(statement.Body.List) })
 	f.moveOn(after)
 
 	f.current = fork
 	if statement.Else != nil {
 		f.moveOn(f.newTarget())
-		isRare := f.takeRareElse(statement)
+		isRare := f.annotations.takeRareElse(statement)
 		f.branch([]ast.Stmt{statement.Else}, isRare, func() { f.statement(statement.Else, nil) })
 	}
 	f.moveOn(after)
@@ -125,9 +125,9 @@ func (f *function) clauses(body *ast.BlockStmt, labeled *ast.LabeledStmt) {
 	isFallenInto := false
 	for i, clause := range body.List {
 		colon, list := clauseParts(clause)
-		isRare := f.takeRareCase(clause, colon, i == 0)
+		isRare := f.annotations.takeRareCase(clause, colon, i == 0)
 		if isRare && isFallenInto {
-			f.problemAt(clause.Pos(), "a case can't be rare if an ordinary case falls through into it")
+			f.annotations.problemAt(clause.Pos(), "a case can't be rare if an ordinary case falls through into it")
 		}
 		isFallenInto = !isRare && fallsThrough(list)
 		if i+1 < len(starts) {
@@ -225,8 +225,8 @@ func (f *function) rangeStatement(statement *ast.RangeStmt, labeled *ast.Labeled
 // loop calls readHeader for the part of the header that runs in every iteration.
 func (f *function) loop(statement ast.Stmt, body *ast.BlockStmt, labeled *ast.LabeledStmt, readHeader func()) {
 	repeat := Action{Kind: Repeat, Place: f.place(statement.Pos()), loop: statement}
-	if found := f.takeBound(statement, body, labeled); found != nil {
-		bound := f.formula(found.rest, found.pos, body.Lbrace)
+	if found := f.annotations.takeBound(statement, body, labeled); found != nil {
+		bound := f.annotations.formula(found.rest, found.pos, body.Lbrace)
 		repeat.Bound = &bound
 	}
 

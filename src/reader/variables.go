@@ -94,8 +94,8 @@ func (r *reader) noteUsage(node ast.Node) {
 	}
 }
 
-func (r *reader) rangesOverFunction(statement *ast.RangeStmt) bool {
-	return mayBe[*types.Signature](r.info.TypeOf(statement.X))
+func (src *source) rangesOverFunction(statement *ast.RangeStmt) bool {
+	return mayBe[*types.Signature](src.info.TypeOf(statement.X))
 }
 
 // noteCaptures flags the variables that part of a closure uses, if they're declared outside it.

@@ -14,7 +14,7 @@ func (r *reader) applyWaivers() {
 		sites[line] = append(sites[line], site)
 	}
 	for _, line := range slices.Sorted(maps.Keys(sites)) {
-		if found := r.takeWaiver(line, areSeveral(sites[line])); found != nil {
+		if found := r.annotations.takeWaiver(line, areSeveral(sites[line])); found != nil {
 			for _, site := range sites[line] {
 				site.Source, site.WaiverReason = sites[line][0].Source, found.reason()
 			}
