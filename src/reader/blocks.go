@@ -65,10 +65,10 @@ func (r *reader) readBody(body *ast.BlockStmt, signature *types.Signature, isGen
 
 // firstBlock may be asked about a function that hasn't been read yet.
 func (r *reader) firstBlock(body *ast.BlockStmt) int {
-	if _, ok := r.bodies[body]; !ok {
-		r.bodies[body] = r.newBlock()
+	if _, ok := r.firstBlocks[body]; !ok {
+		r.firstBlocks[body] = r.newBlock()
 	}
-	return r.bodies[body]
+	return r.firstBlocks[body]
 }
 
 func (r *reader) newBlock() int {

@@ -9,24 +9,25 @@ import (
 
 var zero, one = constant.MakeInt64(0), constant.MakeInt64(1)
 
-// boundLoops gives each loop that has no written bound the one that its header sets, if it sets one.
-func (r *reader) boundLoops() {
-	for repeat := range r.actions(Repeat) {
+// applyHeaderBounds gives each loop that has no written bound the one that its header sets, if any.
+func applyHeaderBounds(o *outline, src *source, used *usage) {
+	ordinaryWrites := used.countOrdinaryWrites(o.isRare)
+	for repeat := range o.actions(Repeat) {
 		if repeat.Bound != nil {
 			continue
 		}
-		if laps := r.laps(repeat.loop); laps != nil {
+		if laps := src.laps(repeat.loop, ordinaryWrites); laps != nil {
 			repeat.Bound = &Formula{Place: repeat.Place, Tokens: []Token{number(laps)}}
 		}
 	}
 }
 
 // laps returns the most times that a loop's body can start, or nil if its header doesn't say.
-func (r *reader) laps(loop ast.Stmt) constant.Value {
+func (src *source) laps(loop ast.Stmt, ordinaryWrites map[types.Object]int) constant.Value {
 	if loop, ok := loop.(*ast.RangeStmt); ok {
-		return r.rangeLaps(loop.X)
+		return src.rangeLaps(loop.X)
 	}
-	return r.counterLaps(loop.(*ast.ForStmt))
+	return src.counterLaps(loop.(*ast.ForStmt), ordinaryWrites)
 }
 
 func (src *source) rangeLaps(over ast.Expr) constant.Value {

@@ -6,13 +6,25 @@ import (
 	"go/types"
 )
 
-func (r *reader) findDeclarations() {
-	r.declared = map[types.Object]*ast.BlockStmt{}
-	r.inspect(func(node ast.Node) {
+// callees knows which of a package's names can only ever call one function.
+type callees struct {
+	*source
+	bodies map[types.Object]*ast.BlockStmt // The body that a call of each name runs.
+}
+
+func findCallees(src *source, used *usage) *callees {
+	bodies := map[types.Object]*ast.BlockStmt{}
+	src.inspect(func(node ast.Node) {
 		if function, ok := node.(*ast.FuncDecl); ok && function.Body != nil {
-			r.declared[r.info.Defs[function.Name]] = function.Body
+			bodies[src.info.Defs[function.Name]] = function.Body
 		}
 	})
+	for variable, literal := range used.literals {
+		if !used.isReassigned[variable] && !used.isAddressed[variable] {
+			bodies[variable] = literal.Body
+		}
+	}
+	return &callees{src, bodies}
 }
 
 // call adds what a call itself does, apart from evaluating its function and its arguments. A go or
@@ -33,7 +45,7 @@ func (f *function) call(call *ast.CallExpr) {
 		if selector, ok := function.(*ast.SelectorExpr); ok {
 			f.isCalled[selector.Sel] = true
 		}
-		if body, kind := f.resolve(function); body != nil {
+		if body, kind := f.callees.resolve(function); body != nil {
 			f.add(Action{Kind: Call, Place: f.place(call.Pos()), Body: f.firstBlock(body)})
 		} else {
 			f.unknownCall(kind, call.Fun, f.calleeName(f.objectNamed(function)))
@@ -81,24 +93,24 @@ func lastLink(callee ast.Expr) ast.Expr {
 }
 
 // resolve returns the only body that a callee can have, or else the kind of unknown callee that it is.
-func (r *reader) resolve(callee ast.Expr) (body *ast.BlockStmt, kind string) {
+func (c *callees) resolve(callee ast.Expr) (body *ast.BlockStmt, kind string) {
 	if literal, ok := callee.(*ast.FuncLit); ok {
 		return literal.Body, ""
 	}
 
-	object := r.objectNamed(callee)
+	object := c.objectNamed(callee)
 	function, ok := object.(*types.Func)
 	if !ok {
-		return r.declared[object], "function_value"
+		return c.bodies[object], "function_value"
 	}
 	receiver := function.Signature().Recv()
 	switch {
 	case receiver != nil && types.IsInterface(receiver.Type()):
 		return nil, "interface_method"
-	case function.Pkg() != r.pkg:
+	case function.Pkg() != c.pkg:
 		return nil, "imported"
 	}
-	return r.declared[function.Origin()], "no_body"
+	return c.bodies[function.Origin()], "no_body"
 }
 
 // objectNamed returns what a name or a selector refers to, and nil for any other expression.

@@ -6,28 +6,28 @@ import (
 )
 
 // applyCosts gives each unknown call the cost that's stated for its name, if there is one.
-func (r *reader) applyCosts() {
+func applyCosts(o *outline, annotations *annotationSet) {
 	calls := map[string][]*Action{}
-	for call := range r.actions(CallUnknown) {
+	for call := range o.actions(CallUnknown) {
 		calls[call.CalleeName] = append(calls[call.CalleeName], call)
 	}
 
 	var buried []*annotation
 	isStated := map[string]bool{}
-	r.annotations.takeCosts(func(found *annotation) {
+	annotations.takeCosts(func(found *annotation) {
 		name, formula := cutName(found.rest)
 		switch {
 		case found.isBuried:
 			buried = append(buried, found)
 		case name == "":
-			r.annotations.problemAt(found.pos, "alloc:cost needs a callee's name and a formula")
+			annotations.problemAt(found.pos, "alloc:cost needs a callee's name and a formula")
 		case isStated[name]:
-			r.annotations.problemAt(found.pos, "the cost of %s is given twice", name)
+			annotations.problemAt(found.pos, "the cost of %s is given twice", name)
 		case len(calls[name]) == 0:
-			r.annotations.problemAt(found.pos, "no unknown call in the package is named %s", name)
+			annotations.problemAt(found.pos, "no unknown call in the package is named %s", name)
 		default:
 			isStated[name] = true
-			cost := r.annotations.formula(formula, found.pos, r.fset.File(found.pos).Pos(0))
+			cost := annotations.formula(formula, found.pos, annotations.fset.File(found.pos).Pos(0))
 			for _, call := range calls[name] {
 				call.Cost = &cost
 			}
@@ -36,7 +36,7 @@ func (r *reader) applyCosts() {
 
 	for _, found := range buried {
 		if name, _ := cutName(found.rest); !isStated[name] && len(calls[name]) > 0 {
-			r.annotations.refuseBuried(found)
+			annotations.refuseBuried(found)
 		}
 	}
 }

@@ -21,8 +21,8 @@ type counter struct {
 }
 
 // counterLaps returns nil unless a loop has a counter, and can't outrun it.
-func (r *reader) counterLaps(loop *ast.ForStmt) constant.Value {
-	c, ok := r.counterOf(loop)
+func (src *source) counterLaps(loop *ast.ForStmt, ordinaryWrites map[types.Object]int) constant.Value {
+	c, ok := src.counterOf(loop)
 	if !ok {
 		return nil
 	}
@@ -31,7 +31,7 @@ func (r *reader) counterLaps(loop *ast.ForStmt) constant.Value {
 	}
 
 	low, high := c.span()
-	isOnlyStepped := r.ordinaryWrites[c.variable] == 1
+	isOnlyStepped := ordinaryWrites[c.variable] == 1
 	if !isOnlyStepped || !holdsAll(c.variable.Type(), low, high) {
 		return nil
 	}
@@ -99,15 +99,17 @@ func holdsAll(t types.Type, low, high constant.Value) bool {
 	return constant.Compare(least, token.LEQ, low) && constant.Compare(high, token.LEQ, most)
 }
 
-// countOrdinaryWrites leaves out rare branches, since a bound only has to hold for ordinary orders.
-func (r *reader) countOrdinaryWrites() {
-	r.ordinaryWrites = map[types.Object]int{}
-	for _, file := range r.files {
+// countOrdinaryWrites returns how many writing mentions each variable has. It leaves out rare
+// branches, since a bound only has to hold for ordinary orders.
+func (u *usage) countOrdinaryWrites(isRare map[ast.Node]bool) map[types.Object]int {
+	counts := map[types.Object]int{}
+	for _, file := range u.files {
 		ast.Inspect(file, func(node ast.Node) bool {
-			if name, ok := node.(*ast.Ident); ok && r.isWritingMention[name] {
-				r.ordinaryWrites[r.info.ObjectOf(name)]++
+			if name, ok := node.(*ast.Ident); ok && u.isWritingMention[name] {
+				counts[u.info.ObjectOf(name)]++
 			}
-			return !r.isRare[node]
+			return !isRare[node]
 		})
 	}
+	return counts
 }

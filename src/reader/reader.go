@@ -70,23 +70,11 @@ type Program struct {
 	EntryPoints []EntryPoint
 }
 
-// reader holds what's known about the whole package.
-type reader struct {
-	usage
-	*source
-	annotations    *annotationSet
-	declared       map[types.Object]*ast.BlockStmt // The body that a call of each name runs.
-	loopLabels     map[types.Object]bool           // The labels that a goto goes back to.
-	bodies         map[*ast.BlockStmt]int          // The first block of each function.
-	isRare         map[ast.Node]bool               // The statements that make up rare branches.
-	ordinaryWrites map[types.Object]int            // How many places outside those may change each variable.
-	argumentSizes  map[*types.TypeParam]int64      // The largest size of each one's type arguments.
-	owners         map[*types.Scope]owners         // For each package that a callee is a member of.
-	program        Program
-}
-
 // Read describes the package that's made of files, or else says what's wrong with it. If goRoot
 // is empty, it looks for Go's folder in the usual places.
+//
+// Each stage is passed what it needs. The first to find problems is the last to run, since one
+// mistake would otherwise be reported several times.
 func Read(files []File, goRoot string) (program Program, problems []string) {
 	src, problems := load(files, goRoot)
 	if len(problems) > 0 {
@@ -97,32 +85,52 @@ func Read(files []File, goRoot string) (program Program, problems []string) {
 		return Program{}, annotations.problems
 	}
 
-	r := &reader{source: src, annotations: annotations, owners: map[*types.Scope]owners{}}
-	stages := []func(){
-		r.findDeclarations,
-		r.findLoopLabels,
-		r.findArgumentSizes,
-		r.findUsage,
-		r.findReceivedChanges,
-		r.readFunctions,
-		r.countOrdinaryWrites,
-		r.boundLoops,
-		r.applyCosts,
-		r.applyWaivers,
+	known := findFacts(src)
+	var found *outline
+	for _, takeAnnotations := range []func(){
+		func() { found = readFunctions(src, known, annotations) },
+		func() { applyCosts(found, annotations) },
+		func() { applyWaivers(found, annotations) },
 		annotations.refuseUntaken,
-	}
-	for _, stage := range stages {
-		if stage(); len(annotations.problems) > 0 {
+	} {
+		if takeAnnotations(); len(annotations.problems) > 0 {
 			return Program{}, annotations.problems
 		}
 	}
-	return r.program, nil
+	applyHeaderBounds(found, src, known.usage)
+	return found.program, nil
+}
+
+// facts is what has to be known about the whole package before any function can be read. None of
+// it depends on an annotation, or changes once it's found.
+type facts struct {
+	argumentSizes
+	usage            *usage
+	callees          *callees
+	isLoopLabel      map[types.Object]bool
+	isMovedByReceive map[types.Object]bool
+}
+
+func findFacts(src *source) (known facts) {
+	known.argumentSizes = findArgumentSizes(src)
+	known.usage = findUsage(src)
+	known.callees = findCallees(src, known.usage)
+	known.isLoopLabel = findLoopLabels(src)
+	known.isMovedByReceive = findMovedByReceive(src, known.usage, known.callees, known.isLoopLabel)
+	return known
+}
+
+// outline is the functions as blocks. Costs, waivers and the bounds from headers each depend on more
+// than one function, so they're added to its actions once all have been read.
+type outline struct {
+	program Program
+	isRare  map[ast.Node]bool // The statements that make up rare branches.
 }
 
 // actions yields all that have been read of one kind.
-func (r *reader) actions(kind ActionKind) iter.Seq[*Action] {
+func (o *outline) actions(kind ActionKind) iter.Seq[*Action] {
 	return func(yield func(*Action) bool) {
-		for _, block := range r.program.Blocks {
+		for _, block := range o.program.Blocks {
 			for i := range block.Actions {
 				if block.Actions[i].Kind == kind && !yield(&block.Actions[i]) {
 					return
@@ -132,8 +140,26 @@ func (r *reader) actions(kind ActionKind) iter.Seq[*Action] {
 	}
 }
 
-func (r *reader) readFunctions() {
-	r.bodies, r.isRare = map[*ast.BlockStmt]int{}, map[ast.Node]bool{}
+// reader holds what's shared by all the functions that are being read into an outline.
+type reader struct {
+	*source
+	facts
+	*outline
+	annotations *annotationSet
+	firstBlocks map[*ast.BlockStmt]int  // For each function's body.
+	owners      map[*types.Scope]owners // For each package that a callee is a member of.
+}
+
+// readFunctions takes the budgets, bounds and rare marks.
+func readFunctions(src *source, known facts, annotations *annotationSet) *outline {
+	r := &reader{
+		source:      src,
+		facts:       known,
+		outline:     &outline{isRare: map[ast.Node]bool{}},
+		annotations: annotations,
+		firstBlocks: map[*ast.BlockStmt]int{},
+		owners:      map[*types.Scope]owners{},
+	}
 	var genericEnd token.Pos // Where the latest generic function ends.
 	r.inspect(func(node ast.Node) {
 		switch node := node.(type) {
@@ -150,6 +176,7 @@ func (r *reader) readFunctions() {
 			r.readBody(node.Body, r.info.TypeOf(node).(*types.Signature), node.Pos() < genericEnd)
 		}
 	})
+	return r.outline
 }
 
 func (r *reader) readBudget(function *ast.FuncDecl) {

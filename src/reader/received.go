@@ -11,19 +11,21 @@ import (
 // change to v. It overlooks that only if the first closure to capture v, once calls are inlined,
 // is in no loop within the case.
 
-// findReceivedChanges flags the variables for which it may not overlook it.
-func (r *reader) findReceivedChanges() {
-	goesBack := r.functionsThatGoBack()
-	r.inspect(func(node ast.Node) {
+// findMovedByReceive returns the variables for which it may not overlook it.
+func findMovedByReceive(src *source, used *usage, called *callees, isLoopLabel map[types.Object]bool) map[types.Object]bool {
+	isMoved := map[types.Object]bool{}
+	goesBack := called.thatGoBack(isLoopLabel)
+	src.inspect(func(node ast.Node) {
 		if clause, ok := node.(*ast.CommClause); ok {
-			search := captureSearch{reader: r, variable: r.loneVariable(clause), goesBack: goesBack}
-			if r.isCaptured[search.variable] && !r.isReassigned[search.variable] {
+			if variable := src.loneVariable(clause); used.isCaptured[variable] && !used.isReassigned[variable] {
+				search := captureSearch{callees: called, variable: variable, isLoopLabel: isLoopLabel, goesBack: goesBack}
 				search.walk(false, clause.Comm)
 				search.statements(false, clause.Body)
-				r.isReassigned[search.variable] = search.isFound
+				isMoved[variable] = search.isFound
 			}
 		}
 	})
+	return isMoved
 }
 
 // loneVariable returns nil unless a case declares exactly one.
@@ -37,7 +39,8 @@ func (src *source) loneVariable(clause *ast.CommClause) types.Object {
 // captureSearch goes through one case in order, looking for a closure in a loop that may be the
 // first to capture its variable.
 type captureSearch struct {
-	*reader
+	*callees
+	isLoopLabel map[types.Object]bool
 	variable    types.Object
 	goesBack    map[*ast.BlockStmt]bool
 	kept        *ast.FuncLit // The closure that the latest statement keeps.
@@ -72,7 +75,7 @@ func (s *captureSearch) visit(node ast.Node, isInLoop bool) bool {
 		s.statements(isInLoop, node.List)
 		return false
 	case *ast.LabeledStmt:
-		s.isPastLabel = s.isPastLabel || s.loopLabels[s.info.Defs[node.Label]]
+		s.isPastLabel = s.isPastLabel || s.isLoopLabel[s.info.Defs[node.Label]]
 	case *ast.Ident:
 		body, _ := s.resolve(node)
 		s.isPastLabel = s.isPastLabel || s.goesBack[body]
@@ -138,20 +141,20 @@ func (src *source) keptClosure(statement ast.Stmt) *ast.FuncLit {
 	return literal
 }
 
-// functionsThatGoBack returns the bodies that have a loop made by goto, or may get one by inlining.
-func (r *reader) functionsThatGoBack() map[*ast.BlockStmt]bool {
-	if len(r.loopLabels) == 0 {
+// thatGoBack returns the bodies that have a loop made by goto, or may get one by inlining.
+func (c *callees) thatGoBack(isLoopLabel map[types.Object]bool) map[*ast.BlockStmt]bool {
+	if len(isLoopLabel) == 0 {
 		return nil
 	}
 
 	var found []*ast.BlockStmt
 	users := map[*ast.BlockStmt][]*ast.BlockStmt{}
-	for _, body := range r.declared {
+	for _, body := range c.bodies {
 		for node := range ast.Preorder(body) {
 			if name, ok := node.(*ast.Ident); ok {
-				if used, _ := r.resolve(name); used != nil {
+				if used, _ := c.resolve(name); used != nil {
 					users[used] = append(users[used], body)
-				} else if r.loopLabels[r.info.Defs[name]] {
+				} else if isLoopLabel[c.info.Defs[name]] {
 					found = append(found, body)
 				}
 			}

@@ -17,21 +17,24 @@ const hugeSize = maxOnStack + 1
 
 var sizes = types.SizesFor("gc", runtime.GOARCH)
 
-// findArgumentSizes works out how large each type parameter's value can be. One type argument may
-// hold another parameter, so it goes round until nothing grows.
-func (r *reader) findArgumentSizes() {
-	arguments := r.typeArguments()
-	r.argumentSizes = map[*types.TypeParam]int64{}
+// argumentSizes says how large each type parameter's value can be.
+type argumentSizes map[*types.TypeParam]int64
+
+// One type argument may hold another parameter, so this goes round until nothing grows.
+func findArgumentSizes(src *source) argumentSizes {
+	arguments := src.typeArguments()
+	known := argumentSizes{}
 	for hasGrown := true; hasGrown; {
 		hasGrown = false
 		for parameter, possible := range arguments {
 			for _, argument := range possible {
-				if size := r.largestSize(argument); size > r.argumentSizes[parameter] {
-					r.argumentSizes[parameter], hasGrown = size, true
+				if size := known.largestSize(argument); size > known[parameter] {
+					known[parameter], hasGrown = size, true
 				}
 			}
 		}
 	}
+	return known
 }
 
 // typeArguments returns the types that the package gives each type parameter, and those that its
@@ -72,7 +75,7 @@ func receiverType(method *types.Func) *types.Named {
 }
 
 // largestSize returns the most bytes that a value of type t can take, up to hugeSize.
-func (r *reader) largestSize(t types.Type) (size int64) {
+func (known argumentSizes) largestSize(t types.Type) (size int64) {
 	if basic, ok := t.(*types.Basic); ok && basic.Info()&types.IsUntyped != 0 {
 		return 0 // Such as nil, which go/types gives no size.
 	}
@@ -85,14 +88,14 @@ func (r *reader) largestSize(t types.Type) (size int64) {
 
 	switch shape := t.Underlying().(type) {
 	case *types.Array:
-		size = min(shape.Len(), hugeSize) * r.largestSize(shape.Elem())
+		size = min(shape.Len(), hugeSize) * known.largestSize(shape.Elem())
 	case *types.Struct:
 		const word = 8 // Padding may fill each field out to a whole word, even an empty one.
 		for field := range shape.Fields() {
-			size += (max(r.largestSize(field.Type()), 1) + word - 1) / word * word
+			size += (max(known.largestSize(field.Type()), 1) + word - 1) / word * word
 		}
 	default:
-		size = r.argumentSizes[types.Unalias(t).(*types.TypeParam)]
+		size = known[types.Unalias(t).(*types.TypeParam)]
 	}
 	return min(size, hugeSize)
 }

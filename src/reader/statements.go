@@ -29,7 +29,7 @@ func (f *function) statement(statement ast.Stmt, labeled *ast.LabeledStmt) {
 		}
 		named := f.labels[statement.Label.Name]
 		named.isPassed = true
-		f.mayRepeat = f.mayRepeat || f.loopLabels[f.info.Defs[statement.Label]]
+		f.mayRepeat = f.mayRepeat || f.isLoopLabel[f.info.Defs[statement.Label]]
 		f.moveOn(named.start)
 		f.statement(statement.Stmt, statement)
 	case *ast.IfStmt:
@@ -242,15 +242,17 @@ func (f *function) loop(statement ast.Stmt, body *ast.BlockStmt, labeled *ast.La
 	f.moveOn(after)
 }
 
-func (r *reader) findLoopLabels() {
-	r.loopLabels = map[types.Object]bool{}
-	r.inspect(func(node ast.Node) {
+// findLoopLabels returns the labels that a goto goes back to.
+func findLoopLabels(src *source) map[types.Object]bool {
+	isLoopLabel := map[types.Object]bool{}
+	src.inspect(func(node ast.Node) {
 		if jump, ok := node.(*ast.BranchStmt); ok && jump.Tok == token.GOTO {
-			if label := r.info.Uses[jump.Label]; label.Pos() < jump.Pos() {
-				r.loopLabels[label] = true
+			if label := src.info.Uses[jump.Label]; label.Pos() < jump.Pos() {
+				isLoopLabel[label] = true
 			}
 		}
 	})
+	return isLoopLabel
 }
 
 func (f *function) branchStatement(statement *ast.BranchStmt) {

@@ -9,6 +9,7 @@ import (
 // usage says what's done with local variables, and so which of them may be moved to the heap.
 // There's no escape analysis: any address that's taken is assumed to outlive its function.
 type usage struct {
+	*source
 	isCaptured   map[types.Object]bool
 	isReassigned map[types.Object]bool // Whether it, or a part of it, is set after it's declared.
 	isAddressed  map[types.Object]bool
@@ -18,8 +19,9 @@ type usage struct {
 	literals         map[types.Object]*ast.FuncLit // The function that a variable starts out as.
 }
 
-func (r *reader) findUsage() {
-	r.usage = usage{
+func findUsage(src *source) *usage {
+	u := &usage{
+		source:           src,
 		isCaptured:       map[types.Object]bool{},
 		isReassigned:     map[types.Object]bool{},
 		isAddressed:      map[types.Object]bool{},
@@ -27,69 +29,63 @@ func (r *reader) findUsage() {
 		literals:         map[types.Object]*ast.FuncLit{},
 		isWritingMention: map[*ast.Ident]bool{},
 	}
-	r.inspect(r.noteUsage)
-
-	// A call of a variable that can only ever hold one function is a call of that function.
-	for variable, literal := range r.literals {
-		if !r.isReassigned[variable] && !r.isAddressed[variable] {
-			r.declared[variable] = literal.Body
-		}
-	}
+	src.inspect(u.noteUsage)
+	return u
 }
 
-func (r *reader) noteUsage(node ast.Node) {
+func (u *usage) noteUsage(node ast.Node) {
 	switch node := node.(type) {
 	case *ast.FuncDecl:
 		if node.Body != nil {
-			r.noteCapturedResults(node.Body, r.info.Defs[node.Name].Type().(*types.Signature))
+			u.noteCapturedResults(node.Body, u.info.Defs[node.Name].Type().(*types.Signature))
 		}
 	case *ast.FuncLit:
-		r.capturing[node] = r.noteCaptures(node, node.Body)
-		r.noteCapturedResults(node.Body, r.info.TypeOf(node).(*types.Signature))
+		u.capturing[node] = u.noteCaptures(node, node.Body)
+		u.noteCapturedResults(node.Body, u.info.TypeOf(node).(*types.Signature))
 	case *ast.FuncType:
 		if node.Results != nil {
 			for _, result := range node.Results.List {
 				for _, name := range result.Names {
-					r.mark(r.isReassigned, name) // A return statement changes it.
+					u.mark(u.isReassigned, name) // A return statement changes it.
 				}
 			}
 		}
 	case *ast.AssignStmt:
 		for i, destination := range node.Lhs {
-			if name, ok := destination.(*ast.Ident); ok && r.info.Defs[name] != nil {
-				r.noteFirstValue(name, i, node.Rhs)
+			if name, ok := destination.(*ast.Ident); ok && u.info.Defs[name] != nil {
+				u.noteFirstValue(name, i, node.Rhs)
 			} else {
-				r.mark(r.isReassigned, destination)
+				u.mark(u.isReassigned, destination)
 			}
 		}
 	case *ast.ValueSpec:
 		for i, name := range node.Names {
-			r.noteFirstValue(name, i, node.Values)
+			u.noteFirstValue(name, i, node.Values)
 		}
 	case *ast.IncDecStmt:
-		r.mark(r.isReassigned, node.X)
+		u.mark(u.isReassigned, node.X)
 	case *ast.RangeStmt:
-		r.mark(r.isReassigned, node.Key)
-		r.mark(r.isReassigned, node.Value)
-		if r.rangesOverFunction(node) {
+		u.mark(u.isReassigned, node.Key)
+		u.mark(u.isReassigned, node.Value)
+		if u.rangesOverFunction(node) {
 			// Go passes the iterator a closure, which assigns to the key and value and runs the body.
 			for _, part := range []ast.Node{node.Key, node.Value, node.Body} {
 				if part != nil {
-					r.noteCaptures(node, part)
+					u.noteCaptures(node, part)
 				}
 			}
 		}
 	case *ast.UnaryExpr:
 		if node.Op == token.AND {
-			r.mark(r.isAddressed, node.X)
+			u.mark(u.isAddressed, node.X)
 		}
 	case *ast.SliceExpr:
-		if mayBe[*types.Array](r.info.TypeOf(node.X)) {
-			r.mark(r.isAddressed, node.X)
+		if mayBe[*types.Array](u.info.TypeOf(node.X)) {
+			u.mark(u.isAddressed, node.X)
 		}
 	case *ast.SelectorExpr:
-		if selection := r.info.Selections[node]; selection != nil && takesAddress(selection) {
-			r.mark(r.isAddressed, node.X)
+		if selection := u.info.Selections[node]; selection != nil && takesAddress(selection) {
+			u.mark(u.isAddressed, node.X)
 		}
 	}
 }
@@ -99,12 +95,12 @@ func (src *source) rangesOverFunction(statement *ast.RangeStmt) bool {
 }
 
 // noteCaptures flags the variables that part of a closure uses, if they're declared outside it.
-func (r *reader) noteCaptures(closure, part ast.Node) (capturesAny bool) {
+func (u *usage) noteCaptures(closure, part ast.Node) (capturesAny bool) {
 	for node := range ast.Preorder(part) {
 		if name, ok := node.(*ast.Ident); ok {
-			used := r.info.Uses[name]
+			used := u.info.Uses[name]
 			if isLocal(used) && (used.Pos() < closure.Pos() || used.Pos() >= closure.End()) {
-				r.isCaptured[used] = true
+				u.isCaptured[used] = true
 				capturesAny = true
 			}
 		}
@@ -114,14 +110,14 @@ func (r *reader) noteCaptures(closure, part ast.Node) (capturesAny bool) {
 
 // noteCapturedResults flags a function's results if it returns values from inside a range over a
 // function, since that loop's closure then has to set them.
-func (r *reader) noteCapturedResults(body *ast.BlockStmt, signature *types.Signature) {
+func (u *usage) noteCapturedResults(body *ast.BlockStmt, signature *types.Signature) {
 	isCaptured := hasOwn(body, func(loop *ast.RangeStmt) bool {
-		return r.rangesOverFunction(loop) &&
+		return u.rangesOverFunction(loop) &&
 			hasOwn(loop.Body, func(exit *ast.ReturnStmt) bool { return len(exit.Results) > 0 })
 	})
 	if isCaptured {
 		for result := range signature.Results().Variables() {
-			r.isCaptured[result], r.isReassigned[result] = true, true
+			u.isCaptured[result], u.isReassigned[result] = true, true
 		}
 	}
 }
@@ -138,28 +134,28 @@ func hasOwn[T ast.Stmt](block *ast.BlockStmt, matches func(T) bool) (isFound boo
 	return isFound
 }
 
-func (r *reader) noteFirstValue(name *ast.Ident, index int, values []ast.Expr) {
-	if variable := r.info.Defs[name]; isLocal(variable) && index < len(values) {
+func (u *usage) noteFirstValue(name *ast.Ident, index int, values []ast.Expr) {
+	if variable := u.info.Defs[name]; isLocal(variable) && index < len(values) {
 		if literal, ok := ast.Unparen(values[index]).(*ast.FuncLit); ok {
-			r.literals[variable] = literal
+			u.literals[variable] = literal
 		}
 	}
 }
 
 // mark flags the variable whose own memory an expression names, as x.a[0] does if there's no
 // pointer, slice or map on the way. It's for expressions that are changed or have their address taken.
-func (r *reader) mark(flags map[types.Object]bool, expression ast.Expr) {
+func (u *usage) mark(flags map[types.Object]bool, expression ast.Expr) {
 	switch expression := ast.Unparen(expression).(type) {
 	case *ast.Ident:
-		flags[r.info.ObjectOf(expression)] = true
-		r.isWritingMention[expression] = true
+		flags[u.info.ObjectOf(expression)] = true
+		u.isWritingMention[expression] = true
 	case *ast.SelectorExpr:
-		if selection := r.info.Selections[expression]; selection != nil && !selection.Indirect() {
-			r.mark(flags, expression.X)
+		if selection := u.info.Selections[expression]; selection != nil && !selection.Indirect() {
+			u.mark(flags, expression.X)
 		}
 	case *ast.IndexExpr:
-		if mayBe[*types.Array](r.info.TypeOf(expression.X)) {
-			r.mark(flags, expression.X)
+		if mayBe[*types.Array](u.info.TypeOf(expression.X)) {
+			u.mark(flags, expression.X)
 		}
 	}
 }
@@ -187,12 +183,13 @@ func (f *function) declare(variable types.Object) {
 
 	t := variable.Type()
 	size := f.largestSize(t)
-	isCopied := !f.isReassigned[variable] && !dependsOnParameter(t) && size <= maxCapturedByValue
+	keepsItsValue := !f.usage.isReassigned[variable] && !f.isMovedByReceive[variable]
+	isCopied := keepsItsValue && !dependsOnParameter(t) && size <= maxCapturedByValue
 	var kind string
 	switch {
-	case f.isCaptured[variable] && !isCopied:
+	case f.usage.isCaptured[variable] && !isCopied:
 		kind = "captured_variable"
-	case f.isAddressed[variable]:
+	case f.usage.isAddressed[variable]:
 		kind = "addressed_variable"
 	case size > maxOnStack:
 		kind = "large_variable"
@@ -221,7 +218,7 @@ func (f *function) functionValue(expression ast.Expr) {
 	var kind string
 	switch expression := expression.(type) {
 	case *ast.FuncLit:
-		if f.capturing[expression] || f.isGeneric {
+		if f.usage.capturing[expression] || f.isGeneric {
 			kind = "closure"
 		}
 	case *ast.SelectorExpr:

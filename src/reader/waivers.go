@@ -7,14 +7,14 @@ import (
 )
 
 // applyWaivers is run once all the sites are known, even those in a line's function literals.
-func (r *reader) applyWaivers() {
+func applyWaivers(o *outline, annotations *annotationSet) {
 	sites := map[token.Pos][]*Action{}
-	for site := range r.actions(Allocate) {
-		line := r.lineStart(site.pos)
+	for site := range o.actions(Allocate) {
+		line := annotations.lineStart(site.pos)
 		sites[line] = append(sites[line], site)
 	}
 	for _, line := range slices.Sorted(maps.Keys(sites)) {
-		if found := r.annotations.takeWaiver(line, areSeveral(sites[line])); found != nil {
+		if found := annotations.takeWaiver(line, areSeveral(sites[line])); found != nil {
 			for _, site := range sites[line] {
 				site.Source, site.WaiverReason = sites[line][0].Source, found.reason()
 			}
