@@ -5,6 +5,7 @@
 //   factor  = number | name | "(" sum ")" | "max" "(" sum { "," sum } ")"
 import big { Nat }
 import ./formula { Formula, TooManyAlternatives }
+import ./polynomial { Sizes }
 import ./program { Annotation, InvalidPackage, Token }
 
 type Parser { tokens: [Token], at: Size = 0 }
@@ -82,9 +83,22 @@ pub fn parse(annotation: Annotation) -> Formula {
       Malformed(malformed) => malformed.message
       TooDeep(_) => "the formula is nested too deeply"
       TooManyAlternatives(_) => "too many alternatives: the formula or a part of it "
-        + "multiplies out to more than {formula.max_alternatives}"
+        + "multiplies out to more than {formula.max_written_alternatives}"
     }
 
     fail InvalidPackage { problems: ["{annotation.place.text()}: {message}"] }
   }
+}
+
+// Returns none for a cost or a bound that's 0 at every size. No run goes through what that applies
+// to, so it mustn't be blamed for one.
+pub fn parse_unless_zero(annotation: Annotation) -> Formula? {
+  claim if succeeds {
+    parse(annotation) returns parsed and every sizes: Sizes {
+      parsed.value(sizes) == if result is some(amount) { amount.value(sizes) } else { 0 }
+    }
+  }
+
+  amount = parse(annotation)
+  if amount.fits(formula.zero()) { none } else { amount }
 }

@@ -8,7 +8,7 @@ import ./program { Site }
 
 // Adding two counts pairs up their alternatives, so a run of branches could double them at each
 // step. They're merged when more than this many are needed.
-const max_alternatives = 32
+const max_before_merging = 32
 
 // A formula that's kept short. That can raise it, which is why a budget isn't one of these.
 pub type Count {
@@ -37,7 +37,7 @@ fn shortened(take candidates: List<Polynomial>, is_merged: Bool) -> Count {
     return Count { formula: formula.largest_of(candidates), is_merged }
   }
 
-  if alternatives.needed(edit candidates, max_alternatives) is some(kept) {
+  if alternatives.needed(edit candidates, max_before_merging) is some(kept) {
     return Count { formula: formula.largest_of(kept), is_merged }
   }
 

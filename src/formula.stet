@@ -3,9 +3,9 @@
 import big { Nat }
 import ./polynomial { Polynomial, Sizes, size_named }
 
-// Each max that's added or multiplied in can double a formula's alternatives. So a sum, a product
-// or `largest_among` fails as soon as it finds more than this many.
-pub const max_alternatives = 256
+// The limit for a budget, a bound or a cost. Each max that's added or multiplied in can double its
+// alternatives, so a sum, a product or `largest_among` fails as soon as it finds more than this.
+pub const max_written_alternatives = 256
 
 pub data TooManyAlternatives {}
 
@@ -168,7 +168,7 @@ fn Formula.include_lighter(edit self, added: Polynomial) {
   }
 
   @include(added)
-  if @alternatives.size > max_alternatives { fail TooManyAlternatives {} }
+  if @alternatives.size > max_written_alternatives { fail TooManyAlternatives {} }
 }
 
 pub fn largest_among(parts: [Formula]) -> Formula {

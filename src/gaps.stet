@@ -2,7 +2,6 @@
 // without a bound. It also finds what the formula takes on trust. It goes by what can be reached,
 // so no larger alternative or zero bound hides any of them.
 import ./annotation
-import ./formula
 import ./paths { Paths, target_of }
 import ./program { Action, Block, BlockId, Place, Site, StatedCall, UnknownCall, Waiver }
 import ./runs { allocates, can_allocate, can_come_back, enters, has_site, is_site, reaches }
@@ -121,8 +120,11 @@ fn site_of(action: Action) -> Site? {
   match action {
     :allocate(site) => site
     :call_stated(stated) => {
-      cost = annotation.parse(stated.cost) catch _ { panic("the plan refuses a malformed cost") }
-      if cost.fits(formula.zero()) { none } else { stated.site() }
+      cost = annotation.parse_unless_zero(stated.cost) catch _ {
+        panic("the plan refuses a malformed cost")
+      }
+
+      if cost is none { none } else { stated.site() }
     }
     else => none
   }

@@ -5,7 +5,6 @@ part proofs/plan
 
 import ./annotation
 import ./count { Node, NodeId }
-import ./formula
 import ./paths { Paths }
 import ./polynomial { Sizes }
 import ./program { Action, Block, BlockId }
@@ -86,9 +85,7 @@ fn Plan.add_action(edit self, action: Action) -> NodeId {
   match action {
     :allocate(site) => @add(:site(site))
     :call_stated(stated) => {
-      cost = annotation.parse(stated.cost)
-      if cost.fits(formula.zero()) { return nothing }
-
+      cost = annotation.parse_unless_zero(stated.cost) else return nothing
       once = @add(:site(stated.site()))
       @add(:repeat(cost, once))
     }
@@ -97,10 +94,7 @@ fn Plan.add_action(edit self, action: Action) -> NodeId {
       bound = header.bound else return nothing
       if @starts[body] == nothing { return nothing }
 
-      // No run goes through a loop whose bound is zero, so its sites mustn't be blamed for one.
-      iterations = annotation.parse(bound)
-      if iterations.fits(formula.zero()) { return nothing }
-
+      iterations = annotation.parse_unless_zero(bound) else return nothing
       @add(:repeat(iterations, @starts[body]))
     }
     :waived(_) | :call_unknown(_) | :rare(_) | :jump_back(_) => nothing
