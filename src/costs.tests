@@ -31,7 +31,7 @@ test "a cost covers the callee and its callbacks, but not its receiver or argume
 test "each call in a chain is counted and listed" {
   finding = finding_of(`feed.Next().Next()`, "//alloc:cost Feed.Next 2")
   expect finding.count.text() == "4"
-  expect finding.gaps.stated_calls.map(stated => copy stated.call.source)
+  expect finding.trusted.stated_calls.map(stated => copy stated.call.source)
     == ["feed.Next().Next", "feed.Next"]
 }
 
@@ -53,7 +53,7 @@ test "any cost but 0 is unbounded in a loop, in recursion or by a goto" {
   expect repeated.gaps.unbounded_sites.map(site => site.kind.name) == ["stated_cost"]
 
   free = finding_of(body, "//alloc:cost hook {each("0", "0*k", "max(0, k*0)")}")
-  expect free.passes() and free.gaps.stated_calls.size == 1
+  expect free.passes() and free.trusted.stated_calls.size == 1
 }
 
 test "a cost of 0 isn't blamed, even if only merging exceeds the budget" {

@@ -1,9 +1,9 @@
 // Finds the costs that a formula has no number for: unknown calls, and sites that can repeat
-// without a bound. It also finds what the formula takes on trust. It goes by what can be reached,
-// so no larger alternative or zero bound hides any of them.
+// without a bound.
 import ./annotation
 import ./paths { Paths, target_of }
-import ./program { Action, Block, BlockId, Place, Site, StatedCall, UnknownCall, Waiver }
+import ./program { Action, Block, BlockId, Place, Site, UnknownCall }
+import ./reach { Reach, actions_in, gather }
 import ./runs { allocates, can_allocate, can_come_back, enters, has_site, is_site, reaches }
 
 pub table Repeater | description: Str {
@@ -17,8 +17,6 @@ pub data Repetition { place: Place, repeater: Repeater }
 // Each list is in the order of the source.
 pub data Gaps {
   unknown_calls: List<UnknownCall> = [],
-  stated_calls: List<StatedCall> = [],
-  waivers: List<Waiver> = [],
   rare_unknown_calls: List<UnknownCall> = [],  // Only a rare branch leads to these, stated or not.
   repetitions: List<Repetition> = [],
   unbounded_sites: List<Site> = [],  // The sites that those repeat.
@@ -35,32 +33,6 @@ pub spec fn Gaps.has_every_unknown_call(self, blocks: [Block], start: Int) -> Bo
             @unknown_calls.has(call) or @rare_unknown_calls.has(call)
           }
       }
-    }
-  }
-}
-
-// So is every call that has a stated cost, and with that cost if an ordinary order can come to it.
-pub spec fn Gaps.has_every_stated_call(self, blocks: [Block], start: Int) -> Bool {
-  opaque
-
-  every id, block in blocks {
-    every action in block.actions {
-      if action is :call_stated(stated) {
-        (if reaches(blocks, start, id, :usual) { @stated_calls.has(stated) })
-          and if reaches(blocks, start, id, :with_rare) {
-            @stated_calls.has(stated) or @rare_unknown_calls.has(stated.call)
-          }
-      }
-    }
-  }
-}
-
-pub spec fn Gaps.has_every_waiver(self, blocks: [Block], start: Int) -> Bool {
-  opaque
-
-  every id, block in blocks {
-    every action in block.actions {
-      if action is :waived(waiver) and reaches(blocks, start, id, :usual) { @waivers.has(waiver) }
     }
   }
 }
@@ -221,22 +193,6 @@ fn Finder.repeated_bodies(self, ids: [u32]) -> List<Int> {
   bodies
 }
 
-fn sites_in(blocks: [Block], ids: [u32]) -> List<Site> {
-  claim every id in ids {
-    id < blocks.size and if has_site(blocks[id]) { result.size > 0 }
-  }
-
-  var sites = List<Site>()
-  for id in ids {
-    for action in blocks[id].actions {
-      if site_of(action) is some(site) { sites.push(site) }
-    }
-  }
-
-  sites.sort_by(site => site.place)
-  sites
-}
-
 // Returns the sites that are repeated without a bound by something in these blocks.
 fn Finder.repeated_sites(self, ids: [u32]) -> List<Site> {
   claim every id in ids {
@@ -247,77 +203,31 @@ fn Finder.repeated_sites(self, ids: [u32]) -> List<Site> {
 
   inside = @paths.reached(@repeated_bodies(ids), :usual)
   on_cycles = ids.filter(id => @is_on_allocating_cycle(id) and not inside.flags[id])
-  sites_in(@paths.blocks, inside.ids + on_cycles)
+  gather(actions_in(@paths.blocks, inside.ids + on_cycles), site_of, site => site.place)
 }
 
-fn unknown_calls_in(blocks: [Block], ids: [u32], with_stated: Bool) -> List<UnknownCall> {
-  claim every id in ids {
-    id < blocks.size and every action in blocks[id].actions {
-      (if action is :call_unknown(call) { result.has(call) })
-        and if with_stated and action is :call_stated(stated) { result.has(stated.call) }
-    }
-  }
-
-  var calls = List<UnknownCall>()
-  for id in ids {
-    for action in blocks[id].actions {
-      if action is :call_unknown(call) { calls.push(call) }
-      if with_stated and action is :call_stated(stated) { calls.push(stated.call) }
-    }
-  }
-
-  calls.sort_by(call => call.place)
-  calls
+fn unknown_call_of(action: Action) -> UnknownCall? {
+  if action is :call_unknown(call) { call } else { none }
 }
 
-fn stated_calls_in(blocks: [Block], ids: [u32]) -> List<StatedCall> {
-  claim every id in ids {
-    id < blocks.size and every action in blocks[id].actions {
-      if action is :call_stated(stated) { result.has(stated) }
-    }
-  }
-
-  var calls = List<StatedCall>()
-  for id in ids {
-    for action in blocks[id].actions {
-      if action is :call_stated(stated) { calls.push(stated) }
-    }
-  }
-
-  calls.sort_by(stated => stated.call.place)
-  calls
+// An unknown call, whether or not its cost is stated.
+fn unresolved_call_of(action: Action) -> UnknownCall? {
+  if action is :call_stated(stated) { stated.call } else { unknown_call_of(action) }
 }
 
-// Several actions may have the same waiver, as those for a loop's own variable do.
-fn waivers_in(blocks: [Block], ids: [u32]) -> List<Waiver> {
-  claim every id in ids {
-    id < blocks.size and every action in blocks[id].actions {
-      if action is :waived(waiver) { result.has(waiver) }
-    }
+pub fn Finder.gaps_within(self, reached: Reach) -> Gaps {
+  proved require reached.blocks == @paths.blocks
+  claim result.has_every_unknown_call(@paths.blocks, reached.start)
+  claim every action in reached.rare {
+    if action is :call_stated(stated) { result.rare_unknown_calls.has(stated.call) }
   }
 
-  var waivers = List<Waiver>()
-  for id in ids {
-    for action in blocks[id].actions {
-      if action is :waived(waiver) { waivers.push(waiver) }
-    }
-  }
-
-  waivers.sort_by(waiver => waiver.site.place)
-  waivers.dedup()
-  waivers
-}
-
-pub fn Finder.gaps_from(self, start: BlockId) -> Gaps {
-  claim result.has_every_unknown_call(@paths.blocks, start)
-  claim result.has_every_stated_call(@paths.blocks, start)
-  claim result.has_every_waiver(@paths.blocks, start)
-  claim result.has_every_repetition(@paths.blocks, start)
+  claim result.has_every_repetition(@paths.blocks, reached.start)
 
   // The plan leaves out the actions of whatever it takes for a cycle.
   claim every id, block in @paths.blocks {
     every action in block.actions {
-      if reaches(@paths.blocks, start, id, :usual)
+      if reaches(@paths.blocks, reached.start, id, :usual)
           and @paths.is_on_cycle(id)
           and allocates(@paths.blocks, action) {
         result.is_unbounded()
@@ -326,14 +236,10 @@ pub fn Finder.gaps_from(self, start: BlockId) -> Gaps {
   }
 
   proof @paths.cycles_are_found()
-  usual = @paths.reached([start], :usual)
-  rare = @paths.reached([start], :with_rare).ids.filter(id => not usual.flags[id])
   Gaps {
-    unknown_calls: unknown_calls_in(@paths.blocks, usual.ids, with_stated: false),
-    stated_calls: stated_calls_in(@paths.blocks, usual.ids),
-    waivers: waivers_in(@paths.blocks, usual.ids),
-    rare_unknown_calls: unknown_calls_in(@paths.blocks, rare, with_stated: true),
-    repetitions: @repetitions_in(usual.ids),
-    unbounded_sites: @repeated_sites(usual.ids),
+    unknown_calls: gather(reached.usual, unknown_call_of, call => call.place),
+    rare_unknown_calls: gather(reached.rare, unresolved_call_of, call => call.place),
+    repetitions: @repetitions_in(reached.usual_ids),
+    unbounded_sites: @repeated_sites(reached.usual_ids),
   }
 }

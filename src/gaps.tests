@@ -4,7 +4,7 @@ import ./helpers { count_of, function_with, read_source }
 fn gaps_of(body: Str, declarations: Str = "") -> Text {
   program = read_source(function_with(body) + declarations)
   paths = Paths.new(program.blocks)
-  gaps = Finder.new(paths).gaps_from(program.entry_points[0].body)
+  gaps = Finder.new(paths).gaps_within(Reach.new(paths, program.entry_points[0].body))
 
   var words = gaps.unknown_calls.map(call => "{call.callee.name} {call.source}")
   for call in gaps.rare_unknown_calls { words.push("rare {call.source}") }

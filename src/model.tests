@@ -273,10 +273,10 @@ test "exactly the stated costs and waivers that an ordinary order can reach are 
 ) {
   for_each_sample(seed, sample => {
     usual = facts_of(sample)
-    gaps = sample.assess("0", :no_constants).gaps
-    expect gaps.stated_calls.map(stated => Line(stated.call.place.line))
+    trusted = sample.assess("0", :no_constants).trusted
+    expect trusted.stated_calls.map(stated => Line(stated.call.place.line))
       == lines_in(usual, fact => if fact is :stated(line) { line } else { none })
-    expect gaps.waivers.map(waiver => Line(waiver.site.place.line))
+    expect trusted.waivers.map(waiver => Line(waiver.site.place.line))
       == lines_in(usual, fact => if fact is :waived(line) { line } else { none })
   })
 }

@@ -46,7 +46,7 @@ fn Sample.summary(self) -> Text {
   finding = @assess("1 + p", :no_constants)
   gaps = finding.gaps
   listed = [gaps.unknown_calls.size, gaps.rare_unknown_calls.size, gaps.repetitions.size]
-  trusted = [gaps.stated_calls.size, gaps.waivers.size]
+  trusted = [finding.trusted.stated_calls.size, finding.trusted.waivers.size]
   "{finding.name}: {finding.count.text()}, {listed}, {trusted}"
 }
 

@@ -53,6 +53,7 @@ fn count_text(finding: Finding) -> Text {
 
 fn finding_text(finding: Finding) -> Text {
   gaps = finding.gaps
+  trusted = finding.trusted
   culprits = finding.culprits.map(culprit => culprit_line(culprit, finding.count.is_merged))
   repetitions = gaps.repetitions.map(found => line_at(found.place, found.repeater.description))
   parts: List<Text> = [
@@ -64,8 +65,8 @@ fn finding_text(finding: Finding) -> Text {
     section("repeats without a bound", repetitions),
     section("sites that are repeated without a bound", gaps.unbounded_sites.map(site_line)),
     section("unknown costs", gaps.unknown_calls.map(call => call_line(call))),
-    section("unknown costs, counted as stated", gaps.stated_calls.map(stated_line)),
-    section("waived sites", gaps.waivers.map(waiver_line)),
+    section("unknown costs, counted as stated", trusted.stated_calls.map(stated_line)),
+    section("waived sites", trusted.waivers.map(waiver_line)),
     section(
       "unknown costs in rare branches, not counted",
       gaps.rare_unknown_calls.map(call => call_line(call)),

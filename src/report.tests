@@ -19,6 +19,7 @@ test "everything that's found is printed, under its own title" (seed: u64) {
   for_each_sample(seed, sample => {
     finding = sample.assess("1 + p", :only_q)
     gaps = finding.gaps
+    trusted = finding.trusted
     report = text([finding])
     expect places_under("sites that exceed the budget", report)
       == finding.culprits.map(culprit => culprit.site.place.text())
@@ -29,9 +30,9 @@ test "everything that's found is printed, under its own title" (seed: u64) {
     expect places_under("unknown costs", report)
       == gaps.unknown_calls.map(call => call.place.text())
     expect places_under("unknown costs, counted as stated", report)
-      == gaps.stated_calls.map(stated => stated.call.place.text())
+      == trusted.stated_calls.map(stated => stated.call.place.text())
     expect places_under("waived sites", report)
-      == gaps.waivers.map(waiver => waiver.site.place.text())
+      == trusted.waivers.map(waiver => waiver.site.place.text())
     expect places_under("unknown costs in rare branches, not counted", report)
       == gaps.rare_unknown_calls.map(call => call.place.text())
     expect report.contains("f0: within budget\n") == finding.passes()

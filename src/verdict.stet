@@ -10,10 +10,12 @@ import ./paths { Paths }
 import ./plan { Plan, covers }
 import ./polynomial { Sizes }
 import ./program { Block, EntryPoint, InvalidPackage, Place, Program }
+import ./reach { Reach }
 import ./runs {
   Order, Steps, action_sites, allocates, can_allocate, has_known_cost, leads_to, most_sites,
   reaches, sites_from, worst_of,
 }
+import ./trusted { Trusted }
 
 pub table Verdict | description: Str {
   within_budget   | "within budget"
@@ -28,6 +30,7 @@ pub data Finding {
   count: Count,  // This leaves out the gaps, but has the stated costs.
   budget: Formula,
   gaps: Gaps,
+  trusted: Trusted,
   culprits: List<Culprit> = [],  // The sites that take the count over the budget.
 }
 
@@ -71,8 +74,8 @@ pub spec fn Finding.is_true_of(self, entry: EntryPoint, blocks: [Block]) -> Bool
     and @place == entry.place
     and (annotation.parse(entry.budget) returns budget and @budget == budget)
     and @gaps.has_every_unknown_call(blocks, entry.body)
-    and @gaps.has_every_stated_call(blocks, entry.body)
-    and @gaps.has_every_waiver(blocks, entry.body)
+    and @trusted.has_every_stated_call(@gaps.rare_unknown_calls, blocks, entry.body)
+    and @trusted.has_every_waiver(blocks, entry.body)
     and @gaps.has_every_repetition(blocks, entry.body)
     and if not @gaps.is_unbounded() { never_exceeds(blocks, entry.body, @count.formula) }
 }
@@ -117,12 +120,14 @@ pub fn assess(program: Program) -> List<Finding> {
       finding.is_true_of(program.entry_points[at], program.blocks)
     }
 
+    reached = Reach.new(paths, entry.body)
     finding = Finding {
       name: entry.name,
       place: entry.place,
       count: counts[plan.starts[entry.body]],
       budget: annotation.parse(entry.budget),
-      gaps: finder.gaps_from(entry.body),
+      gaps: finder.gaps_within(reached),
+      trusted: Trusted.within(reached),
     }
 
     prove if not finding.gaps.is_unbounded() {

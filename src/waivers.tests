@@ -23,7 +23,7 @@ fn finding_of(body: Str, more: Str = "") -> Finding {
   verdict.assess(read_source("{source_with(body)}\n{more}"))[0]
 }
 
-fn Finding.waived(self) -> List<Text> { @gaps.waivers.map(waiver => copy waiver.site.source) }
+fn Finding.waived(self) -> List<Text> { @trusted.waivers.map(waiver => copy waiver.site.source) }
 
 test "a waiver goes at the end of its site's line, or directly above it" {
   body = each(
@@ -37,7 +37,7 @@ test "a waiver goes at the end of its site's line, or directly above it" {
   )
   finding = finding_of("_ = new(Log);; {body};; _ = new(Log)".replace(";;", each("\n", "\r\n")))
   expect finding.count.text() == "2"
-  expect finding.gaps.waivers.map(waiver => copy waiver.reason) == ["why"]
+  expect finding.trusted.waivers.map(waiver => copy waiver.reason) == ["why"]
 }
 
 test "a waived site may be repeated without a bound" {
@@ -105,7 +105,7 @@ test "a waiver needs a reason, which is all that follows its second //" {
       == ["a.go:3:14: alloc:waive takes only a reason, which has to come after another //"]
   }
 
-  expect finding_of(`$ //alloc:waive  //see a // b `).gaps.waivers[0].reason == "see a // b"
+  expect finding_of(`$ //alloc:waive  //see a // b `).trusted.waivers[0].reason == "see a // b"
 }
 
 const chained = `
