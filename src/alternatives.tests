@@ -68,7 +68,7 @@ test "a difference of one in a huge coefficient decides whether an alternative i
 const note = "  note: alternatives were merged, so the count may be too high"
 
 // `dispatch` has a merged count, and `exact` has as many alternatives as a count can.
-fn report_on(body: Str, budget: Str) -> Text {
+fn report_with_wide_walkers(body: Str, budget: Str) -> Text {
   declarations =
     walker("dispatch", size_names(33)) + walker("exact", size_names(32)) + "var hook func()"
   report.text([finding_of(body, budget, declarations)])
@@ -82,7 +82,7 @@ test "a merged count is noted after its budget, whatever the verdict" {
     ("hook()", "unknown cost"),
     (`for a { $ }`, "unbounded"),
   )
-  text = report_on("dispatch(a); {rest}", sum)
+  text = report_with_wide_walkers("dispatch(a); {rest}", sum)
   expect text.lines()[0] == "a.go:2:1: F: {description}"
   expect text.lines()[2] == "  budget:    {sum}" and text.lines()[3] == note
 }
@@ -95,7 +95,7 @@ test "a merge is noted however it goes into the count" {
     `for b { //alloc:bound max(p, q);; dispatch(a) }`,
     `if b { $ } else { dispatch(a) }; exact(a)`,
   )
-  expect report_on(body, "0").lines()[3] == note
+  expect report_with_wide_walkers(body, "0").lines()[3] == note
 }
 
 test "a merge isn't noted if it's no part of the count" {
@@ -105,7 +105,7 @@ test "a merge isn't noted if it's no part of the count" {
     `for b { //alloc:bound 0;; dispatch(a) }`,
     `for b { dispatch(a) }`,
   )
-  expect not report_on(body, "0").contains("merged")
+  expect not report_with_wide_walkers(body, "0").contains("merged")
 }
 
 test "a site says that its own count was merged, if its entry point doesn't" {

@@ -1,93 +1,85 @@
 // These tests run the real main, and the real Go reader, on a simulated disk.
-import server/scenarios { CommandResult, run_command, write_file }
+import server/scenarios { CommandResult, run_command }
 
-const gaps_source = `
-  package gaps
-
-  type Feed interface{ Publish() }
-
-  //alloc:budget 100
-  func Submit(feed Feed, fills []int, isHalted bool) (all []int) {
-    if isHalted { //alloc:rare
-      feed.Publish()
-    }
-    all = make([]int, 0)
-    for _, fill := range fills {
-      all = append(all, fill)
-    }
-    return all
-  }
-
-  //alloc:budget 0
-  func Cancel(feed Feed) { feed.Publish() }
-
-  //alloc:budget 0
-  func Peek() {}
-  `
-
-const over_source = `
-  package over
-
-  //alloc:budget 1 + fills
-  func Submit(ids []string) []any {
-    events := make([]any, 0)
-    for _, id := range ids { //alloc:bound fills
-      events = append(events, id)
-    }
-    return events
-  }
-  `
-
-const files: List<(Text, Text)> = [
-  ("book/a.go", "package book\n//alloc:budget 1\nfunc Submit() \{ rest() }\n"),
-  ("book/b.go", "package book\nfunc rest() \{ _ = new(int) }\n"),
-  ("book/b_test.go", "not Go"),
-  ("book/_draft.go", "not Go"),
-  ("book/generate.go", "//go:build ignore\n\npackage main\n"),
-  ("book/inner.go/c.go", "not Go"),
-  ("book/notes.txt", "not Go"),
-  ("one.go", "package one\n//alloc:budget 0\nfunc Cancel() \{}\n"),
-  ("over.go", over_source),
-  ("gaps.go", gaps_source),
-  ("bound.go", "package a\n//alloc:budget 1\nfunc F() \{\n//alloc:bound n-1\nfor \{}\n}\n"),
-  ("empty/notes.txt", ""),
-]
-
-fn with_tool(scene: fn()) {
+// Runs the command on a disk that has just these files, each of which is a path and its text.
+pub fn run_on(files: [(Text, Text)], package: Str = "book") -> CommandResult {
+  var result = CommandResult {}
   disk = files.map(((name, text)) => (name[..], text.bytes))
-  scenarios.run(main, autostart: false, files: disk, scene)
+  scenarios.run(main, autostart: false, files: disk, () => { result = run_command(package) })
+  result
 }
 
-fn refusal(message: Str) -> CommandResult {
+// A package of one file.
+pub fn book(source: Str) -> List<(Text, Text)> { [("book/book.go", source)] }
+
+pub fn refusal(message: Str) -> CommandResult {
   CommandResult { exit_code: 2, stderr: "allocbudget: {message}\n" }
 }
 
+const two_files: List<(Text, Text)> = [
+  ("book/a.go", "package book\n//alloc:budget 1\nfunc Submit() \{ rest() }\n"),
+  ("book/b.go", "package book\nfunc rest() \{ _ = new(int) }\n"),
+]
+
 test "a package is a folder's Go files, or one file" with scenarios {
-  with_tool(() => {
-    expected = """
-      book/a.go:3:1: Submit: within budget
-        per order: 1
-        budget:    1
+  others: List<(Text, Text)> = [
+    ("book/b_test.go", "not Go"),
+    ("book/_draft.go", "not Go"),
+    ("book/generate.go", "//go:build ignore\n\npackage main\n"),
+    ("book/inner.go/c.go", "not Go"),
+    ("book/notes.txt", "not Go"),
+    ("one.go", "package one\n//alloc:budget 0\nfunc Cancel() \{}\n"),
+  ]
+  files = two_files + others
+  expected = """
+    book/a.go:3:1: Submit: within budget
+      per order: 1
+      budget:    1
 
-      1 of 1 entry point within budget
+    1 of 1 entry point within budget
 
-      """
-    expect run_command(each("book", "book/")) == CommandResult { stdout: expected }
-    expect run_command("one.go").stdout.starts_with("one.go:3:1: Cancel: within budget\n")
-  })
+    """
+  expect run_on(files, each("book", "book/")) == CommandResult { stdout: expected }
+  expect run_on(files, "one.go").stdout.starts_with("one.go:3:1: Cancel: within budget\n")
 }
 
 test "a package that can't be analyzed exits with 2" with scenarios {
-  with_tool(() => {
-    expect run_command("missing") == refusal("missing: no such file or folder")
-    expect run_command("bound.go") == refusal("bound.go:4:1: expected `+` or `*`, but found `-`")
-    expect run_command("empty") == refusal("there are no Go files to build")
-    expect run_command("book/a.go") == refusal("book/a.go:3:17: undefined: rest")
-    expect run_command("book/b.go") == refusal("no function has an //alloc:budget comment")
-  })
+  others: List<(Text, Text)> = [
+    ("bound.go", "package a\n//alloc:budget 1\nfunc F() \{\n//alloc:bound n-1\nfor \{}\n}\n"),
+    ("empty/notes.txt", ""),
+  ]
+  files = two_files + others
+  expect run_on(files, "missing") == refusal("missing: no such file or folder")
+  expect run_on(files, "bound.go") == refusal("bound.go:4:1: expected `+` or `*`, but found `-`")
+  expect run_on(files, "empty") == refusal("there are no Go files to build")
+  expect run_on(files, "book/a.go") == refusal("book/a.go:3:17: undefined: rest")
+  expect run_on(files, "book/b.go") == refusal("no function has an //alloc:budget comment")
 }
 
 test "what can't be counted is listed, and exits with 1" with scenarios {
+  source = `
+    package gaps
+
+    type Feed interface{ Publish() }
+
+    //alloc:budget 100
+    func Submit(feed Feed, fills []int, isHalted bool) (all []int) {
+      if isHalted { //alloc:rare
+        feed.Publish()
+      }
+      all = make([]int, 0)
+      for _, fill := range fills {
+        all = append(all, fill)
+      }
+      return all
+    }
+
+    //alloc:budget 0
+    func Cancel(feed Feed) { feed.Publish() }
+
+    //alloc:budget 0
+    func Peek() {}
+    `
   expected = """
     gaps.go:6:1: Submit: unbounded
       per order: 1 + unbounded
@@ -112,12 +104,23 @@ test "what can't be counted is listed, and exits with 1" with scenarios {
     1 of 3 entry points within budget
 
     """
-  with_tool(() => {
-    expect run_command("gaps.go") == CommandResult { exit_code: 1, stdout: expected }
-  })
+  expect run_on([("gaps.go", source)], "gaps.go")
+    == CommandResult { exit_code: 1, stdout: expected }
 }
 
 test "the sites that exceed a budget are listed, and it exits with 1" with scenarios {
+  source = `
+    package over
+
+    //alloc:budget 1 + fills
+    func Submit(ids []string) []any {
+      events := make([]any, 0)
+      for _, id := range ids { //alloc:bound fills
+        events = append(events, id)
+      }
+      return events
+    }
+    `
   expected = """
     over.go:4:1: Submit: over budget
       per order: 1 + 2*fills
@@ -129,18 +132,17 @@ test "the sites that exceed a budget are listed, and it exits with 1" with scena
     0 of 1 entry point within budget
 
     """
-  with_tool(() => {
-    expect run_command("over.go") == CommandResult { exit_code: 1, stdout: expected }
-  })
+  expect run_on([("over.go", source)], "over.go")
+    == CommandResult { exit_code: 1, stdout: expected }
 }
 
 const cancel_source = "package book\n\n//alloc:budget 0\nfunc Cancel() \{}\n"
 
-// Returns the result for a folder, desk, whose only entry point that's built is Cancel.
+// Returns the result for a package whose only entry point that's built is Cancel.
 fn passing_without(skipped: [Text]) -> CommandResult {
-  var stdout = "desk/book.go:4:1: Cancel: within budget\n  per order: 0\n  budget:    0\n\n"
+  var stdout = "book/book.go:4:1: Cancel: within budget\n  per order: 0\n  budget:    0\n\n"
   for name in skipped {
-    stdout.add("desk/{name}: skipped, so its budgets weren't checked\n")
+    stdout.add("book/{name}: skipped, so its budgets weren't checked\n")
   }
 
   if not skipped.is_empty() { stdout.add("\n") }
@@ -148,27 +150,20 @@ fn passing_without(skipped: [Text]) -> CommandResult {
 }
 
 test "a file that has a budget under a build tag is named" with scenarios {
-  with_tool(() => {
-    write_file("desk/book.go", cancel_source)
-    write_file(
-      "desk/fast.go",
-      "//go:build prod\n\npackage book\n\nvar last *int\n\n//alloc:budget 0\nfunc Submit() \{ last = new(int) }\n",
-    )
-    expect run_command("desk") == passing_without(["fast.go"])
-  })
+  fast = "//go:build prod\n\npackage book\n\nvar last *int\n\n"
+    + "//alloc:budget 0\nfunc Submit() \{ last = new(int) }\n"
+  expect run_on([("book/book.go", cancel_source), ("book/fast.go", fast)])
+    == passing_without(["fast.go"])
 }
 
 test "a test file or a broken draft is named too, but only if it has a budget" with scenarios {
-  with_tool(() => {
-    write_file("desk/book.go", cancel_source)
-    write_file(
-      "desk/draft.go",
-      "//go:build ignore\n\npackage book\n\n//alloc:budget 0\nfunc Amend( \{\n",
-    )
-    write_file("desk/bench_test.go", "package book\n\nfunc replay() \{ //alloc:budget 0\n}\n")
-    write_file("desk/clock_windows.go", "package book\n\nfunc now() int \{ return 0 }\n")
-    expect run_command("desk") == passing_without(["bench_test.go", "draft.go"])
-  })
+  files: List<(Text, Text)> = [
+    ("book/book.go", cancel_source),
+    ("book/draft.go", "//go:build ignore\n\npackage book\n\n//alloc:budget 0\nfunc Amend( \{\n"),
+    ("book/bench_test.go", "package book\n\nfunc replay() \{ //alloc:budget 0\n}\n"),
+    ("book/clock_windows.go", "package book\n\nfunc now() int \{ return 0 }\n"),
+  ]
+  expect run_on(files) == passing_without(["bench_test.go", "draft.go"])
 }
 
 test "every budget is either checked or in a file that's named" with scenarios {
@@ -184,76 +179,50 @@ test "every budget is either checked or in a file that's named" with scenarios {
     ("_fast.go", "", false),
     (".fast.go", "", false),
   )
-  with_tool(() => {
-    write_file("desk/book.go", cancel_source)
-    for gap in ["", " ", "\t", "  \t", "\u{c}", "\r"] {
-      budget = "//{gap}alloc:budget 0\n"
-      for code in ["{budget}func Submit() \{}", "func Submit() \{ {budget}}"] {
-        source = "{header}\n\npackage book\n\n{code}\n"
-        write_file("desk/{name}", source)
-        write_file("alone/{name}", source)
-        if is_built {
-          expect run_command("desk").stdout.ends_with("0\n\n2 of 2 entry points within budget\n")
-        } else {
-          expect run_command("desk") == passing_without([name])
+  for gap in ["", " ", "\t", "  \t", "\u{c}", "\r"] {
+    budget = "//{gap}alloc:budget 0\n"
+    for code in ["{budget}func Submit() \{}", "func Submit() \{ {budget}}"] {
+      file: (Text, Text) = ("book/{name}", "{header}\n\npackage book\n\n{code}\n")
+      beside_cancel = run_on(book(cancel_source) + [file])
+      if is_built {
+        expect beside_cancel.stdout.ends_with("0\n\n2 of 2 entry points within budget\n")
+      } else {
+        expect beside_cancel == passing_without([name])
 
-          // With nothing else to check, there's no report to name it in.
-          skipped = "allocbudget: alone/{name}: skipped, so its budgets weren't checked"
-          expect run_command("alone") == refusal("there are no Go files to build\n{skipped}")
-        }
+        // With nothing else to check, there's no report to name it in.
+        skipped = "allocbudget: book/{name}: skipped, so its budgets weren't checked"
+        expect run_on([file]) == refusal("there are no Go files to build\n{skipped}")
       }
     }
-  })
+  }
 }
 
 test "skipped files are named in order, whatever the verdict or the refusal" with scenarios {
-  with_tool(() => {
-    names: List<Text> = ["_c.go", "a_plan9.go", "b_test.go", "c_plan9.go"]
-    for name in names.reversed() + ["notes.txt", "inner_test.go/d.go"] {
-      write_file("desk/{name}", cancel_source)
-    }
+  names: List<Text> = ["_c.go", "a_plan9.go", "b_test.go", "c_plan9.go"]
+  var skipped = List<(Text, Text)>()
+  for name in names.reversed() + ["notes.txt", "inner_test.go/d.go"] {
+    skipped.push(("book/{name}", cancel_source))
+  }
 
-    write_file("desk/prose_test.go", "// It has no alloc:budget of its own.")
-    lines = names.map(name => "desk/{name}: skipped, so its budgets weren't checked")
+  skipped.push(("book/prose_test.go", "// It has no alloc:budget of its own."))
+  lines = names.map(name => "book/{name}: skipped, so its budgets weren't checked")
 
-    write_file("desk/book.go", over_source)
-    over = run_command("desk")
-    expect over.exit_code == 1
-    expect over.stdout.ends_with(
-      "order]\n\n{lines.join("\n")}\n\n0 of 1 entry point within budget\n"
-    )
+  over = run_on(skipped + book("package book\n//alloc:budget 0\nfunc Submit() \{ _ = new(int) }\n"))
+  expect over.exit_code == 1
+  expect over.stdout.ends_with("order]\n\n{lines.join("\n")}\n\n0 of 1 entry point within budget\n")
 
-    write_file("desk/book.go", "package book\n")
-    expect run_command("desk") == refusal(
-      "no function has an //alloc:budget comment\nallocbudget: {lines.join("\nallocbudget: ")}"
-    )
-  })
+  expect run_on(skipped + book("package book\n")) == refusal(
+    "no function has an //alloc:budget comment\nallocbudget: {lines.join("\nallocbudget: ")}"
+  )
 }
 
 test "a budget or a bound that has too many alternatives is refused" with scenarios {
   terms = List.filled_by(each(9, 14), index => "max(a{index}, b{index})").join(" + ")
-  with_tool(() => {
-    write_file("a.go", "package a\n//alloc:budget {terms}\nfunc F() \{ _ = new(int) }\n")
-    write_file(
-      "b.go",
-      "package b\n//alloc:budget 0\nfunc F() \{\n//alloc:bound {terms}\nfor \{}\n}",
-    )
-    problem = "too many alternatives: the formula or a part of it multiplies out to more than 256"
-    expect run_command("a.go") == refusal("a.go:2:1: {problem}")
-    expect run_command("b.go") == refusal("b.go:4:1: {problem}")
-  })
-}
-
-// Runs the command on a folder, book, that has this file and perhaps one of costs.
-fn report_on(source: Str, costs: Str = "package book") -> CommandResult {
-  var result = CommandResult {}
-  scenarios.run(main, autostart: false, () => {
-    write_file("book/book.go", source)
-    write_file("book/costs.go", costs)
-    result = run_command("book")
-  })
-
-  result
+  budget = "package book\n//alloc:budget {terms}\nfunc F() \{ _ = new(int) }\n"
+  bound = "package book\n//alloc:budget 0\nfunc F() \{\n//alloc:bound {terms}\nfor \{}\n}"
+  problem = "too many alternatives: the formula or a part of it multiplies out to more than 256"
+  expect run_on(book(budget)) == refusal("book/book.go:2:1: {problem}")
+  expect run_on(book(bound)) == refusal("book/book.go:4:1: {problem}")
 }
 
 test "a stated cost is counted, blamed and listed" with scenarios {
@@ -319,7 +288,7 @@ test "a stated cost is counted, blamed and listed" with scenarios {
     2 of 3 entry points within budget
 
     """
-  expect report_on(source) == CommandResult { exit_code: 1, stdout: expected }
+  expect run_on(book(source)) == CommandResult { exit_code: 1, stdout: expected }
 }
 
 test "a stated cost may be repeated without a bound only if it's 0" with scenarios {
@@ -386,19 +355,21 @@ test "a stated cost may be repeated without a bound only if it's 0" with scenari
     1 of 3 entry points within budget
 
     """
-  expect report_on(source) == CommandResult { exit_code: 1, stdout: expected }
+  expect run_on(book(source)) == CommandResult { exit_code: 1, stdout: expected }
 }
 
 test "a cost is refused for code that can be read, or if it's a second one" with scenarios {
   readable = "package book\n\nvar last *int\n\n//alloc:cost rest 0\n\n"
     + "func rest() \{ last = new(int) }\n\n//alloc:budget 0\nfunc Submit() \{ rest() }\n"
-  expect report_on(readable)
+  expect run_on(book(readable))
     == refusal("book/book.go:5:1: no unknown call in the package is named rest")
 
   stated = "package book\n\nvar hook func()\n\n//alloc:cost hook 0\n\n"
     + "//alloc:budget 0\nfunc Submit() \{ hook() }\n"
-  expect report_on(stated, "package book\n\n//alloc:cost hook 1\n")
-    == refusal("book/costs.go:3:1: the cost of hook is given twice")
+  expect run_on([
+    ("book/book.go", stated),
+    ("book/costs.go", "package book\n\n//alloc:cost hook 1\n"),
+  ]) == refusal("book/costs.go:3:1: the cost of hook is given twice")
 }
 
 test "a waiver covers just its line's site, and is listed" with scenarios {
@@ -458,19 +429,19 @@ test "a waiver covers just its line's site, and is listed" with scenarios {
     2 of 3 entry points within budget
 
     """
-  expect report_on(source) == CommandResult { exit_code: 1, stdout: expected }
+  expect run_on(book(source)) == CommandResult { exit_code: 1, stdout: expected }
 }
 
 test "a waiver is refused if a second site could hide behind it" with scenarios {
   source = "package book\n\nvar events []any\n\n//alloc:budget 0\nfunc Submit(price int) \{\n"
     + "\tevents = append(events, price) //alloc:waive // room is made at start\n}\n"
-  expect report_on(source)
+  expect run_on(book(source))
     == refusal("book/book.go:7:33: alloc:waive is for exactly one site, but its line has more")
 }
 
 test "a waiver's reason can't control the terminal" with scenarios {
   source = "package book\n//alloc:budget 0\nfunc F() \{ _ = new(int) } //alloc:waive // a\u{1b}[2Jb"
-  printed = report_on(source).stdout
+  printed = run_on(book(source)).stdout
   expect printed.contains("[2Jb]") and not printed.contains("\u{1b}")
 }
 
@@ -518,7 +489,7 @@ test "a range over a constant or an array bounds itself" with scenarios {
     2 of 2 entry points within budget
 
     """
-  expect report_on(source) == CommandResult { stdout: expected }
+  expect run_on(book(source)) == CommandResult { stdout: expected }
 }
 
 test "a counter between constants bounds its loop" with scenarios {
@@ -579,7 +550,7 @@ test "a counter between constants bounds its loop" with scenarios {
     4 of 4 entry points within budget
 
     """
-  expect report_on(source) == CommandResult { stdout: expected }
+  expect run_on(book(source)) == CommandResult { stdout: expected }
 }
 
 test "a loop's own bound multiplies its tests and its inner loops" with scenarios {
@@ -615,7 +586,7 @@ test "a loop's own bound multiplies its tests and its inner loops" with scenario
     0 of 1 entry point within budget
 
     """
-  expect report_on(source) == CommandResult { exit_code: 1, stdout: expected }
+  expect run_on(book(source)) == CommandResult { exit_code: 1, stdout: expected }
 }
 
 test "a written bound wins, whether it's smaller or larger" with scenarios {
@@ -665,7 +636,7 @@ test "a written bound wins, whether it's smaller or larger" with scenarios {
     3 of 3 entry points within budget
 
     """
-  expect report_on(source) == CommandResult { stdout: expected }
+  expect run_on(book(source)) == CommandResult { stdout: expected }
 }
 
 test "a loop of any other form is still listed as having no bound" with scenarios {
@@ -715,7 +686,7 @@ test "a loop of any other form is still listed as having no bound" with scenario
     0 of 1 entry point within budget
 
     """
-  expect report_on(source) == CommandResult { exit_code: 1, stdout: expected }
+  expect run_on(book(source)) == CommandResult { exit_code: 1, stdout: expected }
 }
 
 test "a loop that never starts adds no site, but its unknown call is listed" with scenarios {
@@ -756,7 +727,7 @@ test "a loop that never starts adds no site, but its unknown call is listed" wit
     1 of 2 entry points within budget
 
     """
-  expect report_on(source) == CommandResult { exit_code: 1, stdout: expected }
+  expect run_on(book(source)) == CommandResult { exit_code: 1, stdout: expected }
 }
 
 test "a received variable counts if a closure in a loop captures it" with scenarios {
@@ -809,7 +780,7 @@ test "a received variable counts if a closure in a loop captures it" with scenar
     1 of 2 entry points within budget
 
     """
-  expect report_on(source) == CommandResult { exit_code: 1, stdout: expected }
+  expect run_on(book(source)) == CommandResult { exit_code: 1, stdout: expected }
 }
 
 test "each line of a chain of calls has its own site, and its own waiver" with scenarios {
@@ -855,7 +826,7 @@ test "each line of a chain of calls has its own site, and its own waiver" with s
     1 of 2 entry points within budget
 
     """
-  expect report_on(source) == CommandResult { exit_code: 1, stdout: expected }
+  expect run_on(book(source)) == CommandResult { exit_code: 1, stdout: expected }
 }
 
 test "a rare mark isn't handed on when its if is commented out" with scenarios {
@@ -873,7 +844,7 @@ test "a rare mark isn't handed on when its if is commented out" with scenarios {
     	}
     }
     `
-  expect report_on(source) == refusal(
+  expect run_on(book(source)) == refusal(
     "book/book.go:7:2: alloc:rare belongs once, directly above an if or a case, or after the \{ "
       + "or : that opens a branch"
   )
@@ -892,7 +863,7 @@ test "a waiver isn't handed on when its line is commented out" with scenarios {
     	s = make([]int, 100)
     }
     `
-  expect report_on(source) == refusal(
+  expect run_on(book(source)) == refusal(
     "book/book.go:7:2: alloc:waive belongs once, at the end of a line that has exactly one "
       + "site, or directly above it"
   )
@@ -926,7 +897,7 @@ test "annotations may be stacked, and a budget may be anywhere in its function's
     1 of 1 entry point within budget
 
     """
-  expect report_on(source) == CommandResult { stdout: expected }
+  expect run_on(book(source)) == CommandResult { stdout: expected }
 }
 
 test "a variable that a select's case declares belongs to that case" with scenarios {
@@ -991,7 +962,7 @@ test "a variable that a select's case declares belongs to that case" with scenar
     3 of 3 entry points within budget
 
     """
-  expect report_on(source) == CommandResult { stdout: expected }
+  expect run_on(book(source)) == CommandResult { stdout: expected }
 }
 
 test "a budget with max doesn't blame the sites that it allows for" with scenarios {
@@ -1041,7 +1012,7 @@ test "a budget with max doesn't blame the sites that it allows for" with scenari
     0 of 2 entry points within budget
 
     """
-  expect report_on(source) == CommandResult { exit_code: 1, stdout: expected }
+  expect run_on(book(source)) == CommandResult { exit_code: 1, stdout: expected }
 }
 
 test "a size can't be named unbounded" with scenarios {
@@ -1058,7 +1029,7 @@ test "a size can't be named unbounded" with scenarios {
     }
     `
   problem = "a formula can't have the name unbounded, which the report uses for what it can't count"
-  expect report_on(source)
+  expect run_on(book(source))
     == refusal("book/book.go:7:16: {problem}\nallocbudget: book/book.go:5:1: {problem}")
 }
 
@@ -1094,7 +1065,7 @@ test "sites for strings, literals, maps and interfaces are described" with scena
     0 of 1 entry point within budget
 
     """
-  expect report_on(source) == CommandResult { exit_code: 1, stdout: expected }
+  expect run_on(book(source)) == CommandResult { exit_code: 1, stdout: expected }
 }
 
 test "sites for large variables, function values, go and defer are described" with scenarios {
@@ -1133,7 +1104,7 @@ test "sites for large variables, function values, go and defer are described" wi
     0 of 1 entry point within budget
 
     """
-  expect report_on(source) == CommandResult { exit_code: 1, stdout: expected }
+  expect run_on(book(source)) == CommandResult { exit_code: 1, stdout: expected }
 }
 
 test "recursion and a goto that goes back are listed as having no bound" with scenarios {
@@ -1180,7 +1151,7 @@ test "recursion and a goto that goes back are listed as having no bound" with sc
     0 of 2 entry points within budget
 
     """
-  expect report_on(source) == CommandResult { exit_code: 1, stdout: expected }
+  expect run_on(book(source)) == CommandResult { exit_code: 1, stdout: expected }
 }
 
 test "unknown calls are described, and one in a chain is listed where that starts" with scenarios {
@@ -1218,7 +1189,7 @@ test "unknown calls are described, and one in a chain is listed where that start
     0 of 1 entry point within budget
 
     """
-  expect report_on(source) == CommandResult { exit_code: 1, stdout: expected }
+  expect run_on(book(source)) == CommandResult { exit_code: 1, stdout: expected }
 }
 
 test "a return or a panic ends its path, and a fallthrough adds the next case" with scenarios {
@@ -1269,7 +1240,7 @@ test "a return or a panic ends its path, and a fallthrough adds the next case" w
     2 of 2 entry points within budget
 
     """
-  expect report_on(source) == CommandResult { stdout: expected }
+  expect run_on(book(source)) == CommandResult { stdout: expected }
 }
 
 test "a bound isn't handed on when its loop is commented out" with scenarios {
@@ -1287,7 +1258,7 @@ test "a bound isn't handed on when its loop is commented out" with scenarios {
     	}
     }
     `
-  expect report_on(source) == refusal(
+  expect run_on(book(source)) == refusal(
     "book/book.go:7:2: alloc:bound belongs once, directly above a for loop or after its \{"
   )
 }
@@ -1304,7 +1275,7 @@ test "a misspelled budget is refused, even beside one that's met" with scenarios
     //Alloc:budget 0
     func Submit() { last = new(int) }
     `
-  expect report_on(source)
+  expect run_on(book(source))
     == refusal("book/book.go:8:1: this looks like a misspelled //alloc:budget")
 }
 
@@ -1319,6 +1290,6 @@ test "a cost that's partway through a comment is refused" with scenarios {
     //alloc:budget 0
     func Submit() { hook() }
     `
-  expect report_on(source)
+  expect run_on(book(source))
     == refusal("book/book.go:5:1: alloc:cost has to be at the start of a // comment")
 }
