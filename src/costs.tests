@@ -1,5 +1,7 @@
 // What a stated cost applies to, and how it's counted.
+import server/scenarios { CommandResult }
 import ./helpers { count_of, function_with, problems_in, read_source }
+import ./main { book, refusal, run_on }
 import ./verdict { Finding }
 
 const declared = `
@@ -109,4 +111,151 @@ test "a malformed cost is refused, even if no order comes to its call" {
 
   terms = List.filled_by(9, index => "max(a{index}, b{index})").join(" + ")
   expect problem_with("//alloc:cost each {terms}{unused}").contains("too many alternatives")
+}
+
+test "a stated cost is counted, blamed and listed" with scenarios {
+  source = `
+    package book
+
+    const Copies = 2
+
+    type Feed interface {
+    	Publish(event any)
+    	Flush()
+    }
+
+    //alloc:cost Feed.Publish legs + Copies
+    //alloc:cost Feed.Flush 3
+
+    //alloc:budget 3 + 3*fills + fills*legs
+    func Submit(feed Feed, prices []int) {
+    	for _, price := range prices { //alloc:bound fills
+    		feed.Publish(price)
+    	}
+    	feed.Flush()
+    }
+
+    //alloc:budget 3 + 3*fills
+    func Tight(feed Feed, prices []int) {
+    	Submit(feed, prices)
+    }
+
+    //alloc:budget max(3, 2 + legs)
+    func Cancel(feed Feed, found bool) {
+    	if found {
+    		feed.Publish(nil)
+    	} else {
+    		feed.Flush()
+    	}
+    }
+    `
+  expected = """
+    book/book.go:14:1: Submit: within budget
+      per order: 3 + 3*fills + fills*legs
+      budget:    3 + 3*fills + fills*legs
+      unknown costs, counted as stated:
+        book/book.go:16:3: a call through an interface: feed.Publish  [Feed.Publish costs 2 + legs]
+        book/book.go:18:2: a call through an interface: feed.Flush  [Feed.Flush costs 3]
+
+    book/book.go:22:1: Tight: over budget
+      per order: 3 + 3*fills + fills*legs
+      budget:    3 + 3*fills
+      sites that exceed the budget:
+        book/book.go:16:3: a call with a stated cost: feed.Publish  [2*fills + fills*legs per order]
+      unknown costs, counted as stated:
+        book/book.go:16:3: a call through an interface: feed.Publish  [Feed.Publish costs 2 + legs]
+        book/book.go:18:2: a call through an interface: feed.Flush  [Feed.Flush costs 3]
+
+    book/book.go:27:1: Cancel: within budget
+      per order: 2 + max(1, legs)
+      budget:    2 + max(1, legs)
+      unknown costs, counted as stated:
+        book/book.go:29:3: a call through an interface: feed.Publish  [Feed.Publish costs 2 + legs]
+        book/book.go:31:3: a call through an interface: feed.Flush  [Feed.Flush costs 3]
+
+    2 of 3 entry points within budget
+
+    """
+  expect run_on(book(source)) == CommandResult { exit_code: 1, stdout: expected }
+}
+
+test "a stated cost may be repeated without a bound only if it's 0" with scenarios {
+  source = `
+    package book
+
+    const None = 0
+
+    var tick, audit, other func()
+
+    //alloc:cost tick None*fills
+    //alloc:cost audit 1
+
+    //alloc:budget 0
+    func Spin(n int) {
+    	for range n {
+    		tick()
+    		if n < 0 { //alloc:rare
+    			audit()
+    		}
+    	}
+    }
+
+    //alloc:budget 100
+    func Sweep(n int) {
+    	for range n {
+    		audit()
+    	}
+    }
+
+    //alloc:budget 100
+    func Amend() {
+    	audit()
+    	other()
+    }
+    `
+  expected = """
+    book/book.go:11:1: Spin: within budget
+      per order: 0
+      budget:    0
+      unknown costs, counted as stated:
+        book/book.go:13:3: a call of a function value: tick  [tick costs 0]
+      unknown costs in rare branches, not counted:
+        book/book.go:15:4: a call of a function value: audit  [audit]
+
+    book/book.go:21:1: Sweep: unbounded
+      per order: unbounded
+      budget:    100
+      repeats without a bound:
+        book/book.go:22:2: this loop has no //alloc:bound
+      sites that are repeated without a bound:
+        book/book.go:23:3: a call with a stated cost: audit
+      unknown costs, counted as stated:
+        book/book.go:23:3: a call of a function value: audit  [audit costs 1]
+
+    book/book.go:28:1: Amend: unknown cost
+      per order: 1 + unknown
+      budget:    100
+      unknown costs:
+        book/book.go:30:2: a call of a function value: other  [other]
+      unknown costs, counted as stated:
+        book/book.go:29:2: a call of a function value: audit  [audit costs 1]
+
+    1 of 3 entry points within budget
+
+    """
+  expect run_on(book(source)) == CommandResult { exit_code: 1, stdout: expected }
+}
+
+test "a cost is refused for code that can be read, or if it's a second one" with scenarios {
+  readable = "package book\n\nvar last *int\n\n//alloc:cost rest 0\n\n"
+    + "func rest() \{ last = new(int) }\n\n//alloc:budget 0\nfunc Submit() \{ rest() }\n"
+  expect run_on(book(readable))
+    == refusal("book/book.go:5:1: no unknown call in the package is named rest")
+
+  stated = "package book\n\nvar hook func()\n\n//alloc:cost hook 0\n\n"
+    + "//alloc:budget 0\nfunc Submit() \{ hook() }\n"
+  expect run_on([
+    ("book/book.go", stated),
+    ("book/costs.go", "package book\n\n//alloc:cost hook 1\n"),
+  ]) == refusal("book/costs.go:3:1: the cost of hook is given twice")
 }

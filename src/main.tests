@@ -225,226 +225,6 @@ test "a budget or a bound that has too many alternatives is refused" with scenar
   expect run_on(book(bound)) == refusal("book/book.go:4:1: {problem}")
 }
 
-test "a stated cost is counted, blamed and listed" with scenarios {
-  source = `
-    package book
-
-    const Copies = 2
-
-    type Feed interface {
-    	Publish(event any)
-    	Flush()
-    }
-
-    //alloc:cost Feed.Publish legs + Copies
-    //alloc:cost Feed.Flush 3
-
-    //alloc:budget 3 + 3*fills + fills*legs
-    func Submit(feed Feed, prices []int) {
-    	for _, price := range prices { //alloc:bound fills
-    		feed.Publish(price)
-    	}
-    	feed.Flush()
-    }
-
-    //alloc:budget 3 + 3*fills
-    func Tight(feed Feed, prices []int) {
-    	Submit(feed, prices)
-    }
-
-    //alloc:budget max(3, 2 + legs)
-    func Cancel(feed Feed, found bool) {
-    	if found {
-    		feed.Publish(nil)
-    	} else {
-    		feed.Flush()
-    	}
-    }
-    `
-  expected = """
-    book/book.go:14:1: Submit: within budget
-      per order: 3 + 3*fills + fills*legs
-      budget:    3 + 3*fills + fills*legs
-      unknown costs, counted as stated:
-        book/book.go:16:3: a call through an interface: feed.Publish  [Feed.Publish costs 2 + legs]
-        book/book.go:18:2: a call through an interface: feed.Flush  [Feed.Flush costs 3]
-
-    book/book.go:22:1: Tight: over budget
-      per order: 3 + 3*fills + fills*legs
-      budget:    3 + 3*fills
-      sites that exceed the budget:
-        book/book.go:16:3: a call with a stated cost: feed.Publish  [2*fills + fills*legs per order]
-      unknown costs, counted as stated:
-        book/book.go:16:3: a call through an interface: feed.Publish  [Feed.Publish costs 2 + legs]
-        book/book.go:18:2: a call through an interface: feed.Flush  [Feed.Flush costs 3]
-
-    book/book.go:27:1: Cancel: within budget
-      per order: 2 + max(1, legs)
-      budget:    2 + max(1, legs)
-      unknown costs, counted as stated:
-        book/book.go:29:3: a call through an interface: feed.Publish  [Feed.Publish costs 2 + legs]
-        book/book.go:31:3: a call through an interface: feed.Flush  [Feed.Flush costs 3]
-
-    2 of 3 entry points within budget
-
-    """
-  expect run_on(book(source)) == CommandResult { exit_code: 1, stdout: expected }
-}
-
-test "a stated cost may be repeated without a bound only if it's 0" with scenarios {
-  source = `
-    package book
-
-    const None = 0
-
-    var tick, audit, other func()
-
-    //alloc:cost tick None*fills
-    //alloc:cost audit 1
-
-    //alloc:budget 0
-    func Spin(n int) {
-    	for range n {
-    		tick()
-    		if n < 0 { //alloc:rare
-    			audit()
-    		}
-    	}
-    }
-
-    //alloc:budget 100
-    func Sweep(n int) {
-    	for range n {
-    		audit()
-    	}
-    }
-
-    //alloc:budget 100
-    func Amend() {
-    	audit()
-    	other()
-    }
-    `
-  expected = """
-    book/book.go:11:1: Spin: within budget
-      per order: 0
-      budget:    0
-      unknown costs, counted as stated:
-        book/book.go:13:3: a call of a function value: tick  [tick costs 0]
-      unknown costs in rare branches, not counted:
-        book/book.go:15:4: a call of a function value: audit  [audit]
-
-    book/book.go:21:1: Sweep: unbounded
-      per order: unbounded
-      budget:    100
-      repeats without a bound:
-        book/book.go:22:2: this loop has no //alloc:bound
-      sites that are repeated without a bound:
-        book/book.go:23:3: a call with a stated cost: audit
-      unknown costs, counted as stated:
-        book/book.go:23:3: a call of a function value: audit  [audit costs 1]
-
-    book/book.go:28:1: Amend: unknown cost
-      per order: 1 + unknown
-      budget:    100
-      unknown costs:
-        book/book.go:30:2: a call of a function value: other  [other]
-      unknown costs, counted as stated:
-        book/book.go:29:2: a call of a function value: audit  [audit costs 1]
-
-    1 of 3 entry points within budget
-
-    """
-  expect run_on(book(source)) == CommandResult { exit_code: 1, stdout: expected }
-}
-
-test "a cost is refused for code that can be read, or if it's a second one" with scenarios {
-  readable = "package book\n\nvar last *int\n\n//alloc:cost rest 0\n\n"
-    + "func rest() \{ last = new(int) }\n\n//alloc:budget 0\nfunc Submit() \{ rest() }\n"
-  expect run_on(book(readable))
-    == refusal("book/book.go:5:1: no unknown call in the package is named rest")
-
-  stated = "package book\n\nvar hook func()\n\n//alloc:cost hook 0\n\n"
-    + "//alloc:budget 0\nfunc Submit() \{ hook() }\n"
-  expect run_on([
-    ("book/book.go", stated),
-    ("book/costs.go", "package book\n\n//alloc:cost hook 1\n"),
-  ]) == refusal("book/costs.go:3:1: the cost of hook is given twice")
-}
-
-test "a waiver covers just its line's site, and is listed" with scenarios {
-  source = `
-    package book
-
-    var queue []*int
-
-    func fresh() *int { return new(int) }
-
-    func push(p *int) {
-    	queue = append(queue, p) //alloc:waive // the queue is sized at start
-    }
-
-    //alloc:budget 0
-    func Requeue(p *int) {
-    	push(p)
-    	push(p)
-    }
-
-    //alloc:budget 0
-    func Submit(next func() *int) {
-    	//alloc:waive // as in push
-    	queue = append(queue, fresh(), next(),
-    		new(int))
-    }
-
-    //alloc:budget 0
-    func Cancel(p *int) {
-    	if p == nil { //alloc:rare
-    		push(p)
-    	}
-    }
-    `
-  expected = """
-    book/book.go:12:1: Requeue: within budget
-      per order: 0
-      budget:    0
-      waived sites:
-        book/book.go:8:10: append may grow a slice: append(queue, p)  [the queue is sized at start]
-
-    book/book.go:18:1: Submit: over budget
-      per order: 2 + unknown
-      budget:    0
-      sites that exceed the budget:
-        book/book.go:5:28: new allocates: new(int)  [1 per order]
-        book/book.go:21:3: new allocates: new(int)  [1 per order]
-      unknown costs:
-        book/book.go:20:33: a call of a function value: next
-      waived sites:
-        book/book.go:20:10: append may grow a slice: append(queue, fresh(), next(),...  [as in push]
-
-    book/book.go:25:1: Cancel: within budget
-      per order: 0
-      budget:    0
-
-    2 of 3 entry points within budget
-
-    """
-  expect run_on(book(source)) == CommandResult { exit_code: 1, stdout: expected }
-}
-
-test "a waiver is refused if a second site could hide behind it" with scenarios {
-  source = "package book\n\nvar events []any\n\n//alloc:budget 0\nfunc Submit(price int) \{\n"
-    + "\tevents = append(events, price) //alloc:waive // room is made at start\n}\n"
-  expect run_on(book(source))
-    == refusal("book/book.go:7:33: alloc:waive is for exactly one site, but its line has more")
-}
-
-test "a waiver's reason can't control the terminal" with scenarios {
-  source = "package book\n//alloc:budget 0\nfunc F() \{ _ = new(int) } //alloc:waive // a\u{1b}[2Jb"
-  printed = run_on(book(source)).stdout
-  expect printed.contains("[2Jb]") and not printed.contains("\u{1b}")
-}
-
 test "a range over a constant or an array bounds itself" with scenarios {
   source = `
     package book
@@ -783,52 +563,6 @@ test "a received variable counts if a closure in a loop captures it" with scenar
   expect run_on(book(source)) == CommandResult { exit_code: 1, stdout: expected }
 }
 
-test "each line of a chain of calls has its own site, and its own waiver" with scenarios {
-  source = `
-    package book
-
-    type Log struct{}
-
-    var kept []int
-
-    func (l Log) With(v ...int) Log { kept = v; return l }
-
-    //alloc:budget 0
-    func Submit(l Log, a, b, c int) {
-    	l.With(a). //alloc:waive // only this one
-    		With(b).
-    		With(c)
-    }
-
-    //alloc:budget 2
-    func Cancel(l Log, x, y, z int) {
-    	l.With(x).
-    		With(y).
-    		With(z) //alloc:waive // only the last
-    }
-    `
-  expected = """
-    book/book.go:10:1: Submit: over budget
-      per order: 2
-      budget:    0
-      sites that exceed the budget:
-        book/book.go:12:3: variadic arguments are put in a slice: With(b)  [1 per order]
-        book/book.go:13:3: variadic arguments are put in a slice: With(c)  [1 per order]
-      waived sites:
-        book/book.go:11:2: variadic arguments are put in a slice: l.With(a)  [only this one]
-
-    book/book.go:17:1: Cancel: within budget
-      per order: 2
-      budget:    2
-      waived sites:
-        book/book.go:20:3: variadic arguments are put in a slice: With(z)  [only the last]
-
-    1 of 2 entry points within budget
-
-    """
-  expect run_on(book(source)) == CommandResult { exit_code: 1, stdout: expected }
-}
-
 test "a rare mark isn't handed on when its if is commented out" with scenarios {
   source = `
     package book
@@ -847,25 +581,6 @@ test "a rare mark isn't handed on when its if is commented out" with scenarios {
   expect run_on(book(source)) == refusal(
     "book/book.go:7:2: alloc:rare belongs once, directly above an if or a case, or after the \{ "
       + "or : that opens a branch"
-  )
-}
-
-test "a waiver isn't handed on when its line is commented out" with scenarios {
-  source = `
-    package book
-
-    var s []int
-
-    //alloc:budget 0
-    func Submit() {
-    	//alloc:waive // room is made at start
-    	// s = append(s, 1)
-    	s = make([]int, 100)
-    }
-    `
-  expect run_on(book(source)) == refusal(
-    "book/book.go:7:2: alloc:waive belongs once, at the end of a line that has exactly one "
-      + "site, or directly above it"
   )
 }
 

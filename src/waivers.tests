@@ -1,7 +1,9 @@
 // What a waiver applies to, and what it leaves counted.
 import random
+import server/scenarios { CommandResult }
 import ./go_source
 import ./helpers { function_with, problems_in, read_source }
+import ./main { book, refusal, run_on }
 import ./verdict { Finding }
 
 const declared = `
@@ -108,6 +110,98 @@ test "a waiver needs a reason, which is all that follows its second //" {
   expect finding_of(`$ //alloc:waive  //see a // b `).trusted.waivers[0].reason == "see a // b"
 }
 
+test "a waiver covers just its line's site, and is listed" with scenarios {
+  source = `
+    package book
+
+    var queue []*int
+
+    func fresh() *int { return new(int) }
+
+    func push(p *int) {
+    	queue = append(queue, p) //alloc:waive // the queue is sized at start
+    }
+
+    //alloc:budget 0
+    func Requeue(p *int) {
+    	push(p)
+    	push(p)
+    }
+
+    //alloc:budget 0
+    func Submit(next func() *int) {
+    	//alloc:waive // as in push
+    	queue = append(queue, fresh(), next(),
+    		new(int))
+    }
+
+    //alloc:budget 0
+    func Cancel(p *int) {
+    	if p == nil { //alloc:rare
+    		push(p)
+    	}
+    }
+    `
+  expected = """
+    book/book.go:12:1: Requeue: within budget
+      per order: 0
+      budget:    0
+      waived sites:
+        book/book.go:8:10: append may grow a slice: append(queue, p)  [the queue is sized at start]
+
+    book/book.go:18:1: Submit: over budget
+      per order: 2 + unknown
+      budget:    0
+      sites that exceed the budget:
+        book/book.go:5:28: new allocates: new(int)  [1 per order]
+        book/book.go:21:3: new allocates: new(int)  [1 per order]
+      unknown costs:
+        book/book.go:20:33: a call of a function value: next
+      waived sites:
+        book/book.go:20:10: append may grow a slice: append(queue, fresh(), next(),...  [as in push]
+
+    book/book.go:25:1: Cancel: within budget
+      per order: 0
+      budget:    0
+
+    2 of 3 entry points within budget
+
+    """
+  expect run_on(book(source)) == CommandResult { exit_code: 1, stdout: expected }
+}
+
+test "a waiver is refused if a second site could hide behind it" with scenarios {
+  source = "package book\n\nvar events []any\n\n//alloc:budget 0\nfunc Submit(price int) \{\n"
+    + "\tevents = append(events, price) //alloc:waive // room is made at start\n}\n"
+  expect run_on(book(source))
+    == refusal("book/book.go:7:33: alloc:waive is for exactly one site, but its line has more")
+}
+
+test "a waiver's reason can't control the terminal" with scenarios {
+  source = "package book\n//alloc:budget 0\nfunc F() \{ _ = new(int) } //alloc:waive // a\u{1b}[2Jb"
+  printed = run_on(book(source)).stdout
+  expect printed.contains("[2Jb]") and not printed.contains("\u{1b}")
+}
+
+test "a waiver isn't handed on when its line is commented out" with scenarios {
+  source = `
+    package book
+
+    var s []int
+
+    //alloc:budget 0
+    func Submit() {
+    	//alloc:waive // room is made at start
+    	// s = append(s, 1)
+    	s = make([]int, 100)
+    }
+    `
+  expect run_on(book(source)) == refusal(
+    "book/book.go:7:2: alloc:waive belongs once, at the end of a line that has exactly one "
+      + "site, or directly above it"
+  )
+}
+
 const chained = `
   type Chain func(...int) Chain
   var chain Chain
@@ -195,4 +289,50 @@ test "a call's sites are on the line that names it, even those for its result" {
 test "two calls on a later line of a chain are two sites" {
   expect problems_in(source_with(`log.;; With(1).With(2) #`))
     == ["a.go:4:18: alloc:waive is for exactly one site, but its line has more"]
+}
+
+test "each line of a chain of calls has its own site, and its own waiver" with scenarios {
+  source = `
+    package book
+
+    type Log struct{}
+
+    var kept []int
+
+    func (l Log) With(v ...int) Log { kept = v; return l }
+
+    //alloc:budget 0
+    func Submit(l Log, a, b, c int) {
+    	l.With(a). //alloc:waive // only this one
+    		With(b).
+    		With(c)
+    }
+
+    //alloc:budget 2
+    func Cancel(l Log, x, y, z int) {
+    	l.With(x).
+    		With(y).
+    		With(z) //alloc:waive // only the last
+    }
+    `
+  expected = """
+    book/book.go:10:1: Submit: over budget
+      per order: 2
+      budget:    0
+      sites that exceed the budget:
+        book/book.go:12:3: variadic arguments are put in a slice: With(b)  [1 per order]
+        book/book.go:13:3: variadic arguments are put in a slice: With(c)  [1 per order]
+      waived sites:
+        book/book.go:11:2: variadic arguments are put in a slice: l.With(a)  [only this one]
+
+    book/book.go:17:1: Cancel: within budget
+      per order: 2
+      budget:    2
+      waived sites:
+        book/book.go:20:3: variadic arguments are put in a slice: With(z)  [only the last]
+
+    1 of 2 entry points within budget
+
+    """
+  expect run_on(book(source)) == CommandResult { exit_code: 1, stdout: expected }
 }
