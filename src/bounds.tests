@@ -1,5 +1,7 @@
 // The bounds that loops take from their headers.
+import server/scenarios { CommandResult }
 import ./helpers { count_of, function_with, problems_in, read_source }
+import ./main { book, run_on }
 import ./verdict
 
 const declared = `
@@ -215,4 +217,289 @@ test "a loop's own bound doesn't excuse a faulty annotation" {
   comment = each("//alloc:bond 3", "//nolint //alloc:bound 3", ";; //alloc:bound 3")
   expect problems_in(function_with("for range 3 \{ {comment};; $ }")).size == 1
   expect count_of(`for range 3 { //alloc:bound;; $ }`) fails _
+}
+
+test "a range over a constant or an array bounds itself" with scenarios {
+  source = `
+    package book
+
+    const Legs = 4
+
+    type Book struct {
+    	asks [64]int
+    	bids *[32]int
+    	log  []int
+    }
+
+    //alloc:budget 7
+    func (b *Book) Spread() {
+    	for range 3 {
+    		b.log = append(b.log, 0)
+    	}
+    	for leg := range Legs {
+    		b.log = append(b.log, leg)
+    	}
+    }
+
+    //alloc:budget 96
+    func (b *Book) Snapshot() {
+    	for _, qty := range b.asks {
+    		b.log = append(b.log, qty)
+    	}
+    	for _, qty := range b.bids {
+    		b.log = append(b.log, qty)
+    	}
+    }
+    `
+  expected = """
+    book/book.go:12:1: Book.Spread: within budget
+      per order: 7
+      budget:    7
+
+    book/book.go:22:1: Book.Snapshot: within budget
+      per order: 96
+      budget:    96
+
+    2 of 2 entry points within budget
+
+    """
+  expect run_on(book(source)) == CommandResult { stdout: expected }
+}
+
+test "a counter between constants bounds its loop" with scenarios {
+  source = `
+    package book
+
+    const MaxLevels = 64
+
+    var asks [MaxLevels]int
+    var log []int
+
+    //alloc:budget 63
+    func Behind() {
+    	for i := 1; i < len(asks); i++ {
+    		log = append(log, asks[i])
+    	}
+    }
+
+    //alloc:budget 5
+    func Around() {
+    	for tick := int64(-2); tick <= 2; tick++ {
+    		log = append(log, int(tick))
+    	}
+    }
+
+    //alloc:budget 64
+    func Sweep(qty int) {
+    	for i := MaxLevels - 1; i >= 0 && qty > 0 && asks[i] > 0; i-- {
+    		qty -= asks[i]
+    		log = append(log, i)
+    	}
+    }
+
+    //alloc:budget 3
+    func Retry() {
+    	for left := 3; left > 0; left-- {
+    		log = append(log, left)
+    	}
+    }
+    `
+  expected = """
+    book/book.go:9:1: Behind: within budget
+      per order: 63
+      budget:    63
+
+    book/book.go:16:1: Around: within budget
+      per order: 5
+      budget:    5
+
+    book/book.go:23:1: Sweep: within budget
+      per order: 64
+      budget:    64
+
+    book/book.go:31:1: Retry: within budget
+      per order: 3
+      budget:    3
+
+    4 of 4 entry points within budget
+
+    """
+  expect run_on(book(source)) == CommandResult { stdout: expected }
+}
+
+test "a loop's own bound multiplies its tests and its inner loops" with scenarios {
+  source = `
+    package book
+
+    const Depth = 8
+
+    var levels [Depth][]int
+    var fills []int
+    var isOpen func() bool
+
+    //alloc:cost isOpen 2
+
+    //alloc:budget 18 + 7*makers
+    func Match() {
+    	for i := 0; i < Depth && isOpen(); i++ {
+    		for _, qty := range levels[i] { //alloc:bound makers
+    			fills = append(fills, qty)
+    		}
+    	}
+    }
+    `
+  expected = """
+    book/book.go:12:1: Match: over budget
+      per order: 18 + 8*makers
+      budget:    18 + 7*makers
+      sites that exceed the budget:
+        book/book.go:15:12: append may grow a slice: append(fills, qty)  [8*makers per order]
+      unknown costs, counted as stated:
+        book/book.go:13:27: a call of a function value: isOpen  [isOpen costs 2]
+
+    0 of 1 entry point within budget
+
+    """
+  expect run_on(book(source)) == CommandResult { exit_code: 1, stdout: expected }
+}
+
+test "a written bound wins, whether it's smaller or larger" with scenarios {
+  source = `
+    package book
+
+    var asks [64]int
+    var log []int
+
+    //alloc:budget 2
+    func Smaller() {
+    	for i := 0; i < 64 && asks[i] > 0; i++ { //alloc:bound 2
+    		log = append(log, i)
+    	}
+    }
+
+    //alloc:budget 10
+    func Larger() {
+    	for i := range 3 { //alloc:bound 10
+    		log = append(log, i)
+    	}
+    }
+
+    //alloc:budget crossed
+    func Sized() {
+    	for _, qty := range asks { //alloc:bound crossed
+    		log = append(log, qty)
+    		if qty == 0 {
+    			break
+    		}
+    	}
+    }
+    `
+  expected = """
+    book/book.go:7:1: Smaller: within budget
+      per order: 2
+      budget:    2
+
+    book/book.go:14:1: Larger: within budget
+      per order: 10
+      budget:    10
+
+    book/book.go:21:1: Sized: within budget
+      per order: crossed
+      budget:    crossed
+
+    3 of 3 entry points within budget
+
+    """
+  expect run_on(book(source)) == CommandResult { stdout: expected }
+}
+
+test "a loop of any other form is still listed as having no bound" with scenarios {
+  source = `
+    package book
+
+    var depth = 8
+    var log []int
+
+    func note(n int) { log = append(log, n) }
+
+    //alloc:budget 1000
+    func Scan(prices []int, more bool) {
+    	for i := range 2 {
+    		note(i)
+    	}
+    	for i := 0; i < depth; i++ {
+    		note(i)
+    	}
+    	for i := depth; i < 8; i++ {
+    		note(i)
+    	}
+    	for i := 0; i < 8; i += 2 {
+    		note(i)
+    	}
+    	for i := 0; i < 8 || more; i++ {
+    		note(i)
+    	}
+    	for _, price := range prices {
+    		note(price)
+    	}
+    }
+    `
+  expected = """
+    book/book.go:9:1: Scan: unbounded
+      per order: 2 + unbounded
+      budget:    1000
+      repeats without a bound:
+        book/book.go:13:2: this loop has no //alloc:bound
+        book/book.go:16:2: this loop has no //alloc:bound
+        book/book.go:19:2: this loop has no //alloc:bound
+        book/book.go:22:2: this loop has no //alloc:bound
+        book/book.go:25:2: this loop has no //alloc:bound
+      sites that are repeated without a bound:
+        book/book.go:6:26: append may grow a slice: append(log, n)
+
+    0 of 1 entry point within budget
+
+    """
+  expect run_on(book(source)) == CommandResult { exit_code: 1, stdout: expected }
+}
+
+test "a loop that never starts adds no site, but its unknown call is listed" with scenarios {
+  source = `
+    package book
+
+    const Mirrors = 0
+
+    var log []int
+    var hook func()
+
+    //alloc:budget 1
+    func Record() {
+    	log = append(log, 0)
+    	for i := 1; i < Mirrors; i++ {
+    		log = append(log, i)
+    	}
+    }
+
+    //alloc:budget 0
+    func Publish() {
+    	for range Mirrors {
+    		hook()
+    	}
+    }
+    `
+  expected = """
+    book/book.go:9:1: Record: within budget
+      per order: 1
+      budget:    1
+
+    book/book.go:17:1: Publish: unknown cost
+      per order: unknown
+      budget:    0
+      unknown costs:
+        book/book.go:19:3: a call of a function value: hook  [hook]
+
+    1 of 2 entry points within budget
+
+    """
+  expect run_on(book(source)) == CommandResult { exit_code: 1, stdout: expected }
 }

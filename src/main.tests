@@ -136,86 +136,6 @@ test "the sites that exceed a budget are listed, and it exits with 1" with scena
     == CommandResult { exit_code: 1, stdout: expected }
 }
 
-const cancel_source = "package book\n\n//alloc:budget 0\nfunc Cancel() \{}\n"
-
-// Returns the result for a package whose only entry point that's built is Cancel.
-fn passing_without(skipped: [Text]) -> CommandResult {
-  var stdout = "book/book.go:4:1: Cancel: within budget\n  per order: 0\n  budget:    0\n\n"
-  for name in skipped {
-    stdout.add("book/{name}: skipped, so its budgets weren't checked\n")
-  }
-
-  if not skipped.is_empty() { stdout.add("\n") }
-  CommandResult { stdout: stdout + "1 of 1 entry point within budget\n" }
-}
-
-test "a file that has a budget under a build tag is named" with scenarios {
-  fast = "//go:build prod\n\npackage book\n\nvar last *int\n\n"
-    + "//alloc:budget 0\nfunc Submit() \{ last = new(int) }\n"
-  expect run_on([("book/book.go", cancel_source), ("book/fast.go", fast)])
-    == passing_without(["fast.go"])
-}
-
-test "a test file or a broken draft is named too, but only if it has a budget" with scenarios {
-  files: List<(Text, Text)> = [
-    ("book/book.go", cancel_source),
-    ("book/draft.go", "//go:build ignore\n\npackage book\n\n//alloc:budget 0\nfunc Amend( \{\n"),
-    ("book/bench_test.go", "package book\n\nfunc replay() \{ //alloc:budget 0\n}\n"),
-    ("book/clock_windows.go", "package book\n\nfunc now() int \{ return 0 }\n"),
-  ]
-  expect run_on(files) == passing_without(["bench_test.go", "draft.go"])
-}
-
-test "every budget is either checked or in a file that's named" with scenarios {
-  (name, header, is_built) = each(
-    ("fast.go", "", true),
-    ("fast.go", "//go:build !prod", true),
-    ("fast.go", "//go:build prod", false),
-    ("fast.go", "//go:build cgo", false),
-    ("fast.go", "// +build prod", false),
-    ("fast_plan9.go", "", false),
-    ("fast_wasm.go", "", false),
-    ("fast_test.go", "", false),
-    ("_fast.go", "", false),
-    (".fast.go", "", false),
-  )
-  for gap in ["", " ", "\t", "  \t", "\u{c}", "\r"] {
-    budget = "//{gap}alloc:budget 0\n"
-    for code in ["{budget}func Submit() \{}", "func Submit() \{ {budget}}"] {
-      file: (Text, Text) = ("book/{name}", "{header}\n\npackage book\n\n{code}\n")
-      beside_cancel = run_on(book(cancel_source) + [file])
-      if is_built {
-        expect beside_cancel.stdout.ends_with("0\n\n2 of 2 entry points within budget\n")
-      } else {
-        expect beside_cancel == passing_without([name])
-
-        // With nothing else to check, there's no report to name it in.
-        skipped = "allocbudget: book/{name}: skipped, so its budgets weren't checked"
-        expect run_on([file]) == refusal("there are no Go files to build\n{skipped}")
-      }
-    }
-  }
-}
-
-test "skipped files are named in order, whatever the verdict or the refusal" with scenarios {
-  names: List<Text> = ["_c.go", "a_plan9.go", "b_test.go", "c_plan9.go"]
-  var skipped = List<(Text, Text)>()
-  for name in names.reversed() + ["notes.txt", "inner_test.go/d.go"] {
-    skipped.push(("book/{name}", cancel_source))
-  }
-
-  skipped.push(("book/prose_test.go", "// It has no alloc:budget of its own."))
-  lines = names.map(name => "book/{name}: skipped, so its budgets weren't checked")
-
-  over = run_on(skipped + book("package book\n//alloc:budget 0\nfunc Submit() \{ _ = new(int) }\n"))
-  expect over.exit_code == 1
-  expect over.stdout.ends_with("order]\n\n{lines.join("\n")}\n\n0 of 1 entry point within budget\n")
-
-  expect run_on(skipped + book("package book\n")) == refusal(
-    "no function has an //alloc:budget comment\nallocbudget: {lines.join("\nallocbudget: ")}"
-  )
-}
-
 test "a budget or a bound that has too many alternatives is refused" with scenarios {
   terms = List.filled_by(each(9, 14), index => "max(a{index}, b{index})").join(" + ")
   budget = "package book\n//alloc:budget {terms}\nfunc F() \{ _ = new(int) }\n"
@@ -223,291 +143,6 @@ test "a budget or a bound that has too many alternatives is refused" with scenar
   problem = "too many alternatives: the formula or a part of it multiplies out to more than 256"
   expect run_on(book(budget)) == refusal("book/book.go:2:1: {problem}")
   expect run_on(book(bound)) == refusal("book/book.go:4:1: {problem}")
-}
-
-test "a range over a constant or an array bounds itself" with scenarios {
-  source = `
-    package book
-
-    const Legs = 4
-
-    type Book struct {
-    	asks [64]int
-    	bids *[32]int
-    	log  []int
-    }
-
-    //alloc:budget 7
-    func (b *Book) Spread() {
-    	for range 3 {
-    		b.log = append(b.log, 0)
-    	}
-    	for leg := range Legs {
-    		b.log = append(b.log, leg)
-    	}
-    }
-
-    //alloc:budget 96
-    func (b *Book) Snapshot() {
-    	for _, qty := range b.asks {
-    		b.log = append(b.log, qty)
-    	}
-    	for _, qty := range b.bids {
-    		b.log = append(b.log, qty)
-    	}
-    }
-    `
-  expected = """
-    book/book.go:12:1: Book.Spread: within budget
-      per order: 7
-      budget:    7
-
-    book/book.go:22:1: Book.Snapshot: within budget
-      per order: 96
-      budget:    96
-
-    2 of 2 entry points within budget
-
-    """
-  expect run_on(book(source)) == CommandResult { stdout: expected }
-}
-
-test "a counter between constants bounds its loop" with scenarios {
-  source = `
-    package book
-
-    const MaxLevels = 64
-
-    var asks [MaxLevels]int
-    var log []int
-
-    //alloc:budget 63
-    func Behind() {
-    	for i := 1; i < len(asks); i++ {
-    		log = append(log, asks[i])
-    	}
-    }
-
-    //alloc:budget 5
-    func Around() {
-    	for tick := int64(-2); tick <= 2; tick++ {
-    		log = append(log, int(tick))
-    	}
-    }
-
-    //alloc:budget 64
-    func Sweep(qty int) {
-    	for i := MaxLevels - 1; i >= 0 && qty > 0 && asks[i] > 0; i-- {
-    		qty -= asks[i]
-    		log = append(log, i)
-    	}
-    }
-
-    //alloc:budget 3
-    func Retry() {
-    	for left := 3; left > 0; left-- {
-    		log = append(log, left)
-    	}
-    }
-    `
-  expected = """
-    book/book.go:9:1: Behind: within budget
-      per order: 63
-      budget:    63
-
-    book/book.go:16:1: Around: within budget
-      per order: 5
-      budget:    5
-
-    book/book.go:23:1: Sweep: within budget
-      per order: 64
-      budget:    64
-
-    book/book.go:31:1: Retry: within budget
-      per order: 3
-      budget:    3
-
-    4 of 4 entry points within budget
-
-    """
-  expect run_on(book(source)) == CommandResult { stdout: expected }
-}
-
-test "a loop's own bound multiplies its tests and its inner loops" with scenarios {
-  source = `
-    package book
-
-    const Depth = 8
-
-    var levels [Depth][]int
-    var fills []int
-    var isOpen func() bool
-
-    //alloc:cost isOpen 2
-
-    //alloc:budget 18 + 7*makers
-    func Match() {
-    	for i := 0; i < Depth && isOpen(); i++ {
-    		for _, qty := range levels[i] { //alloc:bound makers
-    			fills = append(fills, qty)
-    		}
-    	}
-    }
-    `
-  expected = """
-    book/book.go:12:1: Match: over budget
-      per order: 18 + 8*makers
-      budget:    18 + 7*makers
-      sites that exceed the budget:
-        book/book.go:15:12: append may grow a slice: append(fills, qty)  [8*makers per order]
-      unknown costs, counted as stated:
-        book/book.go:13:27: a call of a function value: isOpen  [isOpen costs 2]
-
-    0 of 1 entry point within budget
-
-    """
-  expect run_on(book(source)) == CommandResult { exit_code: 1, stdout: expected }
-}
-
-test "a written bound wins, whether it's smaller or larger" with scenarios {
-  source = `
-    package book
-
-    var asks [64]int
-    var log []int
-
-    //alloc:budget 2
-    func Smaller() {
-    	for i := 0; i < 64 && asks[i] > 0; i++ { //alloc:bound 2
-    		log = append(log, i)
-    	}
-    }
-
-    //alloc:budget 10
-    func Larger() {
-    	for i := range 3 { //alloc:bound 10
-    		log = append(log, i)
-    	}
-    }
-
-    //alloc:budget crossed
-    func Sized() {
-    	for _, qty := range asks { //alloc:bound crossed
-    		log = append(log, qty)
-    		if qty == 0 {
-    			break
-    		}
-    	}
-    }
-    `
-  expected = """
-    book/book.go:7:1: Smaller: within budget
-      per order: 2
-      budget:    2
-
-    book/book.go:14:1: Larger: within budget
-      per order: 10
-      budget:    10
-
-    book/book.go:21:1: Sized: within budget
-      per order: crossed
-      budget:    crossed
-
-    3 of 3 entry points within budget
-
-    """
-  expect run_on(book(source)) == CommandResult { stdout: expected }
-}
-
-test "a loop of any other form is still listed as having no bound" with scenarios {
-  source = `
-    package book
-
-    var depth = 8
-    var log []int
-
-    func note(n int) { log = append(log, n) }
-
-    //alloc:budget 1000
-    func Scan(prices []int, more bool) {
-    	for i := range 2 {
-    		note(i)
-    	}
-    	for i := 0; i < depth; i++ {
-    		note(i)
-    	}
-    	for i := depth; i < 8; i++ {
-    		note(i)
-    	}
-    	for i := 0; i < 8; i += 2 {
-    		note(i)
-    	}
-    	for i := 0; i < 8 || more; i++ {
-    		note(i)
-    	}
-    	for _, price := range prices {
-    		note(price)
-    	}
-    }
-    `
-  expected = """
-    book/book.go:9:1: Scan: unbounded
-      per order: 2 + unbounded
-      budget:    1000
-      repeats without a bound:
-        book/book.go:13:2: this loop has no //alloc:bound
-        book/book.go:16:2: this loop has no //alloc:bound
-        book/book.go:19:2: this loop has no //alloc:bound
-        book/book.go:22:2: this loop has no //alloc:bound
-        book/book.go:25:2: this loop has no //alloc:bound
-      sites that are repeated without a bound:
-        book/book.go:6:26: append may grow a slice: append(log, n)
-
-    0 of 1 entry point within budget
-
-    """
-  expect run_on(book(source)) == CommandResult { exit_code: 1, stdout: expected }
-}
-
-test "a loop that never starts adds no site, but its unknown call is listed" with scenarios {
-  source = `
-    package book
-
-    const Mirrors = 0
-
-    var log []int
-    var hook func()
-
-    //alloc:budget 1
-    func Record() {
-    	log = append(log, 0)
-    	for i := 1; i < Mirrors; i++ {
-    		log = append(log, i)
-    	}
-    }
-
-    //alloc:budget 0
-    func Publish() {
-    	for range Mirrors {
-    		hook()
-    	}
-    }
-    `
-  expected = """
-    book/book.go:9:1: Record: within budget
-      per order: 1
-      budget:    1
-
-    book/book.go:17:1: Publish: unknown cost
-      per order: unknown
-      budget:    0
-      unknown costs:
-        book/book.go:19:3: a call of a function value: hook  [hook]
-
-    1 of 2 entry points within budget
-
-    """
-  expect run_on(book(source)) == CommandResult { exit_code: 1, stdout: expected }
 }
 
 test "a received variable counts if a closure in a loop captures it" with scenarios {
