@@ -1,4 +1,6 @@
 import random
+import server/scenarios
+import ./main { book, refusal, run_on }
 import ./program { Place }
 
 // The formula has a space between every two tokens.
@@ -153,4 +155,13 @@ test "the limit is on each part, once the alternatives that fit within others ar
 
   // Working out all 65,536 of these would run past the test's time limit.
   expect is_refused("{max_of(most)} {operator} {max_of(names_from(256, 256))}")
+}
+
+test "a budget or a bound that has too many alternatives is refused" with scenarios {
+  terms = List.filled_by(each(9, 14), index => "max(a{index}, b{index})").join(" + ")
+  budget = "package book\n//alloc:budget {terms}\nfunc F() \{ _ = new(int) }\n"
+  bound = "package book\n//alloc:budget 0\nfunc F() \{\n//alloc:bound {terms}\nfor \{}\n}"
+  problem = "too many alternatives: the formula or a part of it multiplies out to more than 256"
+  expect run_on(book(budget)) == refusal("book/book.go:2:1: {problem}")
+  expect run_on(book(bound)) == refusal("book/book.go:4:1: {problem}")
 }

@@ -1,6 +1,8 @@
 import random
+import server/scenarios { CommandResult }
 import ./annotation
 import ./helpers { function_with, read_source, size_names, switch_over }
+import ./main { book, run_on }
 import ./model { counts_of, facts_of }
 import ./samples { Constants, Line, Sample, for_each_sample }
 import ./tally { Cost, cost }
@@ -46,6 +48,56 @@ test "a budget's alternatives each excuse their own branch" {
 
   twice = "if b \{ {body}; {body} } else \{ _ = new(Z) }"
   expect blamed(twice, "2 * max(p, q)") == "Z 1"
+}
+
+test "a budget with max doesn't blame the sites that it allows for" with scenarios {
+  source = `
+    package book
+
+    var s []int
+
+    //alloc:budget max(asks, bids)
+    func Submit(buy bool, n int) {
+    	s = append(s, 0)
+    	if buy {
+    		for range n { //alloc:bound asks
+    			s = append(s, 1)
+    		}
+    	} else {
+    		for range n { //alloc:bound bids
+    			s = append(s, 2)
+    		}
+    	}
+    }
+
+    //alloc:budget max(asks, bids)
+    func Uncross(n int) {
+    	for range n { //alloc:bound asks
+    		s = append(s, 3)
+    	}
+    	for range n { //alloc:bound bids
+    		s = append(s, 4)
+    	}
+    }
+    `
+  expected = """
+    book/book.go:6:1: Submit: over budget
+      per order: 1 + max(asks, bids)
+      budget:    max(asks, bids)
+      sites that exceed the budget:
+        book/book.go:7:6: append may grow a slice: append(s, 0)  [1 per order]
+
+    book/book.go:20:1: Uncross: over budget
+      per order: asks + bids
+      budget:    max(asks, bids)
+      sites that exceed the budget:
+        book/book.go:22:7: append may grow a slice: append(s, 3)  [asks per order]
+        book/book.go:25:7: append may grow a slice: append(s, 4)  [bids per order]
+
+    0 of 2 entry points within budget
+
+    """
+  expect run_on(book(source)) == CommandResult { exit_code: 1, stdout: expected }
 }
 
 test "every site is listed if only the merging of alternatives exceeds the budget" {

@@ -1,4 +1,6 @@
+import server/scenarios { CommandResult }
 import ./helpers { count_of, function_with, read_source }
+import ./main { book, run_on }
 
 // Describes a function's gaps in a few words each.
 fn gaps_of(body: Str, declarations: Str = "") -> Text {
@@ -72,6 +74,44 @@ test "an unknown call is listed wherever it is" {
     == "interface_method value.M"
 }
 
+test "unknown calls are described, and one in a chain is listed where that starts" with scenarios {
+  source = `
+    package book
+
+    type Feed interface {
+    	Topic(int) Feed
+    	Send()
+    }
+
+    func ticks() int
+
+    var levels func(func(int) bool)
+
+    //alloc:budget 100
+    func Publish(feed Feed) {
+    	now := ticks()
+    	for range levels {
+    	}
+    	feed.Topic(now).
+    		Send()
+    }
+    `
+  expected = """
+    book/book.go:13:1: Publish: unknown cost
+      per order: unknown
+      budget:    100
+      unknown costs:
+        book/book.go:14:9: a call of a function that has no Go body: ticks  [ticks]
+        book/book.go:15:12: a range over a function: levels
+        book/book.go:17:2: a call through an interface: feed.Topic(now)....  [Feed.Send]
+        book/book.go:17:2: a call through an interface: feed.Topic  [Feed.Topic]
+
+    0 of 1 entry point within budget
+
+    """
+  expect run_on(book(source)) == CommandResult { exit_code: 1, stdout: expected }
+}
+
 test "a loop without a bound matters only if it allocates" {
   expect gaps_of(`_ = new(bool); for a { $ }; _ = new(bool)`) == "plain_loop, new(int)"
   expect gaps_of(`for range n { s.Push(1) }`, declared) == "plain_loop, append(s.items, item)"
@@ -96,4 +136,51 @@ test "so is a goto that goes back" {
   expect gaps_of(`again: for b { //alloc:bound 1;; $; goto again }`) == "goto, new(int)"
   expect gaps_of(`again: n++; if a { goto again }; $`) == ""
   expect gaps_of(`again: $; if a { //alloc:rare;; goto again }`) == ""
+}
+
+test "recursion and a goto that goes back are listed as having no bound" with scenarios {
+  source = `
+    package book
+
+    var log []int
+
+    //alloc:budget 100
+    func Trigger(stops int) {
+    	log = append(log, stops)
+    	if stops > 0 {
+    		Trigger(stops - 1)
+    	}
+    }
+
+    //alloc:budget 100
+    func Retry(tries int) {
+    again:
+    	log = append(log, tries)
+    	if tries--; tries > 0 {
+    		goto again
+    	}
+    	log = append(log, 0)
+    }
+    `
+  expected = """
+    book/book.go:6:1: Trigger: unbounded
+      per order: unbounded
+      budget:    100
+      repeats without a bound:
+        book/book.go:9:3: this call is recursive
+      sites that are repeated without a bound:
+        book/book.go:7:8: append may grow a slice: append(log, stops)
+
+    book/book.go:14:1: Retry: unbounded
+      per order: 1 + unbounded
+      budget:    100
+      repeats without a bound:
+        book/book.go:18:3: this goto makes a loop
+      sites that are repeated without a bound:
+        book/book.go:16:8: append may grow a slice: append(log, tries)
+
+    0 of 2 entry points within budget
+
+    """
+  expect run_on(book(source)) == CommandResult { exit_code: 1, stdout: expected }
 }

@@ -1,5 +1,7 @@
 // Which comments are refused as misspelled annotations, and which are left alone as prose.
+import server/scenarios
 import ./helpers { function_with, problems_in }
+import ./main { book, refusal, run_on }
 
 fn problems_above_function(comment: Str) -> List<Text> { problems_in("\n{comment}\nfunc F() \{}") }
 
@@ -25,6 +27,22 @@ test "a comment that's nearly a budget is refused" {
   )
   expect problems_above_function(comment)
     == ["a.go:2:1: this looks like a misspelled //alloc:budget"]
+}
+
+test "a misspelled budget is refused, even beside one that's met" with scenarios {
+  source = `
+    package book
+
+    var last *int
+
+    //alloc:budget 0
+    func Cancel() {}
+
+    //Alloc:budget 0
+    func Submit() { last = new(int) }
+    `
+  expect run_on(book(source))
+    == refusal("book/book.go:8:1: this looks like a misspelled //alloc:budget")
 }
 
 // Returns all that one typing slip can make of a name.
@@ -94,6 +112,21 @@ test "a cost partway through a comment is refused where it would have applied" {
     "func g() \{\n// //alloc:cost hook 0\n}",
   )
   expect problems_in("\n{harmless}{calls_hook}").is_empty()
+}
+
+test "a cost that's partway through a comment is refused" with scenarios {
+  source = `
+    package book
+
+    var hook func()
+
+    //nolint //alloc:cost hook 0
+
+    //alloc:budget 0
+    func Submit() { hook() }
+    `
+  expect run_on(book(source))
+    == refusal("book/book.go:5:1: alloc:cost has to be at the start of a // comment")
 }
 
 fn problems_after_site(comment: Str) -> List<Text> { problems_in(function_with("$ {comment}")) }

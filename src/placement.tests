@@ -1,6 +1,8 @@
 // What an annotation applies to, and what its names mean there.
 import random
+import server/scenarios { CommandResult }
 import ./helpers { count_of, function_with, problems_in, read_source }
+import ./main { book, refusal, run_on }
 import ./samples { Sample, for_each_sample }
 import ./verdict
 
@@ -108,6 +110,78 @@ test "only other annotations may come between, even after a loop's label" {
   source = function_with(body.replace("$", ";;$"))
   expect problems_in(source.replace("GAP", "")).is_empty()
   expect is_misplaced(source.replace("GAP", each(remarks)), 3, word)
+}
+
+test "a rare mark isn't handed on when its if is commented out" with scenarios {
+  source = `
+    package book
+
+    var s []int
+
+    //alloc:budget 0
+    func Submit(qty int) {
+    	//alloc:rare
+    	// if halted { return }
+    	if qty > 0 {
+    		s = append(s, 1)
+    	}
+    }
+    `
+  expect run_on(book(source)) == refusal(
+    "book/book.go:7:2: alloc:rare belongs once, directly above an if or a case, or after the \{ "
+      + "or : that opens a branch"
+  )
+}
+
+test "a bound isn't handed on when its loop is commented out" with scenarios {
+  source = `
+    package book
+
+    var log []int
+
+    //alloc:budget 2
+    func Sweep(n int) {
+    	//alloc:bound 2
+    	// for range 2 {
+    	for range n {
+    		log = append(log, n)
+    	}
+    }
+    `
+  expect run_on(book(source)) == refusal(
+    "book/book.go:7:2: alloc:bound belongs once, directly above a for loop or after its \{"
+  )
+}
+
+test "annotations may be stacked, and a budget may be anywhere in its function's comment"
+    with scenarios {
+  source = `
+    package book
+
+    var s []int
+
+    //alloc:budget unknownLegs
+    // Submit books each leg.
+    func Submit(n int) {
+    	// A spread has few legs.
+    	//alloc:bound unknownLegs
+    	//alloc:waive // stays on the stack
+    	for range make([]int, n) {
+    		s = append(s, 1)
+    	}
+    }
+    `
+  expected = """
+    book/book.go:7:1: Submit: within budget
+      per order: unknownLegs
+      budget:    unknownLegs
+      waived sites:
+        book/book.go:11:12: make allocates: make([]int, n)  [stays on the stack]
+
+    1 of 1 entry point within budget
+
+    """
+  expect run_on(book(source)) == CommandResult { stdout: expected }
 }
 
 test "an annotation that's commented out with its line is left alone" {

@@ -1,5 +1,7 @@
 // How Go's statements are counted, from source text to formula.
+import server/scenarios { CommandResult }
 import ./helpers { count_of, function_with, problems_in }
+import ./main { book, run_on }
 
 test "steps in sequence add, and branches take the larger count" {
   expect count_of("") == "0"
@@ -20,6 +22,57 @@ test "a path that leaves early is an alternative to the rest" {
   expect count_of(`switch { case a: $; if b { break }; return }; $`) == "2"
   expect count_of(`switch { case a: $; fallthrough; case b: $; default: $ }`) == "2"
   expect count_of(`if a { $; goto end }; $; return; end: $`) == "2"
+}
+
+test "a return or a panic ends its path, and a fallthrough adds the next case" with scenarios {
+  source = `
+    package book
+
+    var log []int
+
+    func note() { log = append(log, 0) }
+
+    //alloc:budget 2
+    func Check(qty int) {
+    	if qty < 0 {
+    		note()
+    		panic("negative")
+    	}
+    	if qty == 0 {
+    		note()
+    		note()
+    		return
+    	}
+    	note()
+    }
+
+    //alloc:budget 3
+    func Route(kind int) {
+    	switch kind {
+    	case 0:
+    		note()
+    		fallthrough
+    	case 1:
+    		note()
+    		note()
+    	default:
+    		note()
+    	}
+    }
+    `
+  expected = """
+    book/book.go:8:1: Check: within budget
+      per order: 2
+      budget:    2
+
+    book/book.go:22:1: Route: within budget
+      per order: 3
+      budget:    3
+
+    2 of 2 entry points within budget
+
+    """
+  expect run_on(book(source)) == CommandResult { stdout: expected }
 }
 
 test "loops multiply" {
@@ -116,4 +169,122 @@ test "what a select's case does with the value that it receives is part of that 
   expect count_of("select \{ {opening};; {opening};; default: $ }", declared) == "1"
   expect count_of("select \{ {opening};; $;; case <-make(chan int): }", declared) == "3"
   expect count_of("select \{;;//alloc:rare;;{opening};; default: }", declared) == "0"
+}
+
+test "a variable that a select's case declares belongs to that case" with scenarios {
+  source = `
+    package book
+
+    type Order struct{ qty int }
+
+    var buys, sells, halts chan Order
+    var acks chan *Order
+    var last *Order
+    var total int
+
+    //alloc:budget 1
+    func Next() {
+    	select {
+    	case o := <-buys:
+    		last = &o
+    	case o := <-sells:
+    		last = &o
+    	case o := <-halts: //alloc:rare
+    		last = &o
+    	}
+    }
+
+    //alloc:budget 0
+    func Drain() {
+    	for {
+    		select {
+    		case o := <-buys:
+    			total += o.qty
+    		case o := <-halts: //alloc:rare
+    			last = &o
+    		default:
+    			return
+    		}
+    	}
+    }
+
+    //alloc:budget 2
+    func Ack() {
+    	select {
+    	case acks <- new(Order):
+    	case o := <-buys:
+    		last = &o
+    	}
+    }
+    `
+  expected = """
+    book/book.go:11:1: Next: within budget
+      per order: 1
+      budget:    1
+
+    book/book.go:23:1: Drain: within budget
+      per order: 0
+      budget:    0
+
+    book/book.go:37:1: Ack: within budget
+      per order: 2
+      budget:    2
+
+    3 of 3 entry points within budget
+
+    """
+  expect run_on(book(source)) == CommandResult { stdout: expected }
+}
+
+test "a received variable counts if a closure in a loop captures it" with scenarios {
+  source = `
+    package book
+
+    var (
+    	in, quit = make(chan int, 1), make(chan bool)
+    	levels   [8]int
+    	halted   bool
+    	retry    func() int
+    )
+
+    //alloc:budget 0
+    func Next() {
+    	select {
+    	case qty := <-in:
+    		for i := range levels {
+    			if halted { //alloc:rare
+    				retry = func() int { return qty }
+    			}
+    			levels[i] += qty
+    		}
+    	case <-quit:
+    	}
+    }
+
+    //alloc:budget 3
+    func Twice() {
+    	select {
+    	case qty := <-in:
+    		for range 2 {
+    			retry = func() int { return qty }
+    		}
+    	case <-quit:
+    	}
+    }
+    `
+  expected = """
+    book/book.go:11:1: Next: over budget
+      per order: 1
+      budget:    0
+      sites that exceed the budget:
+        book/book.go:13:7: a captured variable may be moved to the heap: qty  [1 per order]
+
+    book/book.go:25:1: Twice: within budget
+      per order: 3
+      budget:    3
+
+    1 of 2 entry points within budget
+
+    """
+  expect run_on(book(source)) == CommandResult { exit_code: 1, stdout: expected }
 }
