@@ -1,15 +1,10 @@
 // Which alternatives a count keeps, and when they're merged.
-import ./helpers { count_of, function_with, read_source, size_names, switch_over }
+import ./helpers { count_of, finding_of, size_names, switch_over }
 import ./report
-import ./verdict { Finding }
 
 // Returns a function that allocates in one of several loops, which have these bounds.
 fn walker(name: Str, bounds: [Text]) -> Text {
   "func {name}(a bool) \{ {switch_over(bounds, "_ = new(int)").replace(";;", "\n")} }\n"
-}
-
-fn finding_of(body: Str, budget: Str, declarations: Str = "") -> Finding {
-  verdict.assess(read_source(function_with(body, budget) + declarations))[0]
 }
 
 test "calls that each walk one side count as that many of the larger side" {

@@ -1,7 +1,7 @@
 import random
 import server/scenarios { CommandResult }
 import ./annotation
-import ./helpers { function_with, read_source, size_names, switch_over }
+import ./helpers { finding_of, function_with, read_source, size_names, switch_over }
 import ./main { book, run_on }
 import ./model { counts_of, facts_of }
 import ./samples { Constants, Line, Sample, for_each_sample }
@@ -10,8 +10,7 @@ import ./verdict
 
 // Each site in these tests is new(T), for a type T of one letter.
 fn blamed(body: Str, budget: Str, declarations: Str = "") -> Text {
-  source = function_with(body, budget) + "type (W int; X int; Y int; Z int)\n" + declarations
-  finding = verdict.assess(read_source(source))[0]
+  finding = finding_of(body, budget, "type (W int; X int; Y int; Z int)\n{declarations}")
   finding.culprits.map(culprit => "{culprit.site.source[4..5]} {culprit.times.text()}").join(", ")
 }
 
@@ -225,7 +224,7 @@ fn finding_for(spenders: [Spender], budget: [Amounts]) -> verdict.Finding {
   })
 
   body = "{code[0]} if a \{ {code[1]} } else \{ {code[2]} }"
-  verdict.assess(read_source(function_with(body, max_of(budget))))[0]
+  finding_of(body, max_of(budget))
 }
 
 test "under a max, just the sites that add to one of a run's least excesses are blamed" (

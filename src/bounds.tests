@@ -1,8 +1,7 @@
 // The bounds that loops take from their headers.
 import server/scenarios { CommandResult }
-import ./helpers { count_of, function_with, problems_in, read_source }
+import ./helpers { count_of, finding_of, function_with, problems_in }
 import ./main { book, run_on }
-import ./verdict
 
 const declared = `
   const Levels = 8
@@ -14,7 +13,7 @@ const declared = `
 
 // Returns the count of a function that has this body, or else the word `unbounded`.
 fn counted(body: Str, declarations: Str = "") -> Text {
-  finding = verdict.assess(read_source("{function_with(body)}{declared}\n{declarations}"))[0]
+  finding = finding_of(body, declarations: "{declared}\n{declarations}")
   if finding.gaps.is_unbounded() { "unbounded" } else { finding.count.text() }
 }
 

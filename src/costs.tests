@@ -1,6 +1,6 @@
 // What a stated cost applies to, and how it's counted.
 import server/scenarios { CommandResult }
-import ./helpers { count_of, function_with, problems_in, read_source }
+import ./helpers { count_of, finding_of, function_with, read_source }
 import ./main { book, refusal, run_on }
 import ./verdict { Finding }
 
@@ -11,8 +11,8 @@ const declared = `
   var each func(func() bool)
   `
 
-fn finding_of(body: Str, costs: Str, budget: Str = "0") -> Finding {
-  verdict.assess(read_source("{function_with(body, budget)}{costs}\n{declared}"))[0]
+fn finding_with_costs(body: Str, costs: Str, budget: Str = "0") -> Finding {
+  finding_of(body, budget, "{costs}\n{declared}")
 }
 
 // Returns the first problem with a package that calls hook, and has this from line 2 on.
@@ -31,15 +31,17 @@ test "a cost covers the callee and its callbacks, but not its receiver or argume
 }
 
 test "each call in a chain is counted and listed" {
-  finding = finding_of(`feed.Next().Next()`, "//alloc:cost Feed.Next 2")
+  finding = finding_with_costs(`feed.Next().Next()`, "//alloc:cost Feed.Next 2")
   expect finding.count.text() == "4"
   expect finding.trusted.stated_calls.map(stated => copy stated.call.source)
     == ["feed.Next().Next", "feed.Next"]
 }
 
 test "a cost isn't for a range over a function, or a variable that hides the name" {
-  finding =
-    finding_of(`each(nil); for range each {}; each := each; each(nil)`, "//alloc:cost each 1")
+  finding = finding_with_costs(
+    `each(nil); for range each {}; each := each; each(nil)`,
+    "//alloc:cost each 1",
+  )
   expect finding.count.text() == "1" and finding.gaps.unknown_calls.size == 2
 }
 
@@ -50,18 +52,18 @@ test "a cost's names mean what they do at the top level" {
 
 test "any cost but 0 is unbounded in a loop, in recursion or by a goto" {
   body = each(`for a { hook() }`, `hook(); F(a, b, n)`, `again: hook(); goto again`)
-  repeated = finding_of(body, "//alloc:cost hook {each("1", "k", "max(0, k)")}", "9 + 9*k")
+  repeated = finding_with_costs(body, "//alloc:cost hook {each("1", "k", "max(0, k)")}", "9 + 9*k")
   expect repeated.verdict() == :unbounded
   expect repeated.gaps.unbounded_sites.map(site => site.kind.name) == ["stated_cost"]
 
-  free = finding_of(body, "//alloc:cost hook {each("0", "0*k", "max(0, k*0)")}")
+  free = finding_with_costs(body, "//alloc:cost hook {each("0", "0*k", "max(0, k*0)")}")
   expect free.passes() and free.trusted.stated_calls.size == 1
 }
 
 test "a cost of 0 isn't blamed, even if only merging exceeds the budget" {
   names = helpers.size_names(33)
   body = "hook(); {helpers.switch_over(names)}"
-  culprits = finding_of(body, "//alloc:cost hook 0", "max({names.join(", ")})").culprits
+  culprits = finding_with_costs(body, "//alloc:cost hook 0", "max({names.join(", ")})").culprits
   expect culprits.size == 33 and culprits.all(culprit => culprit.site.kind is :new)
 }
 

@@ -3,6 +3,7 @@ import ./paths { Paths }
 import ./plan { Plan }
 import ./go_source { File, Go }
 import ./program { Program }
+import ./verdict { Finding }
 
 // Reads a package of one file, a.go, whose first line is the first line of `source`.
 pub fn read_source(source: Str) -> Program {
@@ -21,6 +22,14 @@ pub fn problems_in(source: Str) -> List<Text> {
 pub fn function_with(body: Str, budget: Str = "0") -> Text {
   code = body.replace("$", "_ = new(int)").replace(";;", "\n")
   "\nfunc F(a, b bool, n int) \{ //alloc:budget {budget}\n{code}\n}\n"
+}
+
+// Judges the first entry point of a package.
+pub fn finding_in(source: Str) -> Finding { verdict.assess(read_source(source))[0] }
+
+// Judges a function that has this body, in a package with these other declarations.
+pub fn finding_of(body: Str, budget: Str = "0", declarations: Str = "") -> Finding {
+  finding_in(function_with(body, budget) + declarations)
 }
 
 // Returns the formula for a function that has this body, in a package with these other

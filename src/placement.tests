@@ -1,10 +1,9 @@
 // What an annotation applies to, and what its names mean there.
 import random
 import server/scenarios { CommandResult }
-import ./helpers { count_of, function_with, problems_in, read_source }
+import ./helpers { count_of, finding_in, function_with, problems_in, read_source }
 import ./main { book, refusal, run_on }
 import ./samples { Sample, for_each_sample }
-import ./verdict
 
 test "a budget applies to the next line's code, even if a comment starts that line" {
   source = "\n//alloc:budget 0\n/* hot */ func F() \{}\nfunc G() \{}"
@@ -220,8 +219,7 @@ test "a bound that names the loop's own variable doesn't mean a constant that it
 
 // Returns the formula of a package's one annotation that has the name k in it.
 fn meaning_of_k(source: Str) -> Text {
-  finding =
-    verdict.assess(read_source("const k = 7; type T int\n{source.replace("$", "_ = new(int)")}"))[0]
+  finding = finding_in("const k = 7; type T int\n{source.replace("$", "_ = new(int)")}")
   finding.count.formula.plus(finding.budget).text()
 }
 

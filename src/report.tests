@@ -1,6 +1,6 @@
 import server/scenarios
 import server/scenarios { CommandResult }
-import ./helpers { function_with, problems_in, read_source }
+import ./helpers { finding_in, finding_of, function_with, problems_in }
 import ./main { book, refusal, run_on }
 import ./samples { for_each_sample }
 
@@ -119,10 +119,7 @@ test "sites for large variables, function values, go and defer are described" wi
 // Returns the words in the count of an order that has each kind of gap, and no size.
 fn words_for_gaps() -> List<Text> {
   body = `var hook func(); hook(); for a { $ }; F(a, b, n); again: $; goto again`
-  count_text(verdict.assess(read_source(function_with(body)))[0])
-    .words()
-    .filter(word => word[0].is_letter())
-    .map(word => Text(word))
+  count_text(finding_of(body)).words().filter(word => word[0].is_letter()).map(word => Text(word))
 }
 
 test "no formula may have a word that a count uses for a gap, though a longer name is fine" {
@@ -162,5 +159,5 @@ test "a size can't be named unbounded" with scenarios {
 test "a callee or a reason may have such a word" {
   word = each(words_for_gaps())
   source = function_with("{word}()", "1 // {word}") + "var {word} func()\n//alloc:cost {word} 1"
-  expect verdict.assess(read_source(source))[0].passes()
+  expect finding_in(source).passes()
 }

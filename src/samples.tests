@@ -1,7 +1,7 @@
 // Writes random Go programs. Each comes with the steps that its statements stand for, which is what
 // model.tests works from.
 import random
-import ./helpers { read_source }
+import ./helpers { finding_in }
 import ./verdict { Finding }
 
 pub table Bound | comment: Str {
@@ -369,7 +369,7 @@ pub fn Sample.assess(self, budget: Str, constants: Constants) -> Finding {
     :no_constants => ""
   }
 
-  verdict.assess(read_source("{@source.replace("BUDGET", budget)}\n{declaration}"))[0]
+  finding_in("{@source.replace("BUDGET", budget)}\n{declaration}")
 }
 
 // Returns the same program with variables and slices for limits, so that no loop bounds itself.

@@ -1,8 +1,8 @@
-import ./helpers { function_with, read_source }
+import ./helpers { finding_of, function_with, read_source }
 import ./program { Block }
 
 fn verdict_of(body: Str, budget: Str) -> Verdict {
-  assess(read_source(function_with(body, budget) + "var hook func()"))[0].verdict()
+  finding_of(body, budget, "var hook func()").verdict()
 }
 
 test "a count may equal its budget, but not exceed it" {

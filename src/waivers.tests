@@ -2,7 +2,7 @@
 import random
 import server/scenarios { CommandResult }
 import ./go_source
-import ./helpers { function_with, problems_in, read_source }
+import ./helpers { finding_in, function_with, problems_in }
 import ./main { book, refusal, run_on }
 import ./verdict { Finding }
 
@@ -17,12 +17,8 @@ const declared = `
   `
 
 // In these tests, `#` stands for a waiver.
-fn source_with(body: Str) -> Text {
-  function_with(body.replace("#", "//alloc:waive // why")) + declared
-}
-
-fn finding_of(body: Str, more: Str = "") -> Finding {
-  verdict.assess(read_source("{source_with(body)}\n{more}"))[0]
+fn source_with(body: Str, more: Str = "") -> Text {
+  function_with(body.replace("#", "//alloc:waive // why")) + "{declared}\n{more}"
 }
 
 fn Finding.waived(self) -> List<Text> { @trusted.waivers.map(waiver => copy waiver.site.source) }
@@ -37,24 +33,27 @@ test "a waiver goes at the end of its site's line, or directly above it" {
     `func() { $ }() #`,
     `_ = [1]*int{;; new(int), #;; }`,
   )
-  finding = finding_of("_ = new(Log);; {body};; _ = new(Log)".replace(";;", each("\n", "\r\n")))
+  finding = finding_in(
+    source_with("_ = new(Log);; {body};; _ = new(Log)".replace(";;", each("\n", "\r\n")))
+  )
   expect finding.count.text() == "2"
   expect finding.trusted.waivers.map(waiver => copy waiver.reason) == ["why"]
 }
 
 test "a waived site may be repeated without a bound" {
-  finding = finding_of(each(`for a { $ } #`, `$ #;; F(a, b, n)`, `again: $ #;; goto again`))
+  finding =
+    finding_in(source_with(each(`for a { $ } #`, `$ #;; F(a, b, n)`, `again: $ #;; goto again`)))
   expect finding.passes() and finding.waived() == ["new(int)"]
 
-  mixed = finding_of(`for a { $ #;; _ = new(Log) }`)
+  mixed = finding_in(source_with(`for a { $ #;; _ = new(Log) }`))
   expect mixed.gaps.unbounded_sites.map(site => copy site.source) == ["new(Log)"]
 }
 
 test "a waiver never covers a call's cost" {
   body = `ids = append(ids, fresh(), hook()) #`
-  unstated = finding_of(body)
+  unstated = finding_in(source_with(body))
   expect unstated.count.text() == "1" and unstated.gaps.unknown_calls.size == 1
-  expect finding_of(body, "//alloc:cost hook 10").count.text() == "11"
+  expect finding_in(source_with(body, "//alloc:cost hook 10")).count.text() == "11"
 }
 
 test "a waiver is refused unless its line has exactly one site" {
@@ -64,11 +63,10 @@ test "a waiver is refused unless its line has exactly one site" {
     == ["a.go:3:1: alloc:waive is for exactly one site, but its line has more"]
 
   nothing = each("", `;;$`, `n++`, `fresh()`, `hook()`, `_ = [1]*int{;; new(int)}`)
-  expect problems_in(source_with("#;;{nothing}") + "\n//alloc:cost hook 1\nfunc g() \{ hook() }")
-    == [
-      "a.go:3:1: alloc:waive belongs once, at the end of a line that has exactly one site, or "
-        + "directly above it",
-    ]
+  expect problems_in(source_with("#;;{nothing}", "//alloc:cost hook 1\nfunc g() \{ hook() }")) == [
+    "a.go:3:1: alloc:waive belongs once, at the end of a line that has exactly one site, or "
+      + "directly above it",
+  ]
 }
 
 test "a waiver isn't taken for another line's, or another file's" {
@@ -96,7 +94,7 @@ test "sites of one kind at one column are waived and listed as one" {
     (`switch v := held.(type) { #;; case int: _ = &v;; case bool: _ = &v }`, "v"),
     (`log.With(1).With(2) #`, "log.With(1).With(2)"),
   )
-  finding = finding_of(body)
+  finding = finding_in(source_with(body))
   expect finding.count.text() == "0" and not finding.gaps.is_unbounded()
   expect finding.waived() == [source]
 }
@@ -107,7 +105,8 @@ test "a waiver needs a reason, which is all that follows its second //" {
       == ["a.go:3:14: alloc:waive takes only a reason, which has to come after another //"]
   }
 
-  expect finding_of(`$ //alloc:waive  //see a // b `).trusted.waivers[0].reason == "see a // b"
+  expect finding_in(source_with(`$ //alloc:waive  //see a // b `)).trusted.waivers[0].reason
+    == "see a // b"
 }
 
 test "a waiver covers just its line's site, and is listed" with scenarios {
@@ -249,7 +248,7 @@ test "a waiver in a chain covers the call on its own line, and no other" (links:
     if link.is_site { site_lines.push(first_line + 1 + at) }
   }
 
-  unwaived = finding_of(lines.join("\n"), chained)
+  unwaived = finding_in(source_with(lines.join("\n"), chained))
   expect unwaived.counted_lines() == site_lines
   for culprit in unwaived.culprits[1..] {
     at = culprit.site.place.line - first_line
@@ -265,10 +264,10 @@ test "a waiver in a chain covers the call on its own line, and no other" (links:
     body = marked.join("\n")
     if site_lines.has(first_line + at) {
       others = site_lines.filter(other => other != first_line + at)
-      expect finding_of(body, chained).counted_lines()
+      expect finding_in(source_with(body, chained)).counted_lines()
         == others.map(other => if is_above and other > first_line + at { other + 1 } else { other })
     } else {
-      expect problems_in("{source_with(body)}\n{chained}")[0].contains("one site")
+      expect problems_in(source_with(body, chained))[0].contains("one site")
     }
   }
 }
@@ -280,7 +279,7 @@ test "a call's sites are on the line that names it, even those for its result" {
     (`chain.With( #;; n,;; )`, "chain.With( //alloc:waive // why..."),
     (`#;;func(...int) {;; }(n)`, "func(...int) \{..."),
   )
-  finding = finding_of(body, chained)
+  finding = finding_in(source_with(body, chained))
   in_callee = if source == "Huge()" { "huge" } else { "" }
   expect finding.waived() == [source]
   expect finding.culprits.map(culprit => copy culprit.site.source).join(", ") == in_callee
