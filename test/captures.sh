@@ -3,6 +3,7 @@
 # branch makes the closure, so an order allocates just if the compiler moves the variable to the
 # heap. The built program has to count what's measured, or at least that much on a `cautious` line.
 set -eu
+. "$(dirname "$0")/helpers.sh"
 
 # USE stands for the code that captures v.
 cat > declarations <<'END'
@@ -143,12 +144,10 @@ awk '{ is_exact = $1 == "exact"; sub(/^[a-z]+ +/, "") }
   }' declarations captures > orders
 awk '{ $1 = ""; gsub(/;;/, "\n"); print "//alloc:budget 0\nfunc order" NR "() {" $0 " }" }' orders >> captures.go
 
-code=0
-"$PROGRAM" captures.go > report || code=$?
-test "$code" = 1
+run_expecting 1 captures.go
 
-sed -n 's/^  per order: //p' report | paste -d ' ' - orders | awk '{
-  call = "check(order" NR ", " $1 ", " $2; $1 = $2 = ""
-  print "func init() { " call ", `" substr($0, 3) "`) }"
+counts | paste -d ' ' - orders | awk '{
+  call = "check(" $1 ", " $2 ", " $3; $1 = $2 = $3 = ""
+  print "func init() { " call ", `" substr($0, 4) "`) }"
 }' >> main.go
 GOCACHE=$PWD/cache go run main.go captures.go

@@ -2,6 +2,7 @@
 # Runs counters at both ends of each number type in Go. The built program has to count just the laps
 # that Go makes, and to call a loop unbounded just if Go never leaves it.
 set -eu
+. "$(dirname "$0")/helpers.sh"
 export GOCACHE="$PWD/cache"
 
 cat > loops.go <<'END'
@@ -45,9 +46,7 @@ float32 -1<<24    1<<24
 float64 -1<<53    1<<53
 END
 
-code=0
-"$PROGRAM" loops.go > report || code=$?
-test "$code" = 1
+run_expecting 1 loops.go
 
 cat > main.go <<'END'
 package main
@@ -72,9 +71,8 @@ func check(name string, loop func(), counted string) {
 }
 END
 
-awk -F ': ' '
-  /^loops.go/ { name = $2 }
-  /^  per order/ { print "func init() { check(\"" name "\", " name ", \"" $2 "\") }" }
-' report >> main.go
+counts | while read -r name counted; do
+  echo "func init() { check(\"$name\", $name, \"$counted\") }"
+done >> main.go
 test "$(grep -c '^func init' main.go)" = 936
 go run main.go loops.go

@@ -1,13 +1,12 @@
 #!/bin/sh
 # Checks that the built program prints the report that README.md shows.
 set -eu
+. "$(dirname "$0")/helpers.sh"
 project=$(dirname "$0")/..
 
 sed -n '/^    \$ out\/allocbudget example$/,/entry points within budget$/p' "$project/README.md" |
   sed '1d; s/^    //' > expected
 cp -R "$project/example" example
 
-code=0
-"$PROGRAM" example > report || code=$?
-test "$code" = 1
+run_expecting 1 example
 diff expected report

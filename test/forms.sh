@@ -2,6 +2,7 @@
 # Tries each of forms/forms.go's ways to use a value on types of many sizes, in plain and in generic
 # code, and fails if Go allocates more often than the built program counts.
 set -eu
+. "$(dirname "$0")/helpers.sh"
 forms=$(dirname "$0")/forms
 export GOCACHE="$PWD/cache"
 names=$(sed -n '/^\/\/alloc:budget/{n;s/^func \([A-Za-z]*\)(.*/\1/p;}' "$forms/forms.go")
@@ -12,13 +13,11 @@ try() {
   sed "s/^type T = .*/type T = $1/; s/^func [^(][^(]*/&$2/" "$forms/forms.go" > forms.go
   for name in $names; do echo "var _ func(*state[T]) = $name"; done >> forms.go
 
-  code=0
-  "$PROGRAM" forms.go > report || code=$?
-  test "$code" = 1 || exit 1
+  run_expecting 1 forms.go
+  test "$(counts | cut -d ' ' -f 1)" = "$names" || exit 1
 
   cp "$forms/main.go" main.go
-  for name in $names; do
-    counted=$(sed -n "/: $name: /{n;s/^  per order: //p;}" report)
+  counts | while read -r name counted; do
     echo "func init() { check(\"$name\", $name, $counted) }"
   done >> main.go
   go run main.go forms.go

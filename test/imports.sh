@@ -1,6 +1,7 @@
 #!/bin/sh
 # Runs the built program on a package that imports from the real standard library.
 set -eu
+. "$(dirname "$0")/helpers.sh"
 
 cat > feed.go <<'END'
 package feed
@@ -46,13 +47,9 @@ feed.go:23:1: Describe: unknown cost
 1 of 2 entry points within budget
 END
 
-code=0
-"$PROGRAM" . --goroot "$(go env GOROOT)" > out || code=$?
-test "$code" = 1
-diff expected out
+run_expecting 1 . --goroot "$(go env GOROOT)"
+diff expected report
 
 mkdir not-go
-code=0
-"$PROGRAM" . --goroot not-go 2> err || code=$?
-test "$code" = 2
+run_expecting 2 . --goroot not-go 2> err
 grep -q "standard library wasn't found" err

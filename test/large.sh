@@ -1,13 +1,12 @@
 #!/bin/sh
 # Runs the built program on packages that are far wider and deeper than any written by hand.
 set -eu
+. "$(dirname "$0")/helpers.sh"
 
 # Analyzes the file that's on standard input, whose one entry point has to be over its budget.
 expect_count() {
   cat > large.go
-  code=0
-  "$PROGRAM" large.go > report || code=$?
-  test "$code" = 1
+  run_expecting 1 large.go
   grep -qxF "  per order: $1" report || { head -n 3 report; exit 1; }
   test "$(grep -c 'per order]$' report)" = "$2"
 }

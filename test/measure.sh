@@ -1,10 +1,9 @@
 #!/bin/sh
 # Compares the built program's counts with the allocations that Go really makes.
 set -eu
+. "$(dirname "$0")/helpers.sh"
 cases=$(dirname "$0")/measure
 
-code=0
-"$PROGRAM" "$cases" --goroot "$(go env GOROOT)" > report || code=$?
-test "$code" = 1
+run_expecting 1 "$cases" --goroot "$(go env GOROOT)"
 
-GOCACHE=$PWD/cache go run "$cases/main.go" "$cases/cases.go" < report
+counts | GOCACHE=$PWD/cache go run "$cases/main.go" "$cases/cases.go"

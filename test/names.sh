@@ -1,6 +1,7 @@
 #!/bin/sh
 # Checks the names of calls into the real standard library.
 set -eu
+. "$(dirname "$0")/helpers.sh"
 
 mkdir book
 cat > book/book.go <<'END'
@@ -55,9 +56,7 @@ book/book.go:21:1: Book.Submit: unknown cost
 0 of 1 entry point within budget
 END
 
-code=0
-"$PROGRAM" book --goroot "$(go env GOROOT)" > report || code=$?
-test "$code" = 1
+run_expecting 1 book --goroot "$(go env GOROOT)"
 diff expected report
 
 # Each call is followed by its name.
@@ -90,5 +89,6 @@ func F(pool *Pool, lock *Lock, queue heap.Interface, info os.FileInfo, ids []int
 END
 
 sed -n 's/.*\/\/ \[/[/p' forms.go > expected
-"$PROGRAM" forms.go --goroot "$(go env GOROOT)" | sed -n 's/.*  \[/[/p' > names
+run_expecting 1 forms.go --goroot "$(go env GOROOT)"
+sed -n 's/.*  \[/[/p' report > names
 diff expected names

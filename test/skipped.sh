@@ -1,6 +1,7 @@
 #!/bin/sh
 # Runs the built program on a folder whose skipped files can't be read, or aren't text.
 set -eu
+. "$(dirname "$0")/helpers.sh"
 
 mkdir book
 printf 'package book\n//alloc:budget 0\nfunc Cancel() {}\n' | tee outside.go > book/book.go
@@ -20,5 +21,5 @@ book/binary_test.go: skipped, so its budgets weren't checked
 1 of 1 entry point within budget
 END
 
-"$PROGRAM" book > report
+run_expecting 0 book
 diff expected report

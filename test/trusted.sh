@@ -1,6 +1,7 @@
 #!/bin/sh
 # Runs the built program on an engine that only passes by its stated costs and waivers.
 set -eu
+. "$(dirname "$0")/helpers.sh"
 
 mkdir book
 cat > book/costs.go <<'END'
@@ -71,5 +72,5 @@ book/engine.go:22:1: Engine.Submit: within budget
 1 of 1 entry point within budget
 END
 
-"$PROGRAM" book --goroot "$(go env GOROOT)" > report
+run_expecting 0 book --goroot "$(go env GOROOT)"
 diff expected report

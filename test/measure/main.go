@@ -1,13 +1,11 @@
-// Reads allocbudget's report on this package, runs each entry point, and fails if Go allocates
-// more often than the report says.
+// Reads the name and the count of each entry point in this package, runs it, and fails if Go
+// allocates more often than was counted.
 package main
 
 import (
 	"fmt"
 	"io"
 	"os"
-	"regexp"
-	"strconv"
 	"testing"
 )
 
@@ -21,17 +19,11 @@ var cases = map[string]func(){
 }
 
 func main() {
-	report, err := io.ReadAll(os.Stdin)
-	if err != nil {
-		panic(err)
-	}
-
-	findings := regexp.MustCompile(`: (\w+): .*\n  per order: (\d+)\n`).FindAllSubmatch(report, -1)
-	hasFailed := len(findings) != len(cases)
-	for _, finding := range findings {
-		name := string(finding[1])
-		counted, err := strconv.Atoi(string(finding[2]))
-		if err != nil {
+	hasFailed := false
+	for range cases {
+		var name string
+		var counted int
+		if _, err := fmt.Scanln(&name, &counted); err != nil {
 			panic(err)
 		}
 
@@ -39,6 +31,10 @@ func main() {
 		measured := int(testing.AllocsPerRun(100, cases[name]))
 		fmt.Printf("%s: counted %d, measured %d\n", name, counted, measured)
 		hasFailed = hasFailed || measured > counted || measured == 0 && counted > 0
+	}
+	if unread, _ := io.ReadAll(os.Stdin); len(unread) > 0 {
+		fmt.Printf("these have no case:\n%s", unread)
+		hasFailed = true
 	}
 	if hasFailed {
 		os.Exit(1)
