@@ -7,24 +7,64 @@ import (
 	"slices"
 )
 
-// The compiler rewrites `case v := <-c:` as `case v, _ := <-c:`, and then takes the receive for a
-// change to v. It overlooks that only if the first closure to capture v, once calls are inlined,
-// is in no loop within the case.
+// The v of a select's `case v := <-c:` can be moved to the heap though nothing assigns to it. The
+// compiler rewrites that case as `case v, _ := <-c:`, and then takes the receive for a change to v.
+// It overlooks that only if the first closure to capture v, once calls are inlined, is in no loop
+// within the case. All that follows a label that a goto goes back to is a loop too.
+//
+// The reader can't tell what will be inlined, or dropped as dead code. So it takes v to be moved if
+// any closure that captures it is
+//   - in a loop within the case,
+//   - after such a label there, or after a call that may reach one in this package, or
+//   - inside another closure, which might be inlined into a loop.
+//
+// A closure is kept if it's started by go, deferred, or assigned to something other than a local
+// variable. That one is never inlined, so the closures inside it make no difference. Once it has
+// captured v, nor do those in the rest of its block.
+//
+// Below, "Compiler" marks a step that copies it, and "Caution" one that can only count too much.
 
-// findMovedByReceive returns the variables for which it may not overlook it.
+// event is something in a case that bears on that rule.
+type event int
+
+const (
+	gotoLoop      event = iota // A label that a goto goes back to, or a call that may reach one.
+	capture                    // A closure that may be the first to capture the variable.
+	captureInLoop              // The same, in a for loop or in a closure that might be inlined into one.
+)
+
+// movesVariable is given a case's events in order.
+func movesVariable(events []event) bool {
+	// Compiler: a goto loop doesn't end at its goto, or even with its block.
+	if start := slices.Index(events, gotoLoop); start >= 0 && slices.Contains(events[start:], capture) {
+		return true
+	}
+	return slices.Contains(events, captureInLoop)
+}
+
 func findMovedByReceive(src *source, used *usage, called *callees, isLoopLabel map[types.Object]bool) map[types.Object]bool {
-	isMoved := map[types.Object]bool{}
-	goesBack := called.thatGoBack(isLoopLabel)
+	var clauses []*ast.CommClause
+	isNeverInlined := map[*ast.FuncLit]bool{}
 	src.inspect(func(node ast.Node) {
-		if clause, ok := node.(*ast.CommClause); ok {
-			if variable := src.loneVariable(clause); used.isCaptured[variable] && !used.isReassigned[variable] {
-				search := captureSearch{callees: called, variable: variable, isLoopLabel: isLoopLabel, goesBack: goesBack}
-				search.walk(false, clause.Comm)
-				search.statements(false, clause.Body)
-				isMoved[variable] = search.isFound
+		switch node := node.(type) {
+		case *ast.CommClause:
+			if variable := src.loneVariable(node); used.isCaptured[variable] && !used.isReassigned[variable] {
+				clauses = append(clauses, node)
+			}
+		case ast.Stmt:
+			if kept := src.keptClosure(node); kept != nil && !src.hasWorkOnLeft(node) {
+				isNeverInlined[kept] = true
 			}
 		}
 	})
+
+	isMoved := map[types.Object]bool{}
+	goesBack := called.thatGoBack(isLoopLabel)
+	for _, clause := range clauses {
+		variable := src.loneVariable(clause)
+		search := caseSearch{called, isLoopLabel, goesBack, isNeverInlined, variable}
+		isMoved[variable] = movesVariable(append(search.eventsIn(false, clause.Comm), search.block(false, clause.Body)...))
+	}
 	return isMoved
 }
 
@@ -36,82 +76,84 @@ func (src *source) loneVariable(clause *ast.CommClause) types.Object {
 	return nil
 }
 
-// captureSearch goes through one case in order, looking for a closure in a loop that may be the
-// first to capture its variable.
-type captureSearch struct {
+// caseSearch lists the events for one case's variable. Nothing in it changes as it does.
+type caseSearch struct {
 	*callees
-	isLoopLabel map[types.Object]bool
-	variable    types.Object
-	goesBack    map[*ast.BlockStmt]bool
-	kept        *ast.FuncLit // The closure that the latest statement keeps.
-	isPastLabel bool         // Whether a goto goes back to an earlier label, even in a callee.
-	isSettled   bool         // Whether an earlier closure is sure to capture the variable.
-	isFound     bool
+	isLoopLabel    map[types.Object]bool
+	goesBack       map[*ast.BlockStmt]bool
+	isNeverInlined map[*ast.FuncLit]bool
+	variable       types.Object
 }
 
-func (s *captureSearch) statements(isInLoop bool, list []ast.Stmt) {
-	wasSettled := s.isSettled
+// eventsIn is given some of a case's parts, any of which may be nil.
+func (s caseSearch) eventsIn(isInLoop bool, parts ...ast.Node) (events []event) {
+	add := func(more ...event) { events = append(events, more...) }
+	visit := func(node ast.Node) (shouldDescend bool) {
+		switch node := node.(type) {
+		case *ast.Ident:
+			if body, _ := s.resolve(node); s.goesBack[body] || s.isLoopLabel[s.info.Defs[node]] {
+				add(gotoLoop)
+			}
+		case *ast.BlockStmt:
+			add(s.block(isInLoop, node.List)...)
+		case *ast.FuncLit:
+			add(s.closure(isInLoop, s.isNeverInlined[node], node.Body)...)
+		case *ast.ForStmt: // Compiler: only what runs once is outside a loop.
+			add(s.eventsIn(isInLoop, node.Init)...)
+			add(s.eventsIn(true, node.Cond, node.Post, node.Body)...)
+		case *ast.RangeStmt:
+			add(s.eventsIn(isInLoop, node.X)...)
+			if s.rangesOverFunction(node) { // Compiler: this loop becomes a closure.
+				add(s.closure(isInLoop, false, node.Key, node.Value, node.Body)...)
+			} else {
+				add(s.eventsIn(true, node.Key, node.Value, node.Body)...)
+			}
+		default:
+			return true
+		}
+		return false
+	}
+
+	for _, part := range parts {
+		if part != nil {
+			ast.Inspect(part, visit)
+		}
+	}
+	return events
+}
+
+// Compiler: only the first capture matters, so block leaves out those after a kept closure's.
+// Caution: that ends with the block, which may be dropped as dead code.
+func (s caseSearch) block(isInLoop bool, list []ast.Stmt) (events []event) {
+	isAlreadyCaptured := false
 	for _, statement := range list {
-		s.walk(isInLoop, statement)
+		for _, found := range s.eventsIn(isInLoop, statement) {
+			if found == gotoLoop || !isAlreadyCaptured {
+				events = append(events, found)
+			}
+		}
 		if kept := s.keptClosure(statement); kept != nil && s.usesVariable(kept) {
-			s.isSettled = true
+			isAlreadyCaptured = true
 		}
 	}
-	s.isSettled = wasSettled // The compiler may drop the whole list as dead code.
+	return events
 }
 
-func (s *captureSearch) walk(isInLoop bool, nodes ...ast.Node) {
-	for _, node := range nodes {
-		if node != nil {
-			ast.Inspect(node, func(node ast.Node) bool { return s.visit(node, isInLoop || s.isPastLabel) })
+func (s caseSearch) closure(isInLoop, isNeverInlined bool, parts ...ast.Node) (events []event) {
+	if slices.ContainsFunc(parts, s.usesVariable) {
+		if isInLoop {
+			return []event{captureInLoop}
 		}
+		events = []event{capture}
 	}
+	if isInLoop || isNeverInlined {
+		return events
+	}
+	// Caution: it may yet be inlined into a loop, along with the closures inside it.
+	return append(events, s.eventsIn(true, parts...)...)
 }
 
-// visit says whether a node's parts are still to be searched.
-func (s *captureSearch) visit(node ast.Node, isInLoop bool) bool {
-	switch node := node.(type) {
-	case *ast.BlockStmt:
-		s.statements(isInLoop, node.List)
-		return false
-	case *ast.LabeledStmt:
-		s.isPastLabel = s.isPastLabel || s.isLoopLabel[s.info.Defs[node.Label]]
-	case *ast.Ident:
-		body, _ := s.resolve(node)
-		s.isPastLabel = s.isPastLabel || s.goesBack[body]
-	case *ast.ForStmt:
-		s.walk(isInLoop, node.Init)
-		s.walk(true, node.Cond, node.Post, node.Body)
-		return false
-	case *ast.RangeStmt:
-		s.walk(isInLoop, node.X)
-		if s.rangesOverFunction(node) {
-			s.closure(isInLoop || s.isPastLabel, node.Key, node.Value, node.Body)
-		} else {
-			s.walk(true, node.Key, node.Value, node.Body)
-		}
-		return false
-	case *ast.FuncLit:
-		if isInLoop || node != s.kept {
-			s.closure(isInLoop, node.Body)
-		}
-		return false
-	case ast.Stmt:
-		s.kept = s.keptClosure(node)
-	}
-	return true
-}
-
-// A closure that's in no loop may yet be inlined into one, along with the closures inside it.
-func (s *captureSearch) closure(isInLoop bool, parts ...ast.Node) {
-	if isInLoop {
-		s.isFound = s.isFound || !s.isSettled && slices.ContainsFunc(parts, s.usesVariable)
-	} else {
-		s.walk(true, parts...)
-	}
-}
-
-func (s *captureSearch) usesVariable(part ast.Node) bool {
+func (s caseSearch) usesVariable(part ast.Node) bool {
 	if part != nil {
 		for node := range ast.Preorder(part) {
 			if name, ok := node.(*ast.Ident); ok && s.info.Uses[name] == s.variable {
@@ -141,7 +183,39 @@ func (src *source) keptClosure(statement ast.Stmt) *ast.FuncLit {
 	return literal
 }
 
+// hasWorkOnLeft says whether an assignment's left side has a closure that does some work.
+// Caution: the closure that it assigns is then searched as if it might be inlined.
+func (src *source) hasWorkOnLeft(statement ast.Stmt) (hasWork bool) {
+	if assignment, ok := statement.(*ast.AssignStmt); ok {
+		for _, destination := range assignment.Lhs {
+			ast.Inspect(destination, func(node ast.Node) bool {
+				literal, isLiteral := node.(*ast.FuncLit)
+				hasWork = hasWork || isLiteral && src.doesWork(literal.Body)
+				return !isLiteral
+			})
+		}
+	}
+	return hasWork
+}
+
+// doesWork says whether a statement has more than blocks, labels and loops outside its closures.
+func (src *source) doesWork(statement ast.Stmt) bool {
+	switch statement := statement.(type) {
+	case *ast.BlockStmt:
+		return slices.ContainsFunc(statement.List, src.doesWork)
+	case *ast.LabeledStmt:
+		return src.doesWork(statement.Stmt)
+	case *ast.ForStmt:
+		return statement.Init != nil || statement.Post != nil || src.doesWork(statement.Body)
+	case *ast.RangeStmt:
+		return !src.rangesOverFunction(statement) && src.doesWork(statement.Body)
+	}
+	return true
+}
+
 // thatGoBack returns the bodies that have a loop made by goto, or may get one by inlining.
+// Caution: any function that a body names may be inlined. Other packages aren't searched, which is a
+// known limit.
 func (c *callees) thatGoBack(isLoopLabel map[types.Object]bool) map[*ast.BlockStmt]bool {
 	if len(isLoopLabel) == 0 {
 		return nil
