@@ -193,6 +193,14 @@ fn Finder.repeated_bodies(self, ids: [u32]) -> List<Int> {
   bodies
 }
 
+fn sites_in(blocks: [Block], ids: [u32]) -> List<Site> {
+  claim every id in ids {
+    id < blocks.size and if has_site(blocks[id]) { result.size > 0 }
+  }
+
+  gather(actions_in(blocks, ids, _ => true), site_of, site => site.place)
+}
+
 // Returns the sites that are repeated without a bound by something in these blocks.
 fn Finder.repeated_sites(self, ids: [u32]) -> List<Site> {
   claim every id in ids {
@@ -203,7 +211,7 @@ fn Finder.repeated_sites(self, ids: [u32]) -> List<Site> {
 
   inside = @paths.reached(@repeated_bodies(ids), :usual)
   on_cycles = ids.filter(id => @is_on_allocating_cycle(id) and not inside.flags[id])
-  gather(actions_in(@paths.blocks, inside.ids + on_cycles), site_of, site => site.place)
+  sites_in(@paths.blocks, inside.ids + on_cycles)
 }
 
 fn unknown_call_of(action: Action) -> UnknownCall? {

@@ -4,11 +4,16 @@ import ./paths { Paths }
 import ./program { Action, Block, BlockId, Place }
 import ./runs { reaches }
 
+// These are listed wherever an order comes to them. They're few, so Reach keeps no other actions.
+pub fn is_always_listed(action: Action) -> Bool {
+  action is :call_unknown(_) | :call_stated(_) | :waived(_)
+}
+
 pub type Reach {
   pub readonly blocks: [Block],
   pub readonly start: BlockId,
   pub readonly usual_ids: List<u32>,      // The blocks that an ordinary order can come to.
-  pub readonly usual: List<read Action>,  // Their actions.
+  pub readonly usual: List<read Action>,  // Their actions that are always listed.
   pub readonly rare: List<read Action>,   // Only a rare branch leads to these.
 }
   claim every id in 0..@blocks.size {
@@ -18,8 +23,12 @@ pub type Reach {
   }
   claim every id, block in @blocks {
     every action in block.actions {
-      (if reaches(@blocks, @start, id, :usual) { @usual.has(action) })
-        and if reaches(@blocks, @start, id, :with_rare) { @usual.has(action) or @rare.has(action) }
+      if is_always_listed(action) {
+        (if reaches(@blocks, @start, id, :usual) { @usual.has(action) })
+          and if reaches(@blocks, @start, id, :with_rare) {
+            @usual.has(action) or @rare.has(action)
+          }
+      }
     }
   }
 
@@ -32,19 +41,23 @@ pub fn Reach.new(paths: Paths, start: BlockId) -> Reach {
     blocks: paths.blocks,
     start,
     usual_ids: usual.ids,
-    usual: actions_in(paths.blocks, usual.ids),
-    rare: actions_in(paths.blocks, rare_ids),
+    usual: actions_in(paths.blocks, usual.ids, is_always_listed),
+    rare: actions_in(paths.blocks, rare_ids, is_always_listed),
   }
 }
 
-pub fn actions_in(blocks: [Block], ids: [u32]) -> List<read Action> {
+pub fn actions_in(blocks: [Block], ids: [u32], is_wanted: fn(Action) -> Bool) -> List<read Action> {
   claim every id in ids {
-    id < blocks.size and every action in blocks[id].actions { result.has(action) }
+    id < blocks.size and every action in blocks[id].actions {
+      if is_wanted(action) { result.has(action) }
+    }
   }
 
   var actions = List<read Action>()
   for id in ids {
-    for action in blocks[id].actions { actions.push(action) }
+    for action in blocks[id].actions {
+      if is_wanted(action) { actions.push(action) }
+    }
   }
 
   actions
