@@ -51,7 +51,7 @@ These are the ones that neither SPEC.md nor README.md gives.
 
 ### Variables and generic code
 - A variable that's moved to the heap counts where it's declared, even if only a rare branch captures it. A range over a function captures as a closure does, and captures the function's results if it returns any.
-- The `v` of a select's `case v := <-c:` is also a site if a `goto` or inlining may put a closure that captures it in a loop. The top of src/reader/received.go gives the whole rule.
+- The `v` of a select's `case v := <-c:` is also a site if a `goto` or inlining may put a closure that captures it in a loop. That's assumed of a closure inside another, of one after a label in the case that a `goto` goes back to, and of one after a call that may reach such a label in this package. But a closure is taken as it stands if it's started by `go`, deferred, or assigned to something other than a local variable. Once one of those has captured `v`, the rest of its block makes no difference. src/reader/received.go says why.
 - Generic code is counted once for all type arguments, and is a site if it could be for any of them. But a value is only taken to be large if it is for a type argument that the package uses, or that a constraint lists. A captured variable that holds a type parameter's value is always a site.
 
 ### Calls

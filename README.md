@@ -124,7 +124,7 @@ The rest is only tested:
 - **Formulas** mean, to the proofs, whatever the parser returns. That's compared with plain arithmetic on generated formulas, which also test that just those with over 256 alternatives are refused.
 - **Needless caution** isn't ruled out by the proofs. Tests check that a count is no higher than it needs to be, that nothing is listed without cause, and that an entry point within its budget passes. Each has exceptions, which are in the known limits and NOTES.md.
 - **Shortening a count** is compared with a slow model, to see that it keeps no alternative that's between two others, and only merges if more than 32 are left.
-- **The responsible sites** and their counts per order are compared with a model too, even under a budget with `max`. So is the rule that an entry point that's over budget always lists a site.
+- **The responsible sites** and their counts per order are compared with a model too, even under a budget with `max`. Generated programs also test that an entry point that's over budget always lists a site.
 - **The report** is tested for how it prints formulas, the number beside `unbounded`, the repeated sites and gotos that it lists, its note on a merged count, and the skipped files that it names. So is the choice between exit codes 1 and 2.
 - **A fault in Go 1.26** can keep a call into the reader waiting a minute for the garbage collector. src/go_source.go works around it, and test/stall.sh provokes it.
 
@@ -199,7 +199,7 @@ example/engine/engine.go:14:1: Engine.Report: within budget
 1 of 1 entry point within budget
 ```
 
-Copy a cost's name from the brackets after an unknown call, as in `[hook]`, `[Book.Alert]` or `[sync/atomic.Pointer.Load]`. Only top-level functions and variables, and the methods and fields of top-level types, have names. So a call of a parameter or of `handlers[i]` stays unknown, as does a range over a function. A cost covers all that the callee does, callbacks included, but not its receiver or arguments. Unless it's 0, it's unbounded wherever a site would be. A cost is refused if its name already has a cost, or if no unknown call has that name.
+Copy a cost's name from the brackets after an unknown call, as in `[hook]`, `[Book.Alert]` or `[sync/atomic.Pointer.Load]`. Only top-level functions and variables, and the methods and fields of top-level types, have names. So a call of a parameter or of `handlers[i]` stays unknown, as does a range over a function. A cost covers all that the callee does, callbacks included, but not its receiver or arguments. Unless the cost is 0, repeating its call without a bound makes the count unbounded. A cost is refused if its name already has a cost, or if no unknown call has that name.
 
 A waiver needs a reason, and is refused unless its line has exactly one site. Sites of one kind at one column count as one. It holds even in a loop without a bound, but never covers a call's cost or the statement's other lines. The site of a call that's named on a later line of a chain belongs to that line. It's listed at that name, with its source from there on, as `With(b)`.
 
